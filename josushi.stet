@@ -1,0 +1,3 @@
+// Turns Japanese numbers and their counter words into spoken kana.
+
+pub module
