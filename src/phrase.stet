@@ -1,0 +1,76 @@
+// Says a number, group by group.
+
+import ./number { Digit, GroupValue, Place, Unit, Whole }
+import ./sound { Sound, Word }
+
+// One way to say a number. Its last word is kept apart, since what follows may change it.
+pub data Phrase { lead: Text = "", last: Word }
+
+pub fn Phrase.kana(self) -> Text { @lead + @last.kana }
+
+const digit_words: [Word; 10] = [:zero, :ichi, :ni, :san, :yon, :go, :roku, :nana, :hachi, :kyu]
+
+// The accepted ways to say a whole number, the usual one first.
+pub fn say_whole(whole: Whole) -> List<Phrase> {
+  if whole == 0 { return [Phrase { last: :zero }, Phrase { last: :rei }] }
+
+  var ways = List<Phrase>()
+  for unit in Unit.all {
+    group = number.group_at(whole, unit)
+    if group > 0 { ways = continued(ways, say_group(group, unit)) }
+  }
+
+  ways
+}
+
+fn say_group(group: GroupValue, unit: Unit) -> List<Phrase> {
+  var ways = List<Phrase>()
+  for place in Place.all {
+    digit = number.digit_at(group, place)
+    if digit > 0 { ways = continued(ways, say_place(place, digit)) }
+  }
+
+  // 1000 is usually せん, but 1000万 is usually いっせんまん.
+  if group == 1000 and unit != :ones { ways.reverse() }
+
+  match unit {
+    :kei => joined(ways, :kei, :k)
+    :cho => joined(ways, :cho, :t)
+    :oku => joined(ways, :oku, :plain)
+    :man => joined(ways, :man, :plain)
+    :ones => ways
+  }
+}
+
+table say_place(place: Place, digit: Digit) -> List<Phrase> {
+  :thousands | 1 => [Phrase { last: :sen }, Phrase { lead: "いっ", last: :sen }]
+  :thousands | 3 => [Phrase { lead: "さん", last: :zen }]
+  :thousands | 8 => [Phrase { lead: "はっ", last: :sen }]
+  :thousands | _ => [Phrase { lead: digit_words[digit].kana, last: :sen }]
+  :hundreds  | 1 => [Phrase { last: :hyaku }]
+  :hundreds  | 3 => [Phrase { lead: "さん", last: :byaku }]
+  :hundreds  | 6 => [Phrase { lead: "ろっ", last: :pyaku }]
+  :hundreds  | 8 => [Phrase { lead: "はっ", last: :pyaku }]
+  :hundreds  | _ => [Phrase { lead: digit_words[digit].kana, last: :hyaku }]
+  :tens      | 1 => [Phrase { last: :ju }]
+  :tens      | _ => [Phrase { lead: digit_words[digit].kana, last: :ju }]
+  :ones      | _ => [Phrase { last: digit_words[digit] }]
+}
+
+// Follows each way of saying the start, if anything has been said yet, with each way of saying the
+// rest. No sound changes between them.
+fn continued(starts: [Phrase], rests: [Phrase]) -> List<Phrase> {
+  if starts.is_empty() { return copy rests }
+  starts.flat_map(start => rests.map(rest => Phrase {
+    lead: start.kana() + rest.lead,
+    last: rest.last,
+  }))
+}
+
+// Follows each way with a word that may clip it, as 兆 does in いっちょう.
+fn joined(ways: [Phrase], next: Word, class: Sound) -> List<Phrase> {
+  ways.flat_map(way => {
+    sound.join(way.last, next.kana, class)
+      .map(pair => Phrase { lead: way.lead + pair.first, last: next })
+  })
+}
