@@ -10,6 +10,13 @@ pub fn Phrase.kana(self) -> Text { @lead + @last.kana }
 
 const digit_words: [Word; 10] = [:zero, :ichi, :ni, :san, :yon, :go, :roku, :nana, :hachi, :kyu]
 
+// The one word that says a number up to ten.
+pub fn word_for(small: Int) -> Word {
+  require 0 <= small <= 10
+
+  if small == 10 { :ju } else { digit_words[small] }
+}
+
 // The accepted ways to say a whole number, the usual one first.
 pub fn say_whole(whole: Whole) -> List<Phrase> {
   if whole == 0 { return [Phrase { last: :zero }, Phrase { last: :rei }] }

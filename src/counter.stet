@@ -1,0 +1,120 @@
+// A counter word, and how a number sounds with it.
+
+import ./kana
+import ./number { Whole }
+import ./phrase { Phrase }
+import ./sound { Sound, Word }
+
+// The last word of a number, from 1 to 10. That's 4 in 4, 14 and 104, and 10 in 10, 40 and 110.
+pub type Ending = Int where 1 <= it <= 10
+
+// An irregular reading of a number and its counter together. Each lists every accepted reading,
+// the usual one first.
+pub type Exception =
+  | whole(Whole, List<Text>)  // For exactly this number: 2人 is ふたり, but 12人 is regular.
+  // For every number that ends so: 4人 is よにん, and 14人 じゅうよにん.
+  | ending(Ending, List<Text>)
+
+pub type Fault = empty_word | not_kana(Text) | wrong_sound_class | no_readings | repeated_exception
+
+pub data InvalidCounter { counter: Text, fault: Fault }
+
+InvalidCounter is Shown {
+  fn text(self) -> Text {
+    problem = match @fault {
+      :empty_word => "is empty"
+      :not_kana(reading) => "has the reading \"{reading}\", which isn't kana"
+      :wrong_sound_class => "doesn't begin with the sound that its class is for"
+      :no_readings => "has an exception with no readings"
+      :repeated_exception => "has two exceptions for the same number"
+    }
+
+    "the counter \"{@counter}\" {problem}"
+  }
+}
+
+type Regular { kana: Text, sound: Sound }
+
+pub type Counter {
+  pub readonly written: Text,
+  regular: Regular?,
+  wholes: Map<Whole, List<Text>> = Map(),
+  endings: Map<Word, List<Text>> = Map(),
+}
+
+// Makes a counter from how it's written, how it sounds by itself, and its sound class.
+pub fn Counter.new(
+  written: Str,
+  reading: Str,
+  sound: Sound,
+  exceptions: [Exception] = [],
+) -> Counter {
+  check_readings(written, [reading])
+  if sound.row is some(row) and not row.begins(reading) { refuse(written, :wrong_sound_class) }
+  build(written, Regular { kana: reading, sound }, exceptions)
+}
+
+// Makes a counter, such as つ, that has no reading for a number that its exceptions leave out.
+pub fn Counter.irregular(written: Str, exceptions: [Exception]) -> Counter {
+  build(written, none, exceptions)
+}
+
+fn build(written: Str, take regular: Regular?, exceptions: [Exception]) -> Counter {
+  if written.is_empty() { refuse(written, :empty_word) }
+
+  var counter = Counter { written, regular }
+  for exception in exceptions {
+    match exception {
+      :whole(whole, readings) => {
+        check_readings(written, readings)
+        if counter.wholes.has(whole) { refuse(written, :repeated_exception) }
+        counter.wholes[whole] = readings
+      }
+      :ending(ending, readings) => {
+        check_readings(written, readings)
+        word = phrase.word_for(ending)
+        if counter.endings.has(word) { refuse(written, :repeated_exception) }
+        counter.endings[word] = readings
+      }
+    }
+  }
+
+  counter
+}
+
+fn check_readings(written: Str, readings: [Text]) {
+  if readings.is_empty() { refuse(written, :no_readings) }
+  for reading in readings {
+    if not kana.is_kana(reading) { refuse(written, :not_kana(reading)) }
+  }
+}
+
+fn refuse(written: Str, take fault: Fault) -> never {
+  fail InvalidCounter { counter: written, fault }
+}
+
+// Returns every accepted reading of a number with this counter, the usual one first. There are
+// none if the counter is irregular and has no exception for the number.
+pub fn Counter.readings(self, whole: Whole) -> List<Text> {
+  claim if @wholes.get(whole) is some(listed) { result == listed }
+
+  if @wholes.get(whole) is some(listed) { return listed }
+  phrase.say_whole(whole).flat_map(way => with_ending(way, @endings, @regular))
+}
+
+fn with_ending(way: Phrase, endings: Map<Word, List<Text>>, regular: Regular?) -> List<Text> {
+  listed = endings.get(way.last) else return by_class(way, regular)
+  listed.map(reading => way.lead + reading)
+}
+
+fn by_class(way: Phrase, regular: Regular?) -> List<Text> {
+  word = regular else return []
+  sound.join(way.last, word.kana, word.sound).map(pair => way.lead + pair.first + pair.second)
+}
+
+// An exception for one whole number changes the reading of no other.
+pub proof fn whole_exceptions_never_leak(counter: Counter, whole: Whole) {
+  require not counter.wholes.has(whole)
+
+  claim counter.readings(whole) == Counter { ..counter, wholes: Map() }.readings(whole)
+}
