@@ -1,0 +1,44 @@
+test "digits, places and units can be mixed" {
+  expect parse_whole(
+    each("12500", "12,500", "012500", "1万2500", "1万2,500", "1万2千5百", "1万2千500")
+  ) == 12_500
+  expect parse_whole(each("千百十1", "1千1百1十1")) == 1111
+  expect parse_whole(each("百5", "百05")) == 105
+  expect parse_whole("3億5") == 3_0000_0005
+  expect parse_whole("0") == 0
+}
+
+test "accounts count in thousands and millions" {
+  expect parse_whole(each("120百万", "120,000千", "12,000万")) == 1_2000_0000
+}
+
+test "what isn't one number is unclear" {
+  expect parse_whole(
+    each(
+      "",
+      "万",
+      "万1",
+      "1億万",
+      "1万億",
+      "1万2万",
+      "百千",
+      "十十",
+      "1万20000",
+      "十12",
+      "20十",
+      "1?2",
+    )
+  ) fails :unclear
+}
+
+test "commas have to mark off thousands" {
+  expect parse_whole(each("1,2", "1,23", "1,2345", "1234,567", "0,500", "1,000,00")) fails :unclear
+}
+
+test "the largest number is read, and the next is too large" {
+  expect parse_whole(each("9".repeat(20), "9999京9999兆9999億9999万9999")) == first_unnamed - 1
+  expect parse_whole(
+    each("1" + "0".repeat(20), "10000京", "9".repeat(20) + "京", "9".repeat(500))
+  ) fails :too_large
+  expect parse_whole("0".repeat(500) + "7") == 7
+}
