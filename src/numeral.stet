@@ -1,0 +1,119 @@
+// Finds where a numeral ends in a text, and gives it the standard spelling that value.stet reads.
+//
+// A numeral takes in all that may belong to it, even if it then can't be read. Stopping early would
+// leave its tail to be read as a number of its own, as with the 2個 of 1/2個.
+
+import ./number { Digit, Whole }
+import ./value { Flaw }
+
+type Symbol =
+  | arabic(Digit)
+  | kanji(Digit)
+  | scale(Str)  // A place or a unit, in its standard spelling.
+
+table symbol_of(c: Char) -> Symbol? {
+  '0'..='9'            => :arabic(Int(c) - Int('0'))
+  '０'..='９'          => :arabic(Int(c) - Int('０'))
+  '〇' or '零'         => :kanji(0)
+  '一' or '壱'         => :kanji(1)
+  '二' or '弐'         => :kanji(2)
+  '三' or '参'         => :kanji(3)
+  '四'                 => :kanji(4)
+  '五' or '伍'         => :kanji(5)
+  '六'                 => :kanji(6)
+  '七'                 => :kanji(7)
+  '八'                 => :kanji(8)
+  '九'                 => :kanji(9)
+  '十' or '拾'         => :scale("十")
+  '廿'                 => :scale("2十")
+  '卅'                 => :scale("3十")
+  '百' or '佰'         => :scale("百")
+  '千' or '阡' or '仟' => :scale("千")
+  '万' or '萬'         => :scale("万")
+  '億'                 => :scale("億")
+  '兆'                 => :scale("兆")
+  '京'                 => :scale("京")
+  else                 => none
+}
+
+pub fn is_numeral(c: Char) -> Bool { symbol_of(c) is not none }
+
+fn first_symbol(text: Str) -> Symbol? {
+  var rest = text
+  symbol_of(try rest.next_char())
+}
+
+pub type Numeral { pub readonly size: Size, standard: Text, is_vague: Bool }
+
+pub fn Numeral.value(self) -> Whole {
+  if @is_vague { fail Flaw.unclear }
+  value.parse_whole(@standard)
+}
+
+// 兆 and 京 don't begin a numeral, since they end words such as 東京. 何 does in 何百, whose 百
+// isn't read as it would be alone.
+pub fn begins(text: Str) -> Bool {
+  var rest = text
+  first = rest.next_char() else return false
+  if first == '何' { return first_symbol(rest) is some(:scale(_)) }
+  is_numeral(first) and first is not '兆' | '京'
+}
+
+// Returns the numeral that the text begins with, if any.
+pub fn at_start(text: Str) -> Numeral? {
+  if not begins(text) { return none }
+
+  var rest = text, size = 0, standard = "", previous: Symbol? = none
+  var last_kanji = List<Digit>()  // The last run of digits, if it's in kanji.
+  while rest.next_char() is some(c) {
+    symbol = if c is '○' | '◯' and previous is some(:kanji(_)) { :kanji(0) } else { symbol_of(c) }
+    match symbol {
+      some(:arabic(digit)) => {
+        // The digits of one number are in one script, so 唯一3人 has a 3 and not a 13.
+        if previous is some(:kanji(_)) { break }
+        standard.add_int(digit)
+        last_kanji.clear()
+      }
+      some(:kanji(digit)) => {
+        if previous is some(:arabic(_)) { break }
+        standard.add_int(digit)
+        if previous is some(:scale(_)) { last_kanji.clear() }
+        last_kanji.push(digit)
+      }
+      some(:scale(spelling)) => standard.add(spelling)
+      none => standard.add(if size == 0 { "?" } else { separator(previous, c, rest) else break })
+    }
+
+    previous = symbol
+    size += c.utf8_size()
+  }
+
+  Numeral { size, standard, is_vague: is_vague(last_kanji, standard) }
+}
+
+// Returns the standard spelling of a mark that has a numeral on both sides, or none if it only
+// comes between two numbers.
+fn separator(previous: Symbol?, mark: Char, rest: Str) -> Str? {
+  match (try previous, mark, try first_symbol(rest)) {
+    (:arabic(_), ',' | '，', :arabic(_)) => ","
+    (:kanji(_), ',' | '，' | '、', :kanji(_)) if begins_with_three_digits(rest) => ","
+    // A decimal, a fraction, a ratio, a time or a list.
+    (:arabic(_), '.' | '．' | '/' | '\u{ff0f}' | ':' | '：', :arabic(_)) => "?"
+    (_, '・' | '･', :arabic(_) | :kanji(_)) => "?"
+    else => none
+  }
+}
+
+// Tells the 、 of 一、五〇〇円 from that of 二、三人.
+fn begins_with_three_digits(text: Str) -> Bool {
+  next = text.first_chars(4).char_list()
+  is_digit = next.map(c => symbol_of(c) is some(:kanji(_)) or c is '○' | '◯')
+  is_digit == [true, true, true] or is_digit == [true, true, true, false]
+}
+
+// 二三人 and 五六百円 may mean "two or three" and "five or six hundred", and 〇〇万円 is a blank.
+fn is_vague(last_kanji: [Digit], standard: Str) -> Bool {
+  is_pair = last_kanji is [low, high] and low > 0 and high == low + 1
+  is_blank = last_kanji.max() == 0 and standard.starts_with("0") and standard.size > 1
+  is_pair or is_blank
+}

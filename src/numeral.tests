@@ -1,0 +1,46 @@
+import ./scribe { spellings }
+
+// Shows the numeral at the start of a text, and what it's worth.
+fn found(text: Str) -> Text {
+  numeral = at_start(text) else return "none"
+  worth = "{numeral.value()}" catch flaw { flaw.name }
+  "{text[..numeral.size]} {worth}"
+}
+
+fn expect_every_spelling(whole: Whole) {
+  for spelling in spellings(whole) { expect found("{spelling}本") == "{spelling} {whole}" }
+}
+
+test "each small number has one value, however it's written" {
+  for whole in 0..12_000 { expect_every_spelling(whole) }
+}
+
+test "any number has one value, however it's written" (whole: Whole) {
+  expect_every_spelling(whole)
+}
+
+expect found(each("", "本", "何本", "京都", "兆し", "○3", ",3")) == "none"
+expect found("二○二七年") == "二○二七 2027"
+expect found("廿五日") == "廿五 25"
+expect found("壱萬円") == "壱萬 10000"
+expect found("一二万三四五六円") == "一二万三四五六 123456"
+
+test "a numeral ends where another begins" {
+  expect found("一3人") == "一 1"
+  expect found("3一組") == "3 3"
+  expect found("100、200円") == "100 100"
+  expect found("二、三人") == "二 2"
+  expect found("一、二〇二七年") == "一 1"
+  expect found(each("2〜3人", "2, 3人", "2.", "2・")) == "2 2"
+}
+
+test "what can't be read is still one numeral, so that no part of it is read alone" {
+  numeral =
+    each("1/2", "10:30", "1.5", "1,2", "三・五", "十・五", "1・2", "何百", "何万5000", "万一")
+  expect found("{numeral}人") == "{numeral} unclear"
+}
+
+test "a rough number or a blank isn't guessed at" {
+  numeral = each("二三", "五六百", "十二三", "一万二三千", "七八万", "〇〇", "〇〇万", "〇千")
+  expect found("{numeral}人") == "{numeral} unclear"
+}
