@@ -3,7 +3,7 @@
 import ./kana
 import ./number { Whole }
 import ./phrase { Phrase }
-import ./sound { Sound, Word }
+import ./sound { Sound, Word, row_of }
 
 // The last word of a number, from 1 to 10. That's 4 in 4, 14 and 104, and 10 in 10, 40 and 110.
 pub type Ending = Int where 1 <= it <= 10
@@ -11,11 +11,19 @@ pub type Ending = Int where 1 <= it <= 10
 // An irregular reading of a number and its counter together. Each lists every accepted reading,
 // the usual one first.
 pub type Exception =
-  | whole(Whole, List<Text>)  // For exactly this number: 2人 is ふたり, but 12人 is regular.
+  // For exactly this number: 2人 is ふたり, but 12人 is regular.
+  | whole(Whole, List<Text>)
   // For every number that ends so: 4人 is よにん, and 14人 じゅうよにん.
   | ending(Ending, List<Text>)
 
-pub type Fault = empty_word | not_kana(Text) | wrong_sound_class | no_readings | repeated_exception
+pub type Fault =
+  | empty_word
+  | not_kana(Text)
+  | wrong_sound_class
+  | no_readings
+  | repeated_exception
+  | repeated_counter
+  | begins_with_numeral
 
 pub data InvalidCounter { counter: Text, fault: Fault }
 
@@ -27,6 +35,8 @@ InvalidCounter is Shown {
       :wrong_sound_class => "doesn't begin with the sound that its class is for"
       :no_readings => "has an exception with no readings"
       :repeated_exception => "has two exceptions for the same number"
+      :repeated_counter => "is given twice"
+      :begins_with_numeral => "begins with a numeral, which would be read as part of the number"
     }
 
     "the counter \"{@counter}\" {problem}"
@@ -48,14 +58,14 @@ pub fn Counter.new(
   reading: Str,
   sound: Sound,
   exceptions: [Exception] = [],
-) -> Counter {
+) -> Counter fails InvalidCounter {
   check_readings(written, [reading])
-  if sound.row is some(row) and not row.begins(reading) { refuse(written, :wrong_sound_class) }
+  if row_of(sound) is some(row) and not row.begins(reading) { refuse(written, :wrong_sound_class) }
   build(written, Regular { kana: reading, sound }, exceptions)
 }
 
 // Makes a counter, such as つ, that has no reading for a number that its exceptions leave out.
-pub fn Counter.irregular(written: Str, exceptions: [Exception]) -> Counter {
+pub fn Counter.irregular(written: Str, exceptions: [Exception]) -> Counter fails InvalidCounter {
   build(written, none, exceptions)
 }
 

@@ -61,7 +61,7 @@ test "with any class, each reading is kana and is heard as its number" (
   whole: Whole,
   class: Sound,
 ) {
-  initial = if class.row is some(row) { row.unmarked.first_chars(1) } else { "ま" }
+  initial = if row_of(class) is some(row) { row.unmarked.first_chars(1) } else { "ま" }
   readings = Counter("某", "{initial}ら", class).readings(whole)
   expect not readings.is_empty() and Set.of(readings).size == readings.size
   for reading in readings {

@@ -27,19 +27,29 @@ pub table Word | kana: Str | clipped: Str {
   kei          | "けい"    | ""
 }
 
-// A counter's sound class. `row` is where its first kana has to be in the kana chart.
-pub table Sound | row: Row? {
-  plain         | none  // 枚: nothing changes.
-  k             | :k    // 個: いっこ, さんこ, ろっこ
-  k_to_g        | :k    // 軒: いっけん, さんげん, ろっけん
-  s             | :s    // 冊: いっさつ, さんさつ, ろくさつ
-  s_to_z        | :s    // 足: いっそく, さんぞく, ろくそく
-  t             | :t    // 頭: いっとう, さんとう, ろくとう
-  h_to_b        | :h    // 本: いっぽん, さんぼん, よんほん
-  h_to_p        | :h    // 分: いっぷん, さんぷん, よんぷん
-  w_to_b        | :w    // 羽: いちわ, さんば, じゅっぱ
-  loan_k        | :k    // キロ: いちキロ, ろっキロ, じゅっキロ
-  loan_p        | :p    // ページ: いっページ, ろくページ, じゅっページ
+// A counter's sound class.
+pub type Sound =
+  | plain   // 枚: nothing changes.
+  | k       // 個: いっこ, さんこ, ろっこ
+  | k_to_g  // 軒: いっけん, さんげん, ろっけん
+  | s       // 冊: いっさつ, さんさつ, ろくさつ
+  | s_to_z  // 足: いっそく, さんぞく, ろくそく
+  | t       // 頭: いっとう, さんとう, ろくとう
+  | h_to_b  // 本: いっぽん, さんぼん, よんほん
+  | h_to_p  // 分: いっぷん, さんぷん, よんぷん
+  | w_to_b  // 羽: いちわ, さんば, じゅっぱ
+  | loan_k  // キロ: いちキロ, ろっキロ, じゅっキロ
+  | loan_p  // ページ: いっページ, ろくページ, じゅっページ
+
+// Where a counter's first kana has to be in the kana chart.
+pub table row_of(sound: Sound) -> Row? {
+  :plain                   => none
+  :k or :k_to_g or :loan_k => :k
+  :s or :s_to_z            => :s
+  :t                       => :t
+  :h_to_b or :h_to_p       => :h
+  :loan_p                  => :p
+  :w_to_b                  => :w
 }
 
 // What happens where two words meet: nothing (にほん), the first is clipped (いっぽん), or the

@@ -1,0 +1,140 @@
+import ./src/scribe { spellings }
+
+fn counters() -> List<Counter> {
+  [
+    Counter("本", "ほん", :h_to_b),
+    Counter("匹", "ひき", :h_to_b),
+    Counter("分", "ふん", :h_to_p),
+    Counter("ヶ月", "かげつ", :k),
+    Counter("トン", "トン", :t),
+    Counter("m", "メートル", :plain),
+    Counter("円", "えん", :plain, [:ending(4, ["よえん"])]),
+    Counter("時", "じ", :plain, [
+      :whole(0, ["れいじ"]),
+      :ending(4, ["よじ"]),
+      :ending(9, ["くじ"]),
+    ]),
+    Counter("時間", "じかん", :plain, [:ending(4, ["よじかん"])]),
+    Counter("人", "にん", :plain, [
+      :whole(1, ["ひとり"]),
+      :whole(2, ["ふたり"]),
+      :ending(4, ["よにん"]),
+    ]),
+    Counter("日", "にち", :plain, [:whole(20, ["はつか"]), :ending(4, ["よっか"])]),
+    Counter.irregular("つ", [:whole(3, ["みっつ"])]),
+  ]
+}
+
+fn read_text(text: Str) -> Reading { Reader(counters()).read(text) }
+
+fn spoken(text: Str) -> Text { read_text(text).text() }
+
+expect read_text("").pieces.is_empty()
+expect spoken("猫が3匹と学生が二人、東京六日目。") == "猫がさんびきと学生がふたり、東京ろくにち目。"
+expect spoken("12人と十二人と1万2人") == "じゅうににんとじゅうににんといちまんににん"
+expect spoken("20日、24日、120日") == "はつか、にじゅうよっか、ひゃくにじゅうにち"
+expect spoken("0時05分から19時30分") == "れいじごふんからじゅうくじさんじゅっぷん"
+expect spoken("一人一人に3つ") == "ひとりひとりにみっつ"
+
+test "an amount has its place, its parts and its alternatives" {
+  expect read_text("瓶が十本。").pieces == [
+    :plain("瓶が"),
+    :amount(Amount {
+      start: 6,
+      written: "十本",
+      number: 10,
+      counter: "本",
+      kana: "じゅっぽん",
+      alternatives: ["じっぽん"],
+    }),
+    :plain("。"),
+  ]
+}
+
+test "the longest counter wins" { expect spoken("4時と4時間") == "よじとよじかん" }
+
+test "a counter isn't cut out of a longer word in katakana or Latin letters" {
+  expect spoken("3mと1トンを6ヶ月") == "さんメートルといっトンをろっかげつ"
+  expect spoken("3mgと1トンネル") == "3mgと1トンネル"
+}
+
+test "an unknown counter is left unchanged and reported, and the rest is still read" {
+  result = read_text("馬3頭と犬1匹")
+  expect result.text() == "馬3頭と犬いっぴき"
+  expect result.unread() == [Unread { start: 3, written: "3", reason: :unknown_counter("頭") }]
+  expect "{result.unread()[0]}" == "3 at byte 3 has the unknown counter 頭"
+}
+
+fn why_unread(text: Str) -> List<Reason> {
+  expect spoken(text) == text
+  read_text(text).unread().map(unread => unread.reason)
+}
+
+test "each number that's left says why" {
+  expect why_unread("三頭二羽") == [:unknown_counter("頭"), :unknown_counter("羽")]
+  expect why_unread("5キロ走る、3mgと20%")
+    == [:unknown_counter("キロ"), :unknown_counter("mg"), :unknown_counter("%")]
+  expect why_unread(each("42", "42。", "42は", "42 本")) == [:no_counter]
+  expect why_unread("12つ") == [:no_reading("つ")]
+  expect why_unread(each("1/2本", "二三人", "何百本", "数万人")) == [:unclear_number]
+  expect why_unread("1{"0".repeat(20)}円") == [:number_too_large]
+}
+
+test "counters that would clash are refused" {
+  expect Reader([Counter("階", "かい", :k), Counter("階", "かい", :k_to_g)]) fails InvalidCounter {
+    counter: "階",
+    fault: :repeated_counter,
+  }
+
+  expect Reader([Counter("万円", "まんえん", :plain)]) fails InvalidCounter {
+    counter: "万円",
+    fault: :begins_with_numeral,
+  }
+}
+
+fn expect_spellings_agree(known: Reader, all: [Counter], whole: Whole) {
+  for spelling in spellings(whole) {
+    for word in all {
+      amounts = known.read("約{spelling}{word.written}です").amounts()
+      expect amounts.flat_map(amount => [amount.kana] + amount.alternatives) == word.readings(whole)
+    }
+  }
+}
+
+test "a small amount reads the same however it's written" {
+  all = counters()
+  known = Reader(all)
+  for whole in 0..130 { expect_spellings_agree(known, all, whole) }
+}
+
+test "any amount reads the same however it's written" (whole: Whole) {
+  expect_spellings_agree(Reader(counters()), counters(), whole)
+}
+
+fn expect_nothing_lost(text: Str) {
+  var seen = ""
+  for piece in read_text(text).pieces {
+    match piece {
+      :plain(plain) => expect not plain.is_empty() and not plain.bytes.any(byte => byte.is_digit())
+      :amount(amount) =>
+        expect amount.start == seen.size and amount.written.ends_with(amount.counter)
+      :unread(unread) => expect unread.start == seen.size
+    }
+
+    seen.add(piece.written())
+  }
+
+  expect seen == text
+  expect Reader([]).read(text).text() == text
+}
+
+// Random text has few amounts, so this makes text from the characters that matter.
+fn tricky_text(picks: [u8]) -> Text {
+  chars = "0129３〇○一二三十廿百千万億兆京何点,.、・/ 本人時間つ頭mgトンはヶ月😀".char_list()
+  picks.map(pick => "{chars[Int(pick) % chars.size]}").join("")
+}
+
+test "the pieces of any text make up that text" (text: Text, picks: List<u8>) {
+  expect_nothing_lost(text)
+  expect_nothing_lost(tricky_text(picks))
+}

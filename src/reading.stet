@@ -1,0 +1,68 @@
+// What was found in a text.
+
+import ./number { Whole }
+
+// A number and its counter, such as 3本.
+pub data Amount {
+  start: Size,  // In bytes, from the start of the text.
+  written: Text,
+  number: Whole,
+  counter: Text,
+  kana: Text,                // The usual reading.
+  alternatives: List<Text>,  // The other accepted readings.
+}
+
+pub type Reason =
+  | unknown_counter(Text)  // Holds a guess at the counter, which may run on into the next word.
+  | no_counter
+  | no_reading(Text)  // This irregular counter has no exception for the number.
+  | unclear_number
+  | number_too_large
+
+// A number that was left unchanged. What follows it stays in the plain text.
+pub data Unread { start: Size, written: Text, reason: Reason }
+
+Unread is Shown {
+  fn text(self) -> Text {
+    problem = match @reason {
+      :unknown_counter(word) => "has the unknown counter {word}"
+      :no_counter => "has no counter"
+      :no_reading(word) => "has no reading with {word}"
+      :unclear_number => "isn't clearly one number"
+      :number_too_large => "is too large to say"
+    }
+
+    "{@written} at byte {@start} {problem}"
+  }
+}
+
+pub type Piece = plain(Text) | amount(Amount) | unread(Unread)
+
+pub fn Piece.written(self) -> Str {
+  match self {
+    :plain(text) => text
+    :amount(amount) => amount.written
+    :unread(unread) => unread.written
+  }
+}
+
+// The whole text, in order.
+pub data Reading { pieces: List<Piece> }
+
+// Returns the text with each amount in its usual kana, and all the rest unchanged.
+pub fn Reading.text(self) -> Text {
+  var text = ""
+  for piece in @pieces {
+    text.add(if piece is :amount(amount) { amount.kana[..] } else { piece.written() })
+  }
+
+  text
+}
+
+pub fn Reading.amounts(self) -> List<Amount> {
+  @pieces.filter_map(piece => if piece is :amount(amount) { amount } else { none })
+}
+
+pub fn Reading.unread(self) -> List<Unread> {
+  @pieces.filter_map(piece => if piece is :unread(unread) { unread } else { none })
+}

@@ -1,0 +1,53 @@
+// Tells where a word ends, as far as its script shows.
+
+import ./kana
+import ./numeral
+
+type Script = kanji | hiragana | katakana | latin | sign | gap
+
+fn script_of(c: Char) -> Script {
+  match c {
+    // A small ヶ stands for the kanji 箇, as in 3ヶ月.
+    '々' | 'ヵ' | 'ヶ' | '\u{3400}'..='\u{9fff}' | '\u{f900}'..='\u{faff}' => :kanji
+    '\u{20000}'..='\u{3ffff}' => :kanji
+    'a'..='z' | 'A'..='Z' | 'ａ'..='ｚ' | 'Ａ'..='Ｚ' => :latin
+    'ｦ'..='ﾟ' => :katakana
+    // Signs that are read as counters, such as ℃ and ㎏.
+    '%' | '％' | '‰' | '°' | 'µ' | 'μ' | 'Ω' | '\u{2100}'..='\u{214f}' | '\u{3300}'..='\u{33ff}' =>
+      :sign
+    else => if kana.is_hiragana(c) {
+      :hiragana
+    } else if kana.is_katakana(c) {
+      :katakana
+    } else {
+      :gap
+    }
+  }
+}
+
+// Whether a word would be cut in two between these texts, as with the m of 3mg or the トン of
+// 3トンネル. Kanji and hiragana don't show that, since 3本買う is written with no break.
+pub fn splits_word(before: Str, after: Str) -> Bool {
+  var start = before, rest = after
+  last = script_of(start.next_back() else return false)
+  next = script_of(rest.next_char() else return false)
+  last == next and last is :katakana | :latin
+}
+
+// Guesses at the counter that a text begins with: its first run of one script, up to any numeral.
+// There's none at a space, a punctuation mark or a particle.
+pub fn likely_counter(text: Str) -> Str? {
+  var rest = text
+  first = try rest.next_char()
+  script = script_of(first)
+  if script is :gap or numeral.begins(text) or "はがをにのとでもへや".char_list().has(first) {
+    return none
+  }
+
+  var size = first.utf8_size()
+  while not numeral.begins(rest) and rest.next_char() is some(c) and script_of(c) == script {
+    size += c.utf8_size()
+  }
+
+  text[..size]
+}
