@@ -29,3 +29,5 @@ pub type Reason = reading.Reason
 
 // A whole number below 10^20, which is as far as the units 万, 億, 兆 and 京 reach.
 pub type Whole = number.Whole
+pub type Number = number.Number
+pub type Digit = number.Digit

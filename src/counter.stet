@@ -1,7 +1,7 @@
 // A counter word, and how a number sounds with it.
 
 import ./kana
-import ./number { Whole }
+import ./number { Digit, Whole }
 import ./phrase { Phrase }
 import ./sound { Sound, Word, row_of }
 
@@ -110,6 +110,13 @@ pub fn Counter.readings(self, whole: Whole) -> List<Text> {
 
   if @wholes.get(whole) is some(listed) { return listed }
   phrase.say_whole(whole).flat_map(way => with_ending(way, @endings, @regular))
+}
+
+// The same for a number with digits after its point. No exception applies, since 1.4日 has no
+// よっか in it.
+pub fn Counter.decimal_readings(self, whole: Whole, decimals: [Digit]) -> List<Text> {
+  if decimals.is_empty() { return @readings(whole) }
+  phrase.say_decimal(whole, decimals).flat_map(way => by_class(way, @regular))
 }
 
 fn with_ending(way: Phrase, endings: Map<Word, List<Text>>, regular: Regular?) -> List<Text> {

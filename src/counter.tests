@@ -90,3 +90,15 @@ test "a counter that can't be read properly is refused" {
   twice: Exception = each(:whole(2, ["ふたり"]), :ending(4, ["よにん"]))
   expect fault_of("人", "にん", :plain, [twice, twice]) == :repeated_exception
 }
+
+test "a decimal meets its point and its counter" {
+  rods = Counter("本", "ほん", :h_to_b)
+  expect rods.decimal_readings(0, [0, 3]) == ["れいてんぜろさんぼん", "ぜろてんぜろさんぼん"]
+  expect rods.decimal_readings(8, [1]) == ["はってんいっぽん"]
+  expect rods.decimal_readings(20, [5]) == ["にじゅってんごほん", "にじってんごほん"]
+}
+
+test "no exception applies to a decimal" {
+  expect people().decimal_readings(2, [0]) == ["にてんぜろにん"]
+  expect people().decimal_readings(1, [4]) == ["いってんよんにん"]
+}

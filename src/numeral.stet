@@ -3,7 +3,7 @@
 // A numeral takes in all that may belong to it, even if it then can't be read. Stopping early would
 // leave its tail to be read as a number of its own, as with the 2個 of 1/2個.
 
-import ./number { Digit, Whole }
+import ./number { Digit, Number }
 import ./value { Flaw }
 
 type Symbol =
@@ -36,6 +36,9 @@ table symbol_of(c: Char) -> Symbol? {
   else                 => none
 }
 
+// A circle is often typed for 〇, as in 二○二七年.
+fn is_circle(c: Char) -> Bool { c is '○' | '◯' }
+
 pub fn is_numeral(c: Char) -> Bool { symbol_of(c) is not none }
 
 fn first_symbol(text: Str) -> Symbol? {
@@ -45,9 +48,9 @@ fn first_symbol(text: Str) -> Symbol? {
 
 pub type Numeral { pub readonly size: Size, standard: Text, is_vague: Bool }
 
-pub fn Numeral.value(self) -> Whole {
+pub fn Numeral.value(self) -> Number {
   if @is_vague { fail Flaw.unclear }
-  value.parse_whole(@standard)
+  value.parse(@standard)
 }
 
 // 兆 and 京 don't begin a numeral, since they end words such as 東京. 何 does in 何百, whose 百
@@ -66,7 +69,7 @@ pub fn at_start(text: Str) -> Numeral? {
   var rest = text, size = 0, standard = "", previous: Symbol? = none
   var last_kanji = List<Digit>()  // The last run of digits, if it's in kanji.
   while rest.next_char() is some(c) {
-    symbol = if c is '○' | '◯' and previous is some(:kanji(_)) { :kanji(0) } else { symbol_of(c) }
+    symbol = if is_circle(c) and previous is some(:kanji(_)) { :kanji(0) } else { symbol_of(c) }
     match symbol {
       some(:arabic(digit)) => {
         // The digits of one number are in one script, so 唯一3人 has a 3 and not a 13.
@@ -97,23 +100,36 @@ fn separator(previous: Symbol?, mark: Char, rest: Str) -> Str? {
   match (try previous, mark, try first_symbol(rest)) {
     (:arabic(_), ',' | '，', :arabic(_)) => ","
     (:kanji(_), ',' | '，' | '、', :kanji(_)) if begins_with_three_digits(rest) => ","
-    // A decimal, a fraction, a ratio, a time or a list.
-    (:arabic(_), '.' | '．' | '/' | '\u{ff0f}' | ':' | '：', :arabic(_)) => "?"
+    (:arabic(_), '.' | '．', :arabic(_)) | (:kanji(_), '.' | '．', :kanji(_)) => "."
+    (:kanji(_) | :scale(_), '点', :kanji(_)) if not has_place_after_digits(rest) => "."
+    // A fraction, a ratio or a time. ・ may be a decimal point, or come between items of a list.
+    (:arabic(_), '/' | '\u{ff0f}' | ':' | '：', :arabic(_)) => "?"
     (_, '・' | '･', :arabic(_) | :kanji(_)) => "?"
     else => none
   }
 }
 
 // Tells the 、 of 一、五〇〇円 from that of 二、三人.
-fn begins_with_three_digits(text: Str) -> Bool {
-  next = text.first_chars(4).char_list()
-  is_digit = next.map(c => symbol_of(c) is some(:kanji(_)) or c is '○' | '◯')
-  is_digit == [true, true, true] or is_digit == [true, true, true, false]
+fn begins_with_three_digits(text: Str) -> Bool { kanji_digits(text).char_count() == 3 }
+
+// Tells 三点五百円, where 点 counts items, from the decimal 三点五キロ.
+fn has_place_after_digits(text: Str) -> Bool {
+  first_symbol(text.trim_prefix(kanji_digits(text))) is some(:scale("十" | "百" | "千"))
+}
+
+// Returns the run of kanji digits that the text begins with.
+fn kanji_digits(text: Str) -> Str {
+  var rest = text, size = 0
+  while rest.next_char() is some(c) and (symbol_of(c) is some(:kanji(_)) or is_circle(c)) {
+    size += c.utf8_size()
+  }
+
+  text[..size]
 }
 
 // 二三人 and 五六百円 may mean "two or three" and "five or six hundred", and 〇〇万円 is a blank.
 fn is_vague(last_kanji: [Digit], standard: Str) -> Bool {
   is_pair = last_kanji is [low, high] and low > 0 and high == low + 1
   is_blank = last_kanji.max() == 0 and standard.starts_with("0") and standard.size > 1
-  is_pair or is_blank
+  (is_pair or is_blank) and not standard.has('.')
 }

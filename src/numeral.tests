@@ -1,9 +1,15 @@
+import ./number { Whole }
 import ./scribe { spellings }
+
+fn in_digits(number: Number) -> Text {
+  if number.decimals.is_empty() { return "{number.whole}" }
+  "{number.whole}." + number.decimals.map(digit => "{digit}").join("")
+}
 
 // Shows the numeral at the start of a text, and what it's worth.
 fn found(text: Str) -> Text {
   numeral = at_start(text) else return "none"
-  worth = "{numeral.value()}" catch flaw { flaw.name }
+  worth = in_digits(numeral.value()) catch flaw { flaw.name }
   "{text[..numeral.size]} {worth}"
 }
 
@@ -36,11 +42,19 @@ test "a numeral ends where another begins" {
 
 test "what can't be read is still one numeral, so that no part of it is read alone" {
   numeral =
-    each("1/2", "10:30", "1.5", "1,2", "三・五", "十・五", "1・2", "何百", "何万5000", "万一")
+    each("1/2", "10:30", "2027.1.9", "1,2", "三・五", "十・五", "1・2", "何百", "何万5000", "万一")
   expect found("{numeral}人") == "{numeral} unclear"
 }
 
 test "a rough number or a blank isn't guessed at" {
   numeral = each("二三", "五六百", "十二三", "一万二三千", "七八万", "〇〇", "〇〇万", "〇千")
   expect found("{numeral}人") == "{numeral} unclear"
+}
+
+test "点 is a decimal point only between kanji, and before plain digits" {
+  expect found("二十三点〇五度") == "二十三点〇五 23.05"
+  expect found("三点一二秒") == "三点一二 3.12"
+  expect found("〇点〇度") == "〇点〇 0.0"
+  expect found("三点五百円") == "三 3"
+  expect found("3点5本") == "3 3"
 }

@@ -30,6 +30,19 @@ pub fn say_whole(whole: Whole) -> List<Phrase> {
   ways
 }
 
+// The accepted ways to say a number with a decimal point. The digits after it are said one by one.
+pub fn say_decimal(whole: Whole, decimals: [Digit]) -> List<Phrase> {
+  require not decimals.is_empty()
+
+  var before = say_whole(whole)
+  if whole == 0 { before.reverse() }  // 0 is usually ぜろ, but 0.5 is usually れいてんご.
+
+  words = decimals.map(digit => digit_words[digit])
+  last = words.size - 1
+  after = Phrase { lead: words[..last].map(word => word.kana).join(""), last: words[last] }
+  continued(joined(before, :point, :t), [after])
+}
+
 fn say_group(group: GroupValue, unit: Unit) -> List<Phrase> {
   var ways = List<Phrase>()
   for place in Place.all {

@@ -65,7 +65,7 @@ fn Reader.amount(self, text: Str, start: Size, found: Numeral) -> Amount {
     }
   }
 
-  readings = counter.readings(number)
+  readings = counter.decimal_readings(number.whole, number.decimals)
   Amount {
     start,
     written: text[..found.size + counter.written.size],

@@ -1,12 +1,12 @@
 // What was found in a text.
 
-import ./number { Whole }
+import ./number { Number }
 
 // A number and its counter, such as 3本.
 pub data Amount {
   start: Size,  // In bytes, from the start of the text.
   written: Text,
-  number: Whole,
+  number: Number,
   counter: Text,
   kana: Text,                // The usual reading.
   alternatives: List<Text>,  // The other accepted readings.

@@ -25,6 +25,7 @@ pub table Word | kana: Str | clipped: Str {
   oku          | "おく"    | ""
   cho          | "ちょう"  | ""
   kei          | "けい"    | ""
+  point        | "てん"    | ""
 }
 
 // A counter's sound class.
@@ -71,7 +72,7 @@ fn joints(last: Word, sound: Sound) -> List<Joint> {
     :hachi => after_eight(sound)
     :ju => after_ten(sound)
     :hyaku | :byaku | :pyaku => after_hundred(sound)
-    :zero | :rei | :ni | :go | :nana | :kyu | :oku | :cho | :kei => [:unchanged]
+    :zero | :rei | :ni | :go | :nana | :kyu | :oku | :cho | :kei | :point => [:unchanged]
   }
 }
 

@@ -1,12 +1,14 @@
-// Works out a numeral's value from its standard spelling, which has only ASCII digits, commas and
-// the kanji 十百千万億兆京. Any other character makes it unclear.
+// Works out a numeral's value from its standard spelling, which has only ASCII digits, commas, a
+// point and the kanji 十百千万億兆京. Any other character makes it unclear.
 
-import ./number { Place, Unit, Whole, first_unnamed }
+import ./number { Digit, Number, Place, Unit, Whole, first_unnamed }
 
 pub type Flaw = unclear | too_large
 
 // A kanji that multiplies the number before it.
 data Scale { kanji: Str, value: Int }
+
+const ascii_digits = ascii_set("0123456789")
 
 const units = [
   Scale { kanji: "京", value: Unit.kei.value },
@@ -21,8 +23,48 @@ const places = [
   Scale { kanji: "十", value: Place.tens.value },
 ]
 
+// A scale after the decimals moves the point, so 1.25万 is the same number as 12500.
+pub fn parse(text: Str) -> Number {
+  (before, after) = text.cut('.')
+  fraction = after else return Number { whole: parse_whole(text) }
+  scale = fraction.trim_start_chars(ascii_digits)
+  if scale.size == fraction.size { fail Flaw.unclear }
+
+  var whole = parse_whole(before + scale), weight = weight_of(scale)
+  var decimals = List<Digit>()
+  for byte in fraction.bytes {
+    digit = byte.to_digit(10) else break
+    if weight == 1 {
+      decimals.push(digit)
+    } else {
+      weight /= 10
+      whole = Whole.of(whole + weight * digit) else fail Flaw.too_large
+    }
+  }
+
+  Number { whole, decimals }
+}
+
+// Decimals can be followed by a place, a unit, both as in 千万, or neither.
+fn weight_of(text: Str) -> i128 {
+  var rest = text
+  place = take_scale(edit rest, places)
+  unit = take_scale(edit rest, units)
+  if not rest.is_empty() { fail Flaw.unclear }
+  i128(place) * unit
+}
+
+fn take_scale(edit rest: Str, scales: [Scale]) -> Int {
+  for scale in scales {
+    rest = rest.strip_prefix(scale.kanji) else continue
+    return scale.value
+  }
+
+  1
+}
+
 // Reads 12500, 12,500, 1万2500 or 1万2千5百.
-pub fn parse_whole(text: Str) -> Whole { add_up(text, units, (part, _) => parse_group(part)) }
+fn parse_whole(text: Str) -> Whole { add_up(text, units, (part, _) => parse_group(part)) }
 
 fn parse_group(text: Str) -> Whole { add_up(text, places, parse_count) }
 

@@ -42,3 +42,14 @@ test "the largest number is read, and the next is too large" {
   ) fails :too_large
   expect parse_whole("0".repeat(500) + "7") == 7
 }
+
+test "a scale after the decimals moves the point" {
+  expect parse("1,200.50") == Number { whole: 1200, decimals: [5, 0] }
+  expect parse("1.25万") == Number { whole: 12_500 }
+  expect parse("0.5千万") == Number { whole: 500_0000 }
+  expect parse("1兆2.5億") == Number { whole: 1_0002_5000_0000 }
+  expect parse("1.23456万") == Number { whole: 12_345, decimals: [6] }
+  expect parse(
+    each("1.2.3", "1.5万3", "1.5千百", "1.5,000", "1.万", "1.", "1万2.5億")
+  ) fails :unclear
+}
