@@ -87,6 +87,26 @@ test "each number that's left says why" {
   expect why_unread("1{"0".repeat(20)}円") == [:number_too_large]
 }
 
+test "an ordinary word isn't taken for an amount" {
+  known = Reader(counters(), ordinary_words: ["統一", "三日月", "十分", "持参", "一緒"])
+  text = "統一本部で一緒に三日月を十分に見た"
+  expect known.read(text).pieces == [:plain(text)]
+  expect known.read("持参三本、十三日、二十分").text()
+    == "持参さんぼん、じゅうさんにち、にじゅっぷん"
+}
+
+test "a counter isn't cut out of an ordinary word" {
+  result = Reader(counters(), ordinary_words: ["本部"]).read("3本部に3本")
+  expect result.text() == "3本部にさんぼん"
+  expect result.unread().map(unread => unread.reason) == [:unknown_counter("本部")]
+}
+
+test "an ordinary word doesn't cut a longer amount short" {
+  all = counters() + [Counter("分間", "ふんかん", :h_to_p)]
+  known = Reader(all, ordinary_words: ["十分", "八百", ""])
+  expect known.read("十分間で八百二人").text() == "じゅっぷんかんではっぴゃくににん"
+}
+
 test "counters that would clash are refused" {
   expect Reader([Counter("階", "かい", :k), Counter("階", "かい", :k_to_g)]) fails InvalidCounter {
     counter: "階",
@@ -120,7 +140,7 @@ test "any amount reads the same however it's written" (whole: Whole) {
 
 fn expect_nothing_lost(text: Str) {
   var seen = ""
-  for piece in read_text(text).pieces {
+  for piece in Reader(counters(), ordinary_words: ["万一", "は三"]).read(text).pieces {
     match piece {
       :plain(plain) => expect not plain.is_empty() and not plain.bytes.any(byte => byte.is_digit())
       :amount(amount) =>

@@ -5,11 +5,17 @@ import ./numeral { Numeral }
 import ./reading { Amount, Piece, Reading, Reason, Unread }
 import ./script
 
-pub type Reader { counters: Map<Text, Counter>, longest_counter: Size }
+pub type Reader {
+  counters: Map<Text, Counter> = Map(),
+  longest_counter: Size = 0,
+  ordinary_words: Set<Text> = Set(),
+  longest_word: Size = 0,
+}
 
-// Fails if two counters are written alike, or one would be taken for part of its number.
-pub fn Reader.new(counters: [Counter]) -> Reader fails InvalidCounter {
-  var reader = Reader { counters: Map(), longest_counter: 0 }
+// `ordinary_words` are words that only look like an amount or a counter, such as 統一, 三日月 and
+// 本部. Fails if two counters are written alike, or one would be taken for part of its number.
+pub fn Reader.new(counters: [Counter], ordinary_words: [Str] = []) -> Reader fails InvalidCounter {
+  var reader = Reader {}
   for counter in counters {
     written = counter.written
     if reader.counters.has(written) {
@@ -22,6 +28,11 @@ pub fn Reader.new(counters: [Counter]) -> Reader fails InvalidCounter {
 
     reader.counters[written] = counter
     reader.longest_counter = max(reader.longest_counter, written.size)
+  }
+
+  for word in ordinary_words {
+    reader.ordinary_words.add(word)
+    reader.longest_word = max(reader.longest_word, word.size)
   }
 
   reader
@@ -40,16 +51,45 @@ pub fn Reader.read(self, text: Str) -> Reading {
 }
 
 fn Reader.first_piece(self, text: Str, start: Size) -> Piece {
-  found = numeral.at_start(text) else return :plain(up_to_numeral(text))
+  plain = @plain_start(text)
+  if not plain.is_empty() { return :plain(plain) }
+
+  found = numeral.at_start(text) else panic("plain text only stops at a numeral")
   :amount(@amount(text, start, found) catch reason {
     return :unread(Unread { start, written: text[..found.size], reason })
   })
 }
 
-fn up_to_numeral(text: Str) -> Str {
+// Returns the text up to its first numeral that isn't in an ordinary word.
+fn Reader.plain_start(self, text: Str) -> Str {
   var rest = text
-  while rest.next_char() is not none and not numeral.begins(rest) {}
-  text[..text.size - rest.size]
+  loop {
+    if @ordinary_word_at(rest) is some(word) {
+      rest = rest[word.size..]
+    } else if numeral.begins(rest) or rest.next_char() is none {
+      return text[..text.size - rest.size]
+    }
+  }
+}
+
+// Returns the longest ordinary word that the text begins with, unless the amount there is longer
+// still. So the word 十分 doesn't hide the amount 十分間, and 八百 doesn't leave the 二人 of
+// 八百二人.
+fn Reader.ordinary_word_at(self, text: Str) -> Str? {
+  for size in reverse 1..=min(@longest_word, text.size) {
+    word = text.slice(0, size) else continue
+    if not @ordinary_words.has(word) { continue }
+    found = numeral.at_start(text) else return word
+    counter_size = if @counter_at(text[found.size..]) is some(counter) {
+      counter.written.size
+    } else {
+      0
+    }
+
+    return if size >= found.size + counter_size { word } else { none }
+  }
+
+  none
 }
 
 // Reads the amount that begins with this numeral, or fails with the reason that it can't.
@@ -76,13 +116,16 @@ fn Reader.amount(self, text: Str, start: Size, found: Numeral) -> Amount {
   }
 }
 
-// Returns the longest counter that the text begins with, so that 時間 wins over 時.
+// Returns the longest counter that the text begins with, so that 時間 wins over 時. There's none if
+// an ordinary word there is longer, as 本部 is than 本.
 fn Reader.counter_at(self, text: Str) -> read Counter? {
-  for size in reverse 1..=min(@longest_counter, text.size) {
+  for size in reverse 1..=min(max(@longest_counter, @longest_word), text.size) {
     word = text.slice(0, size) else continue
     if @counters.get(word) is some(counter) and not script.splits_word(word, text[size..]) {
       return counter
     }
+
+    if @ordinary_words.has(word) { return none }
   }
 
   none
