@@ -5,6 +5,8 @@
 
 pub module
 
+must only panic explicitly
+
 import ./src/counter
 import ./src/number
 import ./src/reader

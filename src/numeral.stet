@@ -64,11 +64,17 @@ pub fn begins(text: Str) -> Bool {
 
 // Returns the numeral that the text begins with, if any.
 pub fn at_start(text: Str) -> Numeral? {
+  claim if result is some(found) { found.size > 0 and text.is_boundary(found.size) }
+  claim (result is not none) == begins(text)
+
   if not begins(text) { return none }
 
   var rest = text, size = 0, standard = "", previous: Symbol? = none
   var last_kanji = List<Digit>()  // The last run of digits, if it's in kanji.
   while rest.next_char() is some(c) {
+    invariant text.is_boundary(size) and rest == text[size..]
+    invariant size > 0 or previous is none
+
     symbol = if is_circle(c) and previous is some(:kanji(_)) { :kanji(0) } else { symbol_of(c) }
     match symbol {
       some(:arabic(digit)) => {
@@ -88,7 +94,7 @@ pub fn at_start(text: Str) -> Numeral? {
     }
 
     previous = symbol
-    size += c.utf8_size()
+    size = text.size - rest.size
   }
 
   Numeral { size, standard, is_vague: is_vague(last_kanji, standard) }
@@ -121,7 +127,7 @@ fn has_place_after_digits(text: Str) -> Bool {
 fn kanji_digits(text: Str) -> Str {
   var rest = text, size = 0
   while rest.next_char() is some(c) and (symbol_of(c) is some(:kanji(_)) or is_circle(c)) {
-    size += c.utf8_size()
+    size = text.size - rest.size
   }
 
   text[..size]

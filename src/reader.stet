@@ -11,6 +11,7 @@ pub type Reader {
   ordinary_words: Set<Text> = Set(),
   longest_word: Size = 0,
 }
+  claim every word, counter in @counters { counter.written == word }
 
 // `ordinary_words` are words that only look like an amount or a counter, such as 統一, 三日月 and
 // 本部. Fails if two counters are written alike, or one would be taken for part of its number.
@@ -40,8 +41,22 @@ pub fn Reader.new(counters: [Counter], ordinary_words: [Str] = []) -> Reader fai
 
 // Splits a text into amounts, numbers that couldn't be read, and the plain text between them.
 pub fn Reader.read(self, text: Str) -> Reading {
+  claim written_text(result.pieces) == text.bytes
+  claim every piece in result.pieces {
+    if piece is :amount(amount) { @stands_by(amount) }
+  }
+
+  claim terminates
+
   var pieces = List<Piece>(), rest = text
   while not rest.is_empty() {
+    invariant written_text(pieces) + rest.bytes == text.bytes
+    invariant every piece in pieces {
+      if piece is :amount(amount) { @stands_by(amount) }
+    }
+
+    decreases rest.size
+
     piece = @first_piece(rest, text.size - rest.size)
     rest = rest[piece.written().size..]
     pieces.push(piece)
@@ -50,7 +65,23 @@ pub fn Reader.read(self, text: Str) -> Reading {
   Reading { pieces }
 }
 
+spec fn written_text(pieces: [Piece]) -> [u8] { pieces.flat_map(piece => piece.written().bytes) }
+
+// The amount ends with one of the user's counters, and its readings depend only on that counter and
+// its number, and so not on how the number was written.
+spec fn Reader.stands_by(self, amount: Amount) -> Bool {
+  @counters.get(amount.counter) is some(counter)
+    and amount.written.ends_with(amount.counter)
+    and [amount.kana] + amount.alternatives
+      == counter.decimal_readings(amount.number.whole, amount.number.decimals)
+}
+
 fn Reader.first_piece(self, text: Str, start: Size) -> Piece {
+  require not text.is_empty()
+
+  claim text.starts_with(result.written()) and not result.written().is_empty()
+  claim if result is :amount(amount) { @stands_by(amount) }
+
   plain = @plain_start(text)
   if not plain.is_empty() { return :plain(plain) }
 
@@ -94,6 +125,14 @@ fn Reader.ordinary_word_at(self, text: Str) -> Str? {
 
 // Reads the amount that begins with this numeral, or fails with the reason that it can't.
 fn Reader.amount(self, text: Str, start: Size, found: Numeral) -> Amount {
+  require text.is_boundary(found.size)
+
+  claim if succeeds {
+    text.starts_with(result.written) and result.written.size >= found.size
+  }
+
+  claim if succeeds { result.start == start and @stands_by(result) }
+
   after = text[found.size..]
   counter = @counter_at(after)
     else fail Reason.unknown_counter(script.likely_counter(after) else fail Reason.no_counter)
@@ -119,6 +158,10 @@ fn Reader.amount(self, text: Str, start: Size, found: Numeral) -> Amount {
 // Returns the longest counter that the text begins with, so that 時間 wins over 時. There's none if
 // an ordinary word there is longer, as 本部 is than 本.
 fn Reader.counter_at(self, text: Str) -> read Counter? {
+  claim if result is some(counter) {
+    text.starts_with(counter.written) and identical(@counters.get(counter.written), some(counter))
+  }
+
   for size in reverse 1..=min(max(@longest_counter, @longest_word), text.size) {
     word = text.slice(0, size) else continue
     if @counters.get(word) is some(counter) and not script.splits_word(word, text[size..]) {

@@ -51,6 +51,12 @@ pub data Reading { pieces: List<Piece> }
 
 // Returns the text with each amount in its usual kana, and all the rest unchanged.
 pub fn Reading.text(self) -> Text {
+  claim result.bytes == @pieces.flat_map(piece => match piece {
+    :plain(plain) => plain.bytes
+    :amount(amount) => amount.kana.bytes
+    :unread(unread) => unread.written.bytes
+  })
+
   var text = ""
   for piece in @pieces {
     text.add(if piece is :amount(amount) { amount.kana[..] } else { piece.written() })

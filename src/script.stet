@@ -44,9 +44,9 @@ pub fn likely_counter(text: Str) -> Str? {
     return none
   }
 
-  var size = first.utf8_size()
+  var size = text.size - rest.size
   while not numeral.begins(rest) and rest.next_char() is some(c) and script_of(c) == script {
-    size += c.utf8_size()
+    size = text.size - rest.size
   }
 
   text[..size]
