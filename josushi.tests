@@ -165,3 +165,8 @@ test "the pieces of any text make up that text" (text: Text, picks: List<u8>) {
   expect_nothing_lost(text)
   expect_nothing_lost(tricky_text(picks))
 }
+
+// Work that grew with the square of the size would take minutes here.
+test "a long or hostile text is read in time" {
+  expect_nothing_lost(each("3本と", "0", "一点", "一、", "一1", "何", "頭1").repeat(30_000) + "本")
+}

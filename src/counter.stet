@@ -59,6 +59,8 @@ pub fn Counter.new(
   sound: Sound,
   exceptions: [Exception] = [],
 ) -> Counter fails InvalidCounter {
+  claim if succeeds { lists_only(result, exceptions) }
+
   check_readings(written, [reading])
   if row_of(sound) is some(row) and not row.begins(reading) { refuse(written, :wrong_sound_class) }
   build(written, Regular { kana: reading, sound }, exceptions)
@@ -66,10 +68,14 @@ pub fn Counter.new(
 
 // Makes a counter, such as つ, that has no reading for a number that its exceptions leave out.
 pub fn Counter.irregular(written: Str, exceptions: [Exception]) -> Counter fails InvalidCounter {
+  claim if succeeds { lists_only(result, exceptions) }
+
   build(written, none, exceptions)
 }
 
 fn build(written: Str, take regular: Regular?, exceptions: [Exception]) -> Counter {
+  claim if succeeds { lists_only(result, exceptions) }
+
   if written.is_empty() { refuse(written, :empty_word) }
 
   var counter = Counter { written, regular }
@@ -90,6 +96,15 @@ fn build(written: Str, take regular: Regular?, exceptions: [Exception]) -> Count
   }
 
   counter
+}
+
+// Each of the counter's whole-number readings was given for that very number.
+spec fn lists_only(counter: Counter, exceptions: [Exception]) -> Bool {
+  every whole, readings in counter.wholes {
+    any exception in exceptions {
+      exception is :whole(given, listed) and given == whole and listed == readings
+    }
+  }
 }
 
 fn check_readings(written: Str, readings: [Text]) {
@@ -130,8 +145,12 @@ fn by_class(way: Phrase, regular: Regular?) -> List<Text> {
 }
 
 // An exception for one whole number changes the reading of no other.
-pub proof fn whole_exceptions_never_leak(counter: Counter, whole: Whole) {
-  require not counter.wholes.has(whole)
+pub proof fn whole_exceptions_never_leak(counter: Counter, whole: Whole, decimals: [Digit]) {
+  require not counter.wholes.has(whole) or not decimals.is_empty()
 
-  claim counter.readings(whole) == Counter { ..counter, wholes: Map() }.readings(whole)
+  claim counter.decimal_readings(whole, decimals)
+    == Counter { ..counter, wholes: Map() }.decimal_readings(whole, decimals)
+  claim if decimals.is_empty() {
+    counter.readings(whole) == Counter { ..counter, wholes: Map() }.readings(whole)
+  }
 }

@@ -47,6 +47,7 @@ pub fn Reader.read(self, text: Str) -> Reading {
   }
 
   claim terminates
+  claim never panics
 
   var pieces = List<Piece>(), rest = text
   while not rest.is_empty() {
