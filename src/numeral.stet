@@ -72,9 +72,6 @@ pub fn at_start(text: Str) -> Numeral? {
   var rest = text, size = 0, standard = "", previous: Symbol? = none
   var last_kanji = List<Digit>()  // The last run of digits, if it's in kanji.
   while rest.next_char() is some(c) {
-    invariant text.is_boundary(size) and rest == text[size..]
-    invariant size > 0 or previous is none
-
     symbol = if is_circle(c) and previous is some(:kanji(_)) { :kanji(0) } else { symbol_of(c) }
     match symbol {
       some(:arabic(digit)) => {

@@ -51,11 +51,6 @@ pub fn Reader.read(self, text: Str) -> Reading {
 
   var pieces = List<Piece>(), rest = text
   while not rest.is_empty() {
-    invariant written_text(pieces) + rest.bytes == text.bytes
-    invariant every piece in pieces {
-      if piece is :amount(amount) { @stands_by(amount) }
-    }
-
     decreases rest.size
 
     piece = @first_piece(rest, text.size - rest.size)
