@@ -61,7 +61,13 @@ pub fn Reader.read(self, text: Str) -> Reading {
   Reading { pieces }
 }
 
-spec fn written_text(pieces: [Piece]) -> [u8] { pieces.flat_map(piece => piece.written().bytes) }
+spec fn written_text(pieces: [Piece]) -> [u8] {
+  pieces.flat_map(piece => match piece {
+    :plain(plain) => plain.bytes
+    :amount(amount) => amount.written.bytes
+    :unread(unread) => unread.written.bytes
+  })
+}
 
 // The amount ends with one of the user's counters, and its readings depend only on that counter and
 // its number, and so not on how the number was written.
