@@ -2,14 +2,29 @@
 
 ## Open questions
 - **Is 二三人 "23 people" or "two or three people"?** Both are written that way. A pair of kanji digits that count up is left unchanged and reported, though 23人 and 二十三人 are read.
+- **Where does a counter end?** Kanji words have no spaces between them, and the package has no dictionary. The longest known counter is taken, so with only 人 known, 2人前 comes out as ふたり前 and isn't reported, just as 2人全員 rightly is ふたり全員. The user can give 人前 as a counter or as an ordinary word.
 - **Should a number with no counter be read?** The spec only speaks of amounts, so it's left unchanged and reported.
 - **How large can a number be?** The spec doesn't say. The units stop at 京, since later ones such as 正 and 極 are everyday words too. From 10^20 on, a number is left unchanged and reported.
 
 ## Rules that must always hold
-1. The same amount reads the same, whether it's written in digits, kanji or a mix.
+1. The same amount reads the same, whether it's written in digits, kanji or a mix. A spelling with two meanings is reported, and not guessed at.
 2. An exception for a whole number never shows up in another number: 12人 has no ふたり in it.
 3. An amount with an unknown counter is left unchanged and reported.
 4. Nothing in my text is lost, repeated or changed, apart from the amounts that were read.
 5. The number that's spoken is the number that was written, and never just a part of it.
 6. Every reading is all kana, with the sound changes of its counter's class.
 7. No text crashes or hangs the program that reads it.
+
+## Other rules that a user would notice
+- A number is read by its value. So 05分 is ごふん, 一千円 is せんえん, 1.5万円 is いちまんごせんえん, and 120百万円 is いちおくにせんまんえん.
+- 0 is ぜろ or else れい, and before a point it's れい first. After a point it's only ぜろ, and a last 0 is spoken.
+- 千 is せん or else いっせん, and it's いっせん first in a group of exactly 1000 before a unit.
+- 4, 7 and 9 are よん, なな and きゅう. Their other readings come only from exceptions.
+- 点 is a decimal point between kanji numerals, unless the digits after it lead to 十, 百 or 千, as in 三点五百円.
+- 、 marks off thousands only between kanji digits, with exactly three after it.
+- Digits with `/`, `:` or `・` between them, or a comma that doesn't mark off thousands, are one unclear number. So are 何百, a 万 or 億 with no number before it, and the blank 〇〇.
+- A sign or a range isn't part of an amount. -5度 keeps its minus, and in 2〜3人 the 2 is reported as having no counter.
+- A counter has to follow its number directly, with no space, and is matched exactly as it's written. ヶ月 and か月 are two counters.
+- A counter that ends in katakana or a Latin letter doesn't match if more of that script follows, as in 3mg or 1トンネル.
+- A number before one of the particles は, が, を, に, の, と, で, も, へ and や has no counter, unless a known counter begins there.
+- An ordinary word gives way to a longer amount that begins at the same place.

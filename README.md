@@ -1,3 +1,85 @@
 # josushi
 
-A Stet package that turns Japanese numbers and their counter words (助数詞, *josūshi*) into spoken kana.
+A Stet package that turns Japanese numbers and their counter words (助数詞, *josūshi*) into spoken kana, for speech, reading aids and search. You describe the counters. It finds each amount in a text, applies the sound changes and exceptions, and reports each number that it leaves.
+
+Add it with `stet add PATH_TO_THIS_FOLDER local/josushi`.
+
+```stet
+import local/josushi { Counter, Reader }
+
+fn main() {
+  reader = Reader([
+    Counter("本", "ほん", :h_to_b),
+    Counter("人", "にん", :plain, [
+      :whole(1, ["ひとり"]),
+      :whole(2, ["ふたり"]),
+      :ending(4, ["よにん"]),
+    ]),
+  ])
+
+  reading = reader.read("二人と12人で、10本と3頭。")
+  Console.print(reading.text())
+  for amount in reading.amounts() {
+    for other in amount.alternatives { Console.print("{amount.written} is also {other}") }
+  }
+
+  for unread in reading.unread() { Console.print("{unread}") }
+}
+```
+
+```text
+ふたりとじゅうににんで、じゅっぽんと3頭。
+10本 is also じっぽん
+3 at byte 28 has the unknown counter 頭
+```
+
+demo/main.stet has more counters to start from. Build it with `stet build demo/main.stet -o tmp/demo`, and try `tmp/demo 三百本`.
+
+## Counters
+`Counter(written, reading, sound, exceptions)` takes a reading in hiragana or katakana, and one of these sound classes. The table has each usual reading, and the others come back as alternatives.
+
+| Class | Like | 1 | 3 | 6 | 8 | 10 |
+|-|-|-|-|-|-|-|
+| `:plain` | 枚 台 円 | いちまい | さんまい | ろくまい | はちまい | じゅうまい |
+| `:k` | 個 回 | いっこ | さんこ | ろっこ | はっこ | じゅっこ |
+| `:k_to_g` | 軒 階 | いっけん | さんげん | ろっけん | はっけん | じゅっけん |
+| `:s` | 冊 歳 | いっさつ | さんさつ | ろくさつ | はっさつ | じゅっさつ |
+| `:s_to_z` | 足 | いっそく | さんぞく | ろくそく | はっそく | じゅっそく |
+| `:t` | 頭 通 | いっとう | さんとう | ろくとう | はっとう | じゅっとう |
+| `:h_to_b` | 本 匹 杯 | いっぽん | さんぼん | ろっぽん | はっぽん | じゅっぽん |
+| `:h_to_p` | 分 泊 | いっぷん | さんぷん | ろっぷん | はっぷん | じゅっぷん |
+| `:w_to_b` | 羽 | いちわ | さんば | ろくわ | はちわ | じゅっぱ |
+| `:loan_k` | キロ | いちキロ | さんキロ | ろっキロ | はちキロ | じゅっキロ |
+| `:loan_p` | ページ | いっページ | さんページ | ろくページ | はちページ | じゅっページ |
+
+An exception lists every accepted reading of a number with its counter, the usual one first. Neither kind applies to a decimal.
+- `:whole(2, ["ふたり"])` is for exactly that number, and wins over an ending.
+- `:ending(4, ["よにん"])` is for each number whose last word is that one, from 1 to 10. So 14人 is じゅうよにん.
+
+`Counter.irregular("つ", exceptions)` makes a counter that reads only what its exceptions cover. To read a number with no text, call `counter.readings(300)`, or `counter.decimal_readings(1, [5])` for 1.5. A counter that makes no sense, or is given twice, fails with `InvalidCounter`.
+
+## Reading a text
+Numbers below 10^20 can be written as 12500, 12,500, １２５００, 1万2500, 1.25万, 一万二千五百, 一二五〇〇 or 壱萬弐千五百, and decimals as 1.5 or 一点五.
+
+`reader.read(text)` returns a Reading, whose `pieces` are the whole text in order. `text()` joins them with each amount in its usual kana.
+
+| Piece | What it holds |
+|-|-|
+| `:plain(text)` | The text between numbers. |
+| `:amount(amount)` | Its `start` in bytes, `written`, `number`, `counter`, `kana` and `alternatives`. |
+| `:unread(unread)` | A number that was left unchanged: its `start`, `written` and `reason`. That's `:unknown_counter(guess)`, `:no_counter`, `:no_reading(counter)`, `:unclear_number` (such as 1/2 or 二三) or `:number_too_large`. |
+
+The package has no dictionary, and takes the longest counter that it knows. So if 本 is a counter, it finds 一本 in 統一本部. Name such words, as in `Reader(counters, ordinary_words: ["統一", "本部"])`, and they're left alone. NOTES.md has the finer rules.
+
+## What's proved
+- Reading any text ends, and never panics.
+- The pieces, as written, make up exactly the text. `text()` changes only the amounts.
+- An amount always ends with one of the reader's counters, and its readings depend only on that counter and the number that was found. Finding the same number in each spelling is only tested.
+- An exception for a whole number belongs to the number that it was given for. Every other number, and every decimal, reads as if the counter had no such exceptions.
+- A number's groups add up to the number, and a group's digits to the group.
+
+## What's only tested
+- That digits, kanji and mixed spellings give the same number, against a separate writer of numerals.
+- That each reading of a whole number is all kana and is heard as that number, against a separate reader of kana.
+- The sound changes, the exceptions, decimals and ordinary words, by examples. No dictionary was at hand to check them against.
+- That every amount is found, and that each number that's left is reported, with its reason.
