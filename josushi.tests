@@ -9,6 +9,7 @@ fn counters() -> List<Counter> {
     Counter("トン", "トン", :t),
     Counter("m", "メートル", :plain),
     Counter("円", "えん", :plain, [:ending(4, ["よえん"])]),
+    Counter("年", "ねん", :plain),
     Counter("時", "じ", :plain, [
       :whole(0, ["れいじ"]),
       :ending(4, ["よじ"]),
@@ -85,6 +86,46 @@ test "each number that's left says why" {
   expect why_unread("12つ") == [:no_reading("つ")]
   expect why_unread(each("1/2本", "二三人", "何百本", "数万人")) == [:unclear_number]
   expect why_unread("1{"0".repeat(20)}円") == [:number_too_large]
+}
+
+// Returns the reports on a text that has to be left as it is.
+fn reports(text: Str) -> List<Unread> {
+  reading = read_text(text)
+  expect reading.text() == text
+  expect reading.amounts().is_empty()
+  reading.unread()
+}
+
+fn unclear(written: Str, start: Size) -> Unread {
+  Unread { start, written, reason: :unclear_number }
+}
+
+fn bare(written: Str, start: Size) -> Unread { Unread { start, written, reason: :no_counter } }
+
+test "a rough number is left and reported, with its 数 or 幾" {
+  expect reports("被害は数千万円。") == [unclear("数千万", 9)]
+  expect reports("数十人と幾千年と数万人")
+    == [unclear("数十", 0), unclear("幾千", 12), unclear("数万", 24)]
+}
+
+test "数 and 幾 inside a number are reported as 何 is" {
+  rough = each("何", "数", "幾")
+  expect reports("百{rough}十人") == [bare("百", 0), unclear("{rough}十", 3)]
+  expect reports("1万{rough}千円") == [bare("1万", 0), unclear("{rough}千", 4)]
+}
+
+test "数 and 幾 are plain text unless a place or a unit follows" {
+  result = read_text("人数10人、人数三十人、数本")
+  expect result.text() == "人数じゅうにん、人数さんじゅうにん、数本"
+  expect result.unread().is_empty()
+  expect reports(each("幾人", "幾", "数")).is_empty()
+}
+
+test "a word that ends in 数 is taken for a rough number, unless it's an ordinary word" {
+  expect reports("人数十人") == [unclear("数十", 3)]
+  result = Reader(counters(), ordinary_words: ["人数"]).read("人数十人")
+  expect result.text() == "人数じゅうにん"
+  expect result.unread().is_empty()
 }
 
 test "an ordinary word isn't taken for an amount" {
