@@ -1,4 +1,4 @@
-import ./src/scribe { spellings }
+import ./src/scribe { rough_spellings, spellings }
 
 fn counters() -> List<Counter> {
   [
@@ -177,6 +177,15 @@ test "a small amount reads the same however it's written" {
 
 test "any amount reads the same however it's written" (whole: Whole) {
   expect_spellings_agree(Reader(counters()), counters(), whole)
+}
+
+// No part of the numeral is spoken or listed, and every part of it is reported.
+fn expect_all_left(numeral: Str) {
+  expect reports("約{numeral}円です").map(unread => unread.written).join("") == numeral
+}
+
+test "no part of any rough number is read" (whole: Whole) {
+  for numeral in rough_spellings(whole) { expect_all_left(numeral) }
 }
 
 fn expect_nothing_lost(text: Str) {

@@ -67,3 +67,29 @@ pub fn spellings(whole: i128) -> List<Text> {
 
   all
 }
+
+// Writes the number with a word for "some" in place of the count before one of its places or units,
+// so that 1万3千 becomes 1万数千.
+pub fn rough_spellings(whole: i128) -> List<Text> {
+  counts = "0123456789,〇一二三四五六七八九壱弐参伍".char_list()
+  var all = List<Text>()
+  for spelling in spellings(whole) {
+    var before = "", count = ""
+    for c in spelling.chars {
+      if counts.has(c) {
+        count.push_char(c)
+        continue
+      }
+
+      if "十百千拾佰阡万億兆京".char_list().has(c) {
+        after = spelling[before.size + count.size..]
+        for word in ["何", "数", "數", "幾"] { all.push("{before}{word}{after}") }
+      }
+
+      before.add("{count}{c}")
+      count.clear()
+    }
+  }
+
+  all
+}
