@@ -11,9 +11,10 @@
 2. An exception for a whole number never shows up in another number: 12人 has no ふたり in it.
 3. An amount with an unknown counter is left unchanged and reported.
 4. Nothing in my text is lost, repeated or changed, apart from the amounts that were read.
-5. The number that's spoken is the number that was written, and never just a part of it.
+5. The number that's spoken, or listed as an amount, is the number that was written, and never just a part of it.
 6. Every reading is all kana, with the sound changes of its counter's class.
 7. No text crashes or hangs the program that reads it.
+8. A number that's left unchanged is reported.
 
 ## Other rules that a user would notice
 - A number is read by its value. So 05分 is ごふん, 一千円 is せんえん, 1.5万円 is いちまんごせんえん, and 120百万円 is いちおくにせんまんえん.
@@ -22,7 +23,8 @@
 - 4, 7 and 9 are よん, なな and きゅう. Their other readings come only from exceptions.
 - 点 is a decimal point between kanji numerals, unless the digits after it lead to 十, 百 or 千, as in 三点五百円.
 - 、 marks off thousands only between kanji digits, with exactly three after it.
-- Digits with `/`, `:` or `・` between them, or a comma that doesn't mark off thousands, are one unclear number. So are 何百, a 万 or 億 with no number before it, and the blank 〇〇.
+- Digits with `/`, `:` or `・` between them, or a comma that doesn't mark off thousands, are one unclear number. So are a 万 or 億 with no number before it, and the blank 〇〇.
+- 何, 数 (or its old form 數) and 幾 begin an unclear number directly before 十, 百, 千 or a larger unit, and are plain text anywhere else. A number before them is reported separately, so 1万数千円 has two reports.
 - A sign or a range isn't part of an amount. -5度 keeps its minus, and in 2〜3人 the 2 is reported as having no counter.
 - A counter has to follow its number directly, with no space, and is matched exactly as it's written. ヶ月 and か月 are two counters.
 - A counter that ends in katakana or a Latin letter doesn't match if more of that script follows, as in 3mg or 1トンネル.

@@ -67,9 +67,13 @@ Numbers below 10^20 can be written as 12500, 12,500, １２５００, 1万2500, 
 |-|-|
 | `:plain(text)` | The text between numbers. |
 | `:amount(amount)` | Its `start` in bytes, `written`, `number`, `counter`, `kana` and `alternatives`. |
-| `:unread(unread)` | A number that was left unchanged: its `start`, `written` and `reason`. That's `:unknown_counter(guess)`, `:no_counter`, `:no_reading(counter)`, `:unclear_number` (such as 1/2 or 二三) or `:number_too_large`. |
+| `:unread(unread)` | A number that was left unchanged: its `start`, `written` and `reason`. That's `:unknown_counter(guess)`, `:no_counter`, `:no_reading(counter)`, `:unclear_number` (such as 1/2, 二三 or 数千万) or `:number_too_large`. |
 
-The package has no dictionary, and takes the longest counter that it knows. So if 本 is a counter, it finds 一本 in 統一本部. Name such words, as in `Reader(counters, ordinary_words: ["統一", "本部"])`, and they're left alone. NOTES.md has the finer rules.
+The package has no dictionary, and takes the longest counter that it knows. So if 本 is a counter, it finds 一本 in 統一本部. Name such words, as in `Reader(counters, ordinary_words: ["統一", "本部"])`, and they're left alone.
+
+A rough number, such as 数十, 幾千 or 何百, is left and reported. 数 also ends words, and the text can't show whether 人数十人 is 人数 and 十人. So that's reported too, unless you name 人数 as an ordinary word.
+
+NOTES.md has the finer rules.
 
 ## What's proved
 - Reading any text ends, and never panics.
@@ -80,6 +84,7 @@ The package has no dictionary, and takes the longest counter that it knows. So i
 
 ## What's only tested
 - That digits, kanji and mixed spellings give the same number, against a separate writer of numerals.
+- That no part of a rough number is read, against the same writer.
 - That each reading of a whole number is all kana and is heard as that number, against a separate reader of kana.
 - The sound changes, the exceptions, decimals and ordinary words, by examples. No dictionary was at hand to check them against.
 - That every amount is found, and that each number that's left is reported, with its reason.

@@ -53,12 +53,12 @@ pub fn Numeral.value(self) -> Number {
   value.parse(@standard)
 }
 
-// 兆 and 京 don't begin a numeral, since they end words such as 東京. 何 does in 何百, whose 百
-// isn't read as it would be alone.
+// 兆 and 京 don't begin a numeral, since they end words such as 東京. A word for "some" does in
+// 何百 or 数千万, where the rest alone would be read as an exact number.
 pub fn begins(text: Str) -> Bool {
   var rest = text
   first = rest.next_char() else return false
-  if first == '何' { return first_symbol(rest) is some(:scale(_)) }
+  if first is '何' | '数' | '數' | '幾' { return first_symbol(rest) is some(:scale(_)) }
   is_numeral(first) and first is not '兆' | '京'
 }
 
