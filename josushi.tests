@@ -128,6 +128,28 @@ test "a word that ends in 数 is taken for a rough number, unless it's an ordina
   expect result.unread().is_empty()
 }
 
+test "a 、 before three digits may be a comma, so both sides are one unclear number" {
+  expect reports("会費は12、000円") == [unclear("12、000", 9)]
+  numeral = each("１、５００", "1万2、500", "100、200", "1、234、567", "1、000万", "1、000.5")
+  expect reports("{numeral}円") == [unclear(numeral, 0)]
+}
+
+test "a 、 that may be a comma makes a number unclear, however large one side is" {
+  numeral = "{"9".repeat(21)}、000"
+  expect reports("{numeral}円") == [unclear(numeral, 0)]
+}
+
+test "any other 、 comes between two numbers, or marks off thousands in kanji" {
+  result = read_text("2、3人と1、2000円と3本、500円と一、五〇〇円")
+  expect result.text() == "2、さんにんと1、にせんえんとさんぼん、ごひゃくえんとせんごひゃくえん"
+  expect result.unread() == [bare("2", 0), bare("1", 11)]
+
+  before = each("1万", "一", "1 ")
+  expect spoken("{before}、500円") == "{before}、ごひゃくえん"
+  expect spoken("1、五〇〇円と1、20円と1、 500円")
+    == "1、ごひゃくえんと1、にじゅうえんと1、 ごひゃくえん"
+}
+
 test "an ordinary word isn't taken for an amount" {
   known = Reader(counters(), ordinary_words: ["統一", "三日月", "十分", "持参", "一緒"])
   text = "統一本部で一緒に三日月を十分に見た"
