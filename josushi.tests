@@ -1,4 +1,4 @@
-import ./src/scribe { rough_spellings, spellings }
+import ./src/scribe { Comma, rough_spellings, spellings, with_typed_commas }
 
 fn counters() -> List<Counter> {
   [
@@ -208,6 +208,22 @@ fn expect_all_left(numeral: Str) {
 
 test "no part of any rough number is read" (whole: Whole) {
   for numeral in rough_spellings(whole) { expect_all_left(numeral) }
+}
+
+test "a number is read whole or left whole, however its commas are typed" (
+  whole: Whole,
+  commas: List<Comma>,
+) {
+  for spelling in spellings(whole) {
+    numeral = with_typed_commas(spelling, commas)
+    amounts = read_text("約{numeral}円です").amounts()
+    if amounts.is_empty() {
+      expect_all_left(numeral)
+    } else {
+      expect amounts.map(amount => amount.written) == ["{numeral}円"]
+      expect amounts[0].number == Number { whole }
+    }
+  }
 }
 
 fn expect_nothing_lost(text: Str) {

@@ -93,3 +93,25 @@ pub fn rough_spellings(whole: i128) -> List<Text> {
 
   all
 }
+
+pub table Comma    | mark: Char {
+  ascii            | ','
+  wide             | '，'
+  ideographic      | '、'
+  half_ideographic | '､'
+}
+
+// Types a spelling's commas as the given ones, in turn. Any further ones stay as they are.
+pub fn with_typed_commas(spelling: Str, commas: [Comma]) -> Text {
+  var written = "", seen = 0
+  for c in spelling.chars {
+    if Comma.all.any(comma => comma.mark == c) and commas.get(seen) is some(typed) {
+      written.push_char(typed.mark)
+      seen += 1
+    } else {
+      written.push_char(c)
+    }
+  }
+
+  written
+}
