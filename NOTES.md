@@ -22,7 +22,8 @@
 - 千 is せん or else いっせん, and it's いっせん first in a group of exactly 1000 before a unit.
 - 4, 7 and 9 are よん, なな and きゅう. Their other readings come only from exceptions.
 - 点 is a decimal point between kanji numerals, unless the digits after it lead to 十, 百 or 千, as in 三点五百円.
-- 、 marks off thousands only between kanji digits, with exactly three after it.
+- 、 marks off thousands only between kanji digits, with exactly three after it. Between Arabic digits of either width, with exactly three after it, it makes both sides one unclear number. The half-width ､ counts as 、.
+- A digit that ends a counter or an ordinary word isn't part of a number. So with the counter m2, 50m2、300円 is two amounts.
 - Digits with `/`, `:` or `・` between them, or a comma that doesn't mark off thousands, are one unclear number. So are a 万 or 億 with no number before it, and the blank 〇〇.
 - 何, 数 (or its old form 數) and 幾 begin an unclear number directly before 十, 百, 千 or a larger unit, and are plain text anywhere else. A number before them is reported separately, so 1万数千円 has two reports.
 - A sign or a range isn't part of an amount. -5度 keeps its minus, and in 2〜3人 the 2 is reported as having no counter.

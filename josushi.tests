@@ -150,6 +150,12 @@ test "any other 、 comes between two numbers, or marks off thousands in kanji" 
     == "1、ごひゃくえんと1、にじゅうえんと1、 ごひゃくえん"
 }
 
+test "a digit that ends a counter or an ordinary word isn't joined to the number after a 、" {
+  known = Reader(counters() + [Counter("m2", "へいべい", :plain)], ordinary_words: ["A4"])
+  expect known.read("50m2、300円とA4、500円").text()
+    == "ごじゅうへいべい、さんびゃくえんとA4、ごひゃくえん"
+}
+
 test "an ordinary word isn't taken for an amount" {
   known = Reader(counters(), ordinary_words: ["統一", "三日月", "十分", "持参", "一緒"])
   text = "統一本部で一緒に三日月を十分に見た"
@@ -245,7 +251,7 @@ fn expect_nothing_lost(text: Str) {
 
 // Random text has few amounts, so this makes text from the characters that matter.
 fn tricky_text(picks: [u8]) -> Text {
-  chars = "0129３〇○一二三十廿百千万億兆京何点,.、・/ 本人時間つ頭mgトンはヶ月😀".char_list()
+  chars = "0129３〇○一二三十廿百千万億兆京何数幾点,.、・/ 本人時間つ頭mgトンはヶ月😀".char_list()
   picks.map(pick => "{chars[Int(pick) % chars.size]}").join("")
 }
 
@@ -256,5 +262,7 @@ test "the pieces of any text make up that text" (text: Text, picks: List<u8>) {
 
 // Work that grew with the square of the size would take minutes here.
 test "a long or hostile text is read in time" {
-  expect_nothing_lost(each("3本と", "0", "一点", "一、", "一1", "何", "頭1").repeat(30_000) + "本")
+  expect_nothing_lost(
+    each("3本と", "0", "一点", "一、", "一1", "何", "数十", "1、00", "頭1").repeat(30_000) + "本"
+  )
 }

@@ -102,7 +102,9 @@ pub fn at_start(text: Str) -> Numeral? {
 fn separator(previous: Symbol?, mark: Char, rest: Str) -> Str? {
   match (try previous, mark, try first_symbol(rest)) {
     (:arabic(_), ',' | '，', :arabic(_)) => ","
-    (:kanji(_), ',' | '，' | '、', :kanji(_)) if begins_with_three_digits(rest) => ","
+    // A comma, or a break between two numbers. ";" stands for that doubt.
+    (:arabic(_), '、' | '､', :arabic(_)) if begins_with_three_arabic_digits(rest) => ";"
+    (:kanji(_), ',' | '，' | '、' | '､', :kanji(_)) if begins_with_three_kanji_digits(rest) => ","
     (:arabic(_), '.' | '．', :arabic(_)) | (:kanji(_), '.' | '．', :kanji(_)) => "."
     (:kanji(_) | :scale(_), '点', :kanji(_)) if not has_place_after_digits(rest) => "."
     // A fraction, a ratio or a time. ・ may be a decimal point, or come between items of a list.
@@ -112,8 +114,18 @@ fn separator(previous: Symbol?, mark: Char, rest: Str) -> Str? {
   }
 }
 
+// Tells the 、 of 12、000円 from that of 2、3人.
+fn begins_with_three_arabic_digits(text: Str) -> Bool {
+  var rest = text, count = 0
+  while count <= 3 and rest.next_char() is some(c) and symbol_of(c) is some(:arabic(_)) {
+    count += 1
+  }
+
+  count == 3
+}
+
 // Tells the 、 of 一、五〇〇円 from that of 二、三人.
-fn begins_with_three_digits(text: Str) -> Bool { kanji_digits(text).char_count() == 3 }
+fn begins_with_three_kanji_digits(text: Str) -> Bool { kanji_digits(text).char_count() == 3 }
 
 // Tells 三点五百円, where 点 counts items, from the decimal 三点五キロ.
 fn has_place_after_digits(text: Str) -> Bool {
@@ -131,7 +143,10 @@ fn kanji_digits(text: Str) -> Str {
 }
 
 // 二三人 and 五六百円 may mean "two or three" and "five or six hundred", and 〇〇万円 is a blank.
+// 100、200円 may be one price or two, so it can't even be called too large.
 fn is_vague(last_kanji: [Digit], standard: Str) -> Bool {
+  if standard.has(';') { return true }
+
   is_pair = last_kanji is [low, high] and low > 0 and high == low + 1
   is_blank = last_kanji.max() == 0 and standard.starts_with("0") and standard.size > 1
   (is_pair or is_blank) and not standard.has('.')

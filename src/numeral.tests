@@ -28,13 +28,14 @@ test "any number has one value, however it's written" (whole: Whole) {
 expect found(each("", "本", "何本", "京都", "兆し", "○3", ",3")) == "none"
 expect found("二○二七年") == "二○二七 2027"
 expect found("廿五日") == "廿五 25"
+expect found("一､五〇〇円") == "一､五〇〇 1500"
 expect found("壱萬円") == "壱萬 10000"
 expect found("一二万三四五六円") == "一二万三四五六 123456"
 
 test "a numeral ends where another begins" {
   expect found("一3人") == "一 1"
   expect found("3一組") == "3 3"
-  expect found("100、200円") == "100 100"
+  expect found(each("100、20円", "100、2000円", "100、２０００円", "100、二〇〇円")) == "100 100"
   expect found("二、三人") == "二 2"
   expect found("一、二〇二七年") == "一 1"
   expect found(each("2〜3人", "2, 3人", "2.", "2・")) == "2 2"
@@ -44,6 +45,11 @@ test "what can't be read is still one numeral, so that no part of it is read alo
   numeral =
     each("1/2", "10:30", "2027.1.9", "1,2", "三・五", "十・五", "1・2", "何百", "何万5000", "万一")
   expect found("{numeral}人") == "{numeral} unclear"
+}
+
+test "a 、 between a digit and three more is in one numeral, in any width" {
+  numeral = each("100", "１００") + each("、", "､") + each("200", "２００", "2０0")
+  expect found("{numeral}円") == "{numeral} unclear"
 }
 
 test "a rough number or a blank isn't guessed at" {
