@@ -1,10 +1,10 @@
 # Notes
 
 ## Open questions
-- **Is 二三人 "23 people" or "two or three people"?** Both are written that way. A pair of kanji digits that count up is left unchanged and reported, though 23人 and 二十三人 are read.
-- **Where does a counter end?** Kanji words have no spaces between them, and the package has no dictionary. The longest known counter is taken, so with only 人 known, 2人前 comes out as ふたり前 and isn't reported, just as 2人全員 rightly is ふたり全員. The user can give 人前 as a counter or as an ordinary word.
-- **Should a number with no counter be read?** The spec only speaks of amounts, so it's left unchanged and reported.
-- **How large can a number be?** The spec doesn't say. The units stop at 京, since later ones such as 正 and 極 are everyday words too. From 10^20 on, a number is left unchanged and reported.
+- **Should other doubtful spellings be left and reported too?** In each of these, the tail is read as an amount, which breaks rule 5 if the writer meant one number. Each could also be meant as two things, so leaving it would cost some amounts that are rightly read.
+  - Another sign for "some" before a place: ウン十万円, なん百円 or ○千円. But ガウン十枚 is ten gowns, and ○ is also a bullet.
+  - A circle for 〇 that doesn't follow a kanji digit: 百○五円, 三点○五度 or 一、○五〇円.
+  - A space for a comma, or a mark with no digit before it: 1 000円, 1万,500円 or .5円.
 
 ## Rules that must always hold
 1. The same amount reads the same, whether it's written in digits, kanji or a mix. A spelling with two meanings is reported, and not guessed at.
@@ -17,6 +17,11 @@
 8. A number that's left unchanged is reported.
 
 ## Other rules that a user would notice
+- A pair of kanji digits that count up, as in 二三人, may mean "two or three". It's left unchanged and reported, though 23人 and 二十三人 are read.
+- The longest known counter is taken. So with only 人 known, 2人前 comes out as ふたり前 and isn't reported. The remedy is to give 人前 as an ordinary word or a counter.
+- A number with no counter is left unchanged and reported.
+- The units stop at 京. From 10^20 on, a number is left unchanged and reported.
+- A number whose counter is missing or unknown is reported for that, even if it's also unclear or too large.
 - A number is read by its value. So 05分 is ごふん, 一千円 is せんえん, 1.5万円 is いちまんごせんえん, and 120百万円 is いちおくにせんまんえん.
 - 0 is ぜろ or else れい, and before a point it's れい first. After a point it's only ぜろ, and a last 0 is spoken.
 - 千 is せん or else いっせん, and it's いっせん first in a group of exactly 1000 before a unit.
