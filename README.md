@@ -71,11 +71,11 @@ Numbers below 10^20 can be written as 12500, 12,500, １２５００, 1万2500, 
 
 The package has no dictionary, and takes the longest counter that it knows. So if 本 is a counter, it finds 一本 in 統一本部. Name such words, as in `Reader(counters, ordinary_words: ["統一", "本部"])`, and they're left alone.
 
-A rough number, such as 数十, 幾千 or 何百, is left and reported. 数 also ends words, and the text can't show whether 人数十人 is 人数 and 十人. So that's reported too, unless you name 人数 as an ordinary word.
+A rough number, with 数, 幾 or 何 directly before 十, 百, 千 or a larger unit, is left and reported. 数 also ends words, and the text can't show whether 人数十人 is 人数 and 十人. So that's reported too, unless you name 人数 as an ordinary word.
 
 、 is sometimes typed for a comma, as in 12、000円, but 100、200円 may be two prices. So where 、 has an Arabic digit before it and exactly three after it, both sides are left and reported as one unclear number, even if they were meant as two.
 
-NOTES.md has the finer rules.
+NOTES.md has the finer rules, and lists some rarer spellings, such as ウン十万円, whose tail is read as an amount.
 
 ## What's proved
 - Reading any text ends, and never panics.
@@ -86,7 +86,7 @@ NOTES.md has the finer rules.
 
 ## What's only tested
 - That digits, kanji and mixed spellings give the same number, against a separate writer of numerals.
-- That no part of a rough number is read, and that a number is read whole or left whole however its commas are typed, against the same writer.
+- That no part of a rough number with 数, 幾 or 何 is read, and that a number is read whole or left whole however its commas are typed, against the same writer.
 - That each reading of a whole number is all kana and is heard as that number, against a separate reader of kana.
 - The sound changes, the exceptions, decimals and ordinary words, by examples. No dictionary was at hand to check them against.
 - That every amount is found, and that each number that's left is reported, with its reason.
