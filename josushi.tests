@@ -1,4 +1,6 @@
-import ./src/scribe { Comma, rough_spellings, spellings, with_typed_commas }
+import ./src/scribe {
+  Comma, decimal_spellings, rough_spellings, scaled_spellings, spellings, with_typed_commas,
+}
 
 fn counters() -> List<Counter> {
   [
@@ -205,6 +207,40 @@ test "a small amount reads the same however it's written" {
 
 test "any amount reads the same however it's written" (whole: Whole) {
   expect_spellings_agree(Reader(counters()), counters(), whole)
+}
+
+fn expect_decimal_spellings_agree(whole: Whole, decimals: [Digit]) {
+  rods = Counter("本", "ほん", :h_to_b)
+  known = Reader([rods])
+  readings = rods.decimal_readings(whole, decimals)
+  digits = decimals.map(digit => "{digit}").join("")
+
+  var all = scaled_spellings(whole, digits)
+  if not decimals.is_empty() { all.append(decimal_spellings(whole, digits)) }
+  for spelling in all {
+    expect known.read("{spelling}本").pieces == [
+      :amount(Amount {
+        start: 0,
+        written: "{spelling}本",
+        number: Number { whole, decimals },
+        counter: "本",
+        kana: readings[0],
+        alternatives: copy readings[1..],
+      }),
+    ]
+  }
+}
+
+test "a small decimal reads the same however it's written" {
+  for whole in 0..130 { expect_decimal_spellings_agree(whole, [0, 5]) }
+}
+
+test "any decimal reads the same however it's written" (whole: Whole, decimals: List<Digit>) {
+  expect_decimal_spellings_agree(whole, decimals)
+}
+
+test "any whole number reads the same with its point moved, as 12500 and 1.25万 do" (whole: Whole) {
+  expect_decimal_spellings_agree(whole, [])
 }
 
 // No part of the numeral is spoken or listed, and every part of it is reported.

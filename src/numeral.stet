@@ -106,7 +106,7 @@ fn separator(previous: Symbol?, mark: Char, rest: Str) -> Str? {
     (:arabic(_), '、' | '､', :arabic(_)) if begins_with_three_arabic_digits(rest) => ";"
     (:kanji(_), ',' | '，' | '、' | '､', :kanji(_)) if begins_with_three_kanji_digits(rest) => ","
     (:arabic(_), '.' | '．', :arabic(_)) | (:kanji(_), '.' | '．', :kanji(_)) => "."
-    (:kanji(_) | :scale(_), '点', :kanji(_)) if not has_place_after_digits(rest) => "."
+    (:kanji(_) | :scale(_), '点' | '.' | '．', :kanji(_)) if not has_place_after_digits(rest) => "."
     // A fraction, a ratio or a time. ・ may be a decimal point, or come between items of a list.
     (:arabic(_), '/' | '\u{ff0f}' | ':' | '：', :arabic(_)) => "?"
     (_, '・' | '･', :arabic(_) | :kanji(_)) => "?"
@@ -129,7 +129,8 @@ fn begins_with_three_kanji_digits(text: Str) -> Bool { kanji_digits(text).char_c
 
 // Tells 三点五百円, where 点 counts items, from the decimal 三点五キロ.
 fn has_place_after_digits(text: Str) -> Bool {
-  first_symbol(text.trim_prefix(kanji_digits(text))) is some(:scale("十" | "百" | "千"))
+  first_symbol(text.trim_prefix(kanji_digits(text)))
+    is some(:scale("十" | "2十" | "3十" | "百" | "千"))
 }
 
 // Returns the run of kanji digits that the text begins with.

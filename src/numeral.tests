@@ -64,3 +64,10 @@ test "点 is a decimal point only between kanji, and before plain digits" {
   expect found("三点五百円") == "三 3"
   expect found("3点5本") == "3 3"
 }
+
+test "a point after a place or a unit is read as 点 is" {
+  point = each("点", "．", ".")
+  expect found("二十{point}五度") == "二十{point}五 20.5"
+  expect found("百{point}五万円") == "百{point}五万 1005000"
+  expect found("千{point}五{each("十", "廿", "卅", "百")}円") == "千 1000"
+}

@@ -11,6 +11,8 @@ fn in_script(digits: Str, script: Str) -> Text {
 
 fn kanji_digits(digits: Str) -> Text { in_script(digits, "〇一二三四五六七八九") }
 
+fn wide_digits(digits: Str) -> Text { in_script(digits, "０１２３４５６７８９") }
+
 // Writes each group of four digits that isn't zero, followed by its unit.
 fn by_groups(whole: i128, write: fn(Int) -> Text) -> Text {
   if whole == 0 { return kanji_digits("0") }
@@ -45,7 +47,7 @@ pub fn spellings(whole: i128) -> List<Text> {
   var all: List<Text> = [
     digits,
     digits.with_commas(),
-    in_script(digits.with_commas(), "０１２３４５６７８９").replace(",", "，"),
+    wide_digits(digits.with_commas()).replace(",", "，"),
     by_groups(whole, group => "{group}"),
     by_groups(whole, group => "{group}".with_commas()),
     by_groups(whole, group => by_places(group, "0123456789", ["", "十", "百", "千"], true)),
@@ -67,6 +69,69 @@ pub fn spellings(whole: i128) -> List<Text> {
 
   all
 }
+
+// Writes the decimals after each spelling of the whole part, in the script that it ends in.
+pub fn decimal_spellings(whole: i128, decimals: Str) -> List<Text> {
+  var all = List<Text>()
+  for spelling in spellings(whole) {
+    if spelling.char_list().last() is some('0'..='9' | '０'..='９') {
+      all.push("{spelling}.{decimals}")
+      all.push("{spelling}．{wide_digits(decimals)}")
+    } else {
+      for point in ["点", "．", "."] { all.push("{spelling}{point}{kanji_digits(decimals)}") }
+    }
+  }
+
+  all
+}
+
+// Each kanji that can follow decimals, and how many digits it moves the point by.
+const scales: List<(Text, Int)> = [
+  ("百", 2),
+  ("千", 3),
+  ("万", 4),
+  ("十万", 5),
+  ("百万", 6),
+  ("千万", 7),
+  ("億", 8),
+  ("千億", 11),
+  ("兆", 12),
+  ("京", 16),
+  ("千京", 19),
+]
+
+// Writes the number as a count of each scale, so that 12500 becomes 1.25万 and 12.5千.
+pub fn scaled_spellings(whole: i128, decimals: Str) -> List<Text> {
+  var all = List<Text>()
+  for (scale, zeros) in scales {
+    digits = "{whole}".pad_start(zeros + 1, '0')
+    count = digits[..digits.size - zeros]
+    moved = digits[digits.size - zeros..]
+    fraction = if decimals.is_empty() { without_last_zeros(moved) } else { moved + decimals }
+
+    // Nobody counts more than nine tens.
+    if scale.starts_with("十") and count.size > 1 { continue }
+
+    all.push("{count.with_commas()}.{fraction}{scale}")
+    all.push("{wide_digits(count)}．{wide_digits(fraction)}{scale}")
+    all.push("{kanji_digits(count)}．{kanji_digits(fraction)}{scale}")
+
+    // The count of a unit is written in any way, and may follow larger units, as in 1兆2.5億.
+    if zeros % 4 == 0 {
+      unit = i128(Int(10).pow(zeros))
+      above = whole - whole % (unit * 10_000)
+      start = if above > 0 { by_groups(above, group => "{group}") } else { "" }
+      for spelling in decimal_spellings(whole / unit % 10_000, fraction) {
+        all.push("{start}{spelling}{scale}")
+      }
+    }
+  }
+
+  all
+}
+
+// One digit has to stay after the point.
+fn without_last_zeros(digits: Str) -> Text { digits.trim_end_chars("0").pad_end(1, '0') }
 
 // Writes the number with a word for "some" in place of the count before one of its places or units,
 // so that 1万3千 becomes 1万数千.
