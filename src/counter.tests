@@ -1,4 +1,4 @@
-import ./listener { hear }
+import ./listener { hear, hear_decimals }
 
 fn people() -> Counter {
   Counter("人", "にん", :plain, [
@@ -57,17 +57,92 @@ test "an irregular counter reads only what it lists" {
   expect things.readings(12).is_empty()
 }
 
+// A reading that suits the class, and that no listener could take for part of the number.
+fn two_kana(class: Sound) -> Text {
+  initial = if row_of(class) is some(row) { row.unmarked.first_chars(1) } else { "ま" }
+  "{initial}ら"
+}
+
+fn counter_of(class: Sound) -> Counter { Counter("某", two_kana(class), class) }
+
 test "with any class, each reading is kana and is heard as its number" (
   whole: Whole,
   class: Sound,
 ) {
-  initial = if row_of(class) is some(row) { row.unmarked.first_chars(1) } else { "ま" }
-  readings = Counter("某", "{initial}ら", class).readings(whole)
+  readings = counter_of(class).readings(whole)
   expect not readings.is_empty() and Set.of(readings).size == readings.size
   for reading in readings {
     (heard, rest) = hear(reading)
     expect kana.is_kana(reading) and heard == whole and rest.char_count() == 2
   }
+}
+
+test "with any class, each reading of a decimal is kana and is heard as that decimal" (
+  whole: Whole,
+  decimals: List<Digit>,
+  class: Sound,
+) {
+  readings = counter_of(class).decimal_readings(whole, decimals)
+  expect not readings.is_empty() and Set.of(readings).size == readings.size
+  for reading in readings {
+    (heard_whole, after_whole) = hear(reading)
+    (heard_decimals, rest) = hear_decimals(after_whole)
+    expect heard_whole == whole and heard_decimals == decimals.map(digit => Int(digit))
+    expect kana.is_kana(reading) and rest.char_count() == 2
+  }
+}
+
+// The ways that the number's last kana and the counter's two sound together, the usual one first.
+fn tails(readings: [Text]) -> List<Text> {
+  var all = List<Text>()
+  for reading in readings { all.push_unique(reading.last_bytes("んばら".size)) }
+  all
+}
+
+fn tails_after(last: Word, class: Sound) -> List<Text> {
+  tails(sound.join(last, two_kana(class), class).map(pair => pair.first + pair.second))
+}
+
+// The word that a number ends with. 300 ends with びゃく, but that meets a counter as ひゃく does.
+fn last_word(whole: Whole) -> Word {
+  if whole == 0 { return :zero }
+
+  digits = "{whole}"
+  zeros = digits.size - digits.trim_end_chars("0").size
+  ones: [Word; 10] = [:zero, :ichi, :ni, :san, :yon, :go, :roku, :nana, :hachi, :kyu]
+  match zeros {
+    0 => ones[Int(whole % 10)]
+    1 => :ju
+    2 => :hyaku
+    3 => :sen
+    4..=7 => :man
+    8..=11 => :oku
+    12..=15 => :cho
+    else => :kei
+  }
+}
+
+// sound.tests has a chart of how each class meets each of those words.
+test "a counter meets any number as it meets that number's last word alone" (
+  whole: Whole,
+  class: Sound,
+) {
+  // Few drawn numbers are round, so this moves one up a place at a time.
+  var round: i128 = max(whole, 1)
+  while Whole.of(round) is some(number) {
+    expect tails(counter_of(class).readings(number)) == tails_after(last_word(number), class)
+    round *= 10
+  }
+}
+
+test "a counter meets a decimal as it meets its last digit alone" (
+  whole: Whole,
+  decimals: List<Digit>,
+  last: Digit,
+  class: Sound,
+) {
+  expect tails(counter_of(class).decimal_readings(whole, decimals + [last]))
+    == tails_after(last_word(last), class)
 }
 
 fn fault_of(written: Str, reading: Str, class: Sound, exceptions: [Exception] = []) -> Fault? {

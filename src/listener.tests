@@ -61,3 +61,11 @@ pub fn hear(kana: Str) -> (i128, Text) {
     }
   }
 }
+
+// Returns the digits of the point that the kana begins with, if any, and the kana that's left.
+pub fn hear_decimals(kana: Str) -> (List<Int>, Text) {
+  var rest = kana.strip_prefix("てん") else return ([], kana)
+  var decimals = List<Int>()
+  while hear_word(edit rest, digits) is some(digit) { decimals.push(digit) }
+  (decimals, rest)
+}
