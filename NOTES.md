@@ -29,7 +29,7 @@
 - 点 is a decimal point between kanji numerals, unless the digits after it lead to 十, 百 or 千, as in 三点五百円. So is a full stop between a place or a unit and a kanji digit, as in 二十．五度.
 - 、 marks off thousands only between kanji digits, with exactly three after it. Between Arabic digits of either width, with exactly three after it, it makes both sides one unclear number. The half-width ､ counts as 、.
 - A digit that ends a counter or an ordinary word isn't part of a number. So with the counter m2, 50m2、300円 is two amounts.
-- Digits with `/`, `:` or `・` between them, or a comma that doesn't mark off thousands, are one unclear number. So are a 万 or 億 with no number before it, and the blank 〇〇.
+- Digits with `/`, `:` or `・` between them, or a comma that doesn't mark off thousands, are one unclear number. So are a 万 or 億 with no number before it, and a number that begins with a blank, as in 〇〇円, 〇万五千円 or 〇〇．〇%.
 - 何, 数 (or its old form 數) and 幾 begin an unclear number directly before 十, 百, 千 or a larger unit, and are plain text anywhere else. A number before them is reported separately, so 1万数千円 has two reports.
 - A sign or a range isn't part of an amount. -5度 keeps its minus, and in 2〜3人 the 2 is reported as having no counter.
 - A counter has to follow its number directly, with no space, and is matched exactly as it's written. ヶ月 and か月 are two counters.

@@ -1,5 +1,6 @@
 import ./src/scribe {
-  Comma, decimal_spellings, rough_spellings, scaled_spellings, spellings, with_typed_commas,
+  Comma, decimal_spellings, rough_spellings, scaled_spellings, spellings, with_blank,
+  with_typed_commas,
 }
 
 fn counters() -> List<Counter> {
@@ -250,6 +251,12 @@ fn expect_all_left(numeral: Str) {
 
 test "no part of any rough number is read" (whole: Whole) {
   for numeral in rough_spellings(whole) { expect_all_left(numeral) }
+}
+
+test "no part of a number that begins with a blank is read" (whole: Whole, is_decimal: Bool) {
+  for spelling in if is_decimal { decimal_spellings(whole, "5") } else { spellings(whole) } {
+    if with_blank(spelling) is some(numeral) { expect_all_left(numeral) }
+  }
 }
 
 test "a number is read whole or left whole, however its commas are typed" (

@@ -94,7 +94,7 @@ pub fn at_start(text: Str) -> Numeral? {
     size = text.size - rest.size
   }
 
-  Numeral { size, standard, is_vague: is_vague(last_kanji, standard) }
+  Numeral { size, standard, is_vague: is_vague(last_kanji, standard) or is_blank(text, standard) }
 }
 
 // Returns the standard spelling of a mark that has a numeral on both sides, or none if it only
@@ -143,12 +143,22 @@ fn kanji_digits(text: Str) -> Str {
   text[..size]
 }
 
-// 二三人 and 五六百円 may mean "two or three" and "five or six hundred", and 〇〇万円 is a blank.
+// 二三人 and 五六百円 may mean "two or three" and "five or six hundred".
 // 100、200円 may be one price or two, so it can't even be called too large.
 fn is_vague(last_kanji: [Digit], standard: Str) -> Bool {
   if standard.has(';') { return true }
 
-  is_pair = last_kanji is [low, high] and low > 0 and high == low + 1
-  is_blank = last_kanji.max() == 0 and standard.starts_with("0") and standard.size > 1
-  (is_pair or is_blank) and not standard.has('.')
+  last_kanji is [low, high] and low > 0 and high == low + 1 and not standard.has('.')
+}
+
+// Tells the blanks in 〇〇円, 〇万五千円 and 〇〇．〇% from the zeros in 〇円, 〇点五 and 〇〇七.
+fn is_blank(text: Str, standard: Str) -> Bool {
+  if not standard.starts_with("0") or first_symbol(text) is not some(:kanji(_)) { return false }
+
+  after = standard.trim_start_chars("0")
+  match after.get(0) {
+    some('1'..='9') => false
+    some('.') | none => standard.size - after.size > 1
+    else => true
+  }
 }

@@ -57,6 +57,15 @@ test "a rough number or a blank isn't guessed at" {
   expect found("{numeral}人") == "{numeral} unclear"
 }
 
+test "a blank is unclear whatever follows it, but a number can begin with 〇" {
+  numeral = each("〇〇万五千", "〇〇万5000", "〇万五千", "〇○億三万", "〇〇．〇", "〇〇点五万")
+  expect found("{numeral}円") == "{numeral} unclear"
+  expect found("〇円") == "〇 0"
+  expect found("〇〇七番") == "〇〇七 7"
+  expect found("〇点五万円") == "〇点五万 5000"
+  expect found("00分") == "00 0"
+}
+
 test "点 is a decimal point only between kanji, and before plain digits" {
   expect found("二十三点〇五度") == "二十三点〇五 23.05"
   expect found("三点一二秒") == "三点一二 3.12"

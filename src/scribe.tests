@@ -133,15 +133,28 @@ pub fn scaled_spellings(whole: i128, decimals: Str) -> List<Text> {
 // One digit has to stay after the point.
 fn without_last_zeros(digits: Str) -> Text { digits.trim_end_chars("0").pad_end(1, '0') }
 
+fn is_in_count(c: Char) -> Bool { "0123456789,〇一二三四五六七八九壱弐参伍".char_list().has(c) }
+
+// Puts the blank 〇〇 in place of a spelling's first count, so that 3万5千 becomes 〇〇万5千.
+// There's none unless a place, a unit or a point between kanji comes next.
+pub fn with_blank(spelling: Str) -> Text? {
+  var rest = spelling
+  while rest.char_list().first() is some(c) and is_in_count(c) { _ = rest.next_char() }
+  match rest.char_list()[..] {
+    ['十' | '百' | '千' | '拾' | '佰' | '阡' | '万' | '億' | '兆' | '京', ..] => "〇〇{rest}"
+    ['点' | '．' | '.', next, ..] if next is not '0'..='9' | '０'..='９' => "〇〇{rest}"
+    else => none
+  }
+}
+
 // Writes the number with a word for "some" in place of the count before one of its places or units,
 // so that 1万3千 becomes 1万数千.
 pub fn rough_spellings(whole: i128) -> List<Text> {
-  counts = "0123456789,〇一二三四五六七八九壱弐参伍".char_list()
   var all = List<Text>()
   for spelling in spellings(whole) {
     var before = "", count = ""
     for c in spelling.chars {
-      if counts.has(c) {
+      if is_in_count(c) {
         count.push_char(c)
         continue
       }
