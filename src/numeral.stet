@@ -109,6 +109,7 @@ fn separator(previous: Symbol?, mark: Char, rest: Str) -> Str? {
     (:kanji(_) | :scale(_), '点' | '.' | '．', :kanji(_)) if not has_place_after_digits(rest) => "."
     // A fraction, a ratio or a time. ・ may be a decimal point, or come between items of a list.
     (:arabic(_), '/' | '\u{ff0f}' | ':' | '：', :arabic(_)) => "?"
+    (:kanji(_), '/' | '\u{ff0f}' | ':' | '：', :kanji(_)) => "?"
     (_, '・' | '･', :arabic(_) | :kanji(_)) => "?"
     else => none
   }

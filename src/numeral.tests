@@ -47,6 +47,12 @@ test "what can't be read is still one numeral, so that no part of it is read alo
   expect found("{numeral}人") == "{numeral} unclear"
 }
 
+test "a fraction or a time is one numeral, in digits of any script" {
+  (before, after) = each(("1", "2"), ("１０", "３０"), ("一", "四"), ("一〇", "三〇"))
+  numeral = before + each("/", "\u{ff0f}", ":", "：", "・", "･") + after
+  expect found("{numeral}分") == "{numeral} unclear"
+}
+
 test "a 、 between a digit and three more is in one numeral, in any width" {
   numeral = each("100", "１００") + each("、", "､") + each("200", "２００", "2０0")
   expect found("{numeral}円") == "{numeral} unclear"
