@@ -275,6 +275,10 @@ test "a number is read whole or left whole, however its commas are typed" (
   }
 }
 
+// 兆 and 京 aren't numerals by themselves.
+const numerals =
+  "0123456789０１２３４５６７８９〇零一壱二弐三参四五伍六七八九十拾廿卅百佰千阡仟万萬億".char_list()
+
 fn expect_nothing_lost(text: Str) {
   var seen = ""
   for piece in Reader(counters(), ordinary_words: ["万一", "は三"]).read(text).pieces {
@@ -289,7 +293,13 @@ fn expect_nothing_lost(text: Str) {
   }
 
   expect seen == text
-  expect Reader([]).read(text).text() == text
+
+  // With no counters and no ordinary words, nothing is read and every numeral is reported.
+  bare_reading = Reader([]).read(text)
+  expect bare_reading.text() == text
+  for piece in bare_reading.pieces {
+    if piece is :plain(plain) { expect not plain.char_list().any(c => numerals.has(c)) }
+  }
 }
 
 // Random text has few amounts, so this makes text from the characters that matter.

@@ -1,0 +1,174 @@
+// Builds running text out of parts whose meaning is known, and expects the reader to find just
+// those parts. Nothing comes between one part and the next.
+
+import josushi { Amount, Counter, Digit, Number, Piece, Reader, Reason, Unread, Whole }
+import /src/scribe { decimal_spellings, scaled_spellings, spellings }
+
+// Chooses one item of a list.
+type Pick = u8
+type Decimals = List<Digit> where it.size <= 3
+
+data Numeral { whole: Whole, decimals: Decimals, spelling: Pick }
+
+type Part =
+  | counted(Numeral, Pick)
+  | with_unknown_counter(Numeral, Pick)
+  | with_no_counter(Numeral, Pick)
+  | unclear(Pick, Pick)
+  | too_large(Pick, Pick)
+  | ordinary_word(Pick)
+  | prose(Pick)
+
+type Parts = List<Part> where it.size <= 12
+
+fn counters() -> List<Counter> {
+  [
+    Counter("本", "ほん", :h_to_b),
+    Counter("分", "ふん", :h_to_p),
+    Counter("人", "にん", :plain, [:whole(2, ["ふたり"]), :ending(4, ["よにん"])]),
+    Counter("日", "にち", :plain, [:whole(3, ["みっか"])]),
+    Counter("時", "じ", :plain),
+    Counter("時間", "じかん", :plain),
+    Counter("トン", "トン", :t),
+    Counter("m", "メートル", :plain),
+    Counter("m2", "へいべい", :plain),
+    Counter.irregular("つ", [:whole(1, ["ひとつ"])]),
+  ]
+}
+
+// These begin or end with a numeral, begin with a counter, or look just like an amount.
+const ordinary_words = ["統一", "持参", "一緒", "万全", "三日月", "十分", "本部"]
+const unknown_counters = ["頭", "キロ", "%", "mg", "トンネル", "本部"]
+const breaks = ["。", "は", "の", " ", "〜", "\n", "😀"]
+const prose = ["猫が", "東京", "兆し", "何本", "本", "、", ",", "．", "・", "点", "○", "です。"]
+
+const unclear_numerals = [
+  "1/2", "10:30", "二三", "五六百", "12、000", "1,2", "〇〇万", "1万20000", "数千万",
+]
+
+const too_large_numerals = ["100000000000000000000", "10000京", "一二三四五．六京"]
+
+fn pick<T: Copy>(items: [T], choice: Pick) -> T { items[Int(choice) % items.size] }
+
+fn Numeral.written(self) -> Text {
+  digits = @decimals.map(digit => "{digit}").join("")
+  usual = if digits.is_empty() { spellings(@whole) } else { decimal_spellings(@whole, digits) }
+  pick(usual + usual + scaled_spellings(@whole, digits), @spelling)
+}
+
+// A text, and the pieces that it's meant as.
+data Draft { text: Text = "", pieces: List<Piece> = [] }
+
+fn Draft.add_plain(edit self, plain: Str) {
+  @text.add(plain)
+  if edit @pieces.last() is some(:plain(before)) {
+    before.add(plain)
+  } else {
+    @pieces.push(:plain(plain))
+  }
+}
+
+fn Draft.add_unread(edit self, numeral: Str, take reason: Reason, after: Str) {
+  @pieces.push(:unread(Unread { start: @text.size, written: numeral, reason }))
+  @text.add(numeral)
+  @add_plain(after)
+}
+
+fn Draft.add_counted(edit self, numeral: Numeral, counter: Counter) {
+  written = numeral.written() + counter.written
+  readings = counter.decimal_readings(numeral.whole, numeral.decimals)
+  if ordinary_words.has(written) {
+    @add_plain(written)
+  } else if readings.is_empty() {
+    @add_unread(numeral.written(), :no_reading(counter.written), counter.written)
+  } else {
+    @pieces.push(:amount(Amount {
+      start: @text.size,
+      written,
+      number: Number { whole: numeral.whole, decimals: numeral.decimals },
+      counter: counter.written,
+      kana: readings[0],
+      alternatives: copy readings[1..],
+    }))
+
+    @text.add(written)
+  }
+
+  // Otherwise a 2 that came next would make it m2.
+  if counter.written == "m" { @add_plain("の") }
+}
+
+fn Draft.add(edit self, part: Part) {
+  match part {
+    :counted(numeral, counter) => @add_counted(numeral, pick(counters(), counter))
+    :with_unknown_counter(numeral, choice) => {
+      word = pick(unknown_counters, choice)
+      @add_unread(numeral.written(), :unknown_counter(word), word)
+    }
+    :with_no_counter(numeral, after) =>
+      @add_unread(numeral.written(), :no_counter, pick(breaks, after))
+    :unclear(numeral, counter) => @add_unread(
+      pick(unclear_numerals, numeral),
+      :unclear_number,
+      pick(["本", "時間", "つ"], counter),
+    )
+    :too_large(numeral, counter) => @add_unread(
+      pick(too_large_numerals, numeral),
+      :number_too_large,
+      pick(["本", "時間", "つ"], counter),
+    )
+    :ordinary_word(word) => @add_plain(pick(ordinary_words, word))
+    :prose(words) => @add_plain(pick(prose, words))
+  }
+}
+
+// A guess at a counter may run on into the next word, so this cuts it back to the one that was
+// meant.
+fn with_short_guess(piece: Piece) -> Piece {
+  if piece is :unread(unread) and unread.reason is :unknown_counter(guess) {
+    if unknown_counters.first_where(word => guess.starts_with(word)) is some(word) {
+      return :unread(Unread { ..unread, reason: :unknown_counter(word) })
+    }
+  }
+
+  piece
+}
+
+fn expect_found(parts: [Part]) {
+  var draft = Draft {}
+  for part in parts { draft.add(part) }
+  reading = Reader(counters(), ordinary_words).read(draft.text)
+  expect reading.pieces.map(with_short_guess) == draft.pieces
+}
+
+test "running text is read as the parts that it was made of" (parts: Parts) { expect_found(parts) }
+
+// Each choice of each kind, with the numbers that exceptions and ordinary words are about.
+fn small_parts() -> List<Part> {
+  var parts = List<Part>()
+  in_kanji: Pick = 6
+  for choice in u8(0)..12 {
+    for (whole, spelling) in [(2, 0), (3, in_kanji), (10, in_kanji)] {
+      parts.push(:counted(Numeral { whole, decimals: [], spelling }, choice))
+    }
+
+    numeral = Numeral { whole: 1200, decimals: [], spelling: choice }
+    parts.append([
+      :with_unknown_counter(numeral, choice),
+      :with_no_counter(numeral, choice),
+      :unclear(choice, choice),
+      :too_large(choice, choice),
+      :ordinary_word(choice),
+      :prose(choice),
+    ])
+  }
+
+  parts
+}
+
+test "any two small parts are told apart when they're side by side" {
+  parts = small_parts()
+  for first in parts {
+    for second in parts { expect_found([first, second]) }
+  }
+}
