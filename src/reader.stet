@@ -11,19 +11,49 @@ pub type Reader {
   ordinary_words: Set<Text> = Set(),
   longest_word: Size = 0,
 }
-  claim every word, counter in @counters { counter.written == word }
+  claim every word, counter in @counters {
+    counter.written == word and word.size <= @longest_counter
+  }
+  claim every word in @ordinary_words { word.size <= @longest_word }
 
 // `ordinary_words` are words that only look like an amount or a counter, such as 統一, 三日月 and
 // 本部. Fails if two counters are written alike, or one would be taken for part of its number.
 pub fn Reader.new(counters: [Counter], ordinary_words: [Str] = []) -> Reader fails InvalidCounter {
+  // The reader knows just the counters and the words that it was given.
+  claim if succeeds {
+    every counter in counters {
+      identical(result.counters.get(counter.written), some(counter))
+    }
+  }
+
+  claim if succeeds {
+    every word, _ in result.counters { counters.any(counter => counter.written == word) }
+  }
+
+  claim if succeeds {
+    every word: Text { result.ordinary_words.has(word) == ordinary_words.has(word) }
+  }
+
+  claim fails == any at in 0..counters.size { clashes(counters, at) }
+
   var reader = Reader {}
-  for counter in counters {
+  for at, counter in counters {
+    invariant every word, _ in reader.counters {
+      any before in 0..at { counters[before].written == word }
+    }
+
+    invariant every before in 0..at { not clashes(counters, before) }
+    invariant every before in 0..at {
+      identical(reader.counters.get(counters[before].written), some(counters[before]))
+    }
+
     written = counter.written
+    prove clashes(counters, at) == (reader.counters.has(written) or begins_with_numeral(written))
     if reader.counters.has(written) {
       fail InvalidCounter { counter: written, fault: :repeated_counter }
     }
 
-    if written.char_list().first() is some(first) and numeral.is_numeral(first) {
+    if begins_with_numeral(written) {
       fail InvalidCounter { counter: written, fault: :begins_with_numeral }
     }
 
@@ -37,6 +67,17 @@ pub fn Reader.new(counters: [Counter], ordinary_words: [Str] = []) -> Reader fai
   }
 
   reader
+}
+
+spec fn clashes(counters: [Counter], at: Int) -> Bool {
+  require 0 <= at < counters.size
+
+  word = counters[at].written
+  begins_with_numeral(word) or any before in 0..at { counters[before].written == word }
+}
+
+fn begins_with_numeral(word: Str) -> Bool {
+  word.char_list().first() is some(first) and numeral.is_numeral(first)
 }
 
 // Splits a text into amounts, numbers that couldn't be read, and the plain text between them.

@@ -66,9 +66,13 @@ pub fn Reading.text(self) -> Text {
 }
 
 pub fn Reading.amounts(self) -> List<Amount> {
+  claim every amount: Amount { result.has(amount) == @pieces.has(:amount(amount)) }
+
   @pieces.filter_map(piece => if piece is :amount(amount) { amount } else { none })
 }
 
 pub fn Reading.unread(self) -> List<Unread> {
+  claim every unread: Unread { result.has(unread) == @pieces.has(:unread(unread)) }
+
   @pieces.filter_map(piece => if piece is :unread(unread) { unread } else { none })
 }
