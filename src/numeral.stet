@@ -3,6 +3,7 @@
 // A numeral takes in all that may belong to it, even if it then can't be read. Stopping early would
 // leave its tail to be read as a number of its own, as with the 2個 of 1/2個.
 
+import ./meaning
 import ./number { Digit, Number }
 import ./value { Flaw }
 
@@ -39,7 +40,11 @@ table symbol_of(c: Char) -> Symbol? {
 // A circle is often typed for 〇, as in 二○二七年.
 fn is_circle(c: Char) -> Bool { c is '○' | '◯' }
 
-pub fn is_numeral(c: Char) -> Bool { symbol_of(c) is not none }
+pub fn is_numeral(c: Char) -> Bool {
+  claim result == meaning.is_numeral(Int(c))
+
+  symbol_of(c) is not none
+}
 
 fn first_symbol(text: Str) -> Symbol? {
   var rest = text
@@ -56,6 +61,8 @@ pub fn Numeral.value(self) -> Number {
 // 兆 and 京 don't begin a numeral, since they end words such as 東京. A word for "some" does in
 // 何百 or 数千万, where the rest alone would be read as an exact number.
 pub fn begins(text: Str) -> Bool {
+  claim if meaning.has_numeral_at(text, 0) { result }
+
   var rest = text
   first = rest.next_char() else return false
   if first is '何' | '数' | '數' | '幾' { return first_symbol(rest) is some(:scale(_)) }

@@ -1,6 +1,9 @@
 // Finds the amounts in a text, and reads them.
 
+part lemmas/reader
+
 import ./counter { Counter, InvalidCounter }
+import ./meaning
 import ./numeral { Numeral }
 import ./reading { Amount, Piece, Reading, Reason, Unread }
 import ./script
@@ -87,6 +90,10 @@ pub fn Reader.read(self, text: Str) -> Reading {
     if piece is :amount(amount) { @stands_by(amount) }
   }
 
+  claim every piece in result.pieces {
+    if piece is :plain(plain) { @hides_no_numeral(plain, plain.size) }
+  }
+
   claim terminates
   claim never panics
 
@@ -119,11 +126,27 @@ spec fn Reader.stands_by(self, amount: Amount) -> Bool {
       == counter.decimal_readings(amount.number.whole, amount.number.decimals)
 }
 
+// Each numeral before this byte is in one of the user's ordinary words.
+spec fn Reader.hides_no_numeral(self, text: [u8], end: Int) -> Bool {
+  require 0 <= end <= text.size
+
+  every at in 0..end {
+    if meaning.has_numeral_at(text, at) { @is_in_ordinary_word(text[..end], at) }
+  }
+}
+
+spec fn Reader.is_in_ordinary_word(self, text: [u8], at: Int) -> Bool {
+  any word in @ordinary_words {
+    any start in 0..=at { appears_at(text, word, start) and at < start + word.size }
+  }
+}
+
 fn Reader.first_piece(self, text: Str, start: Size) -> Piece {
   require not text.is_empty()
 
   claim text.starts_with(result.written()) and not result.written().is_empty()
   claim if result is :amount(amount) { @stands_by(amount) }
+  claim if result is :plain(plain) { @hides_no_numeral(plain, plain.size) }
 
   plain = @plain_start(text)
   if not plain.is_empty() { return :plain(plain) }
@@ -136,9 +159,14 @@ fn Reader.first_piece(self, text: Str, start: Size) -> Piece {
 
 // Returns the text up to its first numeral that isn't in an ordinary word.
 fn Reader.plain_start(self, text: Str) -> Str {
+  claim @hides_no_numeral(result, result.size)
+
   var rest = text
   loop {
+    invariant @hides_no_numeral(text, text.size - rest.size)
+
     if @ordinary_word_at(rest) is some(word) {
+      proof word_hides_no_numeral(self, text, text.size - rest.size, word)
       rest = rest[word.size..]
     } else if numeral.begins(rest) or rest.next_char() is none {
       return text[..text.size - rest.size]
@@ -150,6 +178,10 @@ fn Reader.plain_start(self, text: Str) -> Str {
 // still. So the word 十分 doesn't hide the amount 十分間, and 八百 doesn't leave the 二人 of
 // 八百二人.
 fn Reader.ordinary_word_at(self, text: Str) -> Str? {
+  claim if result is some(word) {
+    text.starts_with(word) and not word.is_empty() and @ordinary_words.has(word)
+  }
+
   for size in reverse 1..=min(@longest_word, text.size) {
     word = text.slice(0, size) else continue
     if not @ordinary_words.has(word) { continue }
