@@ -51,6 +51,7 @@ pub type Counter {
   wholes: Map<Whole, List<Text>> = Map(),
   endings: Map<Word, List<Text>> = Map(),
 }
+  claim not @written.is_empty()
 
 // Makes a counter from how it's written, how it sounds by itself, and its sound class.
 pub fn Counter.new(

@@ -94,14 +94,25 @@ pub fn Reader.read(self, text: Str) -> Reading {
     if piece is :plain(plain) { @hides_no_numeral(plain, plain.size) }
   }
 
+  claim every at, piece in result.pieces {
+    @is_in_place(piece, text, written_text(result.pieces[..at]).size)
+  }
+
   claim terminates
   claim never panics
 
   var pieces = List<Piece>(), rest = text
   while not rest.is_empty() {
     decreases rest.size
+    invariant written_text(pieces).size == text.size - rest.size
+    invariant every at, piece in pieces {
+      @is_in_place(piece, text, written_text(pieces[..at]).size)
+    }
 
     piece = @first_piece(rest, text.size - rest.size)
+    prove text[text.size - rest.size..] == rest
+    prove @is_in_place(piece, text, written_text(pieces).size)
+    prove every at in 0..=pieces.size { (pieces + [piece])[..at] == pieces[..at] }
     rest = rest[piece.written().size..]
     pieces.push(piece)
   }
@@ -126,6 +137,57 @@ spec fn Reader.stands_by(self, amount: Amount) -> Bool {
       == counter.decimal_readings(amount.number.whole, amount.number.decimals)
 }
 
+// The piece has the right start, and agrees with the text that follows its numeral.
+spec fn Reader.is_in_place(self, piece: Piece, text: Str, start: Int) -> Bool {
+  opaque
+
+  text.is_boundary(start) and @fits_start(piece, text[start..], start)
+}
+
+spec fn Reader.fits_start(self, piece: Piece, text: Str, start: Int) -> Bool {
+  match piece {
+    :plain(_) => true
+    :amount(amount) => {
+      size = amount.written.size - amount.counter.size
+      amount.start == start
+        and size > 0
+        and text.is_boundary(size)
+        and @is_longest_counter(amount.counter, text[size..])
+    }
+    :unread(unread) => {
+      size = unread.written.size
+      unread.start == start and text.is_boundary(size) and @explains(unread.reason, text[size..])
+    }
+  }
+}
+
+// A counter is called missing or unknown exactly when none of the user's follows the numeral.
+spec fn Reader.explains(self, reason: Reason, after: Str) -> Bool {
+  match reason {
+    :unknown_counter(_) | :no_counter => not any word, _ in @counters {
+      @can_be_counter(word, after)
+    }
+    :no_reading(word) => @is_longest_counter(word, after)
+    :unclear_number | :number_too_large => any word, _ in @counters { @can_be_counter(word, after) }
+  }
+}
+
+spec fn Reader.is_longest_counter(self, word: Text, text: Str) -> Bool {
+  @counters.has(word) and @can_be_counter(word, text) and every other, _ in @counters {
+    if @can_be_counter(other, text) { other.size <= word.size }
+  }
+}
+
+// The text begins with the word, and that isn't just the start of a longer one.
+spec fn Reader.can_be_counter(self, word: Str, text: Str) -> Bool {
+  text.starts_with(word)
+    and text.is_boundary(word.size)
+    and not script.splits_word(word, text[word.size..])
+    and every longer in @ordinary_words {
+      if text.starts_with(longer) and text.is_boundary(longer.size) { longer.size <= word.size }
+    }
+}
+
 // Each numeral before this byte is in one of the user's ordinary words.
 spec fn Reader.hides_no_numeral(self, text: [u8], end: Int) -> Bool {
   require 0 <= end <= text.size
@@ -147,6 +209,7 @@ fn Reader.first_piece(self, text: Str, start: Size) -> Piece {
   claim text.starts_with(result.written()) and not result.written().is_empty()
   claim if result is :amount(amount) { @stands_by(amount) }
   claim if result is :plain(plain) { @hides_no_numeral(plain, plain.size) }
+  claim @fits_start(result, text, start)
 
   plain = @plain_start(text)
   if not plain.is_empty() { return :plain(plain) }
@@ -207,6 +270,12 @@ fn Reader.amount(self, text: Str, start: Size, found: Numeral) -> Amount {
   }
 
   claim if succeeds { result.start == start and @stands_by(result) }
+  claim if succeeds {
+    result.written.size == found.size + result.counter.size
+      and @is_longest_counter(result.counter, text[found.size..])
+  }
+
+  claim if fails reason { @explains(reason, text[found.size..]) }
 
   after = text[found.size..]
   counter = @counter_at(after)
@@ -237,7 +306,22 @@ fn Reader.counter_at(self, text: Str) -> read Counter? {
     text.starts_with(counter.written) and identical(@counters.get(counter.written), some(counter))
   }
 
+  claim match result {
+    some(counter) => @is_longest_counter(counter.written, text)
+    none => not any word, _ in @counters { @can_be_counter(word, text) }
+  }
+
   for size in reverse 1..=min(max(@longest_counter, @longest_word), text.size) {
+    invariant every word, _ in @counters {
+      if @can_be_counter(word, text) { word.size <= size }
+    }
+
+    invariant every word in @ordinary_words {
+      if text.starts_with(word) and text.is_boundary(word.size) and word.size > 0 {
+        word.size <= size
+      }
+    }
+
     word = text.slice(0, size) else continue
     if @counters.get(word) is some(counter) and not script.splits_word(word, text[size..]) {
       return counter
