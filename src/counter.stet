@@ -44,6 +44,7 @@ InvalidCounter is Shown {
 }
 
 type Regular { kana: Text, sound: Sound }
+  claim kana.has_only_kana(@kana)
 
 pub type Counter {
   pub readonly written: Text,
@@ -52,6 +53,12 @@ pub type Counter {
   endings: Map<Word, List<Text>> = Map(),
 }
   claim not @written.is_empty()
+  claim every _, readings in @wholes { readings.size > 0 and are_kana(readings) }
+  claim every _, readings in @endings { readings.size > 0 and are_kana(readings) }
+
+pub spec fn are_kana(readings: [Text]) -> Bool {
+  every reading in readings { reading.size > 0 and kana.has_only_kana(reading) }
+}
 
 // Makes a counter from how it's written, how it sounds by itself, and its sound class.
 pub fn Counter.new(
@@ -109,6 +116,8 @@ spec fn lists_only(counter: Counter, exceptions: [Exception]) -> Bool {
 }
 
 fn check_readings(written: Str, readings: [Text]) {
+  claim succeeds == (readings.size > 0 and are_kana(readings))
+
   if readings.is_empty() { refuse(written, :no_readings) }
   for reading in readings {
     if not kana.is_kana(reading) { refuse(written, :not_kana(reading)) }
@@ -123,6 +132,7 @@ fn refuse(written: Str, take fault: Fault) -> never {
 // none if the counter is irregular and has no exception for the number.
 pub fn Counter.readings(self, whole: Whole) -> List<Text> {
   claim if @wholes.get(whole) is some(listed) { result == listed }
+  claim are_kana(result)
 
   if @wholes.get(whole) is some(listed) { return listed }
   phrase.say_whole(whole).flat_map(way => with_ending(way, @endings, @regular))
@@ -131,16 +141,22 @@ pub fn Counter.readings(self, whole: Whole) -> List<Text> {
 // The same for a number with digits after its point. No exception applies, since 1.4日 has no
 // よっか in it.
 pub fn Counter.decimal_readings(self, whole: Whole, decimals: [Digit]) -> List<Text> {
+  claim are_kana(result)
+
   if decimals.is_empty() { return @readings(whole) }
   phrase.say_decimal(whole, decimals).flat_map(way => by_class(way, @regular))
 }
 
 fn with_ending(way: Phrase, endings: Map<Word, List<Text>>, regular: Regular?) -> List<Text> {
+  claim if every _, readings in endings { are_kana(readings) } { are_kana(result) }
+
   listed = endings.get(way.last) else return by_class(way, regular)
   listed.map(reading => way.lead + reading)
 }
 
 fn by_class(way: Phrase, regular: Regular?) -> List<Text> {
+  claim are_kana(result)
+
   word = regular else return []
   sound.join(way.last, word.kana, word.sound).map(pair => way.lead + pair.first + pair.second)
 }

@@ -2,7 +2,23 @@
 
 // Hiragana, katakana or both, and at least one of them.
 pub fn is_kana(text: Str) -> Bool {
+  claim result == (text.size > 0 and has_only_kana(text))
+
   not text.is_empty() and text.char_list().all(c => is_hiragana(c) or is_katakana(c))
+}
+
+// The letters of Unicode's two kana blocks, and the mark for a long vowel.
+pub spec fn has_only_kana(text: [u8]) -> Bool {
+  is_utf8(text) and every c in utf8_chars(text) { c is 0x3041..=0x3096 | 0x30a1..=0x30fa | 0x30fc }
+}
+
+pub proof fn joins(first: [u8], second: [u8]) {
+  require has_only_kana(first), has_only_kana(second)
+
+  about has_only_kana(first + second)
+  claim has_only_kana(first + second)
+
+  utf8_chars_join(first, second)
 }
 
 pub fn is_hiragana(c: Char) -> Bool { c is 'ぁ'..='ゖ' }
@@ -24,18 +40,42 @@ pub fn Row.begins(self, kana: Str) -> Bool {
 }
 
 // ほん becomes ぼん. A word that has no such form stays as it is.
-pub fn voiced(kana: Str) -> Text { remarked(kana, row => row.voiced) }
+pub fn voiced(kana: Str) -> Text {
+  claim if has_only_kana(kana) { has_only_kana(result) }
+
+  proof chart_is_kana()
+  remarked(kana, row => row.voiced)
+}
 
 // ほん becomes ぽん. A word that has no such form, such as こ, stays as it is.
-pub fn with_p(kana: Str) -> Text { remarked(kana, row => row.with_p) }
+pub fn with_p(kana: Str) -> Text {
+  claim if has_only_kana(kana) { has_only_kana(result) }
+
+  proof chart_is_kana()
+  remarked(kana, row => row.with_p)
+}
 
 fn remarked(kana: Str, marked: fn(Row) -> Str) -> Text {
+  claim if has_only_kana(kana) and every row: Row { has_only_kana(marked(row)) } {
+    has_only_kana(result)
+  }
+
   var rest = kana
   initial = rest.next_char() else return ""
+  prove if has_only_kana(kana) { has_only_kana(rest) }
   for row in Row.all {
     column = row.unmarked.char_list().find(initial) else continue
-    if marked(row).char_list().get(column) is some(changed) { return "{changed}{rest}" }
+    if marked(row).char_list().get(column) is some(changed) {
+      prove utf8_chars(marked(row))[column] == Int(changed)
+      proof utf8_one(Int(changed))
+      proof utf8_chars_join(utf8_of(Int(changed)), rest)
+      return "{changed}{rest}"
+    }
   }
 
   kana
+}
+
+proof fn chart_is_kana() {
+  claim every row: Row { has_only_kana(row.voiced) and has_only_kana(row.with_p) }
 }

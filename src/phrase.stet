@@ -1,12 +1,19 @@
 // Says a number, group by group.
 
+import ./kana { has_only_kana }
 import ./number { Digit, GroupValue, Place, Unit, Whole }
 import ./sound { Sound, Word }
 
 // One way to say a number. Its last word is kept apart, since what follows may change it.
-pub data Phrase { lead: Text = "", last: Word }
+pub type Phrase { pub readonly lead: Text = "", pub readonly last: Word }
+  claim has_only_kana(@lead)
 
-pub fn Phrase.kana(self) -> Text { @lead + @last.kana }
+pub fn Phrase.kana(self) -> Text {
+  claim has_only_kana(result)
+
+  proof sound.is_kana(@last)
+  @lead + @last.kana
+}
 
 const digit_words: [Word; 10] = [:zero, :ichi, :ni, :san, :yon, :go, :roku, :nana, :hachi, :kyu]
 
@@ -37,9 +44,16 @@ pub fn say_decimal(whole: Whole, decimals: [Digit]) -> List<Phrase> {
   var before = say_whole(whole)
   if whole == 0 { before.reverse() }  // 0 is usually ぜろ, but 0.5 is usually れいてんご.
 
-  words = decimals.map(digit => digit_words[digit])
-  last = words.size - 1
-  after = Phrase { lead: words[..last].map(word => word.kana).join(""), last: words[last] }
+  last = decimals.size - 1
+  var lead = ""
+  for digit in decimals[..last] {
+    invariant has_only_kana(lead)
+
+    proof sound.is_kana(digit_words[digit])
+    lead.add(digit_words[digit].kana)
+  }
+
+  after = Phrase { lead, last: digit_words[decimals[last]] }
   continued(joined(before, :point, :t), [after])
 }
 

@@ -2,7 +2,7 @@
 
 part lemmas/reader
 
-import ./counter { Counter, InvalidCounter }
+import ./counter { Counter, InvalidCounter, are_kana }
 import ./meaning
 import ./numeral { Numeral }
 import ./reading { Amount, Piece, Reading, Reason, Unread }
@@ -88,6 +88,10 @@ pub fn Reader.read(self, text: Str) -> Reading {
   claim written_text(result.pieces) == text.bytes
   claim every piece in result.pieces {
     if piece is :amount(amount) { @stands_by(amount) }
+  }
+
+  claim every piece in result.pieces {
+    if piece is :amount(amount) { are_kana([amount.kana] + amount.alternatives) }
   }
 
   claim every piece in result.pieces {

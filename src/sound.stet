@@ -28,6 +28,10 @@ pub table Word | kana: Str | clipped: Str {
   point        | "てん"    | ""
 }
 
+pub proof fn is_kana(word: Word) {
+  claim word.kana.size > 0 and kana.has_only_kana(word.kana) and kana.has_only_kana(word.clipped)
+}
+
 // A counter's sound class.
 pub type Sound =
   | plain   // 枚: nothing changes.
@@ -121,6 +125,14 @@ pub data Joined { first: Text, second: Text }
 
 // The accepted ways to say a number's last word and then `next`, the usual one first.
 pub fn join(last: Word, next: Str, sound: Sound) -> List<Joined> {
+  claim not result.is_empty()
+  claim if kana.has_only_kana(next) {
+    every way in result {
+      way.first.size > 0 and kana.has_only_kana(way.first) and kana.has_only_kana(way.second)
+    }
+  }
+
+  proof is_kana(last)
   var ways = List<Joined>()
   for joint in joints(last, sound) {
     match joint {
