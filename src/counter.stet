@@ -67,7 +67,10 @@ pub fn Counter.new(
   sound: Sound,
   exceptions: [Exception] = [],
 ) -> Counter fails InvalidCounter {
-  claim if succeeds { lists_only(result, exceptions) }
+  claim if succeeds { is_made_of(result, written, exceptions) }
+  claim if succeeds {
+    result.regular is some(word) and word.kana == reading and word.sound == sound
+  }
 
   check_readings(written, [reading])
   if row_of(sound) is some(row) and not row.begins(reading) { refuse(written, :wrong_sound_class) }
@@ -76,13 +79,17 @@ pub fn Counter.new(
 
 // Makes a counter, such as つ, that has no reading for a number that its exceptions leave out.
 pub fn Counter.irregular(written: Str, exceptions: [Exception]) -> Counter fails InvalidCounter {
-  claim if succeeds { lists_only(result, exceptions) }
+  claim if succeeds {
+    is_made_of(result, written, exceptions) and result.regular is none
+  }
 
   build(written, none, exceptions)
 }
 
 fn build(written: Str, take regular: Regular?, exceptions: [Exception]) -> Counter {
-  claim if succeeds { lists_only(result, exceptions) }
+  claim if succeeds {
+    is_made_of(result, written, exceptions) and identical(result.regular, regular)
+  }
 
   if written.is_empty() { refuse(written, :empty_word) }
 
@@ -104,6 +111,20 @@ fn build(written: Str, take regular: Regular?, exceptions: [Exception]) -> Count
   }
 
   counter
+}
+
+spec fn is_made_of(counter: Counter, written: Str, exceptions: [Exception]) -> Bool {
+  counter.written == written and lists_only(counter, exceptions) and lists_all(counter, exceptions)
+}
+
+// No exception is dropped, or replaced by a later one.
+spec fn lists_all(counter: Counter, exceptions: [Exception]) -> Bool {
+  every exception in exceptions {
+    match exception {
+      :whole(whole, readings) => counter.wholes.get(whole) == readings
+      :ending(ending, readings) => counter.endings.get(phrase.word_for(ending)) == readings
+    }
+  }
 }
 
 // Each of the counter's whole-number readings was given for that very number.
@@ -128,11 +149,15 @@ fn refuse(written: Str, take fault: Fault) -> never {
   fail InvalidCounter { counter: written, fault }
 }
 
+// Whether the counter was made with a sound class, and not by `irregular`.
+pub spec fn Counter.has_class(self) -> Bool { @regular is not none }
+
 // Returns every accepted reading of a number with this counter, the usual one first. There are
 // none if the counter is irregular and has no exception for the number.
 pub fn Counter.readings(self, whole: Whole) -> List<Text> {
   claim if @wholes.get(whole) is some(listed) { result == listed }
   claim are_kana(result)
+  claim if @has_class() { not result.is_empty() }
 
   if @wholes.get(whole) is some(listed) { return listed }
   phrase.say_whole(whole).flat_map(way => with_ending(way, @endings, @regular))
@@ -142,6 +167,7 @@ pub fn Counter.readings(self, whole: Whole) -> List<Text> {
 // よっか in it.
 pub fn Counter.decimal_readings(self, whole: Whole, decimals: [Digit]) -> List<Text> {
   claim are_kana(result)
+  claim if @has_class() { not result.is_empty() }
 
   if decimals.is_empty() { return @readings(whole) }
   phrase.say_decimal(whole, decimals).flat_map(way => by_class(way, @regular))
@@ -149,6 +175,9 @@ pub fn Counter.decimal_readings(self, whole: Whole, decimals: [Digit]) -> List<T
 
 fn with_ending(way: Phrase, endings: Map<Word, List<Text>>, regular: Regular?) -> List<Text> {
   claim if every _, readings in endings { are_kana(readings) } { are_kana(result) }
+  claim if regular is not none and every _, readings in endings { readings.size > 0 } {
+    result.size > 0
+  }
 
   listed = endings.get(way.last) else return by_class(way, regular)
   listed.map(reading => way.lead + reading)
@@ -156,6 +185,7 @@ fn with_ending(way: Phrase, endings: Map<Word, List<Text>>, regular: Regular?) -
 
 fn by_class(way: Phrase, regular: Regular?) -> List<Text> {
   claim are_kana(result)
+  claim if regular is not none { result.size > 0 }
 
   word = regular else return []
   sound.join(way.last, word.kana, word.sound).map(pair => way.lead + pair.first + pair.second)

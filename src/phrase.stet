@@ -26,6 +26,8 @@ pub fn word_for(small: Int) -> Word {
 
 // The accepted ways to say a whole number, the usual one first.
 pub fn say_whole(whole: Whole) -> List<Phrase> {
+  claim result.size > 0
+
   if whole == 0 { return [Phrase { last: :zero }, Phrase { last: :rei }] }
 
   var ways = List<Phrase>()
@@ -40,6 +42,8 @@ pub fn say_whole(whole: Whole) -> List<Phrase> {
 // The accepted ways to say a number with a decimal point. The digits after it are said one by one.
 pub fn say_decimal(whole: Whole, decimals: [Digit]) -> List<Phrase> {
   require not decimals.is_empty()
+
+  claim result.size > 0
 
   var before = say_whole(whole)
   if whole == 0 { before.reverse() }  // 0 is usually ぜろ, but 0.5 is usually れいてんご.
@@ -58,6 +62,8 @@ pub fn say_decimal(whole: Whole, decimals: [Digit]) -> List<Phrase> {
 }
 
 fn say_group(group: GroupValue, unit: Unit) -> List<Phrase> {
+  claim if group > 0 { result.size > 0 }
+
   var ways = List<Phrase>()
   for place in Place.all {
     digit = number.digit_at(group, place)
@@ -94,6 +100,8 @@ table say_place(place: Place, digit: Digit) -> List<Phrase> {
 // Follows each way of saying the start, if anything has been said yet, with each way of saying the
 // rest. No sound changes between them.
 fn continued(starts: [Phrase], rests: [Phrase]) -> List<Phrase> {
+  claim if rests.size > 0 { result.size > 0 }
+
   if starts.is_empty() { return copy rests }
   starts.flat_map(start => rests.map(rest => Phrase {
     lead: start.kana() + rest.lead,
@@ -103,6 +111,8 @@ fn continued(starts: [Phrase], rests: [Phrase]) -> List<Phrase> {
 
 // Follows each way with a word that may clip it, as 兆 does in いっちょう.
 fn joined(ways: [Phrase], next: Word, class: Sound) -> List<Phrase> {
+  claim if ways.size > 0 { result.size > 0 }
+
   ways.flat_map(way => {
     sound.join(way.last, next.kana, class)
       .map(pair => Phrase { lead: way.lead + pair.first, last: next })

@@ -171,7 +171,7 @@ spec fn Reader.explains(self, reason: Reason, after: Str) -> Bool {
     :unknown_counter(_) | :no_counter => not any word, _ in @counters {
       @can_be_counter(word, after)
     }
-    :no_reading(word) => @is_longest_counter(word, after)
+    :no_reading(word) => @is_longest_counter(word, after) and not @counters[word].has_class()
     :unclear_number | :number_too_large => any word, _ in @counters { @can_be_counter(word, after) }
   }
 }
