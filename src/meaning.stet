@@ -1,5 +1,7 @@
-// What the characters of a numeral mean. Only claims use this, and it shares nothing with the code
+// What a written numeral means. Only claims use this, and it shares nothing with the code
 // that they judge.
+
+part lemmas/meaning
 
 // The digit that a code point stands for.
 pub spec fn digit_of(c: Int) -> Int? {
@@ -20,21 +22,21 @@ pub spec fn digit_of(c: Int) -> Int? {
   }
 }
 
-// The number of zeros in the place or the unit that a code point stands for.
-pub spec fn zeros_of(c: Int) -> Int? {
+// The place or the unit that a code point stands for, or ends with.
+pub spec fn scale_of(c: Int) -> Int? {
   match c {
-    '十' | '拾' | '廿' | '卅' => 1
-    '百' | '佰' => 2
-    '千' | '阡' | '仟' => 3
-    '万' | '萬' => 4
-    '億' => 8
-    '兆' => 12
-    '京' => 16
+    '十' | '拾' | '廿' | '卅' => 10
+    '百' | '佰' => 100
+    '千' | '阡' | '仟' => 1000
+    '万' | '萬' => 1_0000
+    '億' => 1_0000_0000
+    '兆' => 1_0000_0000_0000
+    '京' => 1_0000_0000_0000_0000
     else => none
   }
 }
 
-pub spec fn is_numeral(c: Int) -> Bool { digit_of(c) is not none or zeros_of(c) is not none }
+pub spec fn is_numeral(c: Int) -> Bool { digit_of(c) is not none or scale_of(c) is not none }
 
 // Whether there's a numeral at this byte. 兆 and 京 only count when they follow one.
 pub spec fn has_numeral_at(text: [u8], at: Int) -> Bool {
@@ -42,4 +44,65 @@ pub spec fn has_numeral_at(text: [u8], at: Int) -> Bool {
     and utf8_whole(text, at)
     and is_numeral(utf8_point(text, at))
     and utf8_point(text, at) is not '兆' | '京'
+}
+
+pub spec type Mark = digit(Int) | scale(Int) | point | other
+
+// What a text's characters stand for inside a numeral, whichever script they're in.
+pub spec fn marks(text: [u8]) -> [Mark] {
+  opaque
+
+  utf8_chars(text).flat_map(marks_of)
+}
+
+pub spec fn marks_of(c: Int) -> [Mark] {
+  if digit_of(c) is some(digit) { return [:digit(digit)] }
+  match c {
+    '○' | '◯' => [:digit(0)]
+    '廿' => [:digit(2), :scale(10)]
+    '卅' => [:digit(3), :scale(10)]
+    '.' | '．' | '点' => [:point]
+    ',' | '，' | '、' | '､' => []
+    else => if scale_of(c) is some(scale) { [:scale(scale)] } else { [:other] }
+  }
+}
+
+// The value of a whole number. Its largest scale multiplies what's before it, and what's after it
+// is added on.
+pub spec fn worth(whole: [Mark]) -> Int {
+  opaque
+
+  decreases whole.size
+
+  scale = largest_scale(whole)
+  at = whole.find(:scale(scale)) else return digits_worth(whole)
+  count = if at == 0 { 1 } else { worth(whole[..at]) }
+  count * scale + worth(whole[at + 1..])
+}
+
+spec fn largest_scale(whole: [Mark]) -> Int {
+  claim every mark in whole {
+    if mark is :scale(scale) { scale <= result }
+  }
+
+  claim result == 1 or whole.has(:scale(result))
+
+  last = whole.last() else return 1
+  max(largest_scale(whole[..whole.size - 1]), if last is :scale(scale) { scale } else { 1 })
+}
+
+pub spec fn digits_worth(digits: [Mark]) -> Int {
+  some(:digit(last)) = digits.last() else return 0
+  digits_worth(digits[..digits.size - 1]) * 10 + last
+}
+
+// There are only digits, and scales that are smaller than the limit.
+pub spec fn is_below(whole: [Mark], limit: Int) -> Bool {
+  every mark in whole {
+    mark is :digit(_) or (mark is :scale(scale) and scale < limit)
+  }
+}
+
+pub spec fn is_whole(whole: [Mark]) -> Bool {
+  every mark in whole { mark is :digit(_) | :scale(_) }
 }

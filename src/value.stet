@@ -1,6 +1,7 @@
 // Works out a numeral's value from its standard spelling, which has only ASCII digits, commas, a
 // point and the kanji 十百千万億兆京. Any other character makes it unclear.
 
+import ./meaning { digits_worth, is_below, is_whole, marks, worth }
 import ./number { Digit, Number, Place, Unit, Whole, first_unnamed }
 
 pub type Flaw = unclear | too_large
@@ -64,13 +65,31 @@ fn take_scale(edit rest: Str, scales: [Scale]) -> Int {
 }
 
 // Reads 12500, 12,500, 1万2500 or 1万2千5百.
-fn parse_whole(text: Str) -> Whole { add_up(text, units, (part, _) => parse_group(part)) }
+fn parse_whole(text: Str) -> Whole {
+  claim if succeeds { is_whole(marks(text)) and result == worth(marks(text)) }
 
-fn parse_group(text: Str) -> Whole { add_up(text, places, parse_count) }
+  add_up(text, units, (part, _) => parse_group(part))
+}
+
+fn parse_group(text: Str) -> Whole {
+  claim if succeeds { is_count(text, result, 1_0000) }
+
+  add_up(text, places, parse_count)
+}
+
+// The text is this count of a scale, and holds no scale from the limit up. No text at all counts
+// one, as in 百.
+spec fn is_count(text: [u8], count: Int, limit: Int) -> Bool {
+  is_below(marks(text), limit)
+    and (marks(text).size == 0) == (text.size == 0)
+    and count == if text.size == 0 { 1 } else { worth(marks(text)) }
+}
 
 // Reads the digits before a place, or after the last one. Accounts write 120百万 and 1,500千, but
 // nobody counts more than nine tens, and 20十 is more likely a slip for 2010.
 fn parse_count(text: Str, scale: Int) -> Whole {
+  claim if succeeds { is_count(text, result, 10) }
+
   if text.is_empty() { return 1 }
   if scale == 10 and text.size > 1 { fail Flaw.unclear }
   parse_digits(text)
@@ -79,17 +98,69 @@ fn parse_count(text: Str, scale: Int) -> Whole {
 // Adds up the part before each scale, times that scale, and then the part that's left. Each term
 // has to be smaller than the scale before it, so 1万20000 and 百千 aren't numbers.
 fn add_up(text: Str, scales: [Scale], parse_part: fn(Str, Int) -> Whole fails Flaw) -> Whole {
+  proved require are_scales(scales)
+  proved require every part: Text, scale: Int {
+    if parse_part(part, scale) returns count {
+      is_count(part, count, scales[scales.size - 1].value)
+    }
+  }
+
+  claim if succeeds { is_count(text, result, scales[0].value + 1) }
+
   if text.is_empty() { fail Flaw.unclear }
 
   var rest = text, total: Whole = 0, ceiling: Int? = none
-  for scale in scales {
+  for at, scale in scales {
+    invariant rest.size > 0 or marks(text).size > 0
+    invariant marks(rest).size <= marks(text).size
+    invariant if is_below(
+      marks(rest),
+      if at == 0 { scales[0].value + 1 } else { scales[at - 1].value },
+    ) {
+      is_below(marks(text), scales[0].value + 1)
+        and worth(marks(text)) == total + worth(marks(rest))
+    }
+
     (part, after) = rest.cut_text(scale.kanji)
+    spec whole = rest
     rest = after else continue
+    proof cut_at_scale(whole, part, scale, rest)
     total = add_term(total, parse_part(part, scale.value), scale.value, ceiling)
     ceiling = scale.value
   }
 
   if rest.is_empty() { total } else { add_term(total, parse_part(rest, 1), 1, ceiling) }
+}
+
+spec fn are_scales(scales: [Scale]) -> Bool {
+  scales.size > 0
+    and (every scale in scales {
+      scale.value > 1 and marks(scale.kanji) == [:scale(scale.value)]
+    })
+    and every at in 0..scales.size {
+      every later in at + 1..scales.size { scales[later].value < scales[at].value }
+    }
+}
+
+proof fn cut_at_scale(text: Str, count: Str, scale: Scale, rest: Str) {
+  require text == count + scale.kanji + rest,
+    scale.value > 1,
+    marks(scale.kanji) == [:scale(scale.value)]
+
+  claim marks(text) == marks(count) + [:scale(scale.value)] + marks(rest)
+  claim if is_below(marks(count), scale.value) and is_below(marks(rest), scale.value) {
+    is_below(marks(text), scale.value + 1)
+      and worth(marks(text))
+        == (if marks(count).size == 0 { 1 } else { worth(marks(count)) }) * scale.value
+          + worth(marks(rest))
+  }
+
+  meaning.marks_join(scale.kanji, rest)
+  meaning.marks_join(count, scale.kanji + rest)
+  prove text == count + (scale.kanji + rest)
+  if is_below(marks(count), scale.value) and is_below(marks(rest), scale.value) {
+    meaning.worth_of_parts(marks(count), scale.value, marks(rest))
+  }
 }
 
 fn add_term(total: Whole, count: Whole, scale: Int, ceiling: Int?) -> Whole {
@@ -99,20 +170,33 @@ fn add_term(total: Whole, count: Whole, scale: Int, ceiling: Int?) -> Whole {
 }
 
 fn parse_digits(text: Str) -> Whole {
+  claim if succeeds and text.size > 0 { is_count(text, result, 10) }
+
   if not has_sound_commas(text) { fail Flaw.unclear }
 
   var whole: Whole = 0
-  for byte in text.bytes {
+  for at, byte in text.bytes {
+    spec done = text.bytes[..at]
+
+    invariant is_utf8(done) and whole == digits_worth(marks(done))
+    invariant every mark in marks(done) { mark is :digit(_) }
+    invariant at == 0 or marks(done).size > 0
+
+    prove text.bytes[..at + 1] == done + [byte]
+    proof if byte < 128 { meaning.marks_push(done, byte) }
     if byte == ',' { continue }
     digit = byte.to_digit(10) else fail Flaw.unclear
     whole = Whole.of(whole * 10 + digit) else fail Flaw.too_large
   }
 
+  proof meaning.worth_of_digits(marks(text))
   whole
 }
 
 // Commas have to mark off thousands. Otherwise 1,2 might be a list, or 1.2 written the French way.
 fn has_sound_commas(text: Str) -> Bool {
+  claim if result { text.get(0) != ',' }
+
   (first, after) = text.cut(',')
   rest = after else return true
   1 <= first.size <= 3
