@@ -3,6 +3,8 @@
 
 part lemmas/meaning
 
+import ./number { Number }
+
 // The digit that a code point stands for.
 pub spec fn digit_of(c: Int) -> Int? {
   match c {
@@ -65,6 +67,45 @@ pub spec fn marks_of(c: Int) -> [Mark] {
     ',' | '，' | '、' | '､' => []
     else => if scale_of(c) is some(scale) { [:scale(scale)] } else { [:other] }
   }
+}
+
+// The numeral is a spelling of this very number, with nothing left over. Its point counts in the
+// scales that follow the decimals, so 1兆2.5億 is 1兆2億 and five tenths of 1億.
+pub spec fn spells(numeral: [Mark], number: Number) -> Bool {
+  opaque
+
+  point = numeral.find(:point)
+    else return is_whole(numeral) and number.whole == worth(numeral) and number.decimals.is_empty()
+
+  after = numeral[point + 1..]
+  end = after.find_where(mark => mark is not :digit(_)) else after.size
+  whole = numeral[..point] + after[end..]
+  is_whole(whole)
+    and are_scales(after[end..])
+    and is_sum(number, worth(whole), after[..end], product(after[end..]))
+}
+
+// The number is `whole` plus this fraction of `weight`. Each digit is worth a tenth of the one
+// before it, and those that are worth less than one are the number's decimals.
+pub spec fn is_sum(number: Number, whole: Int, fraction: [Mark], weight: Int) -> Bool {
+  decreases fraction.size
+
+  if weight > 1 and fraction.first() is some(:digit(digit)) {
+    return is_sum(number, whole + digit * (weight / 10), fraction[1..], weight / 10)
+  }
+
+  number.whole == whole
+    and number.decimals.size == fraction.size
+    and every at, digit in number.decimals { fraction[at] == :digit(digit) }
+}
+
+pub spec fn product(scales: [Mark]) -> Int {
+  some(:scale(first)) = scales.first() else return 1
+  first * product(scales[1..])
+}
+
+pub spec fn are_scales(scales: [Mark]) -> Bool {
+  every mark in scales { mark is :scale(_) }
 }
 
 // The value of a whole number. Its largest scale multiplies what's before it, and what's after it

@@ -1,13 +1,18 @@
 // Works out a numeral's value from its standard spelling, which has only ASCII digits, commas, a
 // point and the kanji 十百千万億兆京. Any other character makes it unclear.
 
-import ./meaning { digits_worth, is_below, is_whole, marks, worth }
+part lemmas/value
+
+import ./meaning { digits_worth, is_below, is_sum, is_whole, marks, product, spells, worth }
 import ./number { Digit, Number, Place, Unit, Whole, first_unnamed }
 
 pub type Flaw = unclear | too_large
 
 // A kanji that multiplies the number before it.
 data Scale { kanji: Str, value: Int }
+
+// What a 1 before the point is worth. That's at most 千京.
+type Weight = i128 where 1 <= it < first_unnamed
 
 const ascii_digits = ascii_set("0123456789")
 
@@ -26,18 +31,46 @@ const places = [
 
 // A scale after the decimals moves the point, so 1.25万 is the same number as 12500.
 pub fn parse(text: Str) -> Number {
+  claim if succeeds { spells(marks(text), result) }
+
   (before, after) = text.cut('.')
   fraction = after else return Number { whole: parse_whole(text) }
   scale = fraction.trim_start_chars(ascii_digits)
   if scale.size == fraction.size { fail Flaw.unclear }
 
-  var whole = parse_whole(before + scale), weight = weight_of(scale)
-  var decimals = List<Digit>()
-  for byte in fraction.bytes {
-    digit = byte.to_digit(10) else break
-    if weight == 1 {
+  digits = fraction[..fraction.size - scale.size]
+  prove text == before + "." + digits + scale
+  proof marks_of_decimal(before, digits, scale)
+  number = with_fraction(parse_whole(before + scale), digits, weight_of(scale))
+  proof meaning.spells_decimal(marks(before), marks(digits), marks(scale), number)
+  number
+}
+
+// Adds on a fraction of the weight, given as the digits after its point.
+fn with_fraction(start: Whole, digits: Str, full_weight: Weight) -> Number {
+  proved require every byte in digits.bytes { byte.is_digit() }
+  spec fraction = meaning.ascii_digit_marks(digits)
+
+  claim if succeeds { is_sum(result, start, fraction, full_weight) }
+
+  var whole = start, weight: i128 = full_weight, decimals = List<Digit>()
+  for at, byte in digits.bytes {
+    spec moved = at - decimals.size
+
+    invariant 0 <= moved <= at
+      and 0 <= weight <= full_weight
+      and (decimals.is_empty() or weight <= 1)
+    invariant every place, digit in decimals { fraction[moved + place] == :digit(digit) }
+    invariant every number: Number {
+      is_sum(number, start, fraction, full_weight)
+        == is_sum(number, whole, fraction[moved..], weight)
+    }
+
+    digit = byte.to_digit(10) else panic("only digits are passed in")
+    if weight <= 1 {
       decimals.push(digit)
     } else {
+      prove fraction[at..][1..] == fraction[at + 1..] and fraction[at] == :digit(digit)
       weight /= 10
       whole = Whole.of(whole + weight * digit) else fail Flaw.too_large
     }
@@ -47,7 +80,11 @@ pub fn parse(text: Str) -> Number {
 }
 
 // Decimals can be followed by a place, a unit, both as in 千万, or neither.
-fn weight_of(text: Str) -> i128 {
+fn weight_of(text: Str) -> Weight {
+  claim if succeeds {
+    meaning.are_scales(marks(text)) and result == product(marks(text))
+  }
+
   var rest = text
   place = take_scale(edit rest, places)
   unit = take_scale(edit rest, units)
@@ -56,8 +93,14 @@ fn weight_of(text: Str) -> i128 {
 }
 
 fn take_scale(edit rest: Str, scales: [Scale]) -> Int {
+  proved require is_largest_first(scales)
+
+  claim 1 <= result <= scales[0].value
+  claim marks(old rest) == if result == 1 { marks(rest) } else { [:scale(result)] + marks(rest) }
+
   for scale in scales {
     rest = rest.strip_prefix(scale.kanji) else continue
+    proof meaning.marks_join(scale.kanji, rest)
     return scale.value
   }
 
@@ -98,7 +141,7 @@ fn parse_count(text: Str, scale: Int) -> Whole {
 // Adds up the part before each scale, times that scale, and then the part that's left. Each term
 // has to be smaller than the scale before it, so 1万20000 and 百千 aren't numbers.
 fn add_up(text: Str, scales: [Scale], parse_part: fn(Str, Int) -> Whole fails Flaw) -> Whole {
-  proved require are_scales(scales)
+  proved require is_largest_first(scales)
   proved require every part: Text, scale: Int {
     if parse_part(part, scale) returns count {
       is_count(part, count, scales[scales.size - 1].value)
@@ -132,7 +175,7 @@ fn add_up(text: Str, scales: [Scale], parse_part: fn(Str, Int) -> Whole fails Fl
   if rest.is_empty() { total } else { add_term(total, parse_part(rest, 1), 1, ceiling) }
 }
 
-spec fn are_scales(scales: [Scale]) -> Bool {
+spec fn is_largest_first(scales: [Scale]) -> Bool {
   scales.size > 0
     and (every scale in scales {
       scale.value > 1 and marks(scale.kanji) == [:scale(scale.value)]
@@ -140,27 +183,6 @@ spec fn are_scales(scales: [Scale]) -> Bool {
     and every at in 0..scales.size {
       every later in at + 1..scales.size { scales[later].value < scales[at].value }
     }
-}
-
-proof fn cut_at_scale(text: Str, count: Str, scale: Scale, rest: Str) {
-  require text == count + scale.kanji + rest,
-    scale.value > 1,
-    marks(scale.kanji) == [:scale(scale.value)]
-
-  claim marks(text) == marks(count) + [:scale(scale.value)] + marks(rest)
-  claim if is_below(marks(count), scale.value) and is_below(marks(rest), scale.value) {
-    is_below(marks(text), scale.value + 1)
-      and worth(marks(text))
-        == (if marks(count).size == 0 { 1 } else { worth(marks(count)) }) * scale.value
-          + worth(marks(rest))
-  }
-
-  meaning.marks_join(scale.kanji, rest)
-  meaning.marks_join(count, scale.kanji + rest)
-  prove text == count + (scale.kanji + rest)
-  if is_below(marks(count), scale.value) and is_below(marks(rest), scale.value) {
-    meaning.worth_of_parts(marks(count), scale.value, marks(rest))
-  }
 }
 
 fn add_term(total: Whole, count: Whole, scale: Int, ceiling: Int?) -> Whole {
