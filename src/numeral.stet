@@ -3,7 +3,9 @@
 // A numeral takes in all that may belong to it, even if it then can't be read. Stopping early would
 // leave its tail to be read as a number of its own, as with the 2個 of 1/2個.
 
-import ./meaning
+part lemmas/numeral
+
+import ./meaning { marks, marks_of, spells }
 import ./number { Digit, Number }
 import ./value { Flaw }
 
@@ -53,7 +55,22 @@ fn first_symbol(text: Str) -> Symbol? {
 
 pub type Numeral { pub readonly size: Size, standard: Text, is_vague: Bool }
 
+// The standard spelling means the same as what was written, or else it means no number at all.
+pub spec fn Numeral.stands_for(self, written: [u8]) -> Bool { respells(@standard, written) }
+
+spec fn respells(standard: [u8], written: [u8]) -> Bool {
+  marks(standard) == marks(written) or marks(standard).has(:other)
+}
+
 pub fn Numeral.value(self) -> Number {
+  claim if succeeds {
+    every written: Text {
+      if @stands_for(written) { spells(marks(written), result) }
+    }
+  } by {
+    meaning.spelling_is_clear(marks(@standard), result)
+  }
+
   if @is_vague { fail Flaw.unclear }
   value.parse(@standard)
 }
@@ -73,13 +90,22 @@ pub fn begins(text: Str) -> Bool {
 pub fn at_start(text: Str) -> Numeral? {
   claim if result is some(found) { found.size > 0 and text.is_boundary(found.size) }
   claim (result is not none) == begins(text)
+  claim if result is some(found) { found.stands_for(text[..found.size]) }
 
   if not begins(text) { return none }
 
   var rest = text, size = 0, standard = "", previous: Symbol? = none
   var last_kanji = List<Digit>()  // The last run of digits, if it's in kanji.
   while rest.next_char() is some(c) {
+    invariant size == text.size - rest.size and respells(standard, text[..size])
+
+    prove utf8_chars(text[..text.size - rest.size]) == utf8_chars(text[..size]) + [Int(c)] by {
+      takes_one_char(text, size)
+    }
+
+    spec before = standard
     symbol = if is_circle(c) and previous is some(:kanji(_)) { :kanji(0) } else { symbol_of(c) }
+    prove if symbol is some(known) { known.marks() == marks_of(Int(c)) } by { symbol_is_right(c) }
     match symbol {
       some(:arabic(digit)) => {
         // The digits of one number are in one script, so 唯一3人 has a 3 and not a 13.
@@ -97,6 +123,14 @@ pub fn at_start(text: Str) -> Numeral? {
       none => standard.add(if size == 0 { "?" } else { separator(previous, c, rest) else break })
     }
 
+    spec added = standard.bytes[before.size..]
+    prove standard == before + added
+    prove if symbol is some(:arabic(digit) | :kanji(digit)) { marks(added) == [:digit(digit)] } by {
+      digits_are_written()
+    }
+
+    prove marks(added) == marks_of(Int(c)) or marks(added) == [:other]
+    proof respells_more(before, added, text[..size], text[..text.size - rest.size], Int(c))
     previous = symbol
     size = text.size - rest.size
   }
@@ -107,6 +141,10 @@ pub fn at_start(text: Str) -> Numeral? {
 // Returns the standard spelling of a mark that has a numeral on both sides, or none if it only
 // comes between two numbers.
 fn separator(previous: Symbol?, mark: Char, rest: Str) -> Str? {
+  claim if result is some(spelling) {
+    marks(spelling) == marks_of(Int(mark)) or marks(spelling) == [:other]
+  }
+
   match (try previous, mark, try first_symbol(rest)) {
     (:arabic(_), ',' | '，', :arabic(_)) => ","
     // A comma, or a break between two numbers. ";" stands for that doubt.

@@ -132,11 +132,15 @@ spec fn written_text(pieces: [Piece]) -> [u8] {
   })
 }
 
-// The amount ends with one of the user's counters, and its readings depend only on that counter and
-// its number, and so not on how the number was written.
+// The amount is a spelling of its number and then one of the user's counters. Its readings depend
+// only on those two, and so not on how the number was written.
 spec fn Reader.stands_by(self, amount: Amount) -> Bool {
   @counters.get(amount.counter) is some(counter)
     and amount.written.ends_with(amount.counter)
+    and meaning.spells(
+      meaning.marks(amount.written.bytes[..amount.written.size - amount.counter.size]),
+      amount.number,
+    )
     and [amount.kana] + amount.alternatives
       == counter.decimal_readings(amount.number.whole, amount.number.decimals)
 }
@@ -268,6 +272,7 @@ fn Reader.ordinary_word_at(self, text: Str) -> Str? {
 // Reads the amount that begins with this numeral, or fails with the reason that it can't.
 fn Reader.amount(self, text: Str, start: Size, found: Numeral) -> Amount {
   require text.is_boundary(found.size)
+  proved require found.stands_for(text[..found.size])
 
   claim if succeeds {
     text.starts_with(result.written) and result.written.size >= found.size

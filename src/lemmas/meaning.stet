@@ -77,3 +77,7 @@ pub proof fn marks_of_ascii_digits(digits: [u8]) {
     prove digits == before + [last]
   }
 }
+
+pub proof fn spelling_is_clear(numeral: [Mark], number: Number) {
+  claim if spells(numeral, number) { not numeral.has(:other) }
+}

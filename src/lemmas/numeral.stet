@@ -1,0 +1,39 @@
+part of numeral
+
+proof fn takes_one_char(text: Str, at: Int) {
+  require at < text.size, text.is_boundary(at)
+
+  claim utf8_whole(text[at..], 0)
+  claim utf8_chars(text.bytes[..at + utf8_width(text[at])])
+    == utf8_chars(text[..at]) + [utf8_point(text[at..], 0)]
+
+  char = text.bytes[at..at + utf8_width(text[at])]
+  prove text.bytes[..at + char.size] == text.bytes[..at] + char
+  prove utf8_chars(char) == [utf8_point(text[at..], 0)]
+  utf8_chars_join(text[..at], char)
+}
+
+proof fn respells_more(standard: Str, added: [u8], written: [u8], longer: [u8], c: Int) {
+  require respells(standard, written), utf8_chars(longer) == utf8_chars(written) + [c]
+  require marks(added) == marks_of(c) or marks(added) == [:other]
+
+  claim respells(standard + added, longer)
+
+  meaning.marks_join(standard, added)
+  prove marks(longer) == marks(written) + marks_of(c)
+}
+
+spec fn Symbol.marks(self) -> [meaning.Mark] {
+  match self {
+    :arabic(digit) | :kanji(digit) => [:digit(digit)]
+    :scale(spelling) => marks(spelling)
+  }
+}
+
+proof fn symbol_is_right(c: Char) {
+  claim if symbol_of(c) is some(symbol) { symbol.marks() == marks_of(Int(c)) }
+}
+
+proof fn digits_are_written() {
+  claim every digit: Digit { marks(signed_decimal(digit)) == [:digit(digit)] } by { cases digit }
+}
