@@ -48,6 +48,30 @@ pub spec fn has_numeral_at(text: [u8], at: Int) -> Bool {
     and utf8_point(text, at) is not '兆' | '京'
 }
 
+// Whether a numeral that ended between these code points would be cut short. Digits of the two
+// scripts are separate numbers, and a 、 or a 点 depends on what comes later.
+pub spec fn cuts_numeral(before: [Int], after: [Int]) -> Bool {
+  opaque
+
+  last = before.last() else return false
+  next = after.first() else return false
+  if is_numeral(next) {
+    return is_numeral(last)
+      and not (is_arabic(last) and is_kanji_digit(next))
+      and not (is_kanji_digit(last) and is_arabic(next))
+  }
+
+  beyond = after.get(1) else return false
+  (is_arabic(last) and is_arabic(beyond) and (is_link(next) or next is ',' | '，'))
+    or (is_kanji_digit(last) and is_kanji_digit(beyond) and is_link(next))
+}
+
+pub spec fn is_link(c: Int) -> Bool { c is '.' | '．' | '/' | '\u{ff0f}' | ':' | '：' | '・' | '･' }
+
+pub spec fn is_arabic(c: Int) -> Bool { c is '0'..='9' | '０'..='９' }
+
+pub spec fn is_kanji_digit(c: Int) -> Bool { digit_of(c) is not none and not is_arabic(c) }
+
 pub spec type Mark = digit(Int) | scale(Int) | point | other
 
 // What a text's characters stand for inside a numeral, whichever script they're in.

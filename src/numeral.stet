@@ -49,6 +49,8 @@ pub fn is_numeral(c: Char) -> Bool {
 }
 
 fn first_symbol(text: Str) -> Symbol? {
+  claim if utf8_chars(text).first() is some(first) { is_kind_of(result, first) }
+
   var rest = text
   symbol_of(try rest.next_char())
 }
@@ -86,11 +88,17 @@ pub fn begins(text: Str) -> Bool {
   is_numeral(first) and first is not '兆' | '京'
 }
 
+pub spec fn ends_whole(text: [u8], size: Int) -> Bool {
+  0 <= size <= text.size
+    and not meaning.cuts_numeral(utf8_chars(text[..size]), utf8_chars(text[size..]))
+}
+
 // Returns the numeral that the text begins with, if any.
 pub fn at_start(text: Str) -> Numeral? {
   claim if result is some(found) { found.size > 0 and text.is_boundary(found.size) }
   claim (result is not none) == begins(text)
   claim if result is some(found) { found.stands_for(text[..found.size]) }
+  claim if result is some(found) { ends_whole(text, found.size) }
 
   if not begins(text) { return none }
 
@@ -98,13 +106,21 @@ pub fn at_start(text: Str) -> Numeral? {
   var last_kanji = List<Digit>()  // The last run of digits, if it's in kanji.
   while rest.next_char() is some(c) {
     invariant size == text.size - rest.size and respells(standard, text[..size])
+    invariant if utf8_chars(text[..size]).last() is some(last) { is_kind_of(previous, last) }
 
+    prove utf8_chars(text[size..]) == [Int(c)] + utf8_chars(rest)
     prove utf8_chars(text[..text.size - rest.size]) == utf8_chars(text[..size]) + [Int(c)] by {
       takes_one_char(text, size)
     }
 
     spec before = standard
     symbol = if is_circle(c) and previous is some(:kanji(_)) { :kanji(0) } else { symbol_of(c) }
+    prove is_kind_of(symbol, Int(c))
+        and (meaning.is_numeral(Int(c)) == (symbol_of(c) is not none))
+        and is_kind_of(symbol_of(c), Int(c)) by {
+      symbol_is_right(c)
+    }
+
     prove if symbol is some(known) { known.marks() == marks_of(Int(c)) } by { symbol_is_right(c) }
     match symbol {
       some(:arabic(digit)) => {
@@ -143,6 +159,15 @@ pub fn at_start(text: Str) -> Numeral? {
 fn separator(previous: Symbol?, mark: Char, rest: Str) -> Str? {
   claim if result is some(spelling) {
     marks(spelling) == marks_of(Int(mark)) or marks(spelling) == [:other]
+  }
+
+  claim if result is none and utf8_chars(rest).first() is some(beyond) {
+    not (previous is some(:arabic(_))
+        and meaning.is_arabic(beyond)
+        and (meaning.is_link(Int(mark)) or mark is ',' | '，'))
+      and not (previous is some(:kanji(_))
+        and meaning.is_kanji_digit(beyond)
+        and meaning.is_link(Int(mark)))
   }
 
   match (try previous, mark, try first_symbol(rest)) {

@@ -159,12 +159,16 @@ spec fn Reader.fits_start(self, piece: Piece, text: Str, start: Int) -> Bool {
       size = amount.written.size - amount.counter.size
       amount.start == start
         and size > 0
+        and numeral.ends_whole(text, size)
         and text.is_boundary(size)
         and @is_longest_counter(amount.counter, text[size..])
     }
     :unread(unread) => {
       size = unread.written.size
-      unread.start == start and text.is_boundary(size) and @explains(unread.reason, text[size..])
+      unread.start == start
+        and numeral.ends_whole(text, size)
+        and text.is_boundary(size)
+        and @explains(unread.reason, text[size..])
     }
   }
 }
