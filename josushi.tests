@@ -91,6 +91,15 @@ test "each number that's left says why" {
   expect why_unread("1{"0".repeat(20)}円") == [:number_too_large]
 }
 
+test "each report can be shown" {
+  expect read_text("42、12つ、1/2本、10000京円").unread().map(unread => "{unread}") == [
+    "42 at byte 0 has no counter",
+    "12 at byte 5 has no reading with つ",
+    "1/2 at byte 13 isn't clearly one number",
+    "10000京 at byte 22 is too large to say",
+  ]
+}
+
 // Returns the reports on a text that has to be left as it is.
 fn reports(text: Str) -> List<Unread> {
   reading = read_text(text)
@@ -316,6 +325,8 @@ test "the pieces of any text make up that text" (text: Text, picks: List<u8>) {
 // Work that grew with the square of the size would take minutes here.
 test "a long or hostile text is read in time" {
   expect_nothing_lost(
-    each("3本と", "0", "一点", "一、", "一1", "何", "数十", "1、00", "頭1").repeat(30_000) + "本"
+    each("3本と", "0", "〇", "十．一", "一点", "一、", "一1", "何", "数十", "1、00", "頭1")
+        .repeat(30_000)
+      + "本"
   )
 }

@@ -43,6 +43,11 @@ test "the largest number is read, and the next is too large" {
   expect parse_whole("0".repeat(500) + "7") == 7
 }
 
+test "a decimal is too large only if its whole part is" {
+  expect parse("9999.{"9".repeat(17)}京") == Number { whole: first_unnamed - 1, decimals: [9] }
+  expect parse(each("10000.0京", "10.0千京", "1{"0".repeat(20)}.5")) fails :too_large
+}
+
 test "a scale after the decimals moves the point" {
   expect parse("1,200.50") == Number { whole: 1200, decimals: [5, 0] }
   expect parse("1.25万") == Number { whole: 12_500 }

@@ -1,0 +1,36 @@
+test "only katakana and Latin letters show that a word goes on" {
+  (before, after) =
+    each(("m", "g"), ("k", "Ｗ"), ("ｍ", "L"), ("トン", "ネル"), ("ﾄﾝ", "ﾈﾙ"), ("ペ", "ー"))
+  expect splits_word(before, after)
+}
+
+test "any other two characters may be in different words" {
+  (before, after) = each(
+    ("本", "買"),
+    ("つ", "め"),
+    ("m", "トン"),
+    ("キロ", "m"),
+    ("%", "%"),
+    ("カ", "ヶ"),
+    ("m", "2"),
+    ("m", ""),
+    ("", "m"),
+  )
+  expect not splits_word(before, after)
+}
+
+test likely_counter {
+  "頭です" => "頭"
+  "頭二羽" => "頭"
+  "頭数十" => "頭"
+  "ヶ所の" => "ヶ所"
+  "𠀋余り" => "𠀋余"
+  "ﾄﾝ積み" => "ﾄﾝ"
+  "kgの"   => "kg"
+  "℃で"    => "℃"
+  "こ買う" => "こ"
+  "は"     => none
+  " 本"    => none
+  "二羽"   => none
+  ""       => none
+}
