@@ -31,6 +31,12 @@ test "what isn't one number is unclear" {
   ) fails :unclear
 }
 
+test "what follows a scale has to be smaller than it" {
+  expect ["十9", "千999", "1万9999", "1億9999万"].map(parse_whole)
+    == [19, 1999, 19_999, 1_9999_0000]
+  expect parse_whole(each("十10", "千1000", "千10百", "1万10000", "1億10000万")) fails :unclear
+}
+
 test "commas have to mark off thousands" {
   expect parse_whole(each("1,2", "1,23", "1,2345", "1234,567", "0,500", "1,000,00")) fails :unclear
 }
