@@ -17,8 +17,6 @@ pub proof fn joins(first: [u8], second: [u8]) {
 
   about has_only_kana(first + second)
   claim has_only_kana(first + second)
-
-  utf8_chars_join(first, second)
 }
 
 pub fn is_hiragana(c: Char) -> Bool { c is 'ぁ'..='ゖ' }
@@ -43,7 +41,6 @@ pub fn Row.begins(self, kana: Str) -> Bool {
 pub fn voiced(kana: Str) -> Text {
   claim if has_only_kana(kana) { has_only_kana(result) }
 
-  proof chart_is_kana()
   remarked(kana, row => row.voiced)
 }
 
@@ -51,7 +48,6 @@ pub fn voiced(kana: Str) -> Text {
 pub fn with_p(kana: Str) -> Text {
   claim if has_only_kana(kana) { has_only_kana(result) }
 
-  proof chart_is_kana()
   remarked(kana, row => row.with_p)
 }
 
@@ -66,16 +62,10 @@ fn remarked(kana: Str, marked: fn(Row) -> Str) -> Text {
   for row in Row.all {
     column = row.unmarked.char_list().find(initial) else continue
     if marked(row).char_list().get(column) is some(changed) {
-      prove utf8_chars(marked(row))[column] == Int(changed)
       proof utf8_one(Int(changed))
-      proof utf8_chars_join(utf8_of(Int(changed)), rest)
       return "{changed}{rest}"
     }
   }
 
   kana
-}
-
-proof fn chart_is_kana() {
-  claim every row: Row { has_only_kana(row.voiced) and has_only_kana(row.with_p) }
 }

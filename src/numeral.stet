@@ -69,8 +69,6 @@ pub fn Numeral.value(self) -> Number {
     every written: Text {
       if @stands_for(written) { spells(marks(written), result) }
     }
-  } by {
-    meaning.spelling_is_clear(marks(@standard), result)
   }
 
   if @is_vague { fail Flaw.unclear }
@@ -108,20 +106,11 @@ pub fn at_start(text: Str) -> Numeral? {
     invariant size == text.size - rest.size and respells(standard, text[..size])
     invariant if utf8_chars(text[..size]).last() is some(last) { is_kind_of(previous, last) }
 
-    prove utf8_chars(text[size..]) == [Int(c)] + utf8_chars(rest)
-    prove utf8_chars(text[..text.size - rest.size]) == utf8_chars(text[..size]) + [Int(c)] by {
-      takes_one_char(text, size)
-    }
-
     spec before = standard
-    symbol = if is_circle(c) and previous is some(:kanji(_)) { :kanji(0) } else { symbol_of(c) }
-    prove is_kind_of(symbol, Int(c))
-        and (meaning.is_numeral(Int(c)) == (symbol_of(c) is not none))
-        and is_kind_of(symbol_of(c), Int(c)) by {
-      symbol_is_right(c)
-    }
+    proof takes_one_char(text, size, Int(c), rest)
+    proof symbol_is_right(c)
 
-    prove if symbol is some(known) { known.marks() == marks_of(Int(c)) } by { symbol_is_right(c) }
+    symbol = if is_circle(c) and previous is some(:kanji(_)) { :kanji(0) } else { symbol_of(c) }
     match symbol {
       some(:arabic(digit)) => {
         // The digits of one number are in one script, so 唯一3人 has a 3 and not a 13.
@@ -139,14 +128,12 @@ pub fn at_start(text: Str) -> Numeral? {
       none => standard.add(if size == 0 { "?" } else { separator(previous, c, rest) else break })
     }
 
+    // What was just added means the same as c.
     spec added = standard.bytes[before.size..]
     prove standard == before + added
-    prove if symbol is some(:arabic(digit) | :kanji(digit)) { marks(added) == [:digit(digit)] } by {
-      digits_are_written()
-    }
-
-    prove marks(added) == marks_of(Int(c)) or marks(added) == [:other]
+    proof digits_are_written()
     proof respells_more(before, added, text[..size], text[..text.size - rest.size], Int(c))
+
     previous = symbol
     size = text.size - rest.size
   }

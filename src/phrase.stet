@@ -51,8 +51,6 @@ pub fn say_decimal(whole: Whole, decimals: [Digit]) -> List<Phrase> {
   last = decimals.size - 1
   var lead = ""
   for digit in decimals[..last] {
-    invariant has_only_kana(lead)
-
     proof sound.is_kana(digit_words[digit])
     lead.add(digit_words[digit].kana)
   }

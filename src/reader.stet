@@ -45,13 +45,11 @@ pub fn Reader.new(counters: [Counter], ordinary_words: [Str] = []) -> Reader fai
       any before in 0..at { counters[before].written == word }
     }
 
-    invariant every before in 0..at { not clashes(counters, before) }
     invariant every before in 0..at {
       identical(reader.counters.get(counters[before].written), some(counters[before]))
     }
 
     written = counter.written
-    prove clashes(counters, at) == (reader.counters.has(written) or begins_with_numeral(written))
     if reader.counters.has(written) {
       fail InvalidCounter { counter: written, fault: :repeated_counter }
     }
@@ -109,14 +107,10 @@ pub fn Reader.read(self, text: Str) -> Reading {
   while not rest.is_empty() {
     decreases rest.size
     invariant written_text(pieces).size == text.size - rest.size
-    invariant every at, piece in pieces {
-      @is_in_place(piece, text, written_text(pieces[..at]).size)
-    }
 
     piece = @first_piece(rest, text.size - rest.size)
     prove text[text.size - rest.size..] == rest
     prove @is_in_place(piece, text, written_text(pieces).size)
-    prove every at in 0..=pieces.size { (pieces + [piece])[..at] == pieces[..at] }
     rest = rest[piece.written().size..]
     pieces.push(piece)
   }

@@ -39,7 +39,6 @@ pub fn parse(text: Str) -> Number {
   if scale.size == fraction.size { fail Flaw.unclear }
 
   digits = fraction[..fraction.size - scale.size]
-  prove text == before + "." + digits + scale
   proof marks_of_decimal(before, digits, scale)
   number = with_fraction(parse_whole(before + scale), digits, weight_of(scale))
   proof meaning.spells_decimal(marks(before), marks(digits), marks(scale), number)
@@ -70,7 +69,6 @@ fn with_fraction(start: Whole, digits: Str, full_weight: Weight) -> Number {
     if weight <= 1 {
       decimals.push(digit)
     } else {
-      prove fraction[at..][1..] == fraction[at + 1..] and fraction[at] == :digit(digit)
       weight /= 10
       whole = Whole.of(whole + weight * digit) else fail Flaw.too_large
     }
@@ -204,7 +202,6 @@ fn parse_digits(text: Str) -> Whole {
     invariant every mark in marks(done) { mark is :digit(_) }
     invariant at == 0 or marks(done).size > 0
 
-    prove text.bytes[..at + 1] == done + [byte]
     proof if byte < 128 { meaning.marks_push(done, byte) }
     if byte == ',' { continue }
     digit = byte.to_digit(10) else fail Flaw.unclear

@@ -12,13 +12,6 @@ proof fn cut_at_scale(text: Str, count: Str, scale: Scale, rest: Str) {
         == (if marks(count).size == 0 { 1 } else { worth(marks(count)) }) * scale.value
           + worth(marks(rest))
   }
-
-  meaning.marks_join(scale.kanji, rest)
-  meaning.marks_join(count, scale.kanji + rest)
-  prove text == count + (scale.kanji + rest)
-  if is_below(marks(count), scale.value) and is_below(marks(rest), scale.value) {
-    meaning.worth_of_parts(marks(count), scale.value, marks(rest))
-  }
 }
 
 proof fn marks_of_decimal(before: Str, digits: Str, scale: Str) {
@@ -30,9 +23,5 @@ proof fn marks_of_decimal(before: Str, digits: Str, scale: Str) {
   claim marks(digits) == meaning.ascii_digit_marks(digits)
 
   meaning.marks_of_ascii_digits(digits)
-  meaning.marks_join(before, scale)
   meaning.marks_push(before, '.')
-  meaning.marks_join(digits, scale)
-  meaning.marks_join(before + ".", digits + scale)
-  prove before + "." + digits + scale == (before + ".") + (digits + scale)
 }
