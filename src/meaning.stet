@@ -72,6 +72,7 @@ pub spec fn is_arabic(c: Int) -> Bool { c is '0'..='9' | '０'..='９' }
 
 pub spec fn is_kanji_digit(c: Int) -> Bool { digit_of(c) is not none and not is_arabic(c) }
 
+// A `scale` is a place or a unit, with its value. No number has an `other` in it.
 pub spec type Mark = digit(Int) | scale(Int) | point | other
 
 // What a text's characters stand for inside a numeral, whichever script they're in.

@@ -70,6 +70,7 @@ pub fn Reader.new(counters: [Counter], ordinary_words: [Str] = []) -> Reader fai
   reader
 }
 
+// The counter at this position would be taken for part of its number, or repeats an earlier one.
 spec fn clashes(counters: [Counter], at: Int) -> Bool {
   require 0 <= at < counters.size
 
