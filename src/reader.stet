@@ -75,10 +75,13 @@ spec fn clashes(counters: [Counter], at: Int) -> Bool {
   require 0 <= at < counters.size
 
   word = counters[at].written
-  begins_with_numeral(word) or any before in 0..at { counters[before].written == word }
+  (utf8_chars(word).first() is some(first) and meaning.is_numeral(first))
+    or any before in 0..at { counters[before].written == word }
 }
 
 fn begins_with_numeral(word: Str) -> Bool {
+  claim result == (utf8_chars(word).first() is some(first) and meaning.is_numeral(first))
+
   word.char_list().first() is some(first) and numeral.is_numeral(first)
 }
 
