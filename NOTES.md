@@ -30,7 +30,7 @@
 - 千 is せん or else いっせん, and it's いっせん first in a group of exactly 1000 before a unit.
 - 4, 7 and 9 are よん, なな and きゅう. Their other readings come only from exceptions.
 - 点 is a decimal point between kanji numerals, unless the digits after it lead to 十, 百 or 千, as in 三点五百円. So is a full stop between a place or a unit and a kanji digit, as in 二十．五度.
-- 、 marks off thousands only between kanji digits, with exactly three after it. Between Arabic digits of either width, with exactly three after it, it makes both sides one unclear number. The half-width ､ counts as 、.
+- 、 marks off thousands only between kanji digits, with exactly three after it. Between Arabic digits of either width, with exactly three after it, it makes both sides one unclear number. The half-width ､ counts as 、, and so does a comma between kanji digits.
 - A number ends where Arabic digits meet kanji digits, so 唯一3人 has a 3 and not a 13.
 - A digit that ends a counter or an ordinary word isn't part of a number. So with the counter m2, 50m2、300円 is two amounts.
 - Digits of one script with `/`, `:` or `・` between them, or Arabic digits with a comma that doesn't mark off thousands, are one unclear number. So are a 万 or 億 with no number before it, and a number that begins with a blank, as in 〇〇円, 〇万五千円 or 〇〇．〇%.
