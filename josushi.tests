@@ -140,6 +140,11 @@ test "a word that ends in 数 is taken for a rough number, unless it's an ordina
   expect result.unread().is_empty()
 }
 
+test "a blank in the middle or at the end of a number makes it unclear" {
+  numeral = each("一億〇〇万", "一万〇千", "一万〇〇〇〇", "二十〇", "百〇〇．五")
+  expect reports("{numeral}円") == [unclear(numeral, 0)]
+}
+
 test "a 、 before three digits may be a comma, so both sides are one unclear number" {
   expect reports("会費は12、000円") == [unclear("12、000", 9)]
   numeral = each("１、５００", "1万2、500", "100、200", "1、234、567", "1、000万", "1、000.5")
