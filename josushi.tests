@@ -1,5 +1,5 @@
 import ./src/scribe {
-  Comma, decimal_spellings, rough_spellings, scaled_spellings, spellings, with_blank,
+  Comma, decimal_spellings, rough_spellings, scaled_spellings, spellings, with_blanks,
   with_typed_commas,
 }
 
@@ -267,9 +267,9 @@ test "no part of any rough number is read" (whole: Whole) {
   for numeral in rough_spellings(whole) { expect_all_left(numeral) }
 }
 
-test "no part of a number that begins with a blank is read" (whole: Whole, is_decimal: Bool) {
+test "no part of a number that has a blank is read" (whole: Whole, is_decimal: Bool) {
   for spelling in if is_decimal { decimal_spellings(whole, "5") } else { spellings(whole) } {
-    if with_blank(spelling) is some(numeral) { expect_all_left(numeral) }
+    for numeral in with_blanks(spelling, "〇〇") { expect_all_left(numeral) }
   }
 }
 

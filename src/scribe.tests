@@ -135,15 +135,24 @@ fn without_last_zeros(digits: Str) -> Text { digits.trim_end_chars("0").pad_end(
 
 fn is_in_count(c: Char) -> Bool { "0123456789,〇一二三四五六七八九壱弐参伍".char_list().has(c) }
 
-// Puts the blank 〇〇 in place of a spelling's first count, so that 3万5千 becomes 〇〇万5千.
-// There's none unless a place, a unit or a point between kanji comes next.
-pub fn with_blank(spelling: Str) -> Text? {
-  var rest = spelling
-  while rest.char_list().first() is some(c) and is_in_count(c) { _ = rest.next_char() }
-  match rest.char_list()[..] {
-    ['十' | '百' | '千' | '拾' | '佰' | '阡' | '万' | '億' | '兆' | '京', ..] => "〇〇{rest}"
-    ['点' | '．' | '.', next, ..] if next is not '0'..='9' | '０'..='９' => "〇〇{rest}"
-    else => none
+fn is_scale(c: Char) -> Bool { "十百千拾佰阡万億兆京".char_list().has(c) }
+
+// Puts the blank in place of each count in turn, so that 3万5千 becomes 〇〇万5千 and 3万〇〇千.
+// Digits after a point aren't a count, and nor are Arabic digits before one.
+pub fn with_blanks(spelling: Str, blank: Str) -> List<Text> {
+  var all = List<Text>(), before = "", rest = spelling
+  loop {
+    while rest.char_list().first() is some(c) and is_in_count(c) { _ = rest.next_char() }
+    match rest.char_list()[..] {
+      [] => all.push("{before}{blank}")
+      [c, ..] if is_scale(c) => all.push("{before}{blank}{rest}")
+      ['点' | '．' | '.', next, ..] if next is not '0'..='9' | '０'..='９' =>
+        all.push("{before}{blank}{rest}")
+      else => {}
+    }
+
+    if not (rest.next_char() is some(c) and is_scale(c)) { return all }
+    before = spelling[..spelling.size - rest.size]
   }
 }
 
@@ -159,7 +168,7 @@ pub fn rough_spellings(whole: i128) -> List<Text> {
         continue
       }
 
-      if "十百千拾佰阡万億兆京".char_list().has(c) {
+      if is_scale(c) {
         after = spelling[before.size + count.size..]
         for word in ["何", "数", "數", "幾"] { all.push("{before}{word}{after}") }
       }
