@@ -7,7 +7,6 @@
   - A space for a comma, or a mark with no digit before it: 1 000円, 1万,500円, 1万.5円 or .5円.
   - Digits of two scripts, or 点 between Arabic digits: 2〇27年, 一.5本 or 1点5本. But 唯一3人 is three people.
   - A fraction or a time with a place next to its mark: 一／十個 or 十：三十分.
-- **Is 〇〇 a blank in the middle of a number too?** 一億〇〇万円 is read as いちおくえん, and 一万〇千円 as いちまんえん. They may be blanks, or zeros that are written out.
 
 ## Rules that must always hold
 1. The same amount reads the same, whether it's written in digits, kanji or a mix. A spelling with two meanings is reported, and not guessed at.
@@ -33,7 +32,8 @@
 - 、 marks off thousands only between kanji digits, with exactly three after it. Between Arabic digits of either width, with exactly three after it, it makes both sides one unclear number. The half-width ､ counts as 、, and so does a comma between kanji digits.
 - A number ends where Arabic digits meet kanji digits, so 唯一3人 has a 3 and not a 13.
 - A digit that ends a counter or an ordinary word isn't part of a number. So with the counter m2, 50m2、300円 is two amounts.
-- Digits of one script with `/`, `:` or `・` between them, or Arabic digits with a comma that doesn't mark off thousands, are one unclear number. So are a 万 or 億 with no number before it, and a number that begins with a blank, as in 〇〇円, 〇万五千円 or 〇〇．〇%.
+- Digits of one script with `/`, `:` or `・` between them, or Arabic digits with a comma that doesn't mark off thousands, are one unclear number. So is a 万 or 億 with no number before it.
+- A count that's only 〇 is a blank, and makes its number unclear, as in 〇〇円, 一億〇万円, 二十〇歳 or 〇〇．〇%. But one 〇 is a zero by itself or before a point, and so is 〇 beside another digit, as in 百〇五.
 - 何, 数 (or its old form 數) and 幾 begin an unclear number directly before 十, 百, 千 or a larger unit, and are plain text anywhere else. A number before them is reported separately, so 1万数千円 has two reports.
 - A sign or a range isn't part of an amount. -5度 keeps its minus, and in 2〜3人 the 2 is reported as having no counter.
 - A counter has to follow its number directly, with no space, and is matched exactly as it's written. ヶ月 and か月 are two counters.

@@ -138,7 +138,7 @@ pub fn at_start(text: Str) -> Numeral? {
     size = text.size - rest.size
   }
 
-  Numeral { size, standard, is_vague: is_vague(last_kanji, standard) or is_blank(text, standard) }
+  Numeral { size, standard, is_vague: is_vague(last_kanji, standard) or has_blank(text[..size]) }
 }
 
 // Returns the standard spelling of a mark that has a numeral on both sides, or none if it only
@@ -209,14 +209,22 @@ fn is_vague(last_kanji: [Digit], standard: Str) -> Bool {
   last_kanji is [low, high] and low > 0 and high == low + 1 and not standard.has('.')
 }
 
-// Tells the blanks in 〇〇円, 〇万五千円 and 〇〇．〇% from the zeros in 〇円, 〇点五 and 〇〇七.
-fn is_blank(text: Str, standard: Str) -> Bool {
-  if not standard.starts_with("0") or first_symbol(text) is not some(:kanji(_)) { return false }
-
-  after = standard.trim_start_chars("0")
-  match after.get(0) {
-    some('1'..='9') => false
-    some('.') | none => standard.size - after.size > 1
-    else => true
+// Tells the blanks in 〇〇円, 一億〇万円 and 〇〇．〇% from the zeros in 〇円, 〇点五 and 百〇五.
+fn has_blank(numeral: Str) -> Bool {
+  // Since the start or the last scale, there have been this many 〇, and perhaps something else.
+  var zeros = 0, has_more = false
+  for c in numeral.chars {
+    match if is_circle(c) { :kanji(0) } else { symbol_of(c) } {
+      some(:kanji(0)) => zeros += 1
+      some(:scale(_)) => {
+        if zeros > 0 and not has_more { return true }
+        zeros = 0
+        has_more = false
+      }
+      none if zeros > 1 and not has_more => return true
+      else => has_more = true
+    }
   }
+
+  zeros > 0 and not has_more and numeral.char_count() > 1
 }

@@ -70,6 +70,8 @@ test "a blank is unclear whatever follows it, but a number can begin with 〇" {
   expect found("〇〇七番") == "〇〇七 7"
   expect found("〇点五万円") == "〇点五万 5000"
   expect found("00分") == "00 0"
+  expect found("一万〇五百円") == "一万〇五百 10500"
+  expect found("1億0000万円") == "1億0000万 100000000"
 }
 
 test "点 is a decimal point only between kanji, and before plain digits" {
