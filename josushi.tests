@@ -145,6 +145,19 @@ test "a blank in the middle or at the end of a number makes it unclear" {
   expect reports("{numeral}円") == [unclear(numeral, 0)]
 }
 
+test "a circle inside a number is 〇" {
+  expect spoken("百○五円") == "ひゃくごえん"
+  expect spoken("三点○五本") == "さんてんぜろごほん"
+  expect spoken("一、◯五〇円") == "せんごじゅうえん"
+}
+
+test "a circle before a place or a point may be a blank, a zero or a bullet" {
+  numeral = each("○百万", "○兆5000億", "○．五", "◯・五", "○点五")
+  expect reports("{numeral}円") == [unclear(numeral, 0)]
+  expect reports("○○千円") == [unclear("○千", 3)]
+  expect spoken("○三本と○3本") == "○さんぼんと○さんぼん"
+}
+
 test "a 、 before three digits may be a comma, so both sides are one unclear number" {
   expect reports("会費は12、000円") == [unclear("12、000", 9)]
   numeral = each("１、５００", "1万2、500", "100、200", "1、234、567", "1、000万", "1、000.5")
