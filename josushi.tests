@@ -286,6 +286,25 @@ test "no part of a number that has a blank is read" (whole: Whole, is_decimal: B
   }
 }
 
+test "a circle for 〇 never makes one number into another" (whole: Whole, decimals: List<Digit>) {
+  digits = decimals.map(digit => "{digit}").join("")
+  usual = if digits.is_empty() { spellings(whole) } else { decimal_spellings(whole, digits) }
+  circle = each("○", "◯")
+  for spelling in usual + scaled_spellings(whole, digits) {
+    numeral = spelling.replace("〇", circle)
+    numbers = read_text("約{numeral}円です").amounts().map(amount => amount.number)
+    expect numbers == if numeral.starts_with(circle) { [] } else { [Number { whole, decimals }] }
+  }
+}
+
+test "no number is read with circles for a blank" (whole: Whole) {
+  for spelling in spellings(whole) {
+    for numeral in with_blanks(spelling, "○○") {
+      expect read_text("約{numeral}円です").amounts().is_empty()
+    }
+  }
+}
+
 test "a number is read whole or left whole, however its commas are typed" (
   whole: Whole,
   commas: List<Comma>,

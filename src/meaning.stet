@@ -10,7 +10,7 @@ pub spec fn digit_of(c: Int) -> Int? {
   match c {
     '0'..='9' => c - '0'
     '０'..='９' => c - '０'
-    '〇' | '零' => 0
+    '〇' | '零' | '○' | '◯' => 0
     '一' | '壱' => 1
     '二' | '弐' => 2
     '三' | '参' => 3
@@ -40,12 +40,12 @@ pub spec fn scale_of(c: Int) -> Int? {
 
 pub spec fn is_numeral(c: Int) -> Bool { digit_of(c) is not none or scale_of(c) is not none }
 
-// Whether there's a numeral at this byte. 兆 and 京 only count when they follow one.
+// Whether there's a numeral at this byte. 兆, 京 and a circle only count when they follow one.
 pub spec fn has_numeral_at(text: [u8], at: Int) -> Bool {
   0 <= at < text.size
     and utf8_whole(text, at)
     and is_numeral(utf8_point(text, at))
-    and utf8_point(text, at) is not '兆' | '京'
+    and utf8_point(text, at) is not '兆' | '京' | '○' | '◯'
 }
 
 // Whether a numeral that ended between these code points would be cut short. Digits of the two
@@ -85,7 +85,6 @@ pub spec fn marks(text: [u8]) -> [Mark] {
 pub spec fn marks_of(c: Int) -> [Mark] {
   if digit_of(c) is some(digit) { return [:digit(digit)] }
   match c {
-    '○' | '◯' => [:digit(0)]
     '廿' => [:digit(2), :scale(10)]
     '卅' => [:digit(3), :scale(10)]
     '.' | '．' | '点' => [:point]
