@@ -2,8 +2,7 @@
 
 ## Open questions
 - **Should other doubtful spellings be left and reported too?** In each of these, the tail is read as an amount, which breaks rule 5 if the writer meant one number. Each could also be meant as two things, so leaving it would cost some amounts that are rightly read.
-  - Another sign for "some" before a place: ウン十万円, なん百円 or ○千円. But ガウン十枚 is ten gowns, and ○ is also a bullet.
-  - A circle for 〇 that doesn't follow a kanji digit: 百○五円, 三点○五度 or 一、○五〇円.
+  - Another sign for "some" before a place: ウン十万円 or なん百円. But ガウン十枚 is ten gowns.
   - A space for a comma, or a mark with no digit before it: 1 000円, 1万,500円, 1万.5円 or .5円.
   - Digits of two scripts, or 点 between Arabic digits: 2〇27年, 一.5本 or 1点5本. But 唯一3人 is three people.
   - A fraction or a time with a place next to its mark: 一／十個 or 十：三十分.
@@ -34,6 +33,7 @@
 - A digit that ends a counter or an ordinary word isn't part of a number. So with the counter m2, 50m2、300円 is two amounts.
 - Digits of one script with `/`, `:` or `・` between them, or Arabic digits with a comma that doesn't mark off thousands, are one unclear number. So is a 万 or 億 with no number before it.
 - A count that's only 〇 is a blank, and makes its number unclear, as in 〇〇円, 一億〇万円, 二十〇歳 or 〇〇．〇%. But one 〇 is a zero by itself or before a point, and so is 〇 beside another digit, as in 百〇五.
+- The circles ○ and ◯ count as 〇 inside a number. Before a place, a unit or decimals in kanji, one begins an unclear number, as in ○千円 or ○．五, even if it was meant as a bullet. Anywhere else it's plain text.
 - 何, 数 (or its old form 數) and 幾 begin an unclear number directly before 十, 百, 千 or a larger unit, and are plain text anywhere else. A number before them is reported separately, so 1万数千円 has two reports.
 - A sign or a range isn't part of an amount. -5度 keeps its minus, and in 2〜3人 the 2 is reported as having no counter.
 - A counter has to follow its number directly, with no space, and is matched exactly as it's written. ヶ月 and か月 are two counters.

@@ -91,7 +91,7 @@ NOTES.md has the finer rules, and lists some rarer spellings, such as ウン十�
 
 ## What's only tested
 - That each usual spelling of a whole number or a decimal is read, including those such as 1.25万, against a separate writer of numerals.
-- That no part of a number is read if it's rough (with 数, 幾 or 何) or has the blank 〇〇, and that a number is read whole or left whole however its commas are typed, against the same writer.
+- That a circle for 〇 never makes one number into another, that no part of a number is read if it's rough (with 数, 幾 or 何) or has the blank 〇〇, and that a number is read whole or left whole however its commas are typed, against the same writer.
 - That running text, drawn from amounts, unknown counters, unclear numbers, ordinary words and prose, is read as just those parts.
 - That each regular reading of a whole number or a decimal is heard as that number, against a separate reader of kana, and that a counter meets any number as it meets that number's last word.
 - The sound changes themselves, exceptions for endings, the other unclear spellings and the guess at an unknown counter, by examples. No dictionary was at hand to check them against.

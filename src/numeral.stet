@@ -18,6 +18,7 @@ table symbol_of(c: Char) -> Symbol? {
   '0'..='9'            => :arabic(Int(c) - Int('0'))
   '０'..='９'          => :arabic(Int(c) - Int('０'))
   '〇' or '零'         => :kanji(0)
+  '○' or '◯'           => :kanji(0)
   '一' or '壱'         => :kanji(1)
   '二' or '弐'         => :kanji(2)
   '三' or '参'         => :kanji(3)
@@ -39,7 +40,7 @@ table symbol_of(c: Char) -> Symbol? {
   else                 => none
 }
 
-// A circle is often typed for 〇, as in 二○二七年.
+// A circle is often typed for 〇, as in 二○二七年, but it's also a bullet.
 fn is_circle(c: Char) -> Bool { c is '○' | '◯' }
 
 pub fn is_numeral(c: Char) -> Bool {
@@ -76,14 +77,24 @@ pub fn Numeral.value(self) -> Number {
 }
 
 // 兆 and 京 don't begin a numeral, since they end words such as 東京. A word for "some" does in
-// 何百 or 数千万, where the rest alone would be read as an exact number.
+// 何百 or 数千万, where the rest alone would be read as an exact number. So does a circle, in ○千
+// or ○．五.
 pub fn begins(text: Str) -> Bool {
   claim if meaning.has_numeral_at(text, 0) { result }
 
   var rest = text
   first = rest.next_char() else return false
   if first is '何' | '数' | '數' | '幾' { return first_symbol(rest) is some(:scale(_)) }
+  if is_circle(first) {
+    return first_symbol(rest) is some(:scale(_)) or begins_with_decimals(rest)
+  }
+
   is_numeral(first) and first is not '兆' | '京'
+}
+
+fn begins_with_decimals(text: Str) -> Bool {
+  var rest = text
+  rest.next_char() is some('点' | '.' | '．' | '・' | '･') and first_symbol(rest) is some(:kanji(_))
 }
 
 pub spec fn ends_whole(text: [u8], size: Int) -> Bool {
@@ -110,7 +121,7 @@ pub fn at_start(text: Str) -> Numeral? {
     proof takes_one_char(text, size, Int(c), rest)
     proof symbol_is_right(c)
 
-    symbol = if is_circle(c) and previous is some(:kanji(_)) { :kanji(0) } else { symbol_of(c) }
+    symbol = symbol_of(c)
     match symbol {
       some(:arabic(digit)) => {
         // The digits of one number are in one script, so 唯一3人 has a 3 and not a 13.
@@ -194,7 +205,7 @@ fn has_place_after_digits(text: Str) -> Bool {
 // Returns the run of kanji digits that the text begins with.
 fn kanji_digits(text: Str) -> Str {
   var rest = text, size = 0
-  while rest.next_char() is some(c) and (symbol_of(c) is some(:kanji(_)) or is_circle(c)) {
+  while rest.next_char() is some(c) and symbol_of(c) is some(:kanji(_)) {
     size = text.size - rest.size
   }
 
@@ -211,10 +222,13 @@ fn is_vague(last_kanji: [Digit], standard: Str) -> Bool {
 
 // Tells the blanks in 〇〇円, 一億〇万円 and 〇〇．〇% from the zeros in 〇円, 〇点五 and 百〇五.
 fn has_blank(numeral: Str) -> Bool {
+  // A first circle may be a bullet, or the end of a longer blank.
+  if numeral.first_chars(1).char_list().any(is_circle) { return true }
+
   // Since the start or the last scale, there have been this many 〇, and perhaps something else.
   var zeros = 0, has_more = false
   for c in numeral.chars {
-    match if is_circle(c) { :kanji(0) } else { symbol_of(c) } {
+    match symbol_of(c) {
       some(:kanji(0)) => zeros += 1
       some(:scale(_)) => {
         if zeros > 0 and not has_more { return true }

@@ -1,5 +1,6 @@
 // Builds running text out of parts whose meaning is known, and expects the reader to find just
-// those parts. Nothing comes between one part and the next.
+// those parts. Nothing comes between one part and the next, unless the two would mean something
+// else.
 
 import josushi { Amount, Counter, Digit, Number, Piece, Reader, Reason, Unread, Whole }
 import /src/scribe { decimal_spellings, scaled_spellings, spellings }
@@ -134,9 +135,23 @@ fn with_short_guess(piece: Piece) -> Piece {
   piece
 }
 
+// A circle is no bullet in ○十 or ○．五, so a space has to come between these parts.
+fn would_join(before: Str, part: Part) -> Bool {
+  var next = Draft {}
+  next.add(part)
+  first = next.text.first_chars(1)
+  if before.ends_with("○") and "十百千万兆".contains(first) { return true }
+  ["○．", "○・", "○点"].any(end => before.ends_with(end))
+    and "○〇一二三四五六七八九壱弐参伍".contains(first)
+}
+
 fn expect_found(parts: [Part]) {
   var draft = Draft {}
-  for part in parts { draft.add(part) }
+  for part in parts {
+    if would_join(draft.text, part) { draft.add_plain(" ") }
+    draft.add(part)
+  }
+
   reading = Reader(counters(), ordinary_words).read(draft.text)
   expect reading.pieces.map(with_short_guess) == draft.pieces
 }
