@@ -158,6 +158,12 @@ test "a circle before a place or a point may be a blank, a zero or a bullet" {
   expect spoken("○三本と○3本") == "○さんぼんと○さんぼん"
 }
 
+test "a zero of the other script doesn't begin a new number" {
+  numeral = each("2〇27", "二０二七", "1〇", "20○7", "1〇,500", "2〇二七", "一0．五")
+  expect reports("{numeral}年") == [unclear(numeral, 0)]
+  expect spoken("〇3本と唯一3人") == "〇さんぼんと唯一さんにん"
+}
+
 test "a 、 before three digits may be a comma, so both sides are one unclear number" {
   expect reports("会費は12、000円") == [unclear("12、000", 9)]
   numeral = each("１、５００", "1万2、500", "100、200", "1、234、567", "1、000万", "1、000.5")
