@@ -1,6 +1,6 @@
 import ./src/scribe {
   Comma, decimal_spellings, rough_spellings, scaled_spellings, spellings, with_blanks,
-  with_typed_commas,
+  with_stray_zeros, with_typed_commas,
 }
 
 fn counters() -> List<Counter> {
@@ -277,6 +277,8 @@ test "any whole number reads the same with its point moved, as 12500 and 1.25万
   expect_decimal_spellings_agree(whole, [])
 }
 
+fn expect_not_read(numeral: Str) { expect read_text("約{numeral}円です").amounts().is_empty() }
+
 // No part of the numeral is spoken or listed, and every part of it is reported.
 fn expect_all_left(numeral: Str) {
   expect reports("約{numeral}円です").map(unread => unread.written).join("") == numeral
@@ -305,9 +307,13 @@ test "a circle for 〇 never makes one number into another" (whole: Whole, decim
 
 test "no number is read with circles for a blank" (whole: Whole) {
   for spelling in spellings(whole) {
-    for numeral in with_blanks(spelling, "○○") {
-      expect read_text("約{numeral}円です").amounts().is_empty()
-    }
+    for numeral in with_blanks(spelling, "○○") { expect_not_read(numeral) }
+  }
+}
+
+test "no part of a number is read if a zero is in the other script" (whole: Whole) {
+  for spelling in spellings(whole) + decimal_spellings(whole, "105") {
+    for numeral in with_stray_zeros(spelling) { expect_not_read(numeral) }
   }
 }
 

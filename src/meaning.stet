@@ -49,21 +49,24 @@ pub spec fn has_numeral_at(text: [u8], at: Int) -> Bool {
 }
 
 // Whether a numeral that ended between these code points would be cut short. Digits of the two
-// scripts are separate numbers, and a 、 or a 点 depends on what comes later.
+// scripts are separate numbers unless the second is a zero, and a 、 or a 点 depends on what comes
+// later.
 pub spec fn cuts_numeral(before: [Int], after: [Int]) -> Bool {
   opaque
 
   last = before.last() else return false
   next = after.first() else return false
   if is_numeral(next) {
-    return is_numeral(last)
-      and not (is_arabic(last) and is_kanji_digit(next))
-      and not (is_kanji_digit(last) and is_arabic(next))
+    return is_numeral(last) and (digit_of(next) == 0 or not are_two_scripts(last, next))
   }
 
   beyond = after.get(1) else return false
   (is_arabic(last) and is_arabic(beyond) and (is_link(next) or next is ',' | '，'))
     or (is_kanji_digit(last) and is_kanji_digit(beyond) and is_link(next))
+}
+
+pub spec fn are_two_scripts(first: Int, second: Int) -> Bool {
+  (is_arabic(first) and is_kanji_digit(second)) or (is_kanji_digit(first) and is_arabic(second))
 }
 
 pub spec fn is_link(c: Int) -> Bool { c is '.' | '．' | '/' | '\u{ff0f}' | ':' | '：' | '・' | '･' }

@@ -181,6 +181,20 @@ pub fn rough_spellings(whole: i128) -> List<Text> {
   all
 }
 
+// Types a zero in the other script, for each zero that follows a digit in turn.
+pub fn with_stray_zeros(spelling: Str) -> List<Text> {
+  var all = List<Text>(), before = "", follows_digit = false
+  for c in spelling.chars {
+    after = spelling[before.size + c.utf8_size()..]
+    if follows_digit and c is '0' | '０' { all.append(["{before}〇{after}", "{before}○{after}"]) }
+    if follows_digit and c == '〇' { all.append(["{before}0{after}", "{before}０{after}"]) }
+    follows_digit = c is '０'..='９' or (is_in_count(c) and c != ',')
+    before.push_char(c)
+  }
+
+  all
+}
+
 pub table Comma    | mark: Char {
   ascii            | ','
   wide             | '，'
