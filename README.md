@@ -82,7 +82,7 @@ NOTES.md has the finer rules, and lists some rarer spellings, such as ウン十�
 - The pieces, as written, make up exactly the text, and each `start` is right. `text()` changes only the amounts, and `amounts()` and `unread()` leave none out.
 - Every digit and kanji numeral is in an amount, a report or one of your ordinary words. That leaves out 兆 and 京, which also end words. Just when an ordinary word wins over an amount is only tested.
 - An amount is a numeral and then one of the reader's counters. Its `number` is that numeral's value, in any script and with any decimals, as src/meaning.stet defines it apart from the code. Its readings depend only on that number and the counter. The definition skips commas, and it doesn't say which spellings have to be read, so whether one is read or is reported as unclear or too large is only tested.
-- A number, read or reported, never ends just before more of itself: another numeral character, or a `.`, `/`, `:` or `・` between two digits of one script, or a comma between two Arabic digits. It does end where Arabic digits meet kanji digits. Every other join, as at 、, 点 or the 数 of 数十, is only tested.
+- A number, read or reported, never ends just before more of itself: another numeral character, or a `.`, `/`, `:` or `・` between two digits of one script, or a comma between two Arabic digits. It may end where Arabic digits meet kanji digits, but not before a zero. Every other join, as at 、, 点 or the 数 of 数十, is only tested.
 - The longest counter that fits is taken, and a number is reported for a missing or unknown counter exactly when none fits. A counter doesn't fit if it's only the start of an ordinary word, or of a word in katakana or Latin letters. Finding where those last two end is only tested.
 - A reader knows just the counters and ordinary words that it was given, and is refused only if a counter is repeated or begins with a numeral. A counter keeps its reading, its class and every exception. Which counters are refused is only tested.
 - Every reading and every alternative is all kana, and isn't empty. A counter with a sound class has a reading for every number. That it's the right kana is only tested.
@@ -91,7 +91,7 @@ NOTES.md has the finer rules, and lists some rarer spellings, such as ウン十�
 
 ## What's only tested
 - That each usual spelling of a whole number or a decimal is read, including those such as 1.25万, against a separate writer of numerals.
-- That a circle for 〇 never makes one number into another, that no part of a number is read if it's rough (with 数, 幾 or 何) or has the blank 〇〇, and that a number is read whole or left whole however its commas are typed, against the same writer.
+- That a circle for 〇 never makes one number into another, that no part of a number is read if it's rough (with 数, 幾 or 何) or has the blank 〇〇 or a zero in the other script, and that a number is read whole or left whole however its commas are typed, against the same writer.
 - That running text, drawn from amounts, unknown counters, unclear numbers, ordinary words and prose, is read as just those parts.
 - That each regular reading of a whole number or a decimal is heard as that number, against a separate reader of kana, and that a counter meets any number as it meets that number's last word.
 - The sound changes themselves, exceptions for endings, the other unclear spellings and the guess at an unknown counter, by examples. No dictionary was at hand to check them against.

@@ -113,6 +113,7 @@ pub fn at_start(text: Str) -> Numeral? {
 
   var rest = text, size = 0, standard = "", previous: Symbol? = none
   var last_kanji = List<Digit>()  // The last run of digits, if it's in kanji.
+  var is_mixed = false  // A zero was in the other script, so any digit may be part of the number.
   while rest.next_char() is some(c) {
     invariant size == text.size - rest.size and respells(standard, text[..size])
     invariant if utf8_chars(text[..size]).last() is some(last) { is_kind_of(previous, last) }
@@ -122,21 +123,31 @@ pub fn at_start(text: Str) -> Numeral? {
     proof symbol_is_right(c)
 
     symbol = symbol_of(c)
+
+    // The digits of one number are in one script, so 唯一3人 has a 3 and not a 13. But the zero of
+    // 2〇27年 is a slip or a blank.
+    if are_two_scripts(previous, symbol) and not is_mixed {
+      if symbol is not some(:arabic(0) | :kanji(0)) { break }
+      is_mixed = true
+    }
+
     match symbol {
       some(:arabic(digit)) => {
-        // The digits of one number are in one script, so 唯一3人 has a 3 and not a 13.
-        if previous is some(:kanji(_)) { break }
         standard.add_int(digit)
         last_kanji.clear()
       }
       some(:kanji(digit)) => {
-        if previous is some(:arabic(_)) { break }
         standard.add_int(digit)
         if previous is some(:scale(_)) { last_kanji.clear() }
         last_kanji.push(digit)
       }
       some(:scale(spelling)) => standard.add(spelling)
-      none => standard.add(if size == 0 { "?" } else { separator(previous, c, rest) else break })
+      none if size == 0 => standard.add("?")
+      none => {
+        // Once the scripts are mixed, a mark joins whichever of them comes next.
+        script = if is_mixed { first_symbol(rest) } else { previous }
+        standard.add(separator(script, c, rest) else break)
+      }
     }
 
     // What was just added means the same as c.
@@ -149,7 +160,12 @@ pub fn at_start(text: Str) -> Numeral? {
     size = text.size - rest.size
   }
 
-  Numeral { size, standard, is_vague: is_vague(last_kanji, standard) or has_blank(text[..size]) }
+  is_unclear = is_mixed or is_vague(last_kanji, standard) or has_blank(text[..size])
+  Numeral { size, standard, is_vague: is_unclear }
+}
+
+fn are_two_scripts(first: Symbol?, second: Symbol?) -> Bool {
+  (first, second) is (some(:arabic(_)), some(:kanji(_))) | (some(:kanji(_)), some(:arabic(_)))
 }
 
 // Returns the standard spelling of a mark that has a numeral on both sides, or none if it only
