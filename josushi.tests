@@ -164,6 +164,17 @@ test "a zero of the other script doesn't begin a new number" {
   expect spoken("〇3本と唯一3人") == "〇さんぼんと唯一さんにん"
 }
 
+test "a fraction or a time is one number, even with a place or a unit next to its mark" {
+  numeral =
+    each("一\u{ff0f}十", "十：三十", "二十\u{ff0f}三", "1/百", "1万/3", "1\u{2044}2", "1\u{2215}2")
+  expect reports("{numeral}分") == [unclear(numeral, 0)]
+}
+
+test "the digits after a full stop are part of the number before it" {
+  numeral = each("1万.5", "2千．5", "二十．五百万")
+  expect reports("{numeral}円") == [unclear(numeral, 0)]
+}
+
 test "a 、 before three digits may be a comma, so both sides are one unclear number" {
   expect reports("会費は12、000円") == [unclear("12、000", 9)]
   numeral = each("１、５００", "1万2、500", "100、200", "1、234、567", "1、000万", "1、000.5")
