@@ -328,6 +328,19 @@ test "no part of a number is read if a zero is in the other script" (whole: Whol
   }
 }
 
+test "no part of any fraction or time is read" (first: Whole, second: Whole) {
+  mark = each("/", "\u{ff0f}", "\u{2044}", "\u{2215}", ":", "：")
+  for before in spellings(first) {
+    for after in spellings(second) {
+      // Digits of two scripts are separate numbers.
+      if has_arabic_digits(before) != has_arabic_digits(after) { continue }
+      expect_all_left(before + mark + after)
+    }
+  }
+}
+
+fn has_arabic_digits(text: Str) -> Bool { text.char_list().any(c => c is '0'..='9' | '０'..='９') }
+
 test "a number is read whole or left whole, however its commas are typed" (
   whole: Whole,
   commas: List<Comma>,

@@ -61,15 +61,22 @@ pub spec fn cuts_numeral(before: [Int], after: [Int]) -> Bool {
   }
 
   beyond = after.get(1) else return false
-  (is_arabic(last) and is_arabic(beyond) and (is_link(next) or next is ',' | '，'))
-    or (is_kanji_digit(last) and is_kanji_digit(beyond) and is_link(next))
+  is_link(last, next, beyond)
+}
+
+// Whether a mark holds the code points on each side of it together.
+pub spec fn is_link(last: Int, mark: Int, next: Int) -> Bool {
+  is_numeral(last) and not are_two_scripts(last, next) and match mark {
+    '/' | '\u{ff0f}' | '\u{2044}' | '\u{2215}' | ':' | '：' => is_numeral(next)
+    '.' | '．' | '・' | '･' => digit_of(next) is not none
+    ',' | '，' => is_arabic(last) and is_arabic(next)
+    else => false
+  }
 }
 
 pub spec fn are_two_scripts(first: Int, second: Int) -> Bool {
   (is_arabic(first) and is_kanji_digit(second)) or (is_kanji_digit(first) and is_arabic(second))
 }
-
-pub spec fn is_link(c: Int) -> Bool { c is '.' | '．' | '/' | '\u{ff0f}' | ':' | '：' | '・' | '･' }
 
 pub spec fn is_arabic(c: Int) -> Bool { c is '0'..='9' | '０'..='９' }
 

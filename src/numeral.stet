@@ -176,12 +176,9 @@ fn separator(previous: Symbol?, mark: Char, rest: Str) -> Str? {
   }
 
   claim if result is none and utf8_chars(rest).first() is some(beyond) {
-    not (previous is some(:arabic(_))
-        and meaning.is_arabic(beyond)
-        and (meaning.is_link(Int(mark)) or mark is ',' | '，'))
-      and not (previous is some(:kanji(_))
-        and meaning.is_kanji_digit(beyond)
-        and meaning.is_link(Int(mark)))
+    every last: Int {
+      if is_kind_of(previous, last) { not meaning.is_link(last, Int(mark), beyond) }
+    }
   }
 
   match (try previous, mark, try first_symbol(rest)) {

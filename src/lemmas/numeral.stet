@@ -29,13 +29,13 @@ spec fn Symbol.marks(self) -> [meaning.Mark] {
 // A numeral's symbol tells which script it's in.
 spec fn is_kind_of(symbol: Symbol?, c: Int) -> Bool {
   (symbol is some(:arabic(_))) == meaning.is_arabic(c)
-    and (not meaning.is_numeral(c) or (symbol is some(:kanji(_))) == meaning.is_kanji_digit(c))
+    and (symbol is some(:kanji(_))) == meaning.is_kanji_digit(c)
+    and (symbol is not none) == meaning.is_numeral(c)
 }
 
 proof fn symbol_is_right(c: Char) {
   claim if symbol_of(c) is some(symbol) { symbol.marks() == marks_of(Int(c)) }
   claim is_kind_of(symbol_of(c), Int(c))
-    and meaning.is_numeral(Int(c)) == (symbol_of(c) is not none)
 }
 
 proof fn digits_are_written() {
