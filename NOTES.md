@@ -3,9 +3,8 @@
 ## Open questions
 - **Should other doubtful spellings be left and reported too?** In each of these, the tail is read as an amount, which breaks rule 5 if the writer meant one number. Each could also be meant as two things, so leaving it would cost some amounts that are rightly read.
   - Another sign for "some" before a place: ウン十万円 or なん百円. But ガウン十枚 is ten gowns.
-  - A space for a comma, or a mark with no digit before it: 1 000円, 1万,500円, 1万.5円 or .5円.
+  - A space for a comma, or a mark with no digit before it: 1 000円, 1万,500円 or .5円.
   - Digits of two scripts, or 点 between Arabic digits: 二〇27年, 一.5本 or 1点5本. But 唯一3人 is three people.
-  - A fraction or a time with a place next to its mark: 一／十個 or 十：三十分.
 
 ## Rules that must always hold
 1. The same amount reads the same, whether it's written in digits, kanji or a mix. A spelling with two meanings is reported, and not guessed at.
@@ -27,11 +26,11 @@
 - 0 is ぜろ or else れい, and before a point it's れい first. After a point it's only ぜろ, and a last 0 is spoken.
 - 千 is せん or else いっせん, and it's いっせん first in a group of exactly 1000 before a unit.
 - 4, 7 and 9 are よん, なな and きゅう. Their other readings come only from exceptions.
-- 点 is a decimal point between kanji numerals, unless the digits after it lead to 十, 百 or 千, as in 三点五百円. So is a full stop between a place or a unit and a kanji digit, as in 二十．五度.
+- 点 is a decimal point between kanji numerals, unless the digits after it lead to 十, 百 or 千, as in 三点五百円. So is a full stop between a place or a unit and a kanji digit, as in 二十．五度. But 二十．五百万円 and 1万.5円 are unclear.
 - 、 marks off thousands only between kanji digits, with exactly three after it. Between Arabic digits of either width, with exactly three after it, it makes both sides one unclear number. The half-width ､ counts as 、, and so does a comma between kanji digits.
 - A number ends where Arabic digits meet kanji digits, so 唯一3人 has a 3 and not a 13. But a zero after a digit of the other script makes one unclear number, as in 2〇27年.
 - A digit that ends a counter or an ordinary word isn't part of a number. So with the counter m2, 50m2、300円 is two amounts.
-- Digits of one script with `/`, `:` or `・` between them, or Arabic digits with a comma that doesn't mark off thousands, are one unclear number. So is a 万 or 億 with no number before it.
+- Numerals with a slash or a colon between them are one unclear number, unless those are digits of two scripts. So are a numeral and a digit with `・` between them, and Arabic digits with a comma that doesn't mark off thousands. So is a 万 or 億 with no number before it.
 - A count that's only 〇 is a blank, and makes its number unclear, as in 〇〇円, 一億〇万円, 二十〇歳 or 〇〇．〇%. But one 〇 is a zero by itself or before a point, and so is 〇 beside another digit, as in 百〇五.
 - The circles ○ and ◯ count as 〇 inside a number. Before a place, a unit or decimals in kanji, one begins an unclear number, as in ○千円 or ○．五, even if it was meant as a bullet. Anywhere else it's plain text.
 - 何, 数 (or its old form 數) and 幾 begin an unclear number directly before 十, 百, 千 or a larger unit, and are plain text anywhere else. A number before them is reported separately, so 1万数千円 has two reports.

@@ -188,10 +188,11 @@ fn separator(previous: Symbol?, mark: Char, rest: Str) -> Str? {
     (:kanji(_), ',' | '，' | '、' | '､', :kanji(_)) if begins_with_three_kanji_digits(rest) => ","
     (:arabic(_), '.' | '．', :arabic(_)) | (:kanji(_), '.' | '．', :kanji(_)) => "."
     (:kanji(_) | :scale(_), '点' | '.' | '．', :kanji(_)) if not has_place_after_digits(rest) => "."
-    // A fraction, a ratio or a time. ・ may be a decimal point, or come between items of a list.
-    (:arabic(_), '/' | '\u{ff0f}' | ':' | '：', :arabic(_)) => "?"
-    (:kanji(_), '/' | '\u{ff0f}' | ':' | '：', :kanji(_)) => "?"
-    (_, '・' | '･', :arabic(_) | :kanji(_)) => "?"
+    // These may be decimal points, or end a sentence or an item of a list.
+    (:scale(_), '.' | '．', :arabic(_) | :kanji(_)) | (_, '・' | '･', :arabic(_) | :kanji(_)) => "?"
+    // A fraction, a ratio or a time. Unicode has two slashes of its own for fractions.
+    (last, '/' | '\u{ff0f}' | '\u{2044}' | '\u{2215}' | ':' | '：', next)
+      if not are_two_scripts(last, next) => "?"
     else => none
   }
 }

@@ -86,5 +86,11 @@ test "a point after a place or a unit is read as 点 is" {
   point = each("点", "．", ".")
   expect found("二十{point}五度") == "二十{point}五 20.5"
   expect found("百{point}五万円") == "百{point}五万 1005000"
-  expect found("千{point}五{each("十", "廿", "卅", "百")}円") == "千 1000"
+}
+
+test "before digits that lead to a place, 点 counts items, and a full stop is unclear" {
+  after = "五" + each("十", "廿", "卅", "百")
+  point = each("．", ".")
+  expect found("千点{after}円") == "千 1000"
+  expect found("千{point}{after}円") == "千{point}{after} unclear"
 }
