@@ -175,6 +175,28 @@ test "the digits after a full stop are part of the number before it" {
   expect reports("{numeral}円") == [unclear(numeral, 0)]
 }
 
+test "the older forms of numerals are read with the rest of their number" {
+  expect spoken("金貳拾円") == "金にじゅうえん"
+  expect spoken("壹萬參阡円") == "いちまんさんぜんえん"
+  expect spoken("卌五人と丗一日") == "よんじゅうごにんとさんじゅういちにち"
+}
+
+// Text that's copied from a PDF often has these.
+test "a radical that looks like a numeral is read as one" {
+  expect spoken("\u{2f06}十本と\u{2f17}五本") == "にじゅっぽんとじゅうごほん"
+}
+
+test "a formal digit that's also a word is only part of a number before a formal place" {
+  expect reports("金陸拾円") == [unclear("陸拾", 3)]
+  expect spoken("北陸十人と上陸三日") == "北陸じゅうにんと上陸さんにち"
+}
+
+test "no part of a number that has 垓 is read" {
+  numeral = each("1垓2京", "一垓五千", "1.5垓")
+  expect reports("{numeral}円")
+    == [Unread { start: 0, written: numeral, reason: :number_too_large }]
+}
+
 test "a 、 before three digits may be a comma, so both sides are one unclear number" {
   expect reports("会費は12、000円") == [unclear("12、000", 9)]
   numeral = each("１、５００", "1万2、500", "100、200", "1、234、567", "1、000万", "1、000.5")
