@@ -1,6 +1,6 @@
 import ./src/scribe {
-  Comma, decimal_spellings, rough_spellings, scaled_spellings, spellings, with_blanks,
-  with_stray_zeros, with_typed_commas,
+  Comma, decimal_spellings, fully_formal, rare_spellings, rough_spellings, scaled_spellings,
+  spellings, with_blanks, with_stray_zeros, with_typed_commas,
 }
 
 fn counters() -> List<Counter> {
@@ -310,7 +310,9 @@ test "any whole number reads the same with its point moved, as 12500 and 1.25万
   expect_decimal_spellings_agree(whole, [])
 }
 
-fn expect_not_read(numeral: Str) { expect read_text("約{numeral}円です").amounts().is_empty() }
+fn numbers_in(numeral: Str) -> List<Number> {
+  read_text("約{numeral}円です").amounts().map(amount => amount.number)
+}
 
 // No part of the numeral is spoken or listed, and every part of it is reported.
 fn expect_all_left(numeral: Str) {
@@ -333,20 +335,20 @@ test "a circle for 〇 never makes one number into another" (whole: Whole, decim
   circle = each("○", "◯")
   for spelling in usual + scaled_spellings(whole, digits) {
     numeral = spelling.replace("〇", circle)
-    numbers = read_text("約{numeral}円です").amounts().map(amount => amount.number)
-    expect numbers == if numeral.starts_with(circle) { [] } else { [Number { whole, decimals }] }
+    expect numbers_in(numeral)
+      == if numeral.starts_with(circle) { [] } else { [Number { whole, decimals }] }
   }
 }
 
 test "no number is read with circles for a blank" (whole: Whole) {
   for spelling in spellings(whole) {
-    for numeral in with_blanks(spelling, "○○") { expect_not_read(numeral) }
+    for numeral in with_blanks(spelling, "○○") { expect numbers_in(numeral).is_empty() }
   }
 }
 
 test "no part of a number is read if a zero is in the other script" (whole: Whole) {
   for spelling in spellings(whole) + decimal_spellings(whole, "105") {
-    for numeral in with_stray_zeros(spelling) { expect_not_read(numeral) }
+    for numeral in with_stray_zeros(spelling) { expect numbers_in(numeral).is_empty() }
   }
 }
 
@@ -362,6 +364,20 @@ test "no part of any fraction or time is read" (first: Whole, second: Whole) {
 }
 
 fn has_arabic_digits(text: Str) -> Bool { text.char_list().any(c => c is '0'..='9' | '０'..='９') }
+
+test "any number is read in the rarer forms of its numerals" (whole: Whole) {
+  for numeral in rare_spellings(whole) { expect numbers_in(numeral) == [Number { whole }] }
+}
+
+test "a number in formal numerals is never read as another" (whole: Whole) {
+  numeral = fully_formal(whole)
+  has_word = numeral.char_list().any(c => c is '肆' | '陸' | '漆' | '捌' | '玖')
+  expect numbers_in(numeral) == if has_word { [] } else { [Number { whole }] }
+}
+
+test "no part of any number past 京 is read" (whole: Whole) {
+  for spelling in spellings(whole) { expect_all_left("{each("1", "三百")}垓{spelling}") }
+}
 
 test "a number is read whole or left whole, however its commas are typed" (
   whole: Whole,

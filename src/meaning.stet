@@ -5,20 +5,20 @@ part lemmas/meaning
 
 import ./number { Number }
 
-// The digit that a code point stands for.
+// The digit that a code point stands for. The escapes here are radicals that look like numerals.
 pub spec fn digit_of(c: Int) -> Int? {
   match c {
     '0'..='9' => c - '0'
     '０'..='９' => c - '０'
     '〇' | '零' | '○' | '◯' => 0
-    '一' | '壱' => 1
-    '二' | '弐' => 2
-    '三' | '参' => 3
+    '一' | '壱' | '壹' | '弌' | '\u{2f00}' => 1
+    '二' | '弐' | '貳' | '貮' | '弍' | '\u{2f06}' => 2
+    '三' | '参' | '參' | '弎' => 3
     '四' => 4
     '五' | '伍' => 5
     '六' => 6
     '七' => 7
-    '八' => 8
+    '八' | '\u{2f0b}' => 8
     '九' => 9
     else => none
   }
@@ -27,13 +27,14 @@ pub spec fn digit_of(c: Int) -> Int? {
 // The place or the unit that a code point stands for, or ends with.
 pub spec fn scale_of(c: Int) -> Int? {
   match c {
-    '十' | '拾' | '廿' | '卅' => 10
-    '百' | '佰' => 100
+    '十' | '拾' | '\u{2f17}' | '廿' | '卅' | '丗' | '卌' => 10
+    '百' | '佰' | '陌' => 100
     '千' | '阡' | '仟' => 1000
     '万' | '萬' => 1_0000
     '億' => 1_0000_0000
     '兆' => 1_0000_0000_0000
     '京' => 1_0000_0000_0000_0000
+    '垓' => 1_0000_0000_0000_0000 * 1_0000
     else => none
   }
 }
@@ -96,7 +97,8 @@ pub spec fn marks_of(c: Int) -> [Mark] {
   if digit_of(c) is some(digit) { return [:digit(digit)] }
   match c {
     '廿' => [:digit(2), :scale(10)]
-    '卅' => [:digit(3), :scale(10)]
+    '卅' | '丗' => [:digit(3), :scale(10)]
+    '卌' => [:digit(4), :scale(10)]
     '.' | '．' | '点' => [:point]
     ',' | '，' | '、' | '､' => []
     else => if scale_of(c) is some(scale) { [:scale(scale)] } else { [:other] }

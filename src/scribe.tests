@@ -133,6 +133,27 @@ pub fn scaled_spellings(whole: i128, decimals: Str) -> List<Text> {
 // One digit has to stay after the point.
 fn without_last_zeros(digits: Str) -> Text { digits.trim_end_chars("0").pad_end(1, '0') }
 
+// Writes the number in each older form of the formal numerals, and with radicals for 一, 二, 八 and
+// 十.
+pub fn rare_spellings(whole: i128) -> List<Text> {
+  forms = [
+    ("零壹貳參四伍六七八九", "拾", "陌"),
+    ("零弌弍弎四五六七八九", "十", "百"),
+    ("零壱貮参四五六七八九", "拾", "佰"),
+    ("〇\u{2f00}\u{2f06}三四五六七\u{2f0b}九", "\u{2f17}", "百"),
+  ]
+
+  forms.map(((digits, ten, hundred)) => {
+    by_groups(whole, group => by_places(group, digits, ["", ten, hundred, "仟"], true))
+  })
+}
+
+// Writes every digit in its formal form, though 肆, 陸, 漆, 捌 and 玖 are also words.
+pub fn fully_formal(whole: i128) -> Text {
+  by_groups(whole, group => by_places(group, "零壹貳參肆伍陸漆捌玖", ["", "拾", "佰", "阡"], true))
+    .replace("万", "萬")
+}
+
 fn is_in_count(c: Char) -> Bool { "0123456789,〇一二三四五六七八九壱弐参伍".char_list().has(c) }
 
 fn is_scale(c: Char) -> Bool { "十百千拾佰阡万億兆京".char_list().has(c) }
