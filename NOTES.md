@@ -20,7 +20,7 @@
 - A pair of kanji digits that count up, as in 二三人, may mean "two or three". It's left unchanged and reported, though 23人 and 二十三人 are read.
 - The longest known counter is taken. So with only 人 known, 2人前 comes out as ふたり前 and isn't reported. The remedy is to give 人前 as an ordinary word or a counter.
 - A number with no counter is left unchanged and reported.
-- The units stop at 京. From 10^20 on, a number is left unchanged and reported.
+- The units stop at 京. From 10^20 on, or if it's written with 垓, a number is left unchanged and reported.
 - A number whose counter is missing or unknown is reported for that, even if it's also unclear or too large.
 - A number is read by its value. So 05分 is ごふん, 一千円 is せんえん, 1.5万円 is いちまんごせんえん, and 120百万円 is いちおくにせんまんえん.
 - 0 is ぜろ or else れい, and before a point it's れい first. After a point it's only ぜろ, and a last 0 is spoken.
@@ -32,6 +32,7 @@
 - A digit that ends a counter or an ordinary word isn't part of a number. So with the counter m2, 50m2、300円 is two amounts.
 - Numerals with a slash or a colon between them are one unclear number, unless those are digits of two scripts. So are a numeral and a digit with `・` between them, and Arabic digits with a comma that doesn't mark off thousands. So is a 万 or 億 with no number before it.
 - A count that's only 〇 is a blank, and makes its number unclear, as in 〇〇円, 一億〇万円, 二十〇歳 or 〇〇．〇%. But one 〇 is a zero by itself or before a point, and so is 〇 beside another digit, as in 百〇五.
+- Older forms such as 壹, 貳, 參 and 卌 are numerals, and so are the radicals that look like 一, 二, 八 and 十. 肆, 陸, 漆, 捌 and 玖 are never read. They begin an unclear number before a formal place, 萬 or a larger unit, as in 陸拾円, and are plain text anywhere else.
 - The circles ○ and ◯ count as 〇 inside a number. Before a place, a unit or decimals in kanji, one begins an unclear number, as in ○千円 or ○．五, even if it was meant as a bullet. Anywhere else it's plain text.
 - 何, 数 (or its old form 數) and 幾 begin an unclear number directly before 十, 百, 千 or a larger unit, and are plain text anywhere else. A number before them is reported separately, so 1万数千円 has two reports.
 - A sign or a range isn't part of an amount. -5度 keeps its minus, and in 2〜3人 the 2 is reported as having no counter.

@@ -80,7 +80,7 @@ NOTES.md has the finer rules, and lists some rarer spellings, such as ウン十�
 ## What's proved
 - Reading any text ends, and never panics.
 - The pieces, as written, make up exactly the text, and each `start` is right. `text()` changes only the amounts, and `amounts()` and `unread()` leave none out.
-- Every digit and kanji numeral is in an amount, a report or one of your ordinary words. That leaves out 兆 and 京, which also end words. Just when an ordinary word wins over an amount is only tested.
+- Every digit and kanji numeral is in an amount, a report or one of your ordinary words. That leaves out 兆, 京 and the formal digits 肆, 陸, 漆, 捌 and 玖, which also end words, and a circle that's typed for 〇. Just when an ordinary word wins over an amount is only tested.
 - An amount is a numeral and then one of the reader's counters. Its `number` is that numeral's value, in any script and with any decimals, as src/meaning.stet defines it apart from the code. Its readings depend only on that number and the counter. The definition skips commas, and it doesn't say which spellings have to be read, so whether one is read or is reported as unclear or too large is only tested.
 - A number, read or reported, never ends just before more of itself: another numeral character, a slash or a colon and then a numeral, a `.` or `・` and then a digit, or a comma between two Arabic digits. It may end between an Arabic digit and a kanji digit, with or without a mark, but not directly before a zero. Every other join, as at 、, 点 or the 数 of 数十, is only tested.
 - The longest counter that fits is taken, and a number is reported for a missing or unknown counter exactly when none fits. A counter doesn't fit if it's only the start of an ordinary word, or of a word in katakana or Latin letters. Finding where those last two end is only tested.

@@ -376,7 +376,8 @@ test "a number in formal numerals is never read as another" (whole: Whole) {
 }
 
 test "no part of any number past 京 is read" (whole: Whole) {
-  for spelling in spellings(whole) { expect_all_left("{each("1", "三百")}垓{spelling}") }
+  count = each("1", "三百")
+  for spelling in spellings(whole) { expect_all_left("{count}垓{spelling}") }
 }
 
 test "a number is read whole or left whole, however its commas are typed" (
@@ -396,8 +397,7 @@ test "a number is read whole or left whole, however its commas are typed" (
 }
 
 // 兆 and 京 aren't numerals by themselves.
-const numerals =
-  "0123456789０１２３４５６７８９〇零一壱二弐三参四五伍六七八九十拾廿卅百佰千阡仟万萬億".char_list()
+const numerals = "0123456789０１２３４５６７８９〇零一壱二弐三参四五伍六七八九十拾廿卅百佰千阡仟万萬億壹弌貳貮弍參弎丗卌陌垓".char_list()
 
 fn expect_nothing_lost(text: Str) {
   var seen = ""

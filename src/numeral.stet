@@ -14,30 +14,32 @@ type Symbol =
   | kanji(Digit)
   | scale(Str)  // A place or a unit, in its standard spelling.
 
+// The escapes are radicals that look like numerals, as in text that's copied from a PDF.
 table symbol_of(c: Char) -> Symbol? {
-  '0'..='9'            => :arabic(Int(c) - Int('0'))
-  '０'..='９'          => :arabic(Int(c) - Int('０'))
-  '〇' or '零'         => :kanji(0)
-  '○' or '◯'           => :kanji(0)
-  '一' or '壱'         => :kanji(1)
-  '二' or '弐'         => :kanji(2)
-  '三' or '参'         => :kanji(3)
-  '四'                 => :kanji(4)
-  '五' or '伍'         => :kanji(5)
-  '六'                 => :kanji(6)
-  '七'                 => :kanji(7)
-  '八'                 => :kanji(8)
-  '九'                 => :kanji(9)
-  '十' or '拾'         => :scale("十")
-  '廿'                 => :scale("2十")
-  '卅'                 => :scale("3十")
-  '百' or '佰'         => :scale("百")
-  '千' or '阡' or '仟' => :scale("千")
-  '万' or '萬'         => :scale("万")
-  '億'                 => :scale("億")
-  '兆'                 => :scale("兆")
-  '京'                 => :scale("京")
-  else                 => none
+  '0'..='9'                                  => :arabic(Int(c) - Int('0'))
+  '０'..='９'                                => :arabic(Int(c) - Int('０'))
+  '〇' or '零' or '○' or '◯'                 => :kanji(0)
+  '一' or '壱' or '壹' or '弌' or '\u{2f00}' => :kanji(1)
+  '二' or '弐' or '貳' or '貮' or '弍' or '\u{2f06}' => :kanji(2)
+  '三' or '参' or '參' or '弎'               => :kanji(3)
+  '四'                                       => :kanji(4)
+  '五' or '伍'                               => :kanji(5)
+  '六'                                       => :kanji(6)
+  '七'                                       => :kanji(7)
+  '八' or '\u{2f0b}'                         => :kanji(8)
+  '九'                                       => :kanji(9)
+  '十' or '拾' or '\u{2f17}'                 => :scale("十")
+  '廿'                                       => :scale("2十")
+  '卅' or '丗'                               => :scale("3十")
+  '卌'                                       => :scale("4十")
+  '百' or '佰' or '陌'                       => :scale("百")
+  '千' or '阡' or '仟'                       => :scale("千")
+  '万' or '萬'                               => :scale("万")
+  '億'                                       => :scale("億")
+  '兆'                                       => :scale("兆")
+  '京'                                       => :scale("京")
+  '垓'                                       => :scale("垓")
+  else                                       => none
 }
 
 // A circle is often typed for 〇, as in 二○二七年, but it's also a bullet.
@@ -73,6 +75,7 @@ pub fn Numeral.value(self) -> Number {
   }
 
   if @is_vague { fail Flaw.unclear }
+  if @standard.contains("垓") { fail Flaw.too_large }
   value.parse(@standard)
 }
 
@@ -85,6 +88,12 @@ pub fn begins(text: Str) -> Bool {
   var rest = text
   first = rest.next_char() else return false
   if first is '何' | '数' | '數' | '幾' { return first_symbol(rest) is some(:scale(_)) }
+
+  // These formal digits also end words, as in 北陸十人, so they only count before a formal scale.
+  if first is '肆' | '陸' | '漆' | '捌' | '玖' {
+    return rest.next_char() is some('拾' | '佰' | '陌' | '阡' | '仟' | '萬' | '億' | '兆' | '京')
+  }
+
   if is_circle(first) {
     return first_symbol(rest) is some(:scale(_)) or begins_with_decimals(rest)
   }
@@ -213,7 +222,7 @@ fn begins_with_three_kanji_digits(text: Str) -> Bool { kanji_digits(text).char_c
 // Tells 三点五百円, where 点 counts items, from the decimal 三点五キロ.
 fn has_place_after_digits(text: Str) -> Bool {
   first_symbol(text.trim_prefix(kanji_digits(text)))
-    is some(:scale("十" | "2十" | "3十" | "百" | "千"))
+    is some(:scale("十" | "2十" | "3十" | "4十" | "百" | "千"))
 }
 
 // Returns the run of kanji digits that the text begins with.

@@ -89,7 +89,7 @@ test "a point after a place or a unit is read as 点 is" {
 }
 
 test "before digits that lead to a place, 点 counts items, and a full stop is unclear" {
-  after = "五" + each("十", "廿", "卅", "百")
+  after = "五" + each("十", "廿", "卅", "卌", "百")
   point = each("．", ".")
   expect found("千点{after}円") == "千 1000"
   expect found("千{point}{after}円") == "千{point}{after} unclear"
