@@ -225,6 +225,12 @@ test "a digit that ends a counter or an ordinary word isn't joined to the number
     == "ごじゅうへいべい、さんびゃくえんとA4、ごひゃくえん"
 }
 
+test "a counter doesn't take the first digit of the next number" {
+  lengths = [Counter("m2", "へいべい", :plain), Counter("cm", "センチ", :s)]
+  expect Reader(counters() + lengths).read("1m20cm").text() == "いちメートルにじゅっセンチ"
+  expect Reader(lengths).read("1m20cm").text() == "1mにじゅっセンチ"
+}
+
 test "an ordinary word isn't taken for an amount" {
   known = Reader(counters(), ordinary_words: ["統一", "三日月", "十分", "持参", "一緒"])
   text = "統一本部で一緒に三日月を十分に見た"
