@@ -65,6 +65,14 @@ pub spec fn cuts_numeral(before: [Int], after: [Int]) -> Bool {
   is_link(last, next, beyond)
 }
 
+// Whether these two texts meet inside a run of Arabic digits.
+pub spec fn cuts_digits(before: [u8], after: [u8]) -> Bool {
+  utf8_chars(before).last() is some(last)
+    and utf8_chars(after).first() is some(next)
+    and is_arabic(last)
+    and is_arabic(next)
+}
+
 // Whether a mark holds the code points on each side of it together.
 pub spec fn is_link(last: Int, mark: Int, next: Int) -> Bool {
   is_numeral(last) and not are_two_scripts(last, next) and match mark {

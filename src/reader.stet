@@ -160,6 +160,7 @@ spec fn Reader.fits_start(self, piece: Piece, text: Str, start: Int) -> Bool {
         and numeral.ends_whole(text, size)
         and text.is_boundary(size)
         and @is_longest_counter(amount.counter, text[size..])
+        and not meaning.cuts_digits(amount.counter, text[size..].bytes[amount.counter.size..])
     }
     :unread(unread) => {
       size = unread.written.size
