@@ -83,7 +83,7 @@ NOTES.md has the finer rules, and lists some rarer spellings, such as ウン十�
 - Every digit and kanji numeral is in an amount, a report or one of your ordinary words. That leaves out 兆, 京 and the formal digits 肆, 陸, 漆, 捌 and 玖, which also end words, and a circle that's typed for 〇. Just when an ordinary word wins over an amount is only tested.
 - An amount is a numeral and then one of the reader's counters. Its `number` is that numeral's value, in any script and with any decimals, as src/meaning.stet defines it apart from the code. Its readings depend only on that number and the counter. The definition skips commas, and it doesn't say which spellings have to be read, so whether one is read or is reported as unclear or too large is only tested.
 - A number, read or reported, never ends just before more of itself: another numeral character, a slash or a colon and then a numeral, a `.` or `・` and then a digit, or a comma between two Arabic digits. It may end between an Arabic digit and a kanji digit, with or without a mark, but not directly before a zero. Every other join, as at 、, 点 or the 数 of 数十, is only tested.
-- The longest counter that fits is taken, and a number is reported for a missing or unknown counter exactly when none fits. A counter doesn't fit if it's only the start of an ordinary word, or of a word in katakana or Latin letters. Finding where those last two end is only tested.
+- The longest counter that fits is taken, and a number is reported for a missing or unknown counter exactly when none fits. A counter doesn't fit if it's only the start of an ordinary word, or of a word in katakana or Latin letters, or if it ends inside a run of Arabic digits, as m2 would in 1m20cm. Finding where a word in katakana or Latin letters ends is only tested.
 - A reader knows just the counters and ordinary words that it was given, and is refused only if a counter is repeated or begins with a numeral. A counter keeps its reading, its class and every exception. Which counters are refused is only tested.
 - Every reading and every alternative is all kana, and isn't empty. A counter with a sound class has a reading for every number. That it's the right kana is only tested.
 - An exception for a whole number belongs to the number that it was given for. Every other number, and every decimal, reads as if the counter had no such exceptions.

@@ -1,9 +1,12 @@
 // Tells where a word ends, as far as its script shows.
 
+part lemmas/script
+
 import ./kana
+import ./meaning
 import ./numeral
 
-type Script = kanji | hiragana | katakana | latin | sign | gap
+type Script = kanji | hiragana | katakana | latin | digit | sign | gap
 
 fn script_of(c: Char) -> Script {
   match c {
@@ -11,6 +14,7 @@ fn script_of(c: Char) -> Script {
     '々' | 'ヵ' | 'ヶ' | '\u{3400}'..='\u{9fff}' | '\u{f900}'..='\u{faff}' => :kanji
     '\u{20000}'..='\u{3ffff}' => :kanji
     'a'..='z' | 'A'..='Z' | 'ａ'..='ｚ' | 'Ａ'..='Ｚ' => :latin
+    '0'..='9' | '０'..='９' => :digit
     'ｦ'..='ﾟ' => :katakana
     // Signs that are read as counters, such as ℃ and ㎏.
     '%' | '％' | '‰' | '°' | 'µ' | 'μ' | 'Ω' | '\u{2100}'..='\u{214f}' | '\u{3300}'..='\u{33ff}' =>
@@ -25,13 +29,17 @@ fn script_of(c: Char) -> Script {
   }
 }
 
-// Whether a word would be cut in two between these texts, as with the m of 3mg or the トン of
-// 3トンネル. Kanji and hiragana don't show that, since 3本買う is written with no break.
+// Whether a word would be cut in two between these texts, as with the m of 3mg, the トン of
+// 3トンネル or the m2 of 1m20cm. Kanji and hiragana don't show that, since 3本買う is written with
+// no break.
 pub fn splits_word(before: Str, after: Str) -> Bool {
+  claim if meaning.cuts_digits(before, after) { result }
+
   var start = before, rest = after
   last = script_of(start.next_back() else return false)
   next = script_of(rest.next_char() else return false)
-  last == next and last is :katakana | :latin
+  proof last_char(before, start.size)
+  last == next and last is :katakana | :latin | :digit
 }
 
 // Guesses at the counter that a text begins with: its first run of one script, up to any numeral.

@@ -1,6 +1,14 @@
-test "only katakana and Latin letters show that a word goes on" {
-  (before, after) =
-    each(("m", "g"), ("k", "Ｗ"), ("ｍ", "L"), ("トン", "ネル"), ("ﾄﾝ", "ﾈﾙ"), ("ペ", "ー"))
+test "only katakana, Latin letters and digits show that a word goes on" {
+  (before, after) = each(
+    ("m", "g"),
+    ("k", "Ｗ"),
+    ("ｍ", "L"),
+    ("トン", "ネル"),
+    ("ﾄﾝ", "ﾈﾙ"),
+    ("ペ", "ー"),
+    ("m2", "0"),
+    ("ｍ２", "５"),
+  )
   expect splits_word(before, after)
 }
 

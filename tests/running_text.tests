@@ -94,9 +94,6 @@ fn Draft.add_counted(edit self, numeral: Numeral, counter: Counter) {
 
     @text.add(written)
   }
-
-  // Otherwise a 2 that came next would make it m2.
-  if counter.written == "m" { @add_plain("の") }
 }
 
 fn Draft.add(edit self, part: Part) {
@@ -135,10 +132,23 @@ fn with_short_guess(piece: Piece) -> Piece {
   piece
 }
 
-// A circle is no bullet in ○十 or ○．五, so a space has to come between these parts.
+fn begins_with_digit(text: Str) -> Bool {
+  text.char_list().first() is some('0'..='9' | '０'..='９')
+}
+
+// Whether a space has to come before this part.
 fn would_join(before: Str, part: Part) -> Bool {
   var next = Draft {}
   next.add(part)
+
+  // A 2 by itself makes m into m2, and another digit makes m2 into m.
+  if before.ends_with("m") {
+    return next.text.strip_prefix("2") is some(rest) and not begins_with_digit(rest)
+  }
+
+  if before.ends_with("m2") { return begins_with_digit(next.text) }
+
+  // A circle is no bullet in ○十 or ○．五.
   first = next.text.first_chars(1)
   if before.ends_with("○") and "十百千万兆".contains(first) { return true }
   ["○．", "○・", "○点"].any(end => before.ends_with(end))
