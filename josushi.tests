@@ -69,6 +69,12 @@ test "a counter isn't cut out of a longer word in katakana or Latin letters" {
   expect spoken("3mgと1トンネル") == "3mgと1トンネル"
 }
 
+test "a unit with a power is a counter of its own" {
+  expect why_unread("50m²と3m³") == [:unknown_counter("m²"), :unknown_counter("m³")]
+  known = Reader(counters() + [Counter("m²", "へいべい", :plain)])
+  expect known.read("50m²と3m").text() == "ごじゅうへいべいとさんメートル"
+}
+
 test "an unknown counter is left unchanged and reported, and the rest is still read" {
   result = read_text("馬3頭と犬1匹")
   expect result.text() == "馬3頭と犬いっぴき"
