@@ -39,7 +39,7 @@ fn counters() -> List<Counter> {
 
 // These begin or end with a numeral, begin with a counter, or look just like an amount.
 const ordinary_words = ["統一", "持参", "一緒", "万全", "三日月", "十分", "本部"]
-const unknown_counters = ["頭", "キロ", "%", "mg", "トンネル", "本部"]
+const unknown_counters = ["頭", "キロ", "%", "mg", "m²", "m³", "トンネル", "本部"]
 const breaks = ["。", "は", "の", " ", "〜", "\n", "😀"]
 const prose = ["猫が", "東京", "兆し", "何本", "本", "、", ",", "．", "・", "点", "○", "です。"]
 
