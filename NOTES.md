@@ -37,6 +37,6 @@
 - 何, 数 (or its old form 數) and 幾 begin an unclear number directly before 十, 百, 千 or a larger unit, and are plain text anywhere else. A number before them is reported separately, so 1万数千円 has two reports.
 - A sign or a range isn't part of an amount. -5度 keeps its minus, and in 2〜3人 the 2 is reported as having no counter.
 - A counter has to follow its number directly, with no space, and is matched exactly as it's written. ヶ月 and か月 are two counters.
-- A counter that ends in katakana, a Latin letter or an Arabic digit doesn't match if more of that script follows, as in 3mg, 1トンネル or 1m20cm.
+- A counter that ends in katakana, a Latin letter or an Arabic digit doesn't match if more of that script follows, as in 3mg, 1トンネル or 1m20cm. ² and ³ count as Latin letters.
 - A number before one of the particles は, が, を, に, の, と, で, も, へ and や has no counter, unless a known counter begins there.
 - An ordinary word gives way to a longer amount that begins at the same place.

@@ -14,6 +14,7 @@ fn script_of(c: Char) -> Script {
     '々' | 'ヵ' | 'ヶ' | '\u{3400}'..='\u{9fff}' | '\u{f900}'..='\u{faff}' => :kanji
     '\u{20000}'..='\u{3ffff}' => :kanji
     'a'..='z' | 'A'..='Z' | 'ａ'..='ｚ' | 'Ａ'..='Ｚ' => :latin
+    '²' | '³' => :latin  // A power is part of its unit, as in m².
     '0'..='9' | '０'..='９' => :digit
     'ｦ'..='ﾟ' => :katakana
     // Signs that are read as counters, such as ℃ and ㎏.
