@@ -1,5 +1,11 @@
 import system { FakeStdout }
 
+test "分の isn't guessed at, since it may be a fraction or minutes" {
+  text = each("10分の休憩", "3分の1")
+  reading = Reader(everyday_counters()).read(text)
+  expect reading.text() == text and reading.unread()[0].start == 0
+}
+
 test "the demo reads its sample, and lists what it found" {
   var stdout = FakeStdout.new()
   with Console = edit stdout { show(Reader(everyday_counters()), sample) }
