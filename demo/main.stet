@@ -9,7 +9,8 @@ fn everyday_counters() -> List<Counter> {
     Counter("本", "ほん", :h_to_b),
     Counter("匹", "ひき", :h_to_b),
     Counter("分", "ふん", :h_to_p),
-    Counter("分の", "ぶんの", :plain),  // Without this, 3分の1 would be three minutes.
+    // Always reported: 3分の1 is a fraction, but 3分の差 is minutes.
+    Counter.irregular("分の", []),
     Counter("個", "こ", :k),
     Counter("階", "かい", :k_to_g),
     Counter("枚", "まい", :plain),
