@@ -84,9 +84,9 @@ NOTES.md has the finer rules, and lists some rarer spellings, such as ウン十�
 - An amount is a numeral and then one of the reader's counters. Its `number` is that numeral's value, in any script and with any decimals, as src/meaning.stet defines it apart from the code. Its readings depend only on that number and the counter. The definition skips commas, and it doesn't say which spellings have to be read, so whether one is read or is reported as unclear or too large is only tested.
 - A number, read or reported, never ends just before more of itself: another numeral character, a slash or a colon and then a numeral, a `.` or `・` and then a digit, or a comma between two Arabic digits. It may end between an Arabic digit and a kanji digit, with or without a mark, but not directly before a zero. Every other join, as at 、, 点 or the 数 of 数十, is only tested.
 - The longest counter that fits is taken, and a number is reported for a missing or unknown counter exactly when none fits. A counter doesn't fit if it's only the start of an ordinary word, or of a word in katakana or Latin letters, or if it ends inside a run of Arabic digits, as m2 would in 1m20cm. Finding where a word in katakana or Latin letters ends is only tested.
-- A reader knows just the counters and ordinary words that it was given, and is refused only if a counter is repeated or begins with a numeral. A counter keeps its reading, its class and every exception. Which counters are refused is only tested.
+- A reader knows just the counters and ordinary words that it was given, and is refused only if a counter is repeated or begins with a numeral. A counter keeps its reading, its class and every exception, and gains no others. Which counters are refused is only tested.
 - Every reading and every alternative is all kana, and isn't empty. A counter with a sound class has a reading for every number. That it's the right kana is only tested.
-- An exception for a whole number belongs to the number that it was given for. Every other number, and every decimal, reads as if the counter had no such exceptions.
+- A number that has an exception for the whole of it is read just so, in a text too. Every other number reads as if the counter had no such exceptions, and a decimal as if it had none of either kind.
 - A number's groups add up to the number, and a group's digits to the group.
 
 ## What's only tested
@@ -94,5 +94,6 @@ NOTES.md has the finer rules, and lists some rarer spellings, such as ウン十�
 - That a circle for 〇 never makes one number into another, that no part of a number is read if it's rough (with 数, 幾 or 何) or has the blank 〇〇 or a zero in the other script, and that a number is read whole or left whole however its commas are typed, against the same writer.
 - That running text, drawn from amounts, unknown counters, unclear numbers, ordinary words and prose, is read as just those parts.
 - That each regular reading of a whole number or a decimal is heard as that number, against a separate reader of kana, and that a counter meets any number as it meets that number's last word.
-- The sound changes themselves, exceptions for endings, the other unclear spellings and the guess at an unknown counter, by examples. No dictionary was at hand to check them against.
+- That an exception for an ending is used in just the numbers that end so.
+- The sound changes themselves, the other unclear spellings and the guess at an unknown counter, by examples. No dictionary was at hand to check them against.
 - That a long or hostile text is read in good time.

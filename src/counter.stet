@@ -114,7 +114,10 @@ fn build(written: Str, take regular: Regular?, exceptions: [Exception]) -> Count
 }
 
 spec fn is_made_of(counter: Counter, written: Str, exceptions: [Exception]) -> Bool {
-  counter.written == written and lists_only(counter, exceptions) and lists_all(counter, exceptions)
+  counter.written == written
+    and lists_only(counter, exceptions)
+    and ends_only(counter, exceptions)
+    and lists_all(counter, exceptions)
 }
 
 // No exception is dropped, or replaced by a later one.
@@ -132,6 +135,15 @@ spec fn lists_only(counter: Counter, exceptions: [Exception]) -> Bool {
   every whole, readings in counter.wholes {
     any exception in exceptions {
       exception is :whole(given, listed) and given == whole and listed == readings
+    }
+  }
+}
+
+// Each of its endings was given as an ending, so none carries ふたり into 12人.
+spec fn ends_only(counter: Counter, exceptions: [Exception]) -> Bool {
+  every word, readings in counter.endings {
+    any exception in exceptions {
+      exception is :ending(given, listed) and phrase.word_for(given) == word and listed == readings
     }
   }
 }
@@ -166,6 +178,7 @@ pub fn Counter.readings(self, whole: Whole) -> List<Text> {
 // The same for a number with digits after its point. No exception applies, since 1.4日 has no
 // よっか in it.
 pub fn Counter.decimal_readings(self, whole: Whole, decimals: [Digit]) -> List<Text> {
+  claim if decimals.is_empty() { result == @readings(whole) }
   claim are_kana(result)
   claim if @has_class() { not result.is_empty() }
 
@@ -200,4 +213,12 @@ pub proof fn whole_exceptions_never_leak(counter: Counter, whole: Whole, decimal
   claim if decimals.is_empty() {
     counter.readings(whole) == Counter { ..counter, wholes: Map() }.readings(whole)
   }
+}
+
+// No exception of either kind changes the reading of a decimal.
+pub proof fn decimals_are_regular(counter: Counter, whole: Whole, decimals: [Digit]) {
+  require not decimals.is_empty()
+
+  claim counter.decimal_readings(whole, decimals)
+    == Counter { ..counter, wholes: Map(), endings: Map() }.decimal_readings(whole, decimals)
 }

@@ -44,6 +44,22 @@ test "an exception for an ending carries into larger numbers, but only at their 
   expect people().readings(4_0000) == ["よんまんにん"]
 }
 
+test "an exception for an ending is used in just the numbers that end so" (
+  whole: Whole,
+  ending: Ending,
+) {
+  counter = Counter("某", "まら", :plain, [:ending(ending, ["ぬ"])])
+  for number in [whole, whole - whole % 10, whole - whole % 100, whole % 100] {
+    ends_so = if ending == 10 {
+      number % 10 == 0 and number % 100 > 0
+    } else {
+      number % 10 == ending
+    }
+
+    expect counter.readings(number).all(reading => reading.ends_with("ぬ") == ends_so)
+  }
+}
+
 test "an exception for a whole number wins over one for an ending" {
   counter = Counter("把", "わ", :plain, [:ending(10, ["じっぱ"]), :whole(10, ["とわ"])])
   expect counter.readings(10) == ["とわ"]
