@@ -58,7 +58,7 @@ fn first_symbol(text: Str) -> Symbol? {
   symbol_of(try rest.next_char())
 }
 
-pub type Numeral { pub readonly size: Size, standard: Text, is_vague: Bool }
+pub type Numeral { pub readonly size: Size, standard: Text, is_unclear: Bool }
 
 // The standard spelling means the same as what was written, or else it means no number at all.
 pub spec fn Numeral.stands_for(self, written: [u8]) -> Bool { respells(@standard, written) }
@@ -74,14 +74,13 @@ pub fn Numeral.value(self) -> Number {
     }
   }
 
-  if @is_vague { fail Flaw.unclear }
+  if @is_unclear { fail Flaw.unclear }
   if @standard.contains("垓") { fail Flaw.too_large }
   value.parse(@standard)
 }
 
 // 兆 and 京 don't begin a numeral, since they end words such as 東京. A word for "some" does in
-// 何百 or 数千万, where the rest alone would be read as an exact number. So does a circle, in ○千
-// or ○．五.
+// 何百 or 数千万, where the rest alone would be read as an exact number.
 pub fn begins(text: Str) -> Bool {
   claim if meaning.has_numeral_at(text, 0) { result }
 
@@ -94,6 +93,7 @@ pub fn begins(text: Str) -> Bool {
     return rest.next_char() is some('拾' | '佰' | '陌' | '阡' | '仟' | '萬' | '億' | '兆' | '京')
   }
 
+  // A circle is taken for a bullet, except in the likes of ○千 and ○．五.
   if is_circle(first) {
     return first_symbol(rest) is some(:scale(_)) or begins_with_decimals(rest)
   }
@@ -170,7 +170,7 @@ pub fn at_start(text: Str) -> Numeral? {
   }
 
   is_unclear = is_mixed or is_vague(last_kanji, standard) or has_blank(text[..size])
-  Numeral { size, standard, is_vague: is_unclear }
+  Numeral { size, standard, is_unclear }
 }
 
 fn are_two_scripts(first: Symbol?, second: Symbol?) -> Bool {
