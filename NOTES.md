@@ -2,9 +2,12 @@
 
 ## Open questions
 - **Should other doubtful spellings be left and reported too?** In each of these, the tail is read as an amount, which breaks rule 5 if the writer meant one number. Each could also be meant as two things, so leaving it would cost some amounts that are rightly read.
-  - Another sign for "some" before a place: ウン十万円 or なん百円. But ガウン十枚 is ten gowns.
-  - A space for a comma, or a mark with no digit before it: 1 000円, 1万,500円 or .5円.
+  - Another sign for "some", or another blank: ウン十万円, なん百円, 数10分, ××千円 or X兆5000億円. But カウントダウン十秒 is ten seconds, and 人数10人 is ten people.
+  - Another mark for a comma, or a mark with no digit before it: 1 000円, 1'000円, 1万,500円 or .5円. But a table's 3 500円 is two numbers.
   - Digits of two scripts, or 点 between Arabic digits: 二〇27年, 一.5本 or 1点5本. But 唯一3人 is three people.
+  - A power: 10^3個 or 1e5円.
+  - A number whose start is also the end of an ordinary word or a counter: 第一〇回 with the word 第一, A400円 with A4, and 1m2,000円 or 1m2.5cm with the counter m2. But 持参三本 is three, and 50m2,300円 may be 300 yen.
+- **Should 点 between kanji be reported when it may count items or points?** Today it's guessed at, against rule 1. 三点五万円 is read as 35,000 yen, though it may be three items for 50,000. 二点五千万円 has its 五千万円 read, though it may be 2.5千万円. Reporting every such 点 would also leave plain decimals such as 一点五本.
 
 ## Rules that must always hold
 1. The same amount reads the same, whether it's written in digits, kanji or a mix. A spelling with two meanings is reported, and not guessed at.
@@ -35,6 +38,7 @@
 - Older forms such as 壹, 貳, 參 and 卌 are numerals, and so are the radicals that look like 一, 二, 八 and 十. 肆, 陸, 漆, 捌 and 玖 are never read. They begin an unclear number before a formal place, 萬 or a larger unit, as in 陸拾円, and are plain text anywhere else.
 - The circles ○ and ◯ count as 〇 inside a number. Before a place, a unit or decimals in kanji, one begins an unclear number, as in ○千円 or ○．五, even if it was meant as a bullet. Anywhere else it's plain text.
 - 何, 数 (or its old form 數) and 幾 begin an unclear number directly before 十, 百, 千 or a larger unit, and are plain text anywhere else. A number before them is reported separately, so 1万数千円 has two reports.
+- Signs such as ½, ① and Ⅲ are plain text, and aren't reported.
 - A sign or a range isn't part of an amount. -5度 keeps its minus, and in 2〜3人 the 2 is reported as having no counter.
 - A counter has to follow its number directly, with no space, and is matched exactly as it's written. ヶ月 and か月 are two counters.
 - A counter that ends in katakana, a Latin letter or an Arabic digit doesn't match if more of that script follows, as in 3mg, 1トンネル or 1m20cm. ² and ³ count as Latin letters.

@@ -75,23 +75,26 @@ A rough number, with 数, 幾 or 何 directly before 十, 百, 千 or a larger u
 
 、 is sometimes typed for a comma, as in 12、000円, but 100、200円 may be two prices. So where 、 has an Arabic digit before it and exactly three after it, both sides are left and reported as one unclear number, even if they were meant as two.
 
+A circle is often typed for 〇 or as a blank. So ○千円 is left and reported, even if the ○ was meant as a bullet.
+
 NOTES.md has the finer rules, and lists some rarer spellings, such as ウン十万円, whose tail is read as an amount.
 
 ## What's proved
 - Reading any text ends, and never panics.
 - The pieces, as written, make up exactly the text, and each `start` is right. `text()` changes only the amounts, and `amounts()` and `unread()` leave none out.
-- Every digit and kanji numeral is in an amount, a report or one of your ordinary words. That leaves out 兆, 京 and the formal digits 肆, 陸, 漆, 捌 and 玖, which also end words, and a circle that's typed for 〇. Just when an ordinary word wins over an amount is only tested.
+- Every ASCII or full-width digit and every kanji numeral is in an amount, a report or one of your ordinary words. That leaves out 兆, 京 and the formal digits 肆, 陸, 漆, 捌 and 玖, which also end words, and a circle that's typed for 〇. Just when an ordinary word wins over an amount is only tested.
 - An amount is a numeral and then one of the reader's counters. Its `number` is that numeral's value, in any script and with any decimals, as src/meaning.stet defines it apart from the code. Its readings depend only on that number and the counter. The definition skips commas, and it doesn't say which spellings have to be read, so whether one is read or is reported as unclear or too large is only tested.
-- A number, read or reported, never ends just before more of itself: another numeral character, a slash or a colon and then a numeral, a `.` or `・` and then a digit, or a comma between two Arabic digits. It may end between an Arabic digit and a kanji digit, with or without a mark, but not directly before a zero. Every other join, as at 、, 点 or the 数 of 数十, is only tested.
+- A number, read or reported, never ends just before more of itself: another numeral character, a slash or a colon and then a numeral, a `.` or `・` and then a digit, or a comma between two Arabic digits. It may end between an Arabic digit and a kanji digit, with or without a mark, but not directly before a zero. Every other join, as at 、, 点 or the 数 of 数十, is only tested. Where a number begins isn't proved, so one may still be the tail of a longer one.
 - The longest counter that fits is taken, and a number is reported for a missing or unknown counter exactly when none fits. A counter doesn't fit if it's only the start of an ordinary word, or of a word in katakana or Latin letters, or if it ends inside a run of Arabic digits, as m2 would in 1m20cm. Finding where a word in katakana or Latin letters ends is only tested.
 - A reader knows just the counters and ordinary words that it was given, and is refused only if a counter is repeated or begins with a numeral. A counter keeps its reading, its class and every exception, and gains no others. Which counters are refused is only tested.
-- Every reading and every alternative is all kana, and isn't empty. A counter with a sound class has a reading for every number. That it's the right kana is only tested.
-- A number that has an exception for the whole of it is read just so, in a text too. Every other number reads as if the counter had no such exceptions, and a decimal as if it had none of either kind.
+- Every reading and every alternative is all kana, and isn't empty. A counter with a sound class has a reading for every number. That it's the right kana is only tested, and so is that an irregular counter's numbers are read in a text and not reported.
+- An exception for a whole number gives just the readings of that number, by itself or as an amount. Every other number reads as if the counter had no such exceptions, and a decimal as if it had none of either kind.
 - A number's groups add up to the number, and a group's digits to the group.
 
 ## What's only tested
 - That each usual spelling of a whole number or a decimal is read, including those such as 1.25万, against a separate writer of numerals.
-- That a circle for 〇 never makes one number into another, that no part of a number is read if it's rough (with 数, 幾 or 何) or has the blank 〇〇 or a zero in the other script, and that a number is read whole or left whole however its commas are typed, against the same writer.
+- That no part of a number is read if it's rough (with 数, 幾 or 何), is a fraction or a time, or has the blank 〇〇, a zero in the other script or 垓, against the same writer.
+- That a number is read whole or left whole however its commas are typed, with circles for 〇, and in older numerals.
 - That running text, drawn from amounts, unknown counters, unclear numbers, ordinary words and prose, is read as just those parts.
 - That each regular reading of a whole number or a decimal is heard as that number, against a separate reader of kana, and that a counter meets any number as it meets that number's last word.
 - That an exception for an ending is used in just the numbers that end so.
