@@ -7,5 +7,4 @@ proof fn last_char(text: Str, at: Int) {
   claim utf8_chars(text).last() == utf8_point(text, at)
 
   utf8_chars_cut(text, at)
-  prove utf8_chars(text.bytes[at..]) == [utf8_point(text, at)]
 }
