@@ -231,6 +231,48 @@ test "a digit that ends a counter or an ordinary word isn't joined to the number
     == "ごじゅうへいべい、さんびゃくえんとA4、ごひゃくえん"
 }
 
+test "a space or an apostrophe before three digits makes both sides one unclear number" {
+  expect reports("会費は1 000円") == [unclear("1 000", 9)]
+  expect reports("1 000 500円と1'000円と１２’５００円")
+    == [unclear("1 000 500", 0), unclear("1'000", 15), unclear("１２’５００", 26)]
+
+  before = each("12", "１２", "1万2", "二0", "9".repeat(21))
+  mark = each(" ", "\u{a0}", "\u{2009}", "\u{202f}", "'", "’")
+  numeral = before + mark + each("500", "５0０", "500万", "500.5")
+  expect reports("{numeral}円") == [unclear(numeral, 0)]
+}
+
+test "a number with a space in it is still reported for a missing or unknown counter" {
+  expect reports("1 000。") == [bare("1 000", 0)]
+  expect why_unread("1 000頭") == [:unknown_counter("頭")]
+}
+
+test "any other gap comes between two numbers" {
+  result = read_text("2 30円と1 2000円")
+  expect result.text() == "2 さんじゅうえんと1 にせんえん"
+  expect result.unread() == [bare("2", 0), bare("1", 10)]
+
+  gap = each("\t", "\n", "\r\n", "\u{3000}", "  ", " \u{a0}", "' ", "‘")
+  apart = read_text("3{gap}500円")
+  expect apart.text() == "3{gap}ごひゃくえん"
+  expect apart.unread() == [bare("3", 0)]
+}
+
+test "a space only joins Arabic digits" {
+  before = each("1万", "一", "2〇", "2〇万")
+  expect spoken("{before} 500円") == "{before} ごひゃくえん"
+  expect spoken("1 五〇〇円と一 五〇〇円") == "1 ごひゃくえんと一 ごひゃくえん"
+}
+
+test "a digit that ends a counter or an ordinary word isn't joined to the number after a space" {
+  known = Reader(counters() + [Counter("m2", "へいべい", :plain)], ordinary_words: ["A4", "109"])
+  mark = each(" ", "'")
+  result = known.read("50m2{mark}300円とA4{mark}500円と109{mark}800円")
+  expect result.text()
+    == "ごじゅうへいべい{mark}さんびゃくえんとA4{mark}ごひゃくえんと109{mark}はっぴゃくえん"
+  expect result.unread().is_empty()
+}
+
 test "a counter doesn't take the first digit of the next number" {
   lengths = [Counter("m2", "へいべい", :plain), Counter("cm", "センチ", :s)]
   expect Reader(counters() + lengths).read("1m20cm").text() == "いちメートルにじゅっセンチ"
