@@ -1,6 +1,6 @@
 import ./src/scribe {
   Comma, decimal_spellings, fully_formal, rare_spellings, rough_spellings, scaled_spellings,
-  spellings, with_blanks, with_stray_zeros, with_typed_commas,
+  spellings, with_blanks, with_mark_for_commas, with_stray_zeros, with_typed_commas,
 }
 
 fn counters() -> List<Counter> {
@@ -446,6 +446,15 @@ test "a number is read whole or left whole, however its commas are typed" (
     } else {
       expect amounts.map(amount => amount.written) == ["{numeral}円"]
       expect amounts[0].number == Number { whole }
+    }
+  }
+}
+
+test "any number is left whole if a space or an apostrophe marks off its thousands" (whole: Whole) {
+  mark = each(" ", "\u{a0}", "\u{2009}", "\u{202f}", "'", "’")
+  for spelling in spellings(whole) + scaled_spellings(whole, "5") {
+    for numeral in with_mark_for_commas(spelling, mark) {
+      expect reports("約{numeral}円です") == [unclear(numeral, 3)]
     }
   }
 }

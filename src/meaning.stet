@@ -50,8 +50,7 @@ pub spec fn has_numeral_at(text: [u8], at: Int) -> Bool {
 }
 
 // Whether a numeral that ended between these code points would be cut short. Digits of the two
-// scripts are separate numbers unless the second is a zero, and a 、 or a 点 depends on what comes
-// later.
+// scripts are separate numbers unless the second is a zero. This leaves out 点, and 、 in kanji.
 pub spec fn cuts_numeral(before: [Int], after: [Int]) -> Bool {
   opaque
 
@@ -62,8 +61,18 @@ pub spec fn cuts_numeral(before: [Int], after: [Int]) -> Bool {
   }
 
   beyond = after.get(1) else return false
-  is_link(last, next, beyond)
+  is_link(last, next, beyond) or may_mark_thousands(last, next, after[1..])
 }
+
+// Whether the mark is one that's typed for a comma, in a place where a comma could stand.
+pub spec fn may_mark_thousands(last: Int, mark: Int, after: [Int]) -> Bool {
+  is_arabic(last)
+    and mark is '、' | '､' | ' ' | '\u{a0}' | '\u{2009}' | '\u{202f}' | '\'' | '’'
+    and (every at in 0..3 { has_arabic_at(after, at) })
+    and not has_arabic_at(after, 3)
+}
+
+pub spec fn has_arabic_at(text: [Int], at: Int) -> Bool { text.get(at) is some(c) and is_arabic(c) }
 
 // Whether these two texts meet inside a run of Arabic digits.
 pub spec fn cuts_digits(before: [u8], after: [u8]) -> Bool {

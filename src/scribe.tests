@@ -237,3 +237,17 @@ pub fn with_typed_commas(spelling: Str, commas: [Comma]) -> Text {
 
   written
 }
+
+// Types the mark for each comma between Arabic digits in turn, and for that one and all after it.
+pub fn with_mark_for_commas(spelling: Str, mark: Str) -> List<Text> {
+  var all = List<Text>(), before = "", rest = spelling
+  while rest.next_char() is some(c) {
+    if c is ',' | '，' {
+      all.append([before + mark + rest, before + mark + rest.replace("{c}", mark)])
+    }
+
+    before.push_char(c)
+  }
+
+  all
+}
