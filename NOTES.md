@@ -3,7 +3,7 @@
 ## Open questions
 - **Should other doubtful spellings be left and reported too?** In each of these, the tail is read as an amount, which breaks rule 5 if the writer meant one number. Each could also be meant as two things, so leaving it would cost some amounts that are rightly read.
   - Another sign for "some", or another blank: ウン十万円, なん百円, 数10分, ××千円 or X兆5000億円. But カウントダウン十秒 is ten seconds, and 人数10人 is ten people.
-  - Another mark for a comma, or a mark with no digit before it: 1 000円, 1'000円, 1万,500円 or .5円. But a table's 3 500円 is two numbers.
+  - A mark with no digit before it: 1万,500円 or .5円.
   - Digits of two scripts, or 点 between Arabic digits: 二〇27年, 一.5本 or 1点5本. But 唯一3人 is three people.
   - A power: 10^3個 or 1e5円.
   - A number whose start is also the end of an ordinary word or a counter: 第一〇回 with the word 第一, A400円 with A4, and 1m2,000円 or 1m2.5cm with the counter m2. But 持参三本 is three, and 50m2,300円 may be 300 yen.
@@ -31,8 +31,9 @@
 - 4, 7 and 9 are よん, なな and きゅう. Their other readings come only from exceptions.
 - 点 is a decimal point between kanji numerals, unless the digits after it lead to 十, 百 or 千, as in 三点五百円. So is a full stop between a place or a unit and a kanji digit, as in 二十．五度. But 二十．五百万円 and 1万.5円 are unclear.
 - 、 marks off thousands only between kanji digits, with exactly three after it. Between Arabic digits of either width, with exactly three after it, it makes both sides one unclear number. The half-width ､ counts as 、, and so does a comma between kanji digits.
+- One space or apostrophe between Arabic digits of either width, with exactly three after it, makes both sides one unclear number too. The spaces are U+0020, U+00A0, U+2009 and U+202F, and the apostrophes are ' and ’. A tab, a line break, a full-width space or two spaces in a row come between two numbers.
 - A number ends where Arabic digits meet kanji digits, so 唯一3人 has a 3 and not a 13. But a zero after a digit of the other script makes one unclear number, as in 2〇27年.
-- A digit that ends a counter or an ordinary word isn't part of a number. So with the counter m2, 50m2、300円 is two amounts.
+- A digit that ends a counter or an ordinary word isn't part of a number. So with the counter m2, 50m2、300円 and 50m2 300円 are each two amounts.
 - Numerals with a slash or a colon between them are one unclear number, unless those are digits of two scripts. So are a numeral and a digit with `・` between them, and Arabic digits with a comma that doesn't mark off thousands. So is a 万 or 億 with no number before it.
 - A count that's only 〇 is a blank, and makes its number unclear, as in 〇〇円, 一億〇万円, 二十〇歳 or 〇〇．〇%. But one 〇 is a zero by itself or before a point, and so is 〇 beside another digit, as in 百〇五.
 - Older forms such as 壹, 貳, 參 and 卌 are numerals, and so are the radicals that look like 一, 二, 八 and 十. 肆, 陸, 漆, 捌 and 玖 are never read. They begin an unclear number before a formal place, 萬 or a larger unit, as in 陸拾円, and are plain text anywhere else.
@@ -43,4 +44,4 @@
 - A counter has to follow its number directly, with no space, and is matched exactly as it's written. ヶ月 and か月 are two counters.
 - A counter that ends in katakana, a Latin letter or an Arabic digit doesn't match if more of that script follows, as in 3mg, 1トンネル or 1m20cm. ² and ³ count as Latin letters.
 - A number before one of the particles は, が, を, に, の, と, で, も, へ and や has no counter, unless a known counter begins there.
-- An ordinary word gives way to a longer amount that begins at the same place.
+- An ordinary word gives way to a longer amount that begins at the same place, but not across a space or an apostrophe at its end. So with the word 109, 109 500円 has the amount 500円.

@@ -73,7 +73,7 @@ The package has no dictionary, and takes the longest counter that it knows. So i
 
 A rough number, with 数, 幾 or 何 directly before 十, 百, 千 or a larger unit, is left and reported. 数 also ends words, and the text can't show whether 人数十人 is 人数 and 十人. So that's reported too, unless you name 人数 as an ordinary word.
 
-、 is sometimes typed for a comma, as in 12、000円, but 100、200円 may be two prices. So where 、 has an Arabic digit before it and exactly three after it, both sides are left and reported as one unclear number, even if they were meant as two.
+、 is sometimes typed for a comma, as in 12、000円, but 100、200円 may be two prices. So where 、 has an Arabic digit before it and exactly three after it, both sides are left and reported as one unclear number, even if they were meant as two. One space or apostrophe there does the same, as in 1 000円 and 1'000円, so a table's 3 500円 is left too. A tab, a line break, a full-width space or two spaces keep two numbers apart.
 
 A circle is often typed for 〇 or as a blank. So ○千円 is left and reported, even if the ○ was meant as a bullet.
 

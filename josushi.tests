@@ -487,7 +487,7 @@ fn expect_nothing_lost(text: Str) {
 
 // Random text has few amounts, so this makes text from the characters that matter.
 fn tricky_text(picks: [u8]) -> Text {
-  chars = "0129３〇○一二三十廿百千万億兆京何数幾点,.、・/ 本人時間つ頭mgトンはヶ月😀".char_list()
+  chars = "0129３〇○一二三十廿百千万億兆京何数幾点,.、・/ '本人時間つ頭mgトンはヶ月😀".char_list()
   picks.map(pick => "{chars[Int(pick) % chars.size]}").join("")
 }
 
@@ -499,7 +499,7 @@ test "the pieces of any text make up that text" (text: Text, picks: List<u8>) {
 // Work that grew with the square of the size would take minutes here.
 test "a long or hostile text is read in time" {
   expect_nothing_lost(
-    each("3本と", "0", "〇", "十．一", "一点", "一、", "一1", "何", "数十", "1、00", "頭1")
+    each("3本と", "0", "〇", "十．一", "一点", "一、", "一1", "何", "数十", "1、00", "100 ", "頭1")
         .repeat(30_000)
       + "本"
   )

@@ -45,6 +45,9 @@ table symbol_of(c: Char) -> Symbol? {
 // A circle is often typed for 〇, as in 二○二七年, but it's also a bullet.
 fn is_circle(c: Char) -> Bool { c is '○' | '◯' }
 
+// A space or an apostrophe that may mark off thousands, as in 1 000 and 1'000.
+pub fn is_gap(c: Char) -> Bool { c is ' ' | '\u{a0}' | '\u{2009}' | '\u{202f}' | '\'' | '’' }
+
 pub fn is_numeral(c: Char) -> Bool {
   claim result == meaning.is_numeral(Int(c))
 
@@ -152,6 +155,7 @@ pub fn at_start(text: Str) -> Numeral? {
       }
       some(:scale(spelling)) => standard.add(spelling)
       none if size == 0 => standard.add("?")
+      none if is_thousands_gap(previous, c, rest) => standard.add(";")
       none => {
         // Once the scripts are mixed, a mark joins whichever of them comes next.
         script = if is_mixed { first_symbol(rest) } else { previous }
@@ -206,7 +210,12 @@ fn separator(previous: Symbol?, mark: Char, rest: Str) -> Str? {
   }
 }
 
-// Tells the 、 of 12、000円 from that of 2、3人.
+// A gap here is in the same doubt as the 、 of 12、000円.
+fn is_thousands_gap(previous: Symbol?, mark: Char, rest: Str) -> Bool {
+  previous is some(:arabic(_)) and is_gap(mark) and begins_with_three_arabic_digits(rest)
+}
+
+// Tells 12、000円 and 12 000円 from 2、3人 and 2 30円.
 fn begins_with_three_arabic_digits(text: Str) -> Bool {
   var rest = text, count = 0
   while count <= 3 and rest.next_char() is some(c) and symbol_of(c) is some(:arabic(_)) {
@@ -236,7 +245,7 @@ fn kanji_digits(text: Str) -> Str {
 }
 
 // 二三人 and 五六百円 may mean "two or three" and "five or six hundred".
-// 100、200円 may be one price or two, so it can't even be called too large.
+// 100、200円 and 100 200円 may be one price or two, so they can't even be called too large.
 fn is_vague(last_kanji: [Digit], standard: Str) -> Bool {
   if standard.has(';') { return true }
 

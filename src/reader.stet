@@ -259,7 +259,10 @@ fn Reader.ordinary_word_at(self, text: Str) -> Str? {
   for size in reverse 1..=min(@longest_word, text.size) {
     word = text.slice(0, size) else continue
     if not @ordinary_words.has(word) { continue }
-    found = numeral.at_start(text) else return word
+
+    // A gap doesn't join a word to the next number, so the word 109 stands in 109 500円.
+    ends_at_gap = text[size..].first_chars(1).char_list().any(numeral.is_gap)
+    found = numeral.at_start(if ends_at_gap { word } else { text }) else return word
     counter_size = if @counter_at(text[found.size..]) is some(counter) {
       counter.written.size
     } else {

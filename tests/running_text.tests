@@ -136,6 +136,11 @@ fn begins_with_digit(text: Str) -> Bool {
   text.char_list().first() is some('0'..='9' | '０'..='９')
 }
 
+fn begins_with_three_digits(text: Str) -> Bool {
+  chars = text.char_list()
+  (chars.find_where(c => c is not '0'..='9' | '０'..='９') else chars.size) == 3
+}
+
 // Whether a space has to come before this part.
 fn would_join(before: Str, part: Part) -> Bool {
   var next = Draft {}
@@ -147,6 +152,11 @@ fn would_join(before: Str, part: Part) -> Bool {
   }
 
   if before.ends_with("m2") { return begins_with_digit(next.text) }
+
+  // One space may mark off thousands, and it takes a second to keep the numbers apart.
+  if before.char_list()[..] is [.., '0'..='9' | '０'..='９', ' '] {
+    return begins_with_three_digits(next.text)
+  }
 
   // A circle is no bullet in ○十 or ○．五.
   first = next.text.first_chars(1)
