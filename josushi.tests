@@ -273,6 +273,35 @@ test "a digit that ends a counter or an ordinary word isn't joined to the number
   expect result.unread().is_empty()
 }
 
+fn shop_reader(ordinary_words: [Str] = []) -> Reader {
+  Reader(counters() + [Counter("回", "かい", :k), Counter("点", "てん", :t)], ordinary_words)
+}
+
+test "点 before digits that lead to a large unit may count items, so the whole is unclear" {
+  known = each(shop_reader(), Reader(counters()))
+  expect known.read("指輪など三点五万円相当").pieces
+    == [:plain("指輪など"), :unread(unclear("三点五万", 12)), :plain("円相当")]
+
+  numeral =
+    each("一点二五億", "十点五萬", "〇点五兆", "一億二点五万", "一二三四五点六京", "一点五垓")
+  expect known.read("{numeral}円").pieces == [:unread(unclear(numeral, 0)), :plain("円")]
+}
+
+test "a number with 点 before a large unit is still reported for a missing or unknown counter" {
+  expect reports("三点五万。") == [bare("三点五万", 0)]
+  expect why_unread("三点五万頭") == [:unknown_counter("頭")]
+}
+
+test "any other 点, and a full stop before a large unit, is read" {
+  result = shop_reader().read("3.5万円と三．五万円と一点五本と三点五百円")
+  expect result.text()
+    == "さんまんごせんえんとさんまんごせんえんといってんごほんとさんてんごひゃくえん"
+  expect result.amounts().size == 5
+  expect result.unread().is_empty()
+  expect shop_reader().read("3点5万円と一万二点五本").text()
+    == "さんてんごまんえんといちまんにてんごほん"
+}
+
 test "a counter doesn't take the first digit of the next number" {
   lengths = [Counter("m2", "へいべい", :plain), Counter("cm", "センチ", :s)]
   expect Reader(counters() + lengths).read("1m20cm").text() == "いちメートルにじゅっセンチ"
