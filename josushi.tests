@@ -488,6 +488,31 @@ test "any number is left whole if a space or an apostrophe marks off its thousan
   }
 }
 
+fn has_unit(text: Str) -> Bool { text.char_list().any(c => c is '万' | '億' | '兆' | '京') }
+
+test "a count of items and a large price are both read or both left" (items: Whole, price: Whole) {
+  known = shop_reader()
+  for count in spellings(items) {
+    for cost in spellings(max(price, 10_000)).filter(spelling => has_unit(spelling)) {
+      reading = known.read("{count}点{cost}円")
+      if reading.amounts().is_empty() {
+        expect reading.unread() == [unclear("{count}点{cost}", 0)]
+      } else {
+        expect reading.amounts().map(amount => amount.number)
+          == [Number { whole: items }, Number { whole: max(price, 10_000) }]
+      }
+    }
+  }
+}
+
+test "any decimal with 点 is left whole before a large unit" (whole: Whole, decimals: List<Digit>) {
+  digits = decimals.map(digit => "{digit}").join("").pad_end(1, '5')
+  unit = each("万", "萬", "億", "兆", "京", "垓")
+  for spelling in decimal_spellings(whole, digits).filter(spelling => spelling.contains("点")) {
+    expect reports("約{spelling}{unit}円です") == [unclear(spelling + unit, 3)]
+  }
+}
+
 // 兆 and 京 aren't numerals by themselves.
 const numerals = "0123456789０１２３４５６７８９〇零一壱二弐三参四五伍六七八九十拾廿卅百佰千阡仟万萬億壹弌貳貮弍參弎丗卌陌垓".char_list()
 
