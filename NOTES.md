@@ -7,7 +7,7 @@
   - Digits of two scripts, or 点 between Arabic digits: 二〇27年, 一.5本 or 1点5本. But 唯一3人 is three people.
   - A power: 10^3個 or 1e5円.
   - A number whose start is also the end of an ordinary word or a counter: 第一〇回 with the word 第一, A400円 with A4, and 1m2,000円 or 1m2.5cm with the counter m2. But 持参三本 is three, and 50m2,300円 may be 300 yen.
-- **Should 点 between kanji be reported when it may count items or points?** Today it's guessed at, against rule 1. 三点五万円 is read as 35,000 yen, though it may be three items for 50,000. 二点五千万円 has its 五千万円 read, though it may be 2.5千万円. Reporting every such 点 would also leave plain decimals such as 一点五本.
+- **Should 点 between kanji be reported when it may count items or points?** Today it's guessed at, against rule 1. 二点五千万円 has its 五千万円 read, though it may be 2.5千万円. Reporting every such 点 would also leave plain decimals such as 一点五本.
 
 ## Rules that must always hold
 1. The same amount reads the same, whether it's written in digits, kanji or a mix. A spelling with two meanings is reported, and not guessed at.
@@ -30,6 +30,7 @@
 - 千 is せん or else いっせん, and it's いっせん first in a group of exactly 1000 before a unit.
 - 4, 7 and 9 are よん, なな and きゅう. Their other readings come only from exceptions.
 - 点 is a decimal point between kanji numerals, unless the digits after it lead to 十, 百 or 千, as in 三点五百円. So is a full stop between a place or a unit and a kanji digit, as in 二十．五度. But 二十．五百万円 and 1万.5円 are unclear.
+- Where the digits after such a 点 lead directly to 万 or a larger unit, the whole is one unclear number, even if it's also too large or has 垓.
 - 、 marks off thousands only between kanji digits, with exactly three after it. Between Arabic digits of either width, with exactly three after it, it makes both sides one unclear number. The half-width ､ counts as 、, and so does a comma between kanji digits.
 - One space or apostrophe between Arabic digits of either width, with exactly three after it, makes both sides one unclear number too. The spaces are U+0020, U+00A0, U+2009 and U+202F, and the apostrophes are ' and ’. A tab, a line break, a full-width space or two spaces in a row come between two numbers.
 - A number ends where Arabic digits meet kanji digits, so 唯一3人 has a 3 and not a 13. But a zero after a digit of the other script makes one unclear number, as in 2〇27年.

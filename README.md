@@ -75,6 +75,8 @@ A rough number, with 数, 幾 or 何 directly before 十, 百, 千 or a larger u
 
 、 is sometimes typed for a comma, as in 12、000円, but 100、200円 may be two prices. So where 、 has an Arabic digit before it and exactly three after it, both sides are left and reported as one unclear number, even if they were meant as two. One space or apostrophe there does the same, as in 1 000円 and 1'000円, so a table's 3 500円 is left too. A tab, a line break, a full-width space or two spaces keep two numbers apart.
 
+点 also counts items, so 三点五万円 may be three items for 50,000 yen. Where the kanji digits after 点 lead directly to 万 or a larger unit, the whole is left and reported, whether or not 点 is one of your counters, and even if a decimal was meant, as in 一点五億円. 3.5万円 and 三．五万円 are read.
+
 A circle is often typed for 〇 or as a blank. So ○千円 is left and reported, even if the ○ was meant as a bullet.
 
 NOTES.md has the finer rules, and lists some rarer spellings, such as ウン十万円, whose tail is read as an amount.

@@ -57,7 +57,7 @@ test "an amount has its place, its parts and its alternatives" {
 
 test "a decimal is read whole, in digits or kanji" {
   expect spoken(each("1.5本", "１．５本", "一点五本")) == "いってんごほん"
-  expect spoken(each("1.5万円", "一点五万円", "15000円")) == "いちまんごせんえん"
+  expect spoken(each("1.5万円", "一．五万円", "15000円")) == "いちまんごせんえん"
   expect spoken("1.2人") == "いってんににん"
   expect read_text("12.05m").amounts()[0].number == Number { whole: 12, decimals: [0, 5] }
 }

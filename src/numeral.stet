@@ -200,6 +200,8 @@ fn separator(previous: Symbol?, mark: Char, rest: Str) -> Str? {
     (:arabic(_), '、' | '､', :arabic(_)) if begins_with_three_arabic_digits(rest) => ";"
     (:kanji(_), ',' | '，' | '、' | '､', :kanji(_)) if begins_with_three_kanji_digits(rest) => ","
     (:arabic(_), '.' | '．', :arabic(_)) | (:kanji(_), '.' | '．', :kanji(_)) => "."
+    // A decimal point, or a count of items before their price.
+    (:kanji(_) | :scale(_), '点', :kanji(_)) if has_unit_after_digits(rest) => ";"
     (:kanji(_) | :scale(_), '点' | '.' | '．', :kanji(_)) if not has_place_after_digits(rest) => "."
     // These may be decimal points, or end a sentence or an item of a list.
     (:scale(_), '.' | '．', :arabic(_) | :kanji(_)) | (_, '・' | '･', :arabic(_) | :kanji(_)) => "?"
@@ -230,9 +232,15 @@ fn begins_with_three_kanji_digits(text: Str) -> Bool { kanji_digits(text).char_c
 
 // Tells 三点五百円, where 点 counts items, from the decimal 三点五キロ.
 fn has_place_after_digits(text: Str) -> Bool {
-  first_symbol(text.trim_prefix(kanji_digits(text)))
-    is some(:scale("十" | "2十" | "3十" | "4十" | "百" | "千"))
+  symbol_after_digits(text) is some(:scale("十" | "2十" | "3十" | "4十" | "百" | "千"))
 }
+
+// Tells 三点五万円, which may be three items or 3.5万, from the decimal 三点五キロ.
+fn has_unit_after_digits(text: Str) -> Bool {
+  symbol_after_digits(text) is some(:scale("万" | "億" | "兆" | "京" | "垓"))
+}
+
+fn symbol_after_digits(text: Str) -> Symbol? { first_symbol(text.trim_prefix(kanji_digits(text))) }
 
 // Returns the run of kanji digits that the text begins with.
 fn kanji_digits(text: Str) -> Str {
@@ -245,7 +253,8 @@ fn kanji_digits(text: Str) -> Str {
 }
 
 // 二三人 and 五六百円 may mean "two or three" and "five or six hundred".
-// 100、200円 and 100 200円 may be one price or two, so they can't even be called too large.
+// 100、200円, 100 200円 and 三点五万円 may be one number or two, so they can't even be called too
+// large.
 fn is_vague(last_kanji: [Digit], standard: Str) -> Bool {
   if standard.has(';') { return true }
 

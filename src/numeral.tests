@@ -68,7 +68,8 @@ test "a blank is unclear whatever follows it, but a number can begin with 〇" {
   expect found("{numeral}円") == "{numeral} unclear"
   expect found("〇円") == "〇 0"
   expect found("〇〇七番") == "〇〇七 7"
-  expect found("〇点五万円") == "〇点五万 5000"
+  expect found("〇点五円") == "〇点五 0.5"
+  expect found("〇．五万円") == "〇．五万 5000"
   expect found("00分") == "00 0"
   expect found("一万〇五百円") == "一万〇五百 10500"
   expect found("1億0000万円") == "1億0000万 100000000"
@@ -82,10 +83,11 @@ test "点 is a decimal point only between kanji, and before plain digits" {
   expect found("3点5本") == "3 3"
 }
 
-test "a point after a place or a unit is read as 点 is" {
+test "a point after a place or a unit is read as 点 is, and also before a large unit" {
   point = each("点", "．", ".")
   expect found("二十{point}五度") == "二十{point}五 20.5"
-  expect found("百{point}五万円") == "百{point}五万 1005000"
+  expect found("百{point}五万円")
+    == "百{point}五万 {if point == "点" { "unclear" } else { "1005000" }}"
 }
 
 test "before digits that lead to a place, 点 counts items, and a full stop is unclear" {

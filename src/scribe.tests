@@ -116,13 +116,14 @@ pub fn scaled_spellings(whole: i128, decimals: Str) -> List<Text> {
     all.push("{wide_digits(count)}．{wide_digits(fraction)}{scale}")
     all.push("{kanji_digits(count)}．{kanji_digits(fraction)}{scale}")
 
-    // The count of a unit is written in any way, and may follow larger units, as in 1兆2.5億.
+    // The count of a unit is written in any way but with 点, which may count items there. It may
+    // follow larger units, as in 1兆2.5億.
     if zeros % 4 == 0 {
       unit = i128(Int(10).pow(zeros))
       above = whole - whole % (unit * 10_000)
       start = if above > 0 { by_groups(above, group => "{group}") } else { "" }
       for spelling in decimal_spellings(whole / unit % 10_000, fraction) {
-        all.push("{start}{spelling}{scale}")
+        if not spelling.contains("点") { all.push("{start}{spelling}{scale}") }
       }
     }
   }
