@@ -302,6 +302,49 @@ test "any other 点, and a full stop before a large unit, is read" {
     == "さんてんごまんえんといちまんにてんごほん"
 }
 
+test "a zero after an ordinary word's last digit makes its number unclear" {
+  expect shop_reader(["第一"]).read("第一〇回").pieces
+    == [:plain("第一"), :unread(unclear("〇", 6)), :plain("回")]
+
+  result = shop_reader(["A4"]).read("A400円とA4 300円")
+  expect result.text() == "A400円とA4 さんびゃくえん"
+  expect result.unread() == [unclear("00", 2)]
+
+  (word, numeral) = each(
+    ("持参", "零"),
+    ("第一", "〇五"),
+    ("Ａ４", "0.5"),
+    ("A4", "０"),
+    ("A4", "0" + "9".repeat(21)),
+  )
+  expect shop_reader([word]).read("約{word}{numeral}円").pieces
+    == [:plain("約{word}"), :unread(unclear(numeral, 3 + word.size)), :plain("円")]
+}
+
+test "a zero after an ordinary word is still reported for a missing or unknown counter" {
+  expect shop_reader(["第一"]).read("第一〇。第一〇頭").unread()
+    == [bare("〇", 6), Unread { start: 18, written: "〇", reason: :unknown_counter("頭") }]
+}
+
+test "any other number after an ordinary word is read, and so is a zero after anything else" {
+  expect shop_reader().read("第一〇回").text() == "第じゅっかい"
+
+  (text, said) = each(
+    ("持参三本", "持参さんぼん"),
+    ("A430円", "A4さんじゅうえん"),
+    ("第一0回", "第一ぜろかい"),
+    ("A4〇円", "A4ぜろえん"),
+    ("A4 0円", "A4 ぜろえん"),
+    ("第一は〇円", "第一はぜろえん"),
+    ("第十〇円", "第十ぜろえん"),
+    ("○〇円", "○ぜろえん"),
+  )
+
+  result = shop_reader(["持参", "第一", "第十", "A4"]).read(text)
+  expect result.text() == said
+  expect result.unread().is_empty()
+}
+
 test "a counter doesn't take the first digit of the next number" {
   lengths = [Counter("m2", "へいべい", :plain), Counter("cm", "センチ", :s)]
   expect Reader(counters() + lengths).read("1m20cm").text() == "いちメートルにじゅっセンチ"
