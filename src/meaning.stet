@@ -82,6 +82,17 @@ pub spec fn cuts_digits(before: [u8], after: [u8]) -> Bool {
     and is_arabic(next)
 }
 
+// Whether these two texts meet between a digit and a zero of its script. A circle at the end of the
+// first is a bullet.
+pub spec fn cuts_before_zero(before: [u8], after: [u8]) -> Bool {
+  utf8_chars(before).last() is some(last)
+    and utf8_chars(after).first() is some(next)
+    and digit_of(last) is not none
+    and last is not '○' | '◯'
+    and digit_of(next) == 0
+    and not are_two_scripts(last, next)
+}
+
 // Whether a mark holds the code points on each side of it together.
 pub spec fn is_link(last: Int, mark: Int, next: Int) -> Bool {
   is_numeral(last) and not are_two_scripts(last, next) and match mark {

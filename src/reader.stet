@@ -104,6 +104,13 @@ pub fn Reader.read(self, text: Str) -> Reading {
     @is_in_place(piece, text, written_text(result.pieces[..at]).size)
   }
 
+  // An amount doesn't begin with a zero that may belong with the digit before it, as in 第一〇回.
+  claim every at in 1..result.pieces.size {
+    if result.pieces[at - 1] is :plain(plain) and result.pieces[at] is :amount(amount) {
+      not meaning.cuts_before_zero(plain, amount.written)
+    }
+  }
+
   claim terminates
   claim never panics
 

@@ -80,6 +80,8 @@ fn Draft.add_counted(edit self, numeral: Numeral, counter: Counter) {
   readings = counter.decimal_readings(numeral.whole, numeral.decimals)
   if ordinary_words.has(written) {
     @add_plain(written)
+  } else if ["統一", "持参"].any(word => @text.ends_with(word)) and written.starts_with("〇") {
+    @add_unread(numeral.written(), :unclear_number, counter.written)
   } else if readings.is_empty() {
     @add_unread(numeral.written(), :no_reading(counter.written), counter.written)
   } else {
@@ -182,6 +184,10 @@ test "running text is read as the parts that it was made of" (parts: Parts) { ex
 fn small_parts() -> List<Part> {
   var parts = List<Part>()
   in_kanji: Pick = 6
+  for spelling in [0, in_kanji] {
+    parts.push(:counted(Numeral { whole: 0, decimals: [], spelling }, 0))
+  }
+
   for choice in u8(0)..12 {
     for (whole, spelling) in [(2, 0), (3, in_kanji), (10, in_kanji)] {
       parts.push(:counted(Numeral { whole, decimals: [], spelling }, choice))
