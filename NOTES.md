@@ -6,7 +6,7 @@
   - A mark with no digit before it: 1万,500円 or .5円.
   - Digits of two scripts, or 点 between Arabic digits: 二〇27年, 一.5本 or 1点5本. But 唯一3人 is three people.
   - A power: 10^3個 or 1e5円.
-  - A number whose start is also the end of an ordinary word or a counter: 第一〇回 with the word 第一, A400円 with A4, and 1m2,000円 or 1m2.5cm with the counter m2. But 持参三本 is three, and 50m2,300円 may be 300 yen.
+  - A number whose start is also the end of a counter: 1m2,000円 or 1m2.5cm with the counter m2. But 50m2,300円 may be 300 yen.
 - **Should 点 between kanji be reported when it may count items or points?** Today it's guessed at, against rule 1. 二点五千万円 has its 五千万円 read, though it may be 2.5千万円. Reporting every such 点 would also leave plain decimals such as 一点五本.
 
 ## Rules that must always hold
@@ -35,6 +35,7 @@
 - One space or apostrophe between Arabic digits of either width, with exactly three after it, makes both sides one unclear number too. The spaces are U+0020, U+00A0, U+2009 and U+202F, and the apostrophes are ' and ’. A tab, a line break, a full-width space or two spaces in a row come between two numbers.
 - A number ends where Arabic digits meet kanji digits, so 唯一3人 has a 3 and not a 13. But a zero after a digit of the other script makes one unclear number, as in 2〇27年.
 - A digit that ends a counter or an ordinary word isn't part of a number. So with the counter m2, 50m2、300円 and 50m2 300円 are each two amounts.
+- A number is unclear if it begins with a zero directly after an ordinary word's last digit, and both are kanji or both are Arabic. The word stays plain text. 零 is such a zero, and the 参 of 持参 is such a digit, but a circle that ends a word isn't.
 - Numerals with a slash or a colon between them are one unclear number, unless those are digits of two scripts. So are a numeral and a digit with `・` between them, and Arabic digits with a comma that doesn't mark off thousands. So is a 万 or 億 with no number before it.
 - A count that's only 〇 is a blank, and makes its number unclear, as in 〇〇円, 一億〇万円, 二十〇歳 or 〇〇．〇%. But one 〇 is a zero by itself or before a point, and so is 〇 beside another digit, as in 百〇五.
 - Older forms such as 壹, 貳, 參 and 卌 are numerals, and so are the radicals that look like 一, 二, 八 and 十. 肆, 陸, 漆, 捌 and 玖 are never read. They begin an unclear number before a formal place, 萬 or a larger unit, as in 陸拾円, and are plain text anywhere else.

@@ -69,7 +69,7 @@ Numbers below 10^20 can be written as 12500, 12,500, １２５００, 1万2500, 
 | `:amount(amount)` | Its `start` in bytes, `written`, `number`, `counter`, `kana` and `alternatives`. |
 | `:unread(unread)` | A number that was left unchanged: its `start`, `written` and `reason`. That's `:unknown_counter(guess)`, `:no_counter`, `:no_reading(counter)`, `:unclear_number` (such as 1/2, 二三 or 数千万) or `:number_too_large`. |
 
-The package has no dictionary, and takes the longest counter that it knows. So if 本 is a counter, it finds 一本 in 統一本部. Name such words, as in `Reader(counters, ordinary_words: ["統一", "本部"])`, and they're left alone.
+The package has no dictionary, and takes the longest counter that it knows. So if 本 is a counter, it finds 一本 in 統一本部. Name such words, as in `Reader(counters, ordinary_words: ["統一", "本部"])`, and they're left alone. If such a word ends in a digit, a number that begins directly after it with a zero of the same script is left and reported, as in 第一〇回 with the word 第一, or A400円 with A4.
 
 A rough number, with 数, 幾 or 何 directly before 十, 百, 千 or a larger unit, is left and reported. 数 also ends words, and the text can't show whether 人数十人 is 人数 and 十人. So that's reported too, unless you name 人数 as an ordinary word.
 

@@ -109,6 +109,18 @@ fn begins_with_decimals(text: Str) -> Bool {
   rest.next_char() is some('点' | '.' | '．' | '・' | '･') and first_symbol(rest) is some(:kanji(_))
 }
 
+// Whether a numeral begins with a zero that may belong with the last digit of the plain text before
+// it, as in 第一〇回 or A400円. A circle there is only a bullet.
+pub fn is_zero_after_digit(plain: Str, numeral: Str) -> Bool {
+  claim result == meaning.cuts_before_zero(plain, numeral)
+
+  var start = plain
+  last = start.next_back() else return false
+  not is_circle(last)
+    and (symbol_of(last), first_symbol(numeral)) is (some(:arabic(_)), some(:arabic(0)))
+      | (some(:kanji(_)), some(:kanji(0)))
+}
+
 pub spec fn ends_whole(text: [u8], size: Int) -> Bool {
   0 <= size <= text.size
     and not meaning.cuts_numeral(utf8_chars(text[..size]), utf8_chars(text[size..]))

@@ -119,7 +119,8 @@ pub fn Reader.read(self, text: Str) -> Reading {
     decreases rest.size
     invariant written_text(pieces).size == text.size - rest.size
 
-    piece = @first_piece(rest, text.size - rest.size)
+    plain_before = if pieces.last() is some(:plain(plain)) { plain[..] } else { "" }
+    piece = @first_piece(rest, text.size - rest.size, plain_before)
     prove text[text.size - rest.size..] == rest
     prove @is_in_place(piece, text, written_text(pieces).size)
     rest = rest[piece.written().size..]
@@ -221,19 +222,21 @@ spec fn Reader.is_in_ordinary_word(self, text: [u8], at: Int) -> Bool {
   }
 }
 
-fn Reader.first_piece(self, text: Str, start: Size) -> Piece {
+// `plain_before` is the plain text that comes directly before this text, if any does.
+fn Reader.first_piece(self, text: Str, start: Size, plain_before: Str) -> Piece {
   require not text.is_empty()
 
   claim text.starts_with(result.written()) and not result.written().is_empty()
   claim if result is :amount(amount) { @stands_by(amount) }
   claim if result is :plain(plain) { @hides_no_numeral(plain, plain.size) }
   claim @fits_start(result, text, start)
+  claim if result is :amount(amount) { not meaning.cuts_before_zero(plain_before, amount.written) }
 
   plain = @plain_start(text)
   if not plain.is_empty() { return :plain(plain) }
 
   found = numeral.at_start(text) else panic("plain text only stops at a numeral")
-  :amount(@amount(text, start, found) catch reason {
+  :amount(@amount(text, start, found, plain_before) catch reason {
     return :unread(Unread { start, written: text[..found.size], reason })
   })
 }
@@ -283,7 +286,7 @@ fn Reader.ordinary_word_at(self, text: Str) -> Str? {
 }
 
 // Reads the amount that begins with this numeral, or fails with the reason that it can't.
-fn Reader.amount(self, text: Str, start: Size, found: Numeral) -> Amount {
+fn Reader.amount(self, text: Str, start: Size, found: Numeral, plain_before: Str) -> Amount {
   require text.is_boundary(found.size)
   proved require found.stands_for(text[..found.size])
 
@@ -297,12 +300,14 @@ fn Reader.amount(self, text: Str, start: Size, found: Numeral) -> Amount {
       and @is_longest_counter(result.counter, text[found.size..])
   }
 
+  claim if succeeds { not meaning.cuts_before_zero(plain_before, result.written) }
   claim if fails reason { @explains(reason, text[found.size..]) }
 
   after = text[found.size..]
   counter = @counter_at(after)
     else fail Reason.unknown_counter(script.likely_counter(after) else fail Reason.no_counter)
 
+  if numeral.is_zero_after_digit(plain_before, text) { fail Reason.unclear_number }
   number = found.value() catch flaw {
     fail match flaw {
       :unclear => Reason.unclear_number
