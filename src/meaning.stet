@@ -68,8 +68,11 @@ pub spec fn cuts_numeral(before: [Int], after: [Int]) -> Bool {
 pub spec fn may_mark_thousands(last: Int, mark: Int, after: [Int]) -> Bool {
   is_arabic(last)
     and mark is '、' | '､' | ' ' | '\u{a0}' | '\u{2009}' | '\u{202f}' | '\'' | '’'
-    and (every at in 0..3 { has_arabic_at(after, at) })
-    and not has_arabic_at(after, 3)
+    and begins_with_three_arabic(after)
+}
+
+pub spec fn begins_with_three_arabic(text: [Int]) -> Bool {
+  (every at in 0..3 { has_arabic_at(text, at) }) and not has_arabic_at(text, 3)
 }
 
 pub spec fn has_arabic_at(text: [Int], at: Int) -> Bool { text.get(at) is some(c) and is_arabic(c) }

@@ -116,6 +116,7 @@ pub fn is_zero_after_digit(plain: Str, numeral: Str) -> Bool {
 
   var start = plain
   last = start.next_back() else return false
+  proof meaning.last_char(plain, start.size)
   not is_circle(last)
     and (symbol_of(last), first_symbol(numeral)) is (some(:arabic(_)), some(:arabic(0)))
       | (some(:kanji(_)), some(:kanji(0)))
@@ -206,6 +207,14 @@ fn separator(previous: Symbol?, mark: Char, rest: Str) -> Str? {
     }
   }
 
+  claim if result is none {
+    every last: Int {
+      if is_kind_of(previous, last) and not is_gap(mark) {
+        not meaning.may_mark_thousands(last, Int(mark), utf8_chars(rest))
+      }
+    }
+  }
+
   match (try previous, mark, try first_symbol(rest)) {
     (:arabic(_), ',' | '，', :arabic(_)) => ","
     // A comma, or a break between two numbers. ";" stands for that doubt.
@@ -231,8 +240,13 @@ fn is_thousands_gap(previous: Symbol?, mark: Char, rest: Str) -> Bool {
 
 // Tells 12、000円 and 12 000円 from 2、3人 and 2 30円.
 fn begins_with_three_arabic_digits(text: Str) -> Bool {
+  claim result == meaning.begins_with_three_arabic(utf8_chars(text))
+
   var rest = text, count = 0
   while count <= 3 and rest.next_char() is some(c) and symbol_of(c) is some(:arabic(_)) {
+    invariant 0 <= count <= utf8_chars(text).size and utf8_chars(rest) == utf8_chars(text)[count..]
+    invariant every at in 0..count { meaning.has_arabic_at(utf8_chars(text), at) }
+
     count += 1
   }
 

@@ -1,7 +1,5 @@
 // Tells where a word ends, as far as its script shows.
 
-part lemmas/script
-
 import ./kana
 import ./meaning
 import ./numeral
@@ -39,7 +37,7 @@ pub fn splits_word(before: Str, after: Str) -> Bool {
   var start = before, rest = after
   last = script_of(start.next_back() else return false)
   next = script_of(rest.next_char() else return false)
-  proof last_char(before, start.size)
+  proof meaning.last_char(before, start.size)
   last == next and last is :katakana | :latin | :digit
 }
 

@@ -45,3 +45,12 @@ pub proof fn marks_of_ascii_digits(digits: [u8]) {
     marks_push(before, last)
   }
 }
+
+// The character at this byte reaches the end of the text.
+pub proof fn last_char(text: Str, at: Int) {
+  require 0 <= at < text.size, utf8_whole(text, at), at + utf8_width(text[at]) == text.size
+
+  claim utf8_chars(text).last() == utf8_point(text, at)
+
+  utf8_chars_cut(text, at)
+}
