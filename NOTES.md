@@ -1,20 +1,11 @@
 # Notes
 
-## Open questions
-- **Should other doubtful spellings be left and reported too?** In each of these, the tail is read as an amount, which breaks rule 5 if the writer meant one number. Each could also be meant as two things, so leaving it would cost some amounts that are rightly read.
-  - Another sign for "some", or another blank: ウン十万円, なん百円, 数10分, ××千円 or X兆5000億円. But カウントダウン十秒 is ten seconds, and 人数10人 is ten people.
-  - A mark with no digit before it: 1万,500円 or .5円.
-  - Digits of two scripts, or 点 between Arabic digits: 二〇27年, 一.5本 or 1点5本. But 唯一3人 is three people.
-  - A power: 10^3個 or 1e5円.
-  - A number whose start is also the end of a counter: 1m2,000円 or 1m2.5cm with the counter m2. But 50m2,300円 may be 300 yen.
-- **Should 点 between kanji be reported when it may count items or points?** Today it's guessed at, against rule 1. 二点五千万円 has its 五千万円 read, though it may be 2.5千万円. Reporting every such 点 would also leave plain decimals such as 一点五本.
-
 ## Rules that must always hold
-1. The same amount reads the same, whether it's written in digits, kanji or a mix. A spelling with two meanings is reported, and not guessed at.
+1. The same amount reads the same, whether it's written in digits, kanji or a mix. A spelling with two meanings is reported, and not guessed at, apart from the kinds under [Limits in README.md](README.md#limits).
 2. An exception for a whole number never shows up in another number: 12人 has no ふたり in it.
 3. An amount with an unknown counter is left unchanged and reported.
 4. Nothing in my text is lost, repeated or changed, apart from the amounts that were read.
-5. The number that's spoken, or listed as an amount, is the number that was written, and never just a part of it.
+5. The number that's spoken, or listed as an amount, is the number that was written, and never just a part of it, apart from the kinds under those same [Limits](README.md#limits).
 6. Every reading is all kana, with the sound changes of its counter's class.
 7. No text crashes or hangs the program that reads it.
 8. A number that's left unchanged is reported.
@@ -34,7 +25,7 @@
 - 、 marks off thousands only between kanji digits, with exactly three after it. Between Arabic digits of either width, with exactly three after it, it makes both sides one unclear number. The half-width ､ counts as 、, and so does a comma between kanji digits.
 - One space or apostrophe between Arabic digits of either width, with exactly three after it, makes both sides one unclear number too. The spaces are U+0020, U+00A0, U+2009 and U+202F, and the apostrophes are ' and ’. A tab, a line break, a full-width space or two spaces in a row come between two numbers.
 - A number ends where Arabic digits meet kanji digits, so 唯一3人 has a 3 and not a 13. But a zero after a digit of the other script makes one unclear number, as in 2〇27年.
-- A digit that ends a counter or an ordinary word isn't part of a number. So with the counter m2, 50m2、300円 and 50m2 300円 are each two amounts.
+- A digit that ends a counter or an ordinary word isn't part of a number. So with the counter m2, 50m2、300円 and 50m2 300円 are each two amounts. But a counter is only taken with an amount, so the 2 of 1 000m2 is a number of its own.
 - A number is unclear if it begins with a zero directly after an ordinary word's last digit, and both are kanji or both are Arabic. The word stays plain text. 零 is such a zero, and the 参 of 持参 is such a digit, but a circle that ends a word isn't.
 - Numerals with a slash or a colon between them are one unclear number, unless those are digits of two scripts. So are a numeral and a digit with `・` between them, and Arabic digits with a comma that doesn't mark off thousands. So is a 万 or 億 with no number before it.
 - A count that's only 〇 is a blank, and makes its number unclear, as in 〇〇円, 一億〇万円, 二十〇歳 or 〇〇．〇%. But one 〇 is a zero by itself or before a point, and so is 〇 beside another digit, as in 百〇五.

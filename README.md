@@ -79,14 +79,26 @@ A rough number, with 数, 幾 or 何 directly before 十, 百, 千 or a larger u
 
 A circle is often typed for 〇 or as a blank. So ○千円 is left and reported, even if the ○ was meant as a bullet.
 
-NOTES.md has the finer rules, and lists some rarer spellings, such as ウン十万円, whose tail is read as an amount.
+NOTES.md has the finer rules.
+
+## Limits
+In these kinds of spelling, the amount that's read may not be the one that was meant, and nothing marks it as unclear. The text can't settle them, and leaving them would cost amounts that are rightly read.
+- Another sign for "some", or another blank: ウン十万円 comes out as ウンじゅうまんえん, and ××千円 as ××せんえん.
+- A mark with no digit before it: 1万,500円 comes out as 1万,ごひゃくえん, and .5円 as .ごえん.
+- Digits of two scripts: 二〇27年 comes out as 二〇にじゅうななねん.
+- A power: 10^3個 comes out as 10^さんこ.
+- 点 that isn't taken for a point: 1点5本 comes out as 1点ごほん, and 二点五千万円 as 二点ごせんまんえん. If 点 is a counter, 1点 and 二点 are read too.
+- 点 that's taken for a point, but may count items: 一点五本 comes out as いってんごほん, and is listed as 1.5.
+- A number whose start also ends an ordinary word or a counter: with the word 第一, 第一二回 comes out as 第一にかい, and 第一○五回, typed with a circle, as 第一○ごかい. With the counter m2, 1m2,000円 comes out as いちへいべい,ぜろえん.
+- A word that ends in a numeral, and that you haven't named: without the word 人参, 人参三本 comes out as 人さんじゅうさんぼん.
 
 ## What's proved
 - Reading any text ends, and never panics.
 - The pieces, as written, make up exactly the text, and each `start` is right. `text()` changes only the amounts, and `amounts()` and `unread()` leave none out.
 - Every ASCII or full-width digit and every kanji numeral is in an amount, a report or one of your ordinary words. That leaves out 兆, 京 and the formal digits 肆, 陸, 漆, 捌 and 玖, which also end words, and a circle that's typed for 〇. Just when an ordinary word wins over an amount is only tested.
 - An amount is a numeral and then one of the reader's counters. Its `number` is that numeral's value, in any script and with any decimals, as src/meaning.stet defines it apart from the code. Its readings depend only on that number and the counter. The definition skips commas, and it doesn't say which spellings have to be read, so whether one is read or is reported as unclear or too large is only tested.
-- A number, read or reported, never ends just before more of itself: another numeral character, a slash or a colon and then a numeral, a `.` or `・` and then a digit, or a comma between two Arabic digits. It may end between an Arabic digit and a kanji digit, with or without a mark, but not directly before a zero. Every other join, as at 、, 点 or the 数 of 数十, is only tested. Where a number begins isn't proved, so one may still be the tail of a longer one.
+- A number, read or reported, never ends just before more of itself: another numeral character, a slash or a colon and then a numeral, a `.` or `・` and then a digit, or a comma between two Arabic digits. Nor does it end at 、, or at one of the spaces and apostrophes that NOTES.md lists, with an Arabic digit before it and exactly three after it, and no amount's number has a space or an apostrophe in it. It may end between an Arabic digit and a kanji digit, with or without a mark, but not directly before a zero. Every other join, as at 点, at 、 in kanji or at the 数 of 数十, is only tested.
+- An amount never begins with a zero directly after an ordinary word's last digit, if the two are in one script and that digit isn't a circle. Nothing else is proved about where a number begins, so one may still be the tail of a longer one.
 - The longest counter that fits is taken, and a number is reported for a missing or unknown counter exactly when none fits. A counter doesn't fit if it's only the start of an ordinary word, or of a word in katakana or Latin letters, or if it ends inside a run of Arabic digits, as m2 would in 1m20cm. Finding where a word in katakana or Latin letters ends is only tested.
 - A reader knows just the counters and ordinary words that it was given, and is refused only if a counter is repeated or begins with a numeral. A counter keeps its reading, its class and every exception, and gains no others. Which counters are refused is only tested.
 - Every reading and every alternative is all kana, and isn't empty. A counter with a sound class has a reading for every number. That it's the right kana is only tested, and so is that an irregular counter's numbers are read in a text and not reported.
@@ -96,9 +108,10 @@ NOTES.md has the finer rules, and lists some rarer spellings, such as ウン十�
 ## What's only tested
 - That each usual spelling of a whole number or a decimal is read, including those such as 1.25万, against a separate writer of numerals.
 - That no part of a number is read if it's rough (with 数, 幾 or 何), is a fraction or a time, or has the blank 〇〇, a zero in the other script or 垓, against the same writer.
-- That a number is read whole or left whole however its commas are typed, with circles for 〇, and in older numerals.
+- That a number is read whole or left whole however its commas are typed, with circles for 〇, and in older numerals, and is unclear with a space or an apostrophe for a comma.
+- That 点 before digits that lead to a large unit is unclear, so that a count of items and such a price are never read as one number.
 - That running text, drawn from amounts, unknown counters, unclear numbers, ordinary words and prose, is read as just those parts.
 - That each regular reading of a whole number or a decimal is heard as that number, against a separate reader of kana, and that a counter meets any number as it meets that number's last word.
 - That an exception for an ending is used in just the numbers that end so.
-- The sound changes themselves, the other unclear spellings and the guess at an unknown counter, by examples. No dictionary was at hand to check them against.
+- The sound changes themselves, the other unclear spellings, the limits above and the guess at an unknown counter, by examples. No dictionary was at hand to check them against.
 - That a long or hostile text is read in good time.

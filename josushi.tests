@@ -345,6 +345,29 @@ test "any other number after an ordinary word is read, and so is a zero after an
   expect result.unread().is_empty()
 }
 
+test "the spellings that README.md gives as limits come out as it says" {
+  more = [Counter("個", "こ", :k), Counter("回", "かい", :k), Counter("m2", "へいべい", :plain)]
+  (text, said) = each(
+    ("ウン十万円", "ウンじゅうまんえん"),
+    ("××千円", "××せんえん"),
+    ("1万,500円", "1万,ごひゃくえん"),
+    (".5円", ".ごえん"),
+    ("二〇27年", "二〇にじゅうななねん"),
+    ("10^3個", "10^さんこ"),
+    ("1点5本", "1点ごほん"),
+    ("二点五千万円", "二点ごせんまんえん"),
+    ("一点五本", "いってんごほん"),
+    ("第一二回", "第一にかい"),
+    ("第一○五回", "第一○ごかい"),
+    ("1m2,000円", "いちへいべい,ぜろえん"),
+    ("人参三本", "人さんじゅうさんぼん"),
+  )
+
+  result = Reader(counters() + more, ordinary_words: ["第一"]).read(text)
+  expect result.text() == said
+  expect result.unread().all(unread => unread.reason != :unclear_number)
+}
+
 test "a counter doesn't take the first digit of the next number" {
   lengths = [Counter("m2", "へいべい", :plain), Counter("cm", "センチ", :s)]
   expect Reader(counters() + lengths).read("1m20cm").text() == "いちメートルにじゅっセンチ"
