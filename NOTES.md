@@ -1,5 +1,9 @@
 # Notes
 
+## Open questions
+- Can a range's "only digits" have commas or a point? They're taken to, at both ends, so 1.5〜2千円, 2〜3.5千円 and 1,000〜2,000千円 are unclear, as 2〜3千円 is. Otherwise the first would be read as starting at 1.5 yen, against rule 1.
+- Should a range whose ends may share more than the rules lend be unclear? The first may be the larger, so 十二〜三人 is read as 12 to 3, and 1億2000〜3000万円 as 100,002,000 to 30,000,000. README.md gives them as limits.
+
 ## Rules that must always hold
 1. The same amount reads the same, whether it's written in digits, kanji or a mix. A spelling with two meanings is reported, and not guessed at, apart from the kinds under [Limits in README.md](README.md#limits).
 2. An exception for a whole number never shows up in another number: 12人 has no ふたり in it.
@@ -9,13 +13,16 @@
 6. Every reading is all kana, with the sound changes of its counter's class.
 7. No text crashes or hangs the program that reads it.
 8. A number that's left unchanged is reported.
+9. A range or a fraction is read whole or left whole. Neither of its numbers is ever spoken or listed without the other.
+10. An exception after a word is never used for another number, or anywhere but after that word.
+11. The rules for ranges, fractions and exceptions after a word change nothing in a text that has no use for them.
 
 ## Other rules that a user would notice
 - A pair of kanji digits that count up, as in 二三人, may mean "two or three". It's left unchanged and reported, though 23人 and 二十三人 are read.
 - The longest known counter is taken. So with only 人 known, 2人前 comes out as ふたり前 and isn't reported. The remedy is to give 人前 as an ordinary word or a counter.
-- A number with no counter is left unchanged and reported.
+- A number or a range with no counter is left unchanged and reported. A fraction is read bare there, and before an ordinary word.
 - The units stop at 京. From 10^20 on, or if it's written with 垓, a number is left unchanged and reported.
-- A number whose counter is missing or unknown is reported for that, even if it's also unclear or too large.
+- A report gives the first reason that fits: an unknown counter, a missing counter, unclear, too large, no reading. Numbers with a 分の among them never miss a counter, and an ordinary word after them isn't an unknown one.
 - A number is read by its value. So 05分 is ごふん, 一千円 is せんえん, 1.5万円 is いちまんごせんえん, and 120百万円 is いちおくにせんまんえん.
 - 0 is ぜろ or else れい, and before a point it's れい first. After a point it's only ぜろ, and a last 0 is spoken.
 - 千 is せん or else いっせん, and it's いっせん first in a group of exactly 1000 before a unit.
@@ -33,8 +40,15 @@
 - The circles ○ and ◯ count as 〇 inside a number. Before a place, a unit or decimals in kanji, one begins an unclear number, as in ○千円 or ○．五, even if it was meant as a bullet. Anywhere else it's plain text.
 - 何, 数 (or its old form 數) and 幾 begin an unclear number directly before 十, 百, 千 or a larger unit, and are plain text anywhere else. A number before them is reported separately, so 1万数千円 has two reports.
 - Signs such as ½, ① and Ⅲ are plain text, and aren't reported.
-- A sign or a range isn't part of an amount. -5度 keeps its minus, and in 2〜3人 the 2 is reported as having no counter.
+- A sign isn't part of an amount, so -5度 keeps its minus.
+- Only one 〜, ～ or ~, with nothing else between the numbers, makes a range. In 2-3人 and 2 〜 3人 the 2 is reported as having no counter.
+- A range's first end borrows only the second's largest written unit, and only if it's then strictly the smaller. So 1〜1万円 and 5000〜1億2000万円 start at 1 and 5,000 yen.
+- 2〜3千万円 is unclear, as 2〜3千円 is. 廿, 卅 and 卌 aren't a digit and then 十, so 一〜廿日 is read.
+- A fraction's numbers are whole if they have no decimals left, so 1.5万分の1 is read and 2.0分の1 is unclear. With an irregular counter, a fraction has no reading.
+- A number that's too large counts as larger than any that isn't, and nothing else is known of it. So a fraction whose second number alone is too large is unclear.
+- An exception after a word needs the whole of the counter or the ordinary word that was taken there, so one for 月 isn't used after ヶ月 or 三日月. In a range it goes by the first end's value after any borrowing.
 - A counter has to follow its number directly, with no space, and is matched exactly as it's written. ヶ月 and か月 are two counters.
 - A counter that ends in katakana, a Latin letter or an Arabic digit doesn't match if more of that script follows, as in 3mg, 1トンネル or 1m20cm. ² and ³ count as Latin letters.
 - A number before one of the particles は, が, を, に, の, と, で, も, へ and や has no counter, unless a known counter begins there.
-- An ordinary word gives way to a longer amount that begins at the same place, but not across a space or an apostrophe at its end. So with the word 109, 109 500円 has the amount 500円.
+- An ordinary word gives way to a longer amount, range or fraction that begins at the same place, even one that's then reported, but not across a space or an apostrophe at its end. So with the word 109, 109 500円 has the amount 500円.
+- A numeral in an ordinary word that stands is no part of a range or a fraction. So with the word 十分, the 五 of 五〜十分 is reported as having no counter. A word such as の一部, which begins between the two numbers and takes in the start of the second, stands too.
