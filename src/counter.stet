@@ -1,7 +1,7 @@
 // A counter word, and how a number sounds with it.
 
 import ./kana
-import ./number { Digit, Whole }
+import ./number { Digit, Number, Whole }
 import ./phrase { Phrase }
 import ./sound { Sound, Word, row_of }
 
@@ -15,6 +15,8 @@ pub type Exception =
   | whole(Whole, List<Text>)
   // For every number that ends so: 4人 is よにん, and 14人 じゅうよにん.
   | ending(Ending, List<Text>)
+  // For exactly this number, directly after this word: 1日 is ついたち after 月.
+  | after(Text, Whole, List<Text>)
 
 pub type Fault =
   | empty_word
@@ -24,6 +26,7 @@ pub type Fault =
   | repeated_exception
   | repeated_counter
   | begins_with_numeral
+  | after_empty_word
 
 pub data InvalidCounter { counter: Text, fault: Fault }
 
@@ -37,6 +40,7 @@ InvalidCounter is Shown {
       :repeated_exception => "has two exceptions for the same number"
       :repeated_counter => "is given twice"
       :begins_with_numeral => "begins with a numeral, which would be read as part of the number"
+      :after_empty_word => "has an exception after an empty word"
     }
 
     "the counter \"{@counter}\" {problem}"
@@ -51,10 +55,14 @@ pub type Counter {
   regular: Regular?,
   wholes: Map<Whole, List<Text>> = Map(),
   endings: Map<Word, List<Text>> = Map(),
+  after_words: Map<(Text, Whole), List<Text>> = Map(),
 }
   claim not @written.is_empty()
   claim every _, readings in @wholes { readings.size > 0 and are_kana(readings) }
   claim every _, readings in @endings { readings.size > 0 and are_kana(readings) }
+  claim every key, readings in @after_words {
+    key.0.size > 0 and readings.size > 0 and are_kana(readings)
+  }
 
 pub spec fn are_kana(readings: [Text]) -> Bool {
   every reading in readings { reading.size > 0 and kana.has_only_kana(reading) }
@@ -107,6 +115,12 @@ fn build(written: Str, take regular: Regular?, exceptions: [Exception]) -> Count
         if counter.endings.has(word) { refuse(written, :repeated_exception) }
         counter.endings[word] = readings
       }
+      :after(word, whole, readings) => {
+        if word.is_empty() { refuse(written, :after_empty_word) }
+        check_readings(written, readings)
+        if counter.after_words.has((word, whole)) { refuse(written, :repeated_exception) }
+        counter.after_words[(word, whole)] = readings
+      }
     }
   }
 
@@ -117,6 +131,7 @@ spec fn is_made_of(counter: Counter, written: Str, exceptions: [Exception]) -> B
   counter.written == written
     and lists_only(counter, exceptions)
     and ends_only(counter, exceptions)
+    and follows_only(counter, exceptions)
     and lists_all(counter, exceptions)
 }
 
@@ -126,6 +141,7 @@ spec fn lists_all(counter: Counter, exceptions: [Exception]) -> Bool {
     match exception {
       :whole(whole, readings) => counter.wholes.get(whole) == readings
       :ending(ending, readings) => counter.endings.get(phrase.word_for(ending)) == readings
+      :after(word, whole, readings) => counter.after_words.get((word, whole)) == readings
     }
   }
 }
@@ -144,6 +160,15 @@ spec fn ends_only(counter: Counter, exceptions: [Exception]) -> Bool {
   every word, readings in counter.endings {
     any exception in exceptions {
       exception is :ending(given, listed) and phrase.word_for(given) == word and listed == readings
+    }
+  }
+}
+
+// Each of its readings after a word was given for that very word and number.
+spec fn follows_only(counter: Counter, exceptions: [Exception]) -> Bool {
+  every key, readings in counter.after_words {
+    any exception in exceptions {
+      exception is :after(word, whole, listed) and (word, whole) == key and listed == readings
     }
   }
 }
@@ -186,6 +211,25 @@ pub fn Counter.decimal_readings(self, whole: Whole, decimals: [Digit]) -> List<T
   phrase.say_decimal(whole, decimals).flat_map(way => by_class(way, @regular))
 }
 
+// The same for a number that directly follows a word, which is empty if there's none.
+pub fn Counter.readings_after(self, word: Str, number: Number) -> List<Text> {
+  claim result
+    == if number.decimals.is_empty() and @after_words.get((word, number.whole)) is some(listed) {
+      listed
+    } else {
+      @decimal_readings(number.whole, number.decimals)
+    }
+
+  claim are_kana(result)
+  claim if @has_class() { not result.is_empty() }
+
+  if number.decimals.is_empty() and @after_words.get((word, number.whole)) is some(listed) {
+    return listed
+  }
+
+  @decimal_readings(number.whole, number.decimals)
+}
+
 fn with_ending(way: Phrase, endings: Map<Word, List<Text>>, regular: Regular?) -> List<Text> {
   claim if every _, readings in endings { are_kana(readings) } { are_kana(result) }
   claim if regular is not none and every _, readings in endings { readings.size > 0 } {
@@ -215,7 +259,17 @@ pub proof fn whole_exceptions_never_leak(counter: Counter, whole: Whole, decimal
   }
 }
 
-// No exception of either kind changes the reading of a decimal.
+// An exception after a word changes the reading of no other number, and none after another word.
+pub proof fn exceptions_after_words_never_leak(counter: Counter, word: Text, number: Number) {
+  require word.is_empty()
+    or not number.decimals.is_empty()
+    or not counter.after_words.has((word, number.whole))
+
+  claim counter.readings_after(word, number)
+    == Counter { ..counter, after_words: Map() }.decimal_readings(number.whole, number.decimals)
+}
+
+// No exception for a whole number or an ending changes the reading of a decimal.
 pub proof fn decimals_are_regular(counter: Counter, whole: Whole, decimals: [Digit]) {
   require not decimals.is_empty()
 

@@ -67,6 +67,24 @@ test "an exception for a whole number wins over one for an ending" {
   expect counter.readings(100) == ["ひゃくわ"]
 }
 
+test "an exception after a word wins over both other kinds, but only there" {
+  days = Counter("日", "にち", :plain, [
+    :whole(1, ["いちにち", "いちじつ"]),
+    :ending(4, ["よっか"]),
+    :after("月", 1, ["ついたち"]),
+    :after("月", 14, ["じゅうよんにち", "じゅうしにち"]),
+    :after("朔", 1, ["いっぴ"]),
+  ])
+
+  expect days.readings_after("月", Number { whole: 1 }) == ["ついたち"]
+  expect days.readings_after("朔", Number { whole: 1 }) == ["いっぴ"]
+  expect days.readings_after("月", Number { whole: 14 }) == ["じゅうよんにち", "じゅうしにち"]
+  expect days.readings_after("月", Number { whole: 21 }) == ["にじゅういちにち"]
+  expect days.readings_after("月", Number { whole: 1, decimals: [0] }) == ["いってんぜろにち"]
+  expect days.readings_after(each("", "ヶ月", "月の"), Number { whole: 1 }) == days.readings(1)
+  expect days.readings(1) == ["いちにち", "いちじつ"]
+}
+
 test "an irregular counter reads only what it lists" {
   things = Counter.irregular("つ", [:whole(1, ["ひとつ"]), :whole(2, ["ふたつ"])])
   expect things.readings(2) == ["ふたつ"]
@@ -180,6 +198,18 @@ test "a counter that can't be read properly is refused" {
   expect fault_of("人", "にん", :plain, [:whole(2, [])]) == :no_readings
   twice: Exception = each(:whole(2, ["ふたり"]), :ending(4, ["よにん"]))
   expect fault_of("人", "にん", :plain, [twice, twice]) == :repeated_exception
+}
+
+test "an exception after a word is refused as the others are, or for an empty word" {
+  first: Exception = :after("月", 1, ["ついたち"])
+  expect fault_of("日", "にち", :plain, [:after("", 1, ["ついたち"])]) == :after_empty_word
+  expect fault_of("日", "にち", :plain, [:after("月", 1, [])]) == :no_readings
+  expect fault_of("日", "にち", :plain, [:after("月", 1, ["一日"])]) == :not_kana("一日")
+  expect fault_of("日", "にち", :plain, [first, :after("月", 1, ["いっぴ"])]) == :repeated_exception
+
+  other: Exception =
+    each(:after("今月", 1, ["ついたち"]), :after("月", 2, ["ふつか"]), :whole(1, ["いちにち"]))
+  expect fault_of("日", "にち", :plain, [first, other]) is none
 }
 
 test "a decimal meets its point and its counter" {
