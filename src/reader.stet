@@ -85,12 +85,16 @@ fn begins_with_numeral(word: Str) -> Bool {
   word.char_list().first() is some(first) and numeral.is_numeral(first)
 }
 
+// What comes directly before a number. Each is empty if there's none.
+data Before {
+  plain: Str,
+  word: Str,  // An ordinary word, or the counter of something that was read.
+}
+
 // Splits a text into amounts, numbers that couldn't be read, and the plain text between them.
 pub fn Reader.read(self, text: Str) -> Reading {
   claim written_text(result.pieces) == text.bytes
-  claim every piece in result.pieces {
-    if piece is :amount(amount) { @stands_by(amount) }
-  }
+  claim every at in 0..result.pieces.size { @is_read_rightly(result.pieces, at) }
 
   claim every piece in result.pieces {
     if piece is :amount(amount) { are_kana([amount.kana] + amount.alternatives) }
@@ -114,16 +118,18 @@ pub fn Reader.read(self, text: Str) -> Reading {
   claim terminates
   claim never panics
 
-  var pieces = List<Piece>(), rest = text
+  var pieces = List<Piece>(), rest = text, word_before = ""
   while not rest.is_empty() {
     decreases rest.size
     invariant written_text(pieces).size == text.size - rest.size
 
     plain_before = if pieces.last() is some(:plain(plain)) { plain[..] } else { "" }
-    piece = @first_piece(rest, text.size - rest.size, plain_before)
+    before = Before { plain: plain_before, word: word_before }
+    (piece, last_word) = @first_piece(rest, text.size - rest.size, before)
     prove text[text.size - rest.size..] == rest
     prove @is_in_place(piece, text, written_text(pieces).size)
     rest = rest[piece.written().size..]
+    word_before = last_word
     pieces.push(piece)
   }
 
@@ -138,17 +144,40 @@ spec fn written_text(pieces: [Piece]) -> [u8] {
   })
 }
 
+spec fn Reader.is_read_rightly(self, pieces: [Piece], at: Int) -> Bool {
+  require 0 <= at < pieces.size
+
+  any word: Text {
+    @ends_with_word(pieces.get(at - 1), word) and @stands_by(pieces[at], word)
+  }
+}
+
+// An exception after a word may only go by this one. It's empty if there's none.
+spec fn Reader.ends_with_word(self, piece: Piece?, word: Str) -> Bool {
+  match piece {
+    some(:plain(plain)) => word.is_empty() or (@ordinary_words.has(word) and plain.ends_with(word))
+    some(:amount(amount)) => word == amount.counter
+    some(:unread(_)) | none => word.is_empty()
+  }
+}
+
+spec fn Reader.stands_by(self, piece: Piece, word_before: Str) -> Bool {
+  match piece {
+    :amount(amount) => @stands_by_amount(amount, word_before)
+    :plain(_) | :unread(_) => true
+  }
+}
+
 // The amount is a spelling of its number and then one of the user's counters. Its readings depend
-// only on those two, and so not on how the number was written.
-spec fn Reader.stands_by(self, amount: Amount) -> Bool {
+// only on those two and the word before them, and so not on how the number was written.
+spec fn Reader.stands_by_amount(self, amount: Amount, word_before: Str) -> Bool {
   @counters.get(amount.counter) is some(counter)
     and amount.written.ends_with(amount.counter)
     and meaning.spells(
       meaning.marks(amount.written.bytes[..amount.written.size - amount.counter.size]),
       amount.number,
     )
-    and [amount.kana] + amount.alternatives
-      == counter.decimal_readings(amount.number.whole, amount.number.decimals)
+    and [amount.kana] + amount.alternatives == counter.readings_after(word_before, amount.number)
 }
 
 // The piece has the right start, and agrees with the text that follows its numeral.
@@ -222,38 +251,48 @@ spec fn Reader.is_in_ordinary_word(self, text: [u8], at: Int) -> Bool {
   }
 }
 
-// `plain_before` is the plain text that comes directly before this text, if any does.
-fn Reader.first_piece(self, text: Str, start: Size, plain_before: Str) -> Piece {
+// Also returns the ordinary word or the counter that the piece ends with, which may be empty.
+fn Reader.first_piece(self, text: Str, start: Size, before: Before) -> (Piece, Text) {
   require not text.is_empty()
 
-  claim text.starts_with(result.written()) and not result.written().is_empty()
-  claim if result is :amount(amount) { @stands_by(amount) }
-  claim if result is :plain(plain) { @hides_no_numeral(plain, plain.size) }
-  claim @fits_start(result, text, start)
-  claim if result is :amount(amount) { not meaning.cuts_before_zero(plain_before, amount.written) }
+  claim text.starts_with(result.0.written()) and not result.0.written().is_empty()
+  claim @stands_by(result.0, before.word) and @ends_with_word(result.0, result.1)
+  claim if result.0 is :plain(plain) { @hides_no_numeral(plain, plain.size) }
+  claim @fits_start(result.0, text, start)
+  claim if result.0 is :amount(amount) {
+    not meaning.cuts_before_zero(before.plain, amount.written)
+  }
 
-  plain = @plain_start(text)
-  if not plain.is_empty() { return :plain(plain) }
+  (plain, last_word) = @plain_start(text)
+  if not plain.is_empty() { return (:plain(plain), last_word) }
 
   found = numeral.at_start(text) else panic("plain text only stops at a numeral")
-  :amount(@amount(text, start, found, plain_before) catch reason {
-    return :unread(Unread { start, written: text[..found.size], reason })
-  })
+  amount = @amount(text, start, found, before) catch reason {
+    return (:unread(Unread { start, written: text[..found.size], reason }), "")
+  }
+
+  counter = copy amount.counter
+  (:amount(amount), counter)
 }
 
-// Returns the text up to its first numeral that isn't in an ordinary word.
-fn Reader.plain_start(self, text: Str) -> Str {
-  claim @hides_no_numeral(result, result.size)
+// Returns the text up to its first numeral that isn't in an ordinary word, and the ordinary word
+// that it ends with, which may be empty.
+fn Reader.plain_start(self, text: Str) -> (Str, Str) {
+  claim @hides_no_numeral(result.0, result.0.size)
+  claim result.1.is_empty() or (@ordinary_words.has(result.1) and result.0.ends_with(result.1))
 
-  var rest = text
+  var rest = text, last_word = text[..0]
   loop {
     invariant @hides_no_numeral(text, text.size - rest.size)
 
     if @ordinary_word_at(rest) is some(word) {
       proof word_hides_no_numeral(self, text, text.size - rest.size, word)
       rest = rest[word.size..]
+      last_word = word
     } else if numeral.begins(rest) or rest.next_char() is none {
-      return text[..text.size - rest.size]
+      return (text[..text.size - rest.size], last_word)
+    } else {
+      last_word = ""
     }
   }
 }
@@ -286,7 +325,7 @@ fn Reader.ordinary_word_at(self, text: Str) -> Str? {
 }
 
 // Reads the amount that begins with this numeral, or fails with the reason that it can't.
-fn Reader.amount(self, text: Str, start: Size, found: Numeral, plain_before: Str) -> Amount {
+fn Reader.amount(self, text: Str, start: Size, found: Numeral, before: Before) -> Amount {
   require text.is_boundary(found.size)
   proved require found.stands_for(text[..found.size])
 
@@ -294,20 +333,23 @@ fn Reader.amount(self, text: Str, start: Size, found: Numeral, plain_before: Str
     text.starts_with(result.written) and result.written.size >= found.size
   }
 
-  claim if succeeds { result.start == start and @stands_by(result) }
+  claim if succeeds {
+    result.start == start and @stands_by_amount(result, before.word)
+  }
+
   claim if succeeds {
     result.written.size == found.size + result.counter.size
       and @is_longest_counter(result.counter, text[found.size..])
   }
 
-  claim if succeeds { not meaning.cuts_before_zero(plain_before, result.written) }
+  claim if succeeds { not meaning.cuts_before_zero(before.plain, result.written) }
   claim if fails reason { @explains(reason, text[found.size..]) }
 
   after = text[found.size..]
   counter = @counter_at(after)
     else fail Reason.unknown_counter(script.likely_counter(after) else fail Reason.no_counter)
 
-  if numeral.is_zero_after_digit(plain_before, text) { fail Reason.unclear_number }
+  if numeral.is_zero_after_digit(before.plain, text) { fail Reason.unclear_number }
   number = found.value() catch flaw {
     fail match flaw {
       :unclear => Reason.unclear_number
@@ -315,7 +357,7 @@ fn Reader.amount(self, text: Str, start: Size, found: Numeral, plain_before: Str
     }
   }
 
-  readings = counter.decimal_readings(number.whole, number.decimals)
+  readings = counter.readings_after(before.word, number)
   Amount {
     start,
     written: text[..found.size + counter.written.size],
