@@ -26,6 +26,8 @@ pub type Reader = reader.Reader
 pub type Reading = reading.Reading
 pub type Piece = reading.Piece
 pub type Amount = reading.Amount
+pub type Range = reading.Range
+pub type Term = reading.Term
 pub type Unread = reading.Unread
 pub type Reason = reading.Reason
 

@@ -589,6 +589,7 @@ fn expect_nothing_lost(text: Str) {
       :plain(plain) => expect not plain.is_empty() and not plain.bytes.any(byte => byte.is_digit())
       :amount(amount) =>
         expect amount.start == seen.size and amount.written.ends_with(amount.counter)
+      :range(range) => expect range.start == seen.size and range.written.ends_with(range.counter)
       :unread(unread) => expect unread.start == seen.size
     }
 
@@ -607,7 +608,8 @@ fn expect_nothing_lost(text: Str) {
 
 // Random text has few amounts, so this makes text from the characters that matter.
 fn tricky_text(picks: [u8]) -> Text {
-  chars = "0129３〇○一二三十廿百千万億兆京何数幾点,.、・/ '本人時間つ頭mgトンはヶ月😀".char_list()
+  chars =
+    "0129３〇○一二三十廿百千万億兆京何数幾点,.、・/ '〜~本人時間つ頭mgトンはヶ月😀".char_list()
   picks.map(pick => "{chars[Int(pick) % chars.size]}").join("")
 }
 

@@ -1,6 +1,6 @@
 // Spells out the amounts in each argument, or in a sample sentence if there are none.
 
-import josushi { Counter, Reader }
+import josushi { Counter, Reader, Term }
 
 const sample = "四月二十日、学生2人と先生12人が鉛筆を300本と卵を10個買い、馬を3頭見た。"
 
@@ -57,6 +57,8 @@ fn days() -> Counter {
   ])
 }
 
+fn ways(term: Term) -> Text { ([term.kana] + term.alternatives).join(" or ") }
+
 fn show(reader: Reader, text: Str) {
   reading = reader.read(text)
   Console.print(reading.text())
@@ -65,6 +67,8 @@ fn show(reader: Reader, text: Str) {
       :amount(amount) => {
         Console.print("  {amount.written}: {([amount.kana] + amount.alternatives).join(" or ")}")
       }
+      :range(range) =>
+        Console.print("  {range.written}: from {ways(range.first)} to {ways(range.second)}")
       :unread(unread) => Console.print("  left unchanged: {unread}")
       :plain(_) => {}
     }

@@ -1,12 +1,15 @@
 // Finds the amounts in a text, and reads them.
 
-part lemmas/reader
+part pairs, lemmas/reader
 
 import ./counter { Counter, InvalidCounter, are_kana }
+import ./link { Pair }
 import ./meaning
+import ./number { Number }
 import ./numeral { Numeral }
-import ./reading { Amount, Piece, Reading, Reason, Unread }
+import ./reading { Amount, Piece, Range, Reading, Reason, Term, Unread }
 import ./script
+import ./value { Flaw }
 
 pub type Reader {
   counters: Map<Text, Counter> = Map(),
@@ -91,7 +94,8 @@ data Before {
   word: Str,  // An ordinary word, or the counter of something that was read.
 }
 
-// Splits a text into amounts, numbers that couldn't be read, and the plain text between them.
+// Splits a text into amounts, ranges, numbers that couldn't be read, and the plain text between
+// them.
 pub fn Reader.read(self, text: Str) -> Reading {
   claim written_text(result.pieces) == text.bytes
   claim every at in 0..result.pieces.size { @is_read_rightly(result.pieces, at) }
@@ -140,6 +144,7 @@ spec fn written_text(pieces: [Piece]) -> [u8] {
   pieces.flat_map(piece => match piece {
     :plain(plain) => plain.bytes
     :amount(amount) => amount.written.bytes
+    :range(range) => range.written.bytes
     :unread(unread) => unread.written.bytes
   })
 }
@@ -157,6 +162,7 @@ spec fn Reader.ends_with_word(self, piece: Piece?, word: Str) -> Bool {
   match piece {
     some(:plain(plain)) => word.is_empty() or (@ordinary_words.has(word) and plain.ends_with(word))
     some(:amount(amount)) => word == amount.counter
+    some(:range(range)) => word == range.counter
     some(:unread(_)) | none => word.is_empty()
   }
 }
@@ -164,7 +170,7 @@ spec fn Reader.ends_with_word(self, piece: Piece?, word: Str) -> Bool {
 spec fn Reader.stands_by(self, piece: Piece, word_before: Str) -> Bool {
   match piece {
     :amount(amount) => @stands_by_amount(amount, word_before)
-    :plain(_) | :unread(_) => true
+    :plain(_) | :range(_) | :unread(_) => true
   }
 }
 
@@ -189,7 +195,7 @@ spec fn Reader.is_in_place(self, piece: Piece, text: Str, start: Int) -> Bool {
 
 spec fn Reader.fits_start(self, piece: Piece, text: Str, start: Int) -> Bool {
   match piece {
-    :plain(_) => true
+    :plain(_) | :range(_) => true
     :amount(amount) => {
       size = amount.written.size - amount.counter.size
       amount.start == start
@@ -267,12 +273,26 @@ fn Reader.first_piece(self, text: Str, start: Size, before: Before) -> (Piece, T
   if not plain.is_empty() { return (:plain(plain), last_word) }
 
   found = numeral.at_start(text) else panic("plain text only stops at a numeral")
-  amount = @amount(text, start, found, before) catch reason {
-    return (:unread(Unread { start, written: text[..found.size], reason }), "")
+  is_linked = link.at_start(text[found.size..]) is not none
+  size = if is_linked { max(found.size, @chain_at(text).size) } else { found.size }
+  piece: Piece = (if size > found.size {
+    @joined(text, start, size, before)
+  } else {
+    Piece.amount(@amount(text, start, found, before))
+  }) catch reason {
+    :unread(Unread { start, written: text[..size], reason })
   }
 
-  counter = copy amount.counter
-  (:amount(amount), counter)
+  counter = counter_of(piece)
+  (piece, counter)
+}
+
+fn counter_of(piece: Piece) -> Text {
+  match piece {
+    :amount(amount) => amount.counter
+    :range(range) => range.counter
+    :plain(_) | :unread(_) => ""
+  }
 }
 
 // Returns the text up to its first numeral that isn't in an ordinary word, and the ordinary word
@@ -282,15 +302,23 @@ fn Reader.plain_start(self, text: Str) -> (Str, Str) {
   claim result.1.is_empty() or (@ordinary_words.has(result.1) and result.0.ends_with(result.1))
 
   var rest = text, last_word = text[..0]
+  var settled = 0  // The words before this stand. Asking again for each would take quadratic time.
   loop {
     invariant @hides_no_numeral(text, text.size - rest.size)
 
+    at = text.size - rest.size
     if @ordinary_word_at(rest) is some(word) {
-      proof word_hides_no_numeral(self, text, text.size - rest.size, word)
+      if at >= settled and numeral.begins(rest) {
+        chain = @chain_at(rest)
+        if chain.size > 0 { return (text[..at], last_word) }
+        settled = at + chain.searched
+      }
+
+      proof word_hides_no_numeral(self, text, at, word)
       rest = rest[word.size..]
       last_word = word
     } else if numeral.begins(rest) or rest.next_char() is none {
-      return (text[..text.size - rest.size], last_word)
+      return (text[..at], last_word)
     } else {
       last_word = ""
     }
@@ -310,18 +338,18 @@ fn Reader.ordinary_word_at(self, text: Str) -> Str? {
     if not @ordinary_words.has(word) { continue }
 
     // A gap doesn't join a word to the next number, so the word 109 stands in 109 500円.
-    ends_at_gap = text[size..].first_chars(1).char_list().any(numeral.is_gap)
+    ends_at_gap = begins_with_gap(text[size..])
     found = numeral.at_start(if ends_at_gap { word } else { text }) else return word
-    counter_size = if @counter_at(text[found.size..]) is some(counter) {
-      counter.written.size
-    } else {
-      0
-    }
-
-    return if size >= found.size + counter_size { word } else { none }
+    return if size >= found.size + @counter_size(text[found.size..]) { word } else { none }
   }
 
   none
+}
+
+fn begins_with_gap(text: Str) -> Bool { text.first_chars(1).char_list().any(numeral.is_gap) }
+
+fn Reader.counter_size(self, text: Str) -> Size {
+  if @counter_at(text) is some(counter) { counter.written.size } else { 0 }
 }
 
 // Reads the amount that begins with this numeral, or fails with the reason that it can't.
@@ -346,16 +374,9 @@ fn Reader.amount(self, text: Str, start: Size, found: Numeral, before: Before) -
   claim if fails reason { @explains(reason, text[found.size..]) }
 
   after = text[found.size..]
-  counter = @counter_at(after)
-    else fail Reason.unknown_counter(script.likely_counter(after) else fail Reason.no_counter)
-
+  counter = @counter_at(after) else fail why_no_counter(after)
   if numeral.is_zero_after_digit(before.plain, text) { fail Reason.unclear_number }
-  number = found.value() catch flaw {
-    fail match flaw {
-      :unclear => Reason.unclear_number
-      :too_large => Reason.number_too_large
-    }
-  }
+  number = found.value() catch flaw { fail reason_for(flaw) }
 
   readings = counter.readings_after(before.word, number)
   Amount {
@@ -366,6 +387,15 @@ fn Reader.amount(self, text: Str, start: Size, found: Numeral, before: Before) -
     kana: readings.first() else fail Reason.no_reading(counter.written),
     alternatives: copy readings[1..],
   }
+}
+
+fn why_no_counter(after: Str) -> Reason {
+  :unknown_counter(script.likely_counter(after) else return :no_counter)
+}
+
+table reason_for(flaw: Flaw) -> Reason {
+  :unclear   => :unclear_number
+  :too_large => :number_too_large
 }
 
 // Returns the longest counter that the text begins with, so that 時間 wins over 時. There's none if

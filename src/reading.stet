@@ -12,6 +12,24 @@ pub data Amount {
   alternatives: List<Text>,  // The other accepted readings.
 }
 
+// Two numbers that share a counter, such as 2〜3本. Each end is read with that counter.
+pub data Range {
+  start: Size,
+  written: Text,
+  counter: Text,
+  kana: Text,  // The usual reading of each end, with から between.
+  first: Term,
+  second: Term,
+}
+
+// One of the two numbers of a range.
+pub data Term {
+  written: Text,  // Just the numeral.
+  number: Number,
+  kana: Text,
+  alternatives: List<Text>,
+}
+
 pub type Reason =
   | unknown_counter(Text)  // Holds a guess at the counter, which may run on into the next word.
   | no_counter
@@ -19,7 +37,7 @@ pub type Reason =
   | unclear_number
   | number_too_large
 
-// A number that was left unchanged. What follows it stays in the plain text.
+// A number, or several joined ones, left unchanged. What follows stays in the plain text.
 pub data Unread { start: Size, written: Text, reason: Reason }
 
 Unread is Shown {
@@ -36,12 +54,13 @@ Unread is Shown {
   }
 }
 
-pub type Piece = plain(Text) | amount(Amount) | unread(Unread)
+pub type Piece = plain(Text) | amount(Amount) | range(Range) | unread(Unread)
 
 pub fn Piece.written(self) -> Str {
   match self {
     :plain(text) => text
     :amount(amount) => amount.written
+    :range(range) => range.written
     :unread(unread) => unread.written
   }
 }
@@ -49,17 +68,22 @@ pub fn Piece.written(self) -> Str {
 // The whole text, in order.
 pub data Reading { pieces: List<Piece> }
 
-// Returns the text with each amount in its usual kana, and all the rest unchanged.
+// Returns the text with all that was read in its usual kana, and all the rest unchanged.
 pub fn Reading.text(self) -> Text {
   claim result.bytes == @pieces.flat_map(piece => match piece {
     :plain(plain) => plain.bytes
     :amount(amount) => amount.kana.bytes
+    :range(range) => range.kana.bytes
     :unread(unread) => unread.written.bytes
   })
 
   var text = ""
   for piece in @pieces {
-    text.add(if piece is :amount(amount) { amount.kana[..] } else { piece.written() })
+    text.add(match piece {
+      :amount(amount) => amount.kana[..]
+      :range(range) => range.kana[..]
+      :plain(_) | :unread(_) => piece.written()
+    })
   }
 
   text
@@ -69,6 +93,12 @@ pub fn Reading.amounts(self) -> List<Amount> {
   claim every amount: Amount { result.has(amount) == @pieces.has(:amount(amount)) }
 
   @pieces.filter_map(piece => if piece is :amount(amount) { amount } else { none })
+}
+
+pub fn Reading.ranges(self) -> List<Range> {
+  claim every range: Range { result.has(range) == @pieces.has(:range(range)) }
+
+  @pieces.filter_map(piece => if piece is :range(range) { range } else { none })
 }
 
 pub fn Reading.unread(self) -> List<Unread> {

@@ -1,6 +1,6 @@
 // Numbers that depend on a neighbor: dates, ranges and fractions.
 
-import josushi { Counter, Reader }
+import josushi { Counter, Number, Range, Reader, Reason, Term, Unread }
 
 fn counters() -> List<Counter> {
   [
@@ -68,4 +68,93 @@ test "an irregular counter may have a reading only after a word" {
   reading = Reader([days], ordinary_words: ["今月"]).read("今月1日と1日")
   expect reading.text() == "今月ついたちと1日"
   expect reading.unread().map(unread => unread.reason) == [:no_reading("日")]
+}
+
+test "each end of a range is spoken with the counter" {
+  text = "2〜4人と二～十二人と10~20分"
+  expect spoken(text) == "ふたりからよにんとふたりからじゅうににんとじゅっぷんからにじゅっぷん"
+
+  reading = reader().read(text)
+  expect reading.ranges().size == 3 and reading.amounts().is_empty()
+  expect reading.ranges()[2] == Range {
+    start: 29,
+    written: "10~20分",
+    counter: "分",
+    kana: "じゅっぷんからにじゅっぷん",
+    first: Term {
+      written: "10",
+      number: Number { whole: 10 },
+      kana: "じゅっぷん",
+      alternatives: ["じっぷん"],
+    },
+    second: Term {
+      written: "20",
+      number: Number { whole: 20 },
+      kana: "にじゅっぷん",
+      alternatives: ["にじっぷん"],
+    },
+  }
+}
+
+expect spoken("3〜1本と1.5〜二人と1〜2つ")
+  == "さんぼんからいっぽんといってんごにんからふたりとひとつからふたつ"
+
+test "only one mark, with nothing else between the numbers, makes a range" {
+  expect reader().read("9分〜18分").amounts().size == 2
+
+  between = each("-", "〜〜", " 〜", "〜 ", "〜約")
+  expect reader().read("2{between}3本").text() == "2{between}さんぼん"
+}
+
+test "only the first end of a range takes an exception after a word" {
+  expect spoken("4月1〜3日と4月、1日と1〜3日")
+    == "しがつついたちからみっかとしがつ、いちにちといちにちからみっか"
+  expect spoken("今月1〜1日と3〜4月1日") == "今月ついたちからいちにちとさんがつからしがつついたち"
+}
+
+// Returns the reports on a text that has to be left as it is.
+fn reports(text: Str, more_words: [Str] = []) -> List<Unread> {
+  reading = reader(more_words).read(text)
+  expect reading.pieces.all(piece => piece is :plain(_) | :unread(_)) and reading.text() == text
+  reading.unread()
+}
+
+fn report(written: Str, start: Size, take reason: Reason) -> Unread {
+  Unread { start, written, reason }
+}
+
+const too_large = "100000000000000000000"
+
+test "a range that can't be read is one report, with the first reason that fits" {
+  (numbers, after, reason) = each(
+    ("1/2〜{too_large}", "頭", Reason.unknown_counter("頭")),
+    ("2〜3", "以上", Reason.unknown_counter("以上")),
+    ("1〜2〜3", "。", Reason.no_counter),
+    ("1〜2~3～4", "つ", Reason.unclear_number),
+    ("{too_large}〜二三", "つ", Reason.unclear_number),
+    ("数十〜{too_large}", "つ", Reason.unclear_number),
+    ("3〜{too_large}", "つ", Reason.number_too_large),
+    ("1垓〜3", "つ", Reason.number_too_large),
+    ("3〜1", "つ", Reason.no_reading("つ")),
+  )
+
+  expect reports(numbers + after) == [report(numbers, 0, reason)]
+}
+
+expect reports("A400〜500円", ["A4"]) == [report("00〜500", 2, :unclear_number)]
+
+test "an ordinary word gives way to a longer range that begins at the same place" {
+  expect spoken("十〜20円と109〜200円", ["十", "109"])
+    == "じゅうえんからにじゅうえんとひゃくきゅうえんからにひゃくえん"
+  expect spoken("1〜2と1〜2本と1〜20本", ["1〜2"])
+    == "1〜2といっぽんからにほんといっぽんからにじゅっぽん"
+  expect reports("1〜十〜3本", ["十"]) == [report("1〜十〜3", 0, :unclear_number)]
+}
+
+test "a numeral in an ordinary word that stands is no part of a range" {
+  expect reports(each("5〜十分", "5〜一部", "5〜109 ", "5〜二本"), ["109", "〜二"])
+    == [report("5", 0, :no_counter)]
+  expect reports("1〜2〜一部") == [report("1〜2", 0, :no_counter)]
+  expect spoken("統一〜3本と十〜一部と109 500〜600円", ["統一", "十", "109"])
+    == "統一〜さんぼんと十〜一部と109 ごひゃくえんからろっぴゃくえん"
 }

@@ -153,6 +153,9 @@ fn would_join(before: Str, part: Part) -> Bool {
     return next.text.strip_prefix("2") is some(rest) and not begins_with_digit(rest)
   }
 
+  // A 〜 between two numbers makes a range.
+  if before.ends_with("〜") { return next.pieces[0] is not :plain(_) }
+
   if before.ends_with("m2") { return begins_with_digit(next.text) }
 
   // One space may mark off thousands, and it takes a second to keep the numbers apart.
