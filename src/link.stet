@@ -28,8 +28,23 @@ pub fn pair_at_start(text: Str) -> Pair? {
 pub fn Pair.size(self) -> Int { @first.size + @mark.size + @second.size }
 
 pub fn Pair.range_ends(self) -> (Number, Number) fails Flaw {
-  (some(first), some(second)) = (value_of(@first), value_of(@second)) else fail Flaw.too_large
-  (first, second)
+  (first, second) = (value_of(@first), value_of(@second))
+
+  // 二〜三十人 may start at two people or at twenty.
+  if @first.has_only_digits() and @second.digits_before_place() is some(digits) {
+    if is_smaller(first, value_of(digits)) { fail Flaw.unclear }
+  }
+
+  (some(from), some(to)) = (first, second) else fail Flaw.too_large
+
+  // 400〜600万円 starts at 400万, but 5000〜1万円 at 5000.
+  if @first.largest_unit() is none and @second.largest_unit() is some(unit) {
+    if value_of(@first.with_unit(unit)) is some(borrowed) and is_smaller(borrowed, to) {
+      return (borrowed, to)
+    }
+  }
+
+  (from, to)
 }
 
 // Returns none for a number that's too large, since it comes first if the pair is also unclear.
@@ -38,4 +53,18 @@ fn value_of(found: Numeral) -> Number? fails Flaw {
     if flaw is :unclear { fail flaw }
     return none
   }
+}
+
+// None is a number that's too large. 1.5 and 1.50 are the same size.
+fn is_smaller(first: Number?, second: Number?) -> Bool {
+  low = first else return false
+  high = second else return true
+  if low.whole != high.whole { return low.whole < high.whole }
+
+  for at in 0..max(low.decimals.size, high.decimals.size) {
+    (lower, higher) = (low.decimals.get(at) else 0, high.decimals.get(at) else 0)
+    if lower != higher { return lower < higher }
+  }
+
+  false
 }

@@ -61,7 +61,12 @@ fn first_symbol(text: Str) -> Symbol? {
   symbol_of(try rest.next_char())
 }
 
-pub type Numeral { pub readonly size: Size, standard: Text, is_unclear: Bool }
+pub type Numeral {
+  pub readonly size: Size,
+  standard: Text,
+  is_unclear: Bool,
+  begins_with_digit: Bool,
+}
 
 // The standard spelling means the same as what was written, or else it means no number at all.
 pub spec fn Numeral.stands_for(self, written: [u8]) -> Bool { respells(@standard, written) }
@@ -80,6 +85,33 @@ pub fn Numeral.value(self) -> Number {
   if @is_unclear { fail Flaw.unclear }
   if @standard.contains("垓") { fail Flaw.too_large }
   value.parse(@standard)
+}
+
+const digits_and_marks = ascii_set("0123456789,.")
+
+// Whether it has no place and no unit. It may have commas and a point.
+pub fn Numeral.has_only_digits(self) -> Bool {
+  @standard.trim_start_chars(digits_and_marks).is_empty()
+}
+
+// The numeral as if it stopped after the 3 of 3千 or 三十五. There's none for 千, 3万5千 or 卅.
+pub fn Numeral.digits_before_place(self) -> Numeral? {
+  rest = @standard.trim_start_chars(digits_and_marks)
+  if not @begins_with_digit or rest.first_chars(1) is not "十" | "百" | "千" { return none }
+  Numeral { ..self, standard: @standard[..@standard.size - rest.size] }
+}
+
+pub fn Numeral.largest_unit(self) -> Str? {
+  for unit in ["京", "兆", "億", "万"] {
+    if @standard.contains(unit) { return unit }
+  }
+
+  none
+}
+
+// The numeral as if the unit were written after it.
+pub fn Numeral.with_unit(self, unit: Str) -> Numeral {
+  Numeral { ..self, standard: @standard + unit }
 }
 
 // 兆 and 京 don't begin a numeral, since they end words such as 東京. A word for "some" does in
@@ -187,7 +219,8 @@ pub fn at_start(text: Str) -> Numeral? {
   }
 
   is_unclear = is_mixed or is_vague(last_kanji, standard) or has_blank(text[..size])
-  Numeral { size, standard, is_unclear }
+  begins_with_digit = first_symbol(text) is some(:arabic(_) | :kanji(_))
+  Numeral { size, standard, is_unclear, begins_with_digit }
 }
 
 fn are_two_scripts(first: Symbol?, second: Symbol?) -> Bool {

@@ -24,8 +24,8 @@ pub data Range {
 
 // One of the two numbers of a range.
 pub data Term {
-  written: Text,  // Just the numeral.
-  number: Number,
+  written: Text,   // Just the numeral.
+  number: Number,  // With any unit that it borrows, as the 4 of 4〜5万円 does.
   kana: Text,
   alternatives: List<Text>,
 }

@@ -158,3 +158,78 @@ test "a numeral in an ordinary word that stands is no part of a range" {
   expect spoken("統一〜3本と十〜一部と109 500〜600円", ["統一", "十", "109"])
     == "統一〜さんぼんと十〜一部と109 ごひゃくえんからろっぴゃくえん"
 }
+
+fn first_ends(text: Str) -> List<Number> {
+  reader().read(text).ranges().map(range => range.first.number)
+}
+
+test "the first end borrows a large unit, if it's then still the smaller" {
+  text = "400〜600万円と5000〜1万円と1.5〜2億円"
+  expect spoken(text)
+    == "よんひゃくまんえんからろっぴゃくまんえんとごせんえんからいちまんえんといちおくごせんまんえんからにおくえん"
+  expect first_ends(text)
+    == [Number { whole: 400_0000 }, Number { whole: 5000 }, Number { whole: 1_5000_0000 }]
+}
+
+test "only the largest written unit is borrowed, and only by a number that has none" {
+  (numbers, first) = each(
+    ("1〜1億2000万", Number { whole: 1_0000_0000 }),
+    ("5000〜1億2000万", Number { whole: 5000 }),
+    ("1〜30000万", Number { whole: 1_0000 }),
+    ("1〜30000", Number { whole: 1 }),
+    ("1万〜3兆", Number { whole: 1_0000 }),
+    ("2千〜3千萬", Number { whole: 2000_0000 }),
+    ("二十．五〜三十兆", Number { whole: 20_5000_0000_0000 }),
+    ("1〜1万", Number { whole: 1 }),
+    ("1.00001〜1.00002万", Number { whole: 1_0000, decimals: [1] }),
+    ("1.00001〜1.000010万", Number { whole: 1, decimals: [0, 0, 0, 0, 1] }),
+    ("9998〜9999京", Number { whole: 99_980_000_000_000_000_000 }),
+    ("10000〜9999京", Number { whole: 1_0000 }),
+  )
+
+  expect first_ends("{numbers}円") == [first]
+}
+
+test "an exception goes by the first end's value after it has borrowed" {
+  expect spoken("2〜3万人と今月1〜3万日")
+    == "にまんにんからさんまんにんと今月いちまんにちからさんまんにち"
+}
+
+test "what can't be read as a range is left whole" {
+  expect reports("二〜三十人、2〜3頭、1〜3つ、1〜2〜3本、2〜3。") == [
+    report("二〜三十", 0, :unclear_number),
+    report("2〜3", 18, :unknown_counter("頭")),
+    report("1〜3", 29, :no_reading("つ")),
+    report("1〜2〜3", 40, :unclear_number),
+    report("2〜3", 55, :no_counter),
+  ]
+}
+
+test "a range is unclear if its first digits may count the place of the second" {
+  numbers = each(
+    "2〜3千",
+    "2〜3千万",
+    "二〜参拾五",
+    "80〜120百万",
+    "1.5〜2千",
+    "2〜2.5千",
+    "1,000〜2,000千",
+    "2〜3千垓",
+    "2〜{too_large}千",
+  )
+
+  expect reports("{numbers}円") == [report(numbers, 0, :unclear_number)]
+}
+
+test "any other range with a place in its second end is read" {
+  (numbers, first) = each(
+    ("五〜二十", 5),
+    ("二〜二十", 2),
+    ("二〜十五", 2),
+    ("一〜廿", 1),
+    ("十〜20百", 10),
+    ("2〜3万5千", 2_0000),
+  )
+
+  expect first_ends("{numbers}円") == [Number { whole: first }]
+}
