@@ -27,6 +27,7 @@ pub type Reading = reading.Reading
 pub type Piece = reading.Piece
 pub type Amount = reading.Amount
 pub type Range = reading.Range
+pub type Fraction = reading.Fraction
 pub type Term = reading.Term
 pub type Unread = reading.Unread
 pub type Reason = reading.Reason

@@ -590,6 +590,7 @@ fn expect_nothing_lost(text: Str) {
       :amount(amount) =>
         expect amount.start == seen.size and amount.written.ends_with(amount.counter)
       :range(range) => expect range.start == seen.size and range.written.ends_with(range.counter)
+      :fraction(fraction) => expect fraction.start == seen.size
       :unread(unread) => expect unread.start == seen.size
     }
 
@@ -598,9 +599,11 @@ fn expect_nothing_lost(text: Str) {
 
   expect seen == text
 
-  // With no counters and no ordinary words, nothing is read and every numeral is reported.
+  // With no counters and no ordinary words, only fractions are read, and every other numeral is
+  // reported.
   bare_reading = Reader([]).read(text)
-  expect bare_reading.text() == text
+  expect bare_reading.text() == text or not bare_reading.fractions().is_empty()
+  expect bare_reading.amounts().is_empty() and bare_reading.ranges().is_empty()
   for piece in bare_reading.pieces {
     if piece is :plain(plain) { expect not plain.char_list().any(c => numerals.has(c)) }
   }
@@ -609,7 +612,7 @@ fn expect_nothing_lost(text: Str) {
 // Random text has few amounts, so this makes text from the characters that matter.
 fn tricky_text(picks: [u8]) -> Text {
   chars =
-    "0129３〇○一二三十廿百千万億兆京何数幾点,.、・/ '〜~本人時間つ頭mgトンはヶ月😀".char_list()
+    "0129３〇○一二三十廿百千万億兆京何数幾点,.、・/ '〜~分の本人時間つ頭mgトンはヶ月😀".char_list()
   picks.map(pick => "{chars[Int(pick) % chars.size]}").join("")
 }
 

@@ -9,8 +9,6 @@ fn everyday_counters() -> List<Counter> {
     Counter("本", "ほん", :h_to_b),
     Counter("匹", "ひき", :h_to_b),
     Counter("分", "ふん", :h_to_p),
-    // Always reported: 3分の1 is a fraction, but 3分の差 is minutes.
-    Counter.irregular("分の", []),
     Counter("個", "こ", :k),
     Counter("階", "かい", :k_to_g),
     Counter("枚", "まい", :plain),
@@ -69,6 +67,9 @@ fn show(reader: Reader, text: Str) {
       }
       :range(range) =>
         Console.print("  {range.written}: from {ways(range.first)} to {ways(range.second)}")
+      :fraction(fraction) => Console.print(
+        "  {fraction.written}: {ways(fraction.numerator)} over {ways(fraction.denominator)}"
+      )
       :unread(unread) => Console.print("  left unchanged: {unread}")
       :plain(_) => {}
     }

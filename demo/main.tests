@@ -1,9 +1,8 @@
 import system { FakeStdout }
 
-test "分の isn't guessed at, since it may be a fraction or minutes" {
-  text = each("10分の休憩", "3分の1")
-  reading = Reader(everyday_counters()).read(text)
-  expect reading.text() == text and reading.unread()[0].start == 0
+test "分の is a fraction between two numbers, and minutes anywhere else" {
+  reading = Reader(everyday_counters()).read("10分の休憩と3分の1")
+  expect reading.text() == "じゅっぷんの休憩とさんぶんのいち" and reading.unread().is_empty()
 }
 
 test "the demo reads its sample, and lists what it found" {

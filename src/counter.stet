@@ -230,6 +230,14 @@ pub fn Counter.readings_after(self, word: Str, number: Number) -> List<Text> {
   @decimal_readings(number.whole, number.decimals)
 }
 
+// The readings that the sound class alone gives, as in a fraction: 3分の2人 has no ふたり in it.
+pub fn Counter.regular_readings(self, whole: Whole) -> List<Text> {
+  claim are_kana(result)
+  claim if @has_class() { not result.is_empty() }
+
+  phrase.say_whole(whole).flat_map(way => by_class(way, @regular))
+}
+
 fn with_ending(way: Phrase, endings: Map<Word, List<Text>>, regular: Regular?) -> List<Text> {
   claim if every _, readings in endings { are_kana(readings) } { are_kana(result) }
   claim if regular is not none and every _, readings in endings { readings.size > 0 } {
@@ -275,4 +283,10 @@ pub proof fn decimals_are_regular(counter: Counter, whole: Whole, decimals: [Dig
 
   claim counter.decimal_readings(whole, decimals)
     == Counter { ..counter, wholes: Map(), endings: Map() }.decimal_readings(whole, decimals)
+}
+
+// No exception of any kind changes the reading of a fraction.
+pub proof fn fractions_are_regular(counter: Counter, whole: Whole) {
+  claim counter.regular_readings(whole)
+    == Counter { written: counter.written, regular: counter.regular }.regular_readings(whole)
 }

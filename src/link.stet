@@ -1,10 +1,12 @@
 // The marks that join two numbers, and what the numbers are worth together.
 
-import ./number { Number }
+import ./number { Number, Whole }
 import ./numeral { Numeral }
 import ./value { Flaw }
 
-const links = ["〜", "～", "~"]
+pub const fraction_mark = "分の"
+
+const links = ["〜", "～", "~", fraction_mark]
 
 // Returns the mark that the text begins with, if a numeral follows it.
 pub fn at_start(text: Str) -> Str? {
@@ -27,6 +29,11 @@ pub fn pair_at_start(text: Str) -> Pair? {
 
 pub fn Pair.size(self) -> Int { @first.size + @mark.size + @second.size }
 
+// Each numeral as it's written in the text that the pair begins.
+pub fn Pair.first_in(self, text: Str) -> Str { text[..@first.size] }
+
+pub fn Pair.second_in(self, text: Str) -> Str { text[@first.size + @mark.size..@size()] }
+
 pub fn Pair.range_ends(self) -> (Number, Number) fails Flaw {
   (first, second) = (value_of(@first), value_of(@second))
 
@@ -46,6 +53,18 @@ pub fn Pair.range_ends(self) -> (Number, Number) fails Flaw {
 
   (from, to)
 }
+
+// Returns the denominator and the numerator. In 2分の3本, the 2分 is more likely minutes.
+pub fn Pair.fraction_terms(self) -> (Whole, Whole) fails Flaw {
+  (first, second) = (value_of(@first), value_of(@second))
+  if has_decimals(first) or has_decimals(second) { fail Flaw.unclear }
+  if first is not none and not is_smaller(second, first) { fail Flaw.unclear }
+
+  (some(denominator), some(numerator)) = (first, second) else fail Flaw.too_large
+  (denominator.whole, numerator.whole)
+}
+
+fn has_decimals(number: Number?) -> Bool { number is some(known) and not known.decimals.is_empty() }
 
 // Returns none for a number that's too large, since it comes first if the pair is also unclear.
 fn value_of(found: Numeral) -> Number? fails Flaw {

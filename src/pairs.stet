@@ -1,4 +1,5 @@
-// Finds the numbers that are joined to each other, and reads a pair of them as a range.
+// Finds the numbers that are joined to each other, and reads a pair of them as a range or a
+// fraction.
 
 part of reader
 
@@ -46,8 +47,20 @@ fn Reader.joined(self, text: Str, start: Size, size: Size, before: Before) -> Pi
   require text.is_boundary(size)
 
   after = text[size..]
-  counter = @counter_at(after) else fail why_no_counter(after)
-  :range(read_range(text, start, only_pair(text, size, before), counter, before.word))
+  if not text[..size].contains(link.fraction_mark) {
+    counter = @counter_at(after) else fail why_no_counter(after)
+    return :range(read_range(text, start, only_pair(text, size, before), counter, before.word))
+  }
+
+  // A fraction needs no counter, but it isn't read before one that's unknown.
+  counter = @counter_at(after)
+  if counter is none
+      and @ordinary_word_at(after) is none
+      and script.likely_counter(after) is some(guess) {
+    fail Reason.unknown_counter(guess)
+  }
+
+  :fraction(read_fraction(text, start, only_pair(text, size, before), counter))
 }
 
 // Fails unless there are just two numerals, and it's clear where the first begins.
@@ -60,13 +73,10 @@ fn only_pair(text: Str, size: Size, before: Before) -> Pair {
 
 fn read_range(text: Str, start: Size, pair: Pair, counter: Counter, word_before: Str) -> Range {
   (from, to) = pair.range_ends() catch flaw { fail reason_for(flaw) }
-  first = term(text[..pair.first.size], from, counter.readings_after(word_before, from))
+  first = term(pair.first_in(text), from, counter.readings_after(word_before, from))
     else fail Reason.no_reading(counter.written)
-  second = term(
-    text[pair.size() - pair.second.size..pair.size()],
-    to,
-    counter.readings_after("", to),
-  ) else fail Reason.no_reading(counter.written)
+  second = term(pair.second_in(text), to, counter.readings_after("", to))
+    else fail Reason.no_reading(counter.written)
 
   Range {
     start,
@@ -76,6 +86,31 @@ fn read_range(text: Str, start: Size, pair: Pair, counter: Counter, word_before:
     first,
     second,
   }
+}
+
+fn read_fraction(text: Str, start: Size, pair: Pair, counter: read Counter?) -> Fraction {
+  (below, above) = pair.fraction_terms() catch flaw { fail reason_for(flaw) }
+  denominator = bare_term(pair.first_in(text), below)
+  numerator = if counter is some(known) {
+    term(pair.second_in(text), Number { whole: above }, known.regular_readings(above))
+      else fail Reason.no_reading(known.written)
+  } else {
+    bare_term(pair.second_in(text), above)
+  }
+
+  Fraction {
+    start,
+    written: text[..pair.size() + (counter?.written.size else 0)],
+    counter: counter?.written,
+    kana: denominator.kana + "ぶんの" + numerator.kana,
+    denominator,
+    numerator,
+  }
+}
+
+fn bare_term(written: Str, whole: Whole) -> Term {
+  term(written, Number { whole }, phrase.bare_readings(whole))
+    else panic("every number can be said")
 }
 
 // Returns none if there are no readings.

@@ -39,6 +39,14 @@ pub fn say_whole(whole: Whole) -> List<Phrase> {
   ways
 }
 
+// The accepted readings of a whole number that no word changes, the usual one first.
+pub fn bare_readings(whole: Whole) -> List<Text> {
+  claim result.size > 0
+  claim every reading in result { reading.size > 0 and has_only_kana(reading) }
+
+  say_whole(whole).map(way => way.kana())
+}
+
 // The accepted ways to say a number with a decimal point. The digits after it are said one by one.
 pub fn say_decimal(whole: Whole, decimals: [Digit]) -> List<Phrase> {
   require not decimals.is_empty()

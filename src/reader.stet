@@ -5,9 +5,10 @@ part pairs, lemmas/reader
 import ./counter { Counter, InvalidCounter, are_kana }
 import ./link { Pair }
 import ./meaning
-import ./number { Number }
+import ./number { Number, Whole }
 import ./numeral { Numeral }
-import ./reading { Amount, Piece, Range, Reading, Reason, Term, Unread }
+import ./phrase
+import ./reading { Amount, Fraction, Piece, Range, Reading, Reason, Term, Unread }
 import ./script
 import ./value { Flaw }
 
@@ -94,8 +95,8 @@ data Before {
   word: Str,  // An ordinary word, or the counter of something that was read.
 }
 
-// Splits a text into amounts, ranges, numbers that couldn't be read, and the plain text between
-// them.
+// Splits a text into amounts, ranges, fractions, numbers that couldn't be read, and the plain text
+// between them.
 pub fn Reader.read(self, text: Str) -> Reading {
   claim written_text(result.pieces) == text.bytes
   claim every at in 0..result.pieces.size { @is_read_rightly(result.pieces, at) }
@@ -145,6 +146,7 @@ spec fn written_text(pieces: [Piece]) -> [u8] {
     :plain(plain) => plain.bytes
     :amount(amount) => amount.written.bytes
     :range(range) => range.written.bytes
+    :fraction(fraction) => fraction.written.bytes
     :unread(unread) => unread.written.bytes
   })
 }
@@ -163,6 +165,7 @@ spec fn Reader.ends_with_word(self, piece: Piece?, word: Str) -> Bool {
     some(:plain(plain)) => word.is_empty() or (@ordinary_words.has(word) and plain.ends_with(word))
     some(:amount(amount)) => word == amount.counter
     some(:range(range)) => word == range.counter
+    some(:fraction(fraction)) => word == (fraction.counter else "")
     some(:unread(_)) | none => word.is_empty()
   }
 }
@@ -170,7 +173,7 @@ spec fn Reader.ends_with_word(self, piece: Piece?, word: Str) -> Bool {
 spec fn Reader.stands_by(self, piece: Piece, word_before: Str) -> Bool {
   match piece {
     :amount(amount) => @stands_by_amount(amount, word_before)
-    :plain(_) | :range(_) | :unread(_) => true
+    :plain(_) | :range(_) | :fraction(_) | :unread(_) => true
   }
 }
 
@@ -195,7 +198,7 @@ spec fn Reader.is_in_place(self, piece: Piece, text: Str, start: Int) -> Bool {
 
 spec fn Reader.fits_start(self, piece: Piece, text: Str, start: Int) -> Bool {
   match piece {
-    :plain(_) | :range(_) => true
+    :plain(_) | :range(_) | :fraction(_) => true
     :amount(amount) => {
       size = amount.written.size - amount.counter.size
       amount.start == start
@@ -291,6 +294,7 @@ fn counter_of(piece: Piece) -> Text {
   match piece {
     :amount(amount) => amount.counter
     :range(range) => range.counter
+    :fraction(fraction) => fraction.counter else ""
     :plain(_) | :unread(_) => ""
   }
 }

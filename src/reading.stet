@@ -22,7 +22,17 @@ pub data Range {
   second: Term,
 }
 
-// One of the two numbers of a range.
+// Two numbers with 分の between them, such as 3分の1. Only the numerator is read with the counter.
+pub data Fraction {
+  start: Size,
+  written: Text,
+  counter: Text?,
+  kana: Text,  // The usual reading of each number, with ぶんの between.
+  denominator: Term,
+  numerator: Term,
+}
+
+// One of the two numbers of a range or a fraction.
 pub data Term {
   written: Text,   // Just the numeral.
   number: Number,  // With any unit that it borrows, as the 4 of 4〜5万円 does.
@@ -54,13 +64,14 @@ Unread is Shown {
   }
 }
 
-pub type Piece = plain(Text) | amount(Amount) | range(Range) | unread(Unread)
+pub type Piece = plain(Text) | amount(Amount) | range(Range) | fraction(Fraction) | unread(Unread)
 
 pub fn Piece.written(self) -> Str {
   match self {
     :plain(text) => text
     :amount(amount) => amount.written
     :range(range) => range.written
+    :fraction(fraction) => fraction.written
     :unread(unread) => unread.written
   }
 }
@@ -74,6 +85,7 @@ pub fn Reading.text(self) -> Text {
     :plain(plain) => plain.bytes
     :amount(amount) => amount.kana.bytes
     :range(range) => range.kana.bytes
+    :fraction(fraction) => fraction.kana.bytes
     :unread(unread) => unread.written.bytes
   })
 
@@ -82,6 +94,7 @@ pub fn Reading.text(self) -> Text {
     text.add(match piece {
       :amount(amount) => amount.kana[..]
       :range(range) => range.kana[..]
+      :fraction(fraction) => fraction.kana[..]
       :plain(_) | :unread(_) => piece.written()
     })
   }
@@ -99,6 +112,12 @@ pub fn Reading.ranges(self) -> List<Range> {
   claim every range: Range { result.has(range) == @pieces.has(:range(range)) }
 
   @pieces.filter_map(piece => if piece is :range(range) { range } else { none })
+}
+
+pub fn Reading.fractions(self) -> List<Fraction> {
+  claim every fraction: Fraction { result.has(fraction) == @pieces.has(:fraction(fraction)) }
+
+  @pieces.filter_map(piece => if piece is :fraction(fraction) { fraction } else { none })
 }
 
 pub fn Reading.unread(self) -> List<Unread> {
