@@ -4,6 +4,8 @@ import josushi { Counter, Reader, Term }
 
 const sample = "四月二十日、学生2人と先生12人が鉛筆を300本と卵を10個買い、馬を3頭見た。"
 
+const ordinary_words = ["一緒", "統一", "三日月", "本部", "一部", "以上", "以下", "今月", "来月"]
+
 fn everyday_counters() -> List<Counter> {
   [
     Counter("本", "ほん", :h_to_b),
@@ -52,6 +54,9 @@ fn days() -> Counter {
     :ending(4, ["よっか"]),
     :ending(7, ["しちにち", "ななにち"]),
     :ending(9, ["くにち"]),
+    :after("月", 1, ["ついたち"]),
+    :after("今月", 1, ["ついたち"]),
+    :after("来月", 1, ["ついたち"]),
   ])
 }
 
@@ -77,7 +82,7 @@ fn show(reader: Reader, text: Str) {
 }
 
 fn main() {
-  reader = Reader(everyday_counters(), ordinary_words: ["一緒", "統一", "三日月", "本部"])
+  reader = Reader(everyday_counters(), ordinary_words)
   texts = Env.args()
   if texts.is_empty() { show(reader, sample) }
   for text in texts { show(reader, "{text}") }

@@ -19,3 +19,17 @@ test "the demo reads its sample, and lists what it found" {
     "  left unchanged: 3 at byte 89 has the unknown counter 頭見",
   ]
 }
+
+test "the demo reads dates, ranges and fractions" {
+  var stdout = FakeStdout.new()
+  reader = Reader(everyday_counters(), ordinary_words)
+  with Console = edit stdout { show(reader, "4月1日と来月1日に3〜10分、3分の1以上") }
+  expect stdout.out.utf8_lossy().lines() == [
+    "しがつついたちと来月ついたちにさんぷんからじゅっぷん、さんぶんのいち以上",
+    "  4月: しがつ",
+    "  1日: ついたち",
+    "  1日: ついたち",
+    "  3〜10分: from さんぷん to じゅっぷん or じっぷん",
+    "  3分の1: いち over さん",
+  ]
+}
