@@ -26,7 +26,12 @@ fn counters() -> List<Counter> {
   [
     Counter("本", "ほん", :h_to_b),
     Counter("分", "ふん", :h_to_p),
-    Counter("人", "にん", :plain, [:whole(2, ["ふたり"]), :ending(4, ["よにん"])]),
+    Counter("人", "にん", :plain, [
+      :whole(2, ["ふたり"]),
+      :ending(4, ["よにん"]),
+      :after("時", 2, ["ペア"]),
+      :after("一緒", 2, ["ペア"]),
+    ]),
     Counter("日", "にち", :plain, [:whole(3, ["みっか"])]),
     Counter("時", "じ", :plain),
     Counter("時間", "じかん", :plain),
@@ -58,10 +63,16 @@ fn Numeral.written(self) -> Text {
 }
 
 // A text, and the pieces that it's meant as.
-data Draft { text: Text = "", pieces: List<Piece> = [] }
+data Draft {
+  text: Text = "",
+  pieces: List<Piece> = [],
+  // The counter that was read, or the ordinary word, that the text ends with.
+  last_word: Text = "",
+}
 
 fn Draft.add_plain(edit self, plain: Str) {
   @text.add(plain)
+  @last_word = if ordinary_words.has(plain) { plain } else { "" }
   if edit @pieces.last() is some(:plain(before)) {
     before.add(plain)
   } else {
@@ -77,7 +88,13 @@ fn Draft.add_unread(edit self, numeral: Str, take reason: Reason, after: Str) {
 
 fn Draft.add_counted(edit self, numeral: Numeral, counter: Counter) {
   written = numeral.written() + counter.written
-  readings = counter.decimal_readings(numeral.whole, numeral.decimals)
+  is_two_people = counter.written == "人" and numeral.whole == 2 and numeral.decimals.is_empty()
+  readings: List<Text> = if is_two_people and @last_word is "時" | "一緒" {
+    ["ペア"]
+  } else {
+    counter.decimal_readings(numeral.whole, numeral.decimals)
+  }
+
   if ordinary_words.has(written) {
     @add_plain(written)
   } else if ["統一", "持参"].any(word => @text.ends_with(word)) and written.starts_with("〇") {
@@ -95,6 +112,7 @@ fn Draft.add_counted(edit self, numeral: Numeral, counter: Counter) {
     }))
 
     @text.add(written)
+    @last_word = counter.written
   }
 }
 
