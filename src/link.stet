@@ -17,6 +17,15 @@ pub fn at_start(text: Str) -> Str? {
   none
 }
 
+// Whether such a mark begins in this much of the text, or directly after it.
+pub fn is_near(text: Str, size: Size) -> Bool {
+  for at in 1..=size {
+    if text.slice(at, text.size) is some(rest) and at_start(rest) is not none { return true }
+  }
+
+  false
+}
+
 // Two numerals with a mark between them.
 pub data Pair { first: Numeral, mark: Str, second: Numeral }
 

@@ -83,8 +83,8 @@ fn read_range(text: Str, start: Size, pair: Pair, counter: Counter, word_before:
     written: text[..pair.size() + counter.written.size],
     counter: counter.written,
     kana: first.kana + "から" + second.kana,
-    first,
-    second,
+    first: Frozen.of(first),
+    second: Frozen.of(second),
   }
 }
 
@@ -103,8 +103,8 @@ fn read_fraction(text: Str, start: Size, pair: Pair, counter: read Counter?) -> 
     written: text[..pair.size() + (counter?.written.size else 0)],
     counter: counter?.written,
     kana: denominator.kana + "ぶんの" + numerator.kana,
-    denominator,
-    numerator,
+    denominator: Frozen.of(denominator),
+    numerator: Frozen.of(numerator),
   }
 }
 

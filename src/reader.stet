@@ -312,7 +312,7 @@ fn Reader.plain_start(self, text: Str) -> (Str, Str) {
 
     at = text.size - rest.size
     if @ordinary_word_at(rest) is some(word) {
-      if at >= settled and numeral.begins(rest) {
+      if at >= settled and numeral.begins(rest) and link.is_near(rest, word.size) {
         chain = @chain_at(rest)
         if chain.size > 0 { return (text[..at], last_word) }
         settled = at + chain.searched

@@ -18,8 +18,8 @@ pub data Range {
   written: Text,
   counter: Text,
   kana: Text,  // The usual reading of each end, with から between.
-  first: Term,
-  second: Term,
+  first: Frozen<Term>,
+  second: Frozen<Term>,
 }
 
 // Two numbers with 分の between them, such as 3分の1. Only the numerator is read with the counter.
@@ -28,11 +28,12 @@ pub data Fraction {
   written: Text,
   counter: Text?,
   kana: Text,  // The usual reading of each number, with ぶんの between.
-  denominator: Term,
-  numerator: Term,
+  denominator: Frozen<Term>,
+  numerator: Frozen<Term>,
 }
 
-// One of the two numbers of a range or a fraction.
+// One of the two numbers of a range or a fraction. It's held by a pointer, or else every piece of
+// every text would take twice the memory.
 pub data Term {
   written: Text,   // Just the numeral.
   number: Number,  // With any unit that it borrows, as the 4 of 4〜5万円 does.

@@ -81,18 +81,18 @@ test "each end of a range is spoken with the counter" {
     written: "10~20分",
     counter: "分",
     kana: "じゅっぷんからにじゅっぷん",
-    first: Term {
+    first: Frozen.of(Term {
       written: "10",
       number: Number { whole: 10 },
       kana: "じゅっぷん",
       alternatives: ["じっぷん"],
-    },
-    second: Term {
+    }),
+    second: Frozen.of(Term {
       written: "20",
       number: Number { whole: 20 },
       kana: "にじゅっぷん",
       alternatives: ["にじっぷん"],
-    },
+    }),
   }
 }
 
@@ -257,18 +257,18 @@ test "a fraction has its place, its numbers and their alternatives" {
       written: "千分の10本",
       counter: "本",
       kana: "せんぶんのじゅっぽん",
-      denominator: Term {
+      denominator: Frozen.of(Term {
         written: "千",
         number: Number { whole: 1000 },
         kana: "せん",
         alternatives: ["いっせん"],
-      },
-      numerator: Term {
+      }),
+      numerator: Frozen.of(Term {
         written: "10",
         number: Number { whole: 10 },
         kana: "じゅっぽん",
         alternatives: ["じっぽん"],
-      },
+      }),
     },
   ]
 }
