@@ -1,6 +1,7 @@
 // The marks that join two numbers, and what the numbers are worth together.
 
-import ./number { Number, Whole }
+import ./meaning { marks, spells }
+import ./number { Number }
 import ./numeral { Numeral }
 import ./value { Flaw }
 
@@ -10,6 +11,19 @@ const links = ["〜", "～", "~", fraction_mark]
 
 // Returns the mark that the text begins with, if a numeral follows it.
 pub fn at_start(text: Str) -> Str? {
+  claim if result is some(mark) {
+    text.starts_with(mark)
+      and text.is_boundary(mark.size)
+      and meaning.begins_with_joiner(text, mark.size)
+      and numeral.begins(text[mark.size..])
+  }
+
+  claim every size: Int {
+    if meaning.begins_with_joiner(text, size) and meaning.has_numeral_at(text, size) {
+      result is some(mark) and mark.size == size
+    }
+  }
+
   for mark in links {
     if text.strip_prefix(mark) is some(rest) and numeral.begins(rest) { return text[..mark.size] }
   }
@@ -30,6 +44,8 @@ pub fn is_near(text: Str, size: Size) -> Bool {
 pub data Pair { first: Numeral, mark: Str, second: Numeral }
 
 pub fn pair_at_start(text: Str) -> Pair? {
+  claim if result is some(pair) { pair.is_start_of(text) }
+
   first = try numeral.at_start(text)
   mark = try at_start(text[first.size..])
   second = try numeral.at_start(text[first.size + mark.size..])
@@ -38,12 +54,43 @@ pub fn pair_at_start(text: Str) -> Pair? {
 
 pub fn Pair.size(self) -> Int { @first.size + @mark.size + @second.size }
 
-// Each numeral as it's written in the text that the pair begins.
-pub fn Pair.first_in(self, text: Str) -> Str { text[..@first.size] }
+pub spec fn Pair.is_start_of(self, text: Str) -> Bool {
+  second_at = @first.size + @mark.size
+  text.is_boundary(@first.size)
+    and text.is_boundary(second_at)
+    and text.is_boundary(second_at + @second.size)
+    and @first.stands_for(text[..@first.size])
+    and text.bytes[@first.size..second_at] == @mark
+    and (meaning.is_range_mark(@mark) or @mark == "分の")
+    and @second.stands_for(text.bytes[second_at..second_at + @second.size])
+}
 
-pub fn Pair.second_in(self, text: Str) -> Str { text[@first.size + @mark.size..@size()] }
+// Each numeral as it's written in the text that the pair begins.
+pub fn Pair.first_in(self, text: Str) -> Str {
+  proved require @is_start_of(text)
+
+  text[..@first.size]
+}
+
+pub fn Pair.second_in(self, text: Str) -> Str {
+  proved require @is_start_of(text)
+
+  text[@first.size + @mark.size..@size()]
+}
 
 pub fn Pair.range_ends(self) -> (Number, Number) fails Flaw {
+  claim if succeeds {
+    every written: Text {
+      if @first.stands_for(written) { starts_range(written, result.0, result.1) }
+    }
+  }
+
+  claim if succeeds {
+    every written: Text {
+      if @second.stands_for(written) { spells(marks(written), result.1) }
+    }
+  }
+
   (first, second) = (value_of(@first), value_of(@second))
 
   // 二〜三十人 may start at two people or at twenty.
@@ -63,14 +110,40 @@ pub fn Pair.range_ends(self) -> (Number, Number) fails Flaw {
   (from, to)
 }
 
+// A range starts at the number that's written, or at that many of a unit if that's not past its
+// end.
+pub spec fn starts_range(written: [u8], from: Number, to: Number) -> Bool {
+  spells(marks(written), from) or any unit: Text {
+    meaning.is_unit(unit) and spells(marks(written + unit), from) and from.whole <= to.whole
+  }
+}
+
 // Returns the denominator and the numerator. In 2分の3本, the 2分 is more likely minutes.
-pub fn Pair.fraction_terms(self) -> (Whole, Whole) fails Flaw {
+pub fn Pair.fraction_terms(self) -> (Number, Number) fails Flaw {
+  claim if succeeds {
+    result.0.decimals.is_empty()
+      and result.1.decimals.is_empty()
+      and result.1.whole < result.0.whole
+  }
+
+  claim if succeeds {
+    every written: Text {
+      if @first.stands_for(written) { spells(marks(written), result.0) }
+    }
+  }
+
+  claim if succeeds {
+    every written: Text {
+      if @second.stands_for(written) { spells(marks(written), result.1) }
+    }
+  }
+
   (first, second) = (value_of(@first), value_of(@second))
   if has_decimals(first) or has_decimals(second) { fail Flaw.unclear }
   if first is not none and not is_smaller(second, first) { fail Flaw.unclear }
 
   (some(denominator), some(numerator)) = (first, second) else fail Flaw.too_large
-  (denominator.whole, numerator.whole)
+  (denominator, numerator)
 }
 
 fn has_decimals(number: Number?) -> Bool { number is some(known) and not known.decimals.is_empty() }

@@ -106,6 +106,17 @@ pub spec fn is_link(last: Int, mark: Int, next: Int) -> Bool {
   }
 }
 
+pub spec fn is_range_mark(mark: [u8]) -> Bool { mark == "〜" or mark == "～" or mark == "~" }
+
+// Whether the text begins with a mark of this size that makes a range or a fraction.
+pub spec fn begins_with_joiner(text: [u8], size: Int) -> Bool {
+  0 <= size <= text.size and (is_range_mark(text[..size]) or text[..size] == "分の")
+}
+
+pub spec fn is_unit(text: [u8]) -> Bool {
+  text == "万" or text == "億" or text == "兆" or text == "京"
+}
+
 pub spec fn are_two_scripts(first: Int, second: Int) -> Bool {
   (is_arabic(first) and is_kanji_digit(second)) or (is_kanji_digit(first) and is_arabic(second))
 }

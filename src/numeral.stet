@@ -102,6 +102,8 @@ pub fn Numeral.digits_before_place(self) -> Numeral? {
 }
 
 pub fn Numeral.largest_unit(self) -> Str? {
+  claim if result is some(unit) { meaning.is_unit(unit) }
+
   for unit in ["京", "兆", "億", "万"] {
     if @standard.contains(unit) { return unit }
   }
@@ -111,6 +113,10 @@ pub fn Numeral.largest_unit(self) -> Str? {
 
 // The numeral as if the unit were written after it.
 pub fn Numeral.with_unit(self, unit: Str) -> Numeral {
+  claim every written: Text {
+    if @stands_for(written) { result.stands_for(written + unit) }
+  }
+
   Numeral { ..self, standard: @standard + unit }
 }
 

@@ -12,59 +12,152 @@ data Chain {
 // An ordinary word gives way if it's joined to a later numeral that isn't in one, however far off.
 // So the word 十分 stands in 3分の十分の一部, but not in 3分の十分の一.
 fn Reader.chain_at(self, text: Str) -> Chain {
+  claim result.size == 0 or @ends_numbers(text, result.size)
+  claim result.searched <= text.size
+  claim if numeral.at_start(text) is some(first) { result.size == 0 or result.size >= first.size }
+  claim if numeral.begins(text) and @ordinary_word_at(text) is none { result.size > 0 }
+
   var at = 0, size = 0, word_end = 0
   loop {
+    decreases text.size - at
+    invariant text.is_boundary(at) and size <= at
+    invariant every inside in at..word_end { @is_in_ordinary_word(text, inside) }
+    invariant size == 0 or (text.is_boundary(size) and numeral.ends_whole(text, size))
+    invariant size == 0 or @leaves_no_partner(text, size) or has_partner_at(text, size, at)
+    invariant if at == 0 {
+      word_end == 0
+    } else {
+      numeral.at_start(text) is some(first)
+        and (size >= first.size or (size == 0 and @ordinary_word_at(text) is not none))
+        and at > first.size
+    }
+
     if word_end <= at and @ordinary_word_at(text[at..]) is some(word) {
       word_end = at + word.size
+      proof word_is_found(self, text, at, word)
+      proof if has_partner_at(text, size, at) { partner_is_in_word(self, text, size, at) }
       if begins_with_gap(text[word_end..]) { break }
+    }
+
+    proof if at < word_end and has_partner_at(text, size, at) {
+      partner_is_in_word(self, text, size, at)
     }
 
     found = numeral.at_start(text[at..]) else break
     end = at + found.size
+    proof numeral.ends_whole_in_longer(text, at, found.size)
     if word_end < end or word_end < end + @counter_size(text[end..]) { size = end }
-
-    mark = link.at_start(text[end..]) else break
-    if @has_word_across(text, max(end, word_end), end + mark.size) { break }
-    at = end + mark.size
+    at = @partner_at(text, end, word_end) else break
   }
 
   Chain { size, searched: at }
 }
 
-// Whether an ordinary word begins in this part of the text and runs on past it, as の一部 does.
-fn Reader.has_word_across(self, text: Str, from: Size, to: Size) -> Bool {
-  for at in from..to {
-    rest = text.slice(at, text.size) else continue
-    if @ordinary_word_at(rest) is some(word) and at + word.size > to { return true }
+// Returns the start of the numeral that's joined to the one that ends here. There's none if an
+// ordinary word such as の一部 begins in the mark, after any earlier word, and runs on past it.
+fn Reader.partner_at(self, text: Str, end: Size, word_end: Size) -> Size? {
+  require text.is_boundary(end)
+
+  claim match result {
+    some(at) => has_partner_at(text, end, at)
+    none => @leaves_no_partner(text, end)
   }
 
-  false
+  mark = try link.at_start(text[end..])
+  partner = end + mark.size
+  for at in max(end, word_end)..partner {
+    rest = text.slice(at, text.size) else continue
+    if @ordinary_word_at(rest) is some(word) and at + word.size > partner {
+      proof word_is_found(self, text, at, word)
+      proof partner_is_in_word(self, text, end, partner)
+      return none
+    }
+  }
+
+  partner
+}
+
+spec fn has_partner_at(text: Str, end: Int, at: Int) -> Bool {
+  0 <= end < at
+    and text.is_boundary(at)
+    and meaning.begins_with_joiner(text.bytes[end..], at - end)
+    and numeral.begins(text[at..])
 }
 
 // Reads the joined numerals that take up this much of the text, or fails with the reason that it
 // can't.
 fn Reader.joined(self, text: Str, start: Size, size: Size, before: Before) -> Piece {
   require text.is_boundary(size)
+  proved require @ends_numbers(text, size)
+
+  claim if succeeds {
+    result is :range(_) | :fraction(_)
+      and text.starts_with(result.written())
+      and result.written().size >= size
+  }
+
+  claim if succeeds { @stands_by(result, before.word) and is_all_kana(result) }
+  claim if succeeds { @fits_start(result, text, start) }
+  claim if succeeds { not meaning.cuts_before_zero(before.plain, result.written()) }
+  claim if fails reason { @explains(reason, text[..size], text[size..]) }
 
   after = text[size..]
-  if not text[..size].contains(link.fraction_mark) {
-    counter = @counter_at(after) else fail why_no_counter(after)
-    return :range(read_range(text, start, only_pair(text, size, before), counter, before.word))
-  }
-
-  // A fraction needs no counter, but it isn't read before one that's unknown.
   counter = @counter_at(after)
-  if counter is none
-      and @ordinary_word_at(after) is none
-      and script.likely_counter(after) is some(guess) {
-    fail Reason.unknown_counter(guess)
+  if counter is none {
+    // A fraction needs no counter, but it isn't read before one that's unknown.
+    reason = why_no_counter(after)
+    may_be_bare = reason is :no_counter or @ordinary_word_at(after) is not none
+    if not (may_be_bare and text[..size].contains(link.fraction_mark)) { fail reason }
   }
 
-  :fraction(read_fraction(text, start, only_pair(text, size, before), counter))
+  pair = only_pair(text, size, before)
+  if pair.mark == link.fraction_mark { return :fraction(read_fraction(text, start, pair, counter)) }
+
+  known = counter else fail why_no_counter(after)
+  :range(read_range(text, start, pair, known, before.word))
+}
+
+// The range is two numerals with a mark between them, and then the counter that each is read with.
+spec fn is_range_of(range: Range, counter: Counter, word_before: Str) -> Bool {
+  (first, second) = (range.first, range.second)
+  range.counter == counter.written
+    and (any mark: Text {
+      meaning.is_range_mark(mark)
+        and range.written == first.written + mark + second.written + range.counter
+    })
+    and link.starts_range(first.written, first.number, second.number)
+    and meaning.spells(meaning.marks(second.written), second.number)
+    and [first.kana] + first.alternatives == counter.readings_after(word_before, first.number)
+    and [second.kana] + second.alternatives
+      == counter.decimal_readings(second.number.whole, second.number.decimals)
+    and range.kana == first.kana + "から" + second.kana
+}
+
+// The fraction is two whole numbers with 分の between them, of which the second is the smaller, and
+// then any counter.
+spec fn is_fraction_of(fraction: Fraction, counter: read Counter?) -> Bool {
+  (below, above) = (fraction.denominator, fraction.numerator)
+  fraction.counter == counter?.written
+    and fraction.written == below.written + "分の" + above.written + (fraction.counter else "")
+    and meaning.spells(meaning.marks(below.written), below.number)
+    and meaning.spells(meaning.marks(above.written), above.number)
+    and below.number.decimals.is_empty()
+    and above.number.decimals.is_empty()
+    and above.number.whole < below.number.whole
+    and [below.kana] + below.alternatives == phrase.bare_readings(below.number.whole)
+    and [above.kana] + above.alternatives == match counter {
+      some(known) => known.regular_readings(above.number.whole)
+      none => phrase.bare_readings(above.number.whole)
+    }
+    and fraction.kana == below.kana + "ぶんの" + above.kana
 }
 
 // Fails unless there are just two numerals, and it's clear where the first begins.
 fn only_pair(text: Str, size: Size, before: Before) -> Pair {
+  claim if succeeds { result.is_start_of(text) and result.size() == size }
+  claim if succeeds { not meaning.cuts_before_zero(before.plain, text) }
+  claim if fails reason { reason is :unclear_number }
+
   if numeral.is_zero_after_digit(before.plain, text) { fail Reason.unclear_number }
   pair = link.pair_at_start(text) else fail Reason.unclear_number
   if pair.size() != size { fail Reason.unclear_number }
@@ -72,6 +165,19 @@ fn only_pair(text: Str, size: Size, before: Before) -> Pair {
 }
 
 fn read_range(text: Str, start: Size, pair: Pair, counter: Counter, word_before: Str) -> Range {
+  proved require pair.is_start_of(text) and meaning.is_range_mark(pair.mark)
+  proved require text[pair.size()..].starts_with(counter.written)
+
+  claim if succeeds {
+    is_range_of(result, counter, word_before) and is_all_kana(:range(result))
+  }
+
+  claim if succeeds {
+    result.start == start and result.written == text.bytes[..pair.size() + counter.written.size]
+  }
+
+  claim if fails reason { is_about_numbers(reason, counter) }
+
   (from, to) = pair.range_ends() catch flaw { fail reason_for(flaw) }
   first = term(pair.first_in(text), from, counter.readings_after(word_before, from))
     else fail Reason.no_reading(counter.written)
@@ -89,10 +195,24 @@ fn read_range(text: Str, start: Size, pair: Pair, counter: Counter, word_before:
 }
 
 fn read_fraction(text: Str, start: Size, pair: Pair, counter: read Counter?) -> Fraction {
+  proved require pair.is_start_of(text) and pair.mark == "分の"
+  proved require text[pair.size()..].starts_with(counter?.written else "")
+
+  claim if succeeds {
+    is_fraction_of(result, counter) and is_all_kana(:fraction(result))
+  }
+
+  claim if succeeds {
+    result.start == start
+      and result.written == text.bytes[..pair.size() + (counter?.written.size else 0)]
+  }
+
+  claim if fails reason { is_about_numbers(reason, counter) }
+
   (below, above) = pair.fraction_terms() catch flaw { fail reason_for(flaw) }
   denominator = bare_term(pair.first_in(text), below)
   numerator = if counter is some(known) {
-    term(pair.second_in(text), Number { whole: above }, known.regular_readings(above))
+    term(pair.second_in(text), above, known.regular_readings(above.whole))
       else fail Reason.no_reading(known.written)
   } else {
     bare_term(pair.second_in(text), above)
@@ -108,9 +228,16 @@ fn read_fraction(text: Str, start: Size, pair: Pair, counter: read Counter?) -> 
   }
 }
 
-fn bare_term(written: Str, whole: Whole) -> Term {
-  term(written, Number { whole }, phrase.bare_readings(whole))
-    else panic("every number can be said")
+spec fn is_about_numbers(reason: Reason, counter: read Counter?) -> Bool {
+  match reason {
+    :unclear_number | :number_too_large => true
+    :no_reading(word) => counter is some(known) and known.written == word and not known.has_class()
+    :unknown_counter(_) | :no_counter => false
+  }
+}
+
+fn bare_term(written: Str, number: Number) -> Term {
+  term(written, number, phrase.bare_readings(number.whole)) else panic("every number can be said")
 }
 
 // Returns none if there are no readings.

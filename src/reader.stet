@@ -5,7 +5,7 @@ part pairs, lemmas/reader
 import ./counter { Counter, InvalidCounter, are_kana }
 import ./link { Pair }
 import ./meaning
-import ./number { Number, Whole }
+import ./number { Number }
 import ./numeral { Numeral }
 import ./phrase
 import ./reading { Amount, Fraction, Piece, Range, Reading, Reason, Term, Unread }
@@ -99,11 +99,11 @@ data Before {
 // between them.
 pub fn Reader.read(self, text: Str) -> Reading {
   claim written_text(result.pieces) == text.bytes
-  claim every at in 0..result.pieces.size { @is_read_rightly(result.pieces, at) }
-
-  claim every piece in result.pieces {
-    if piece is :amount(amount) { are_kana([amount.kana] + amount.alternatives) }
+  claim every at in 0..result.pieces.size {
+    @is_read_rightly(result.pieces.get(at - 1), result.pieces[at])
   }
+
+  claim every piece in result.pieces { is_all_kana(piece) }
 
   claim every piece in result.pieces {
     if piece is :plain(plain) { @hides_no_numeral(plain, plain.size) }
@@ -113,10 +113,11 @@ pub fn Reader.read(self, text: Str) -> Reading {
     @is_in_place(piece, text, written_text(result.pieces[..at]).size)
   }
 
-  // An amount doesn't begin with a zero that may belong with the digit before it, as in 第一〇回.
+  // Nothing that's read begins with a zero that may belong with the digit before it, as in
+  // 第一〇回.
   claim every at in 1..result.pieces.size {
-    if result.pieces[at - 1] is :plain(plain) and result.pieces[at] is :amount(amount) {
-      not meaning.cuts_before_zero(plain, amount.written)
+    if result.pieces[at - 1] is :plain(plain) and result.pieces[at] is not :plain(_) | :unread(_) {
+      not meaning.cuts_before_zero(plain, result.pieces[at].written())
     }
   }
 
@@ -127,12 +128,15 @@ pub fn Reader.read(self, text: Str) -> Reading {
   while not rest.is_empty() {
     decreases rest.size
     invariant written_text(pieces).size == text.size - rest.size
+    invariant @ends_with_word(pieces.last(), word_before)
+    invariant every at in 0..pieces.size { @is_read_rightly(pieces.get(at - 1), pieces[at]) }
 
     plain_before = if pieces.last() is some(:plain(plain)) { plain[..] } else { "" }
     before = Before { plain: plain_before, word: word_before }
     (piece, last_word) = @first_piece(rest, text.size - rest.size, before)
     prove text[text.size - rest.size..] == rest
     prove @is_in_place(piece, text, written_text(pieces).size)
+    proof reads_rightly(self, pieces.last(), piece, word_before)
     rest = rest[piece.written().size..]
     word_before = last_word
     pieces.push(piece)
@@ -151,12 +155,25 @@ spec fn written_text(pieces: [Piece]) -> [u8] {
   })
 }
 
-spec fn Reader.is_read_rightly(self, pieces: [Piece], at: Int) -> Bool {
-  require 0 <= at < pieces.size
-
-  any word: Text {
-    @ends_with_word(pieces.get(at - 1), word) and @stands_by(pieces[at], word)
+spec fn is_all_kana(piece: Piece) -> Bool {
+  match piece {
+    :amount(amount) => are_kana([amount.kana] + amount.alternatives)
+    :range(range) => is_kana_pair(range.kana, range.first, range.second)
+    :fraction(fraction) => is_kana_pair(fraction.kana, fraction.denominator, fraction.numerator)
+    :plain(_) | :unread(_) => true
   }
+}
+
+spec fn is_kana_pair(both: Text, first: Term, second: Term) -> Bool {
+  are_kana([both])
+    and are_kana([first.kana] + first.alternatives)
+    and are_kana([second.kana] + second.alternatives)
+}
+
+spec fn Reader.is_read_rightly(self, previous: Piece?, piece: Piece) -> Bool {
+  opaque
+
+  any word: Text { @ends_with_word(previous, word) and @stands_by(piece, word) }
 }
 
 // An exception after a word may only go by this one. It's empty if there's none.
@@ -173,7 +190,13 @@ spec fn Reader.ends_with_word(self, piece: Piece?, word: Str) -> Bool {
 spec fn Reader.stands_by(self, piece: Piece, word_before: Str) -> Bool {
   match piece {
     :amount(amount) => @stands_by_amount(amount, word_before)
-    :plain(_) | :range(_) | :fraction(_) | :unread(_) => true
+    :range(range) =>
+      @counters.get(range.counter) is some(counter) and is_range_of(range, counter, word_before)
+    :fraction(fraction) => match fraction.counter {
+      some(word) => @counters.get(word) is some(counter) and is_fraction_of(fraction, counter)
+      none => is_fraction_of(fraction, none)
+    }
+    :plain(_) | :unread(_) => true
   }
 }
 
@@ -198,35 +221,65 @@ spec fn Reader.is_in_place(self, piece: Piece, text: Str, start: Int) -> Bool {
 
 spec fn Reader.fits_start(self, piece: Piece, text: Str, start: Int) -> Bool {
   match piece {
-    :plain(_) | :range(_) | :fraction(_) => true
-    :amount(amount) => {
-      size = amount.written.size - amount.counter.size
-      amount.start == start
-        and size > 0
-        and numeral.ends_whole(text, size)
-        and text.is_boundary(size)
-        and @is_longest_counter(amount.counter, text[size..])
-        and not meaning.cuts_digits(amount.counter, text[size..].bytes[amount.counter.size..])
+    :plain(_) => true
+    :amount(amount) =>
+      amount.start == start and @ends_with_counter(text, amount.written.size, amount.counter)
+    :range(range) =>
+      range.start == start and @ends_with_counter(text, range.written.size, range.counter)
+    :fraction(fraction) => {
+      size = fraction.written.size
+      fraction.start == start and match fraction.counter {
+        some(counter) => @ends_with_counter(text, size, counter)
+        none => @ends_numbers(text, size) and not @has_counter(text[size..])
+      }
     }
     :unread(unread) => {
       size = unread.written.size
       unread.start == start
-        and numeral.ends_whole(text, size)
-        and text.is_boundary(size)
-        and @explains(unread.reason, text[size..])
+        and @ends_numbers(text, size)
+        and @explains(unread.reason, text[..size], text[size..])
     }
   }
 }
 
-// A counter is called missing or unknown exactly when none of the user's follows the numeral.
-spec fn Reader.explains(self, reason: Reason, after: Str) -> Bool {
-  match reason {
-    :unknown_counter(_) | :no_counter => not any word, _ in @counters {
-      @can_be_counter(word, after)
+spec fn Reader.ends_with_counter(self, text: Str, end: Int, counter: Text) -> Bool {
+  size = end - counter.size
+  @ends_numbers(text, size)
+    and @is_longest_counter(counter, text[size..])
+    and not meaning.cuts_digits(counter, text[size..].bytes[counter.size..])
+}
+
+// A numeral ends at this byte, and no other is joined to it.
+spec fn Reader.ends_numbers(self, text: Str, size: Int) -> Bool {
+  size > 0
+    and text.is_boundary(size)
+    and numeral.ends_whole(text, size)
+    and @leaves_no_partner(text, size)
+}
+
+// If the second number of a range or a fraction seems to follow, it's in an ordinary word.
+spec fn Reader.leaves_no_partner(self, text: [u8], end: Int) -> Bool {
+  require 0 <= end <= text.size
+
+  every size: Int {
+    if meaning.begins_with_joiner(text[end..], size) and meaning.has_numeral_at(text[end..], size) {
+      @is_in_ordinary_word(text, end + size)
     }
-    :no_reading(word) => @is_longest_counter(word, after) and not @counters[word].has_class()
-    :unclear_number | :number_too_large => any word, _ in @counters { @can_be_counter(word, after) }
   }
+}
+
+// A counter is called missing or unknown exactly when none of the user's follows the numerals,
+// unless they have a 分の and so may not need one.
+spec fn Reader.explains(self, reason: Reason, written: Str, after: Str) -> Bool {
+  match reason {
+    :unknown_counter(_) | :no_counter => not @has_counter(after)
+    :no_reading(word) => @is_longest_counter(word, after) and not @counters[word].has_class()
+    :unclear_number | :number_too_large => @has_counter(after) or written.contains("分の")
+  }
+}
+
+spec fn Reader.has_counter(self, text: Str) -> Bool {
+  any word, _ in @counters { @can_be_counter(word, text) }
 }
 
 spec fn Reader.is_longest_counter(self, word: Text, text: Str) -> Bool {
@@ -268,8 +321,9 @@ fn Reader.first_piece(self, text: Str, start: Size, before: Before) -> (Piece, T
   claim @stands_by(result.0, before.word) and @ends_with_word(result.0, result.1)
   claim if result.0 is :plain(plain) { @hides_no_numeral(plain, plain.size) }
   claim @fits_start(result.0, text, start)
-  claim if result.0 is :amount(amount) {
-    not meaning.cuts_before_zero(before.plain, amount.written)
+  claim is_all_kana(result.0)
+  claim if result.0 is not :plain(_) | :unread(_) {
+    not meaning.cuts_before_zero(before.plain, result.0.written())
   }
 
   (plain, last_word) = @plain_start(text)
@@ -277,7 +331,7 @@ fn Reader.first_piece(self, text: Str, start: Size, before: Before) -> (Piece, T
 
   found = numeral.at_start(text) else panic("plain text only stops at a numeral")
   is_linked = link.at_start(text[found.size..]) is not none
-  size = if is_linked { max(found.size, @chain_at(text).size) } else { found.size }
+  size = if is_linked { @chain_at(text).size } else { found.size }
   piece: Piece = (if size > found.size {
     @joined(text, start, size, before)
   } else {
@@ -304,6 +358,9 @@ fn counter_of(piece: Piece) -> Text {
 fn Reader.plain_start(self, text: Str) -> (Str, Str) {
   claim @hides_no_numeral(result.0, result.0.size)
   claim result.1.is_empty() or (@ordinary_words.has(result.1) and result.0.ends_with(result.1))
+  claim if result.0.is_empty() and not text.is_empty() {
+    numeral.begins(text) and if @chain_at(text) returns chain { chain.size > 0 }
+  }
 
   var rest = text, last_word = text[..0]
   var settled = 0  // The words before this stand. Asking again for each would take quadratic time.
@@ -324,6 +381,7 @@ fn Reader.plain_start(self, text: Str) -> (Str, Str) {
     } else if numeral.begins(rest) or rest.next_char() is none {
       return (text[..at], last_word)
     } else {
+      proof char_hides_no_numeral(self, text, at, text.size - rest.size)
       last_word = ""
     }
   }
@@ -375,7 +433,7 @@ fn Reader.amount(self, text: Str, start: Size, found: Numeral, before: Before) -
   }
 
   claim if succeeds { not meaning.cuts_before_zero(before.plain, result.written) }
-  claim if fails reason { @explains(reason, text[found.size..]) }
+  claim if fails reason { @explains(reason, text[..found.size], text[found.size..]) }
 
   after = text[found.size..]
   counter = @counter_at(after) else fail why_no_counter(after)
@@ -411,7 +469,7 @@ fn Reader.counter_at(self, text: Str) -> read Counter? {
 
   claim match result {
     some(counter) => @is_longest_counter(counter.written, text)
-    none => not any word, _ in @counters { @can_be_counter(word, text) }
+    none => not @has_counter(text)
   }
 
   for size in reverse 1..=min(max(@longest_counter, @longest_word), text.size) {

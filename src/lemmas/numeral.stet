@@ -41,3 +41,15 @@ proof fn symbol_is_right(c: Char) {
 proof fn digits_are_written() {
   claim every digit: Digit { marks(signed_decimal(digit)) == [:digit(digit)] } by { cases digit }
 }
+
+// Whether a numeral is cut short depends only on its last character and what follows.
+pub proof fn ends_whole_in_longer(text: Str, start: Int, size: Int) {
+  require text.is_boundary(start), size > 0, text[start..].is_boundary(size)
+  require ends_whole(text[start..], size)
+
+  claim ends_whole(text, start + size)
+
+  prove text.bytes[..start + size] == text.bytes[..start] + text.bytes[start..][..size]
+  prove utf8_chars(text.bytes[..start + size]).last()
+    == utf8_chars(text.bytes[start..][..size]).last()
+}
