@@ -35,7 +35,6 @@ fn Reader.chain_at(self, text: Str) -> Chain {
     if word_end <= at and @ordinary_word_at(text[at..]) is some(word) {
       word_end = at + word.size
       proof word_is_found(self, text, at, word)
-      proof if has_partner_at(text, size, at) { partner_is_in_word(self, text, size, at) }
       if begins_with_gap(text[word_end..]) { break }
     }
 
@@ -69,7 +68,6 @@ fn Reader.partner_at(self, text: Str, end: Size, word_end: Size) -> Size? {
     rest = text.slice(at, text.size) else continue
     if @ordinary_word_at(rest) is some(word) and at + word.size > partner {
       proof word_is_found(self, text, at, word)
-      proof partner_is_in_word(self, text, end, partner)
       return none
     }
   }

@@ -32,11 +32,4 @@ proof fn char_hides_no_numeral(reader: Reader, text: Str, start: Int, end: Int) 
   require not meaning.has_numeral_at(text, start)
 
   claim reader.hides_no_numeral(text, end)
-
-  prove every at in start..end { not meaning.has_numeral_at(text, at) }
-  prove every at in 0..start {
-    if reader.is_in_ordinary_word(text.bytes[..start], at) {
-      reader.is_in_ordinary_word(text.bytes[..end], at)
-    }
-  }
 }
