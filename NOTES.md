@@ -8,8 +8,8 @@
 1. The same amount reads the same, whether it's written in digits, kanji or a mix. A spelling with two meanings is reported, and not guessed at, apart from the kinds under [Limits in README.md](README.md#limits).
 2. An exception for a whole number never shows up in another number: 12人 has no ふたり in it.
 3. An amount with an unknown counter is left unchanged and reported.
-4. Nothing in my text is lost, repeated or changed, apart from the amounts that were read.
-5. The number that's spoken, or listed as an amount, is the number that was written, and never just a part of it, apart from the kinds under those same [Limits](README.md#limits).
+4. Nothing in my text is lost, repeated or changed, apart from the amounts, ranges and fractions that were read.
+5. The number that's spoken or listed is the number that was written, with any unit that a range's first end borrows, and never just a part of it, apart from the kinds under those same [Limits](README.md#limits).
 6. Every reading is all kana, with the sound changes of its counter's class.
 7. No text crashes or hangs the program that reads it.
 8. A number that's left unchanged is reported.

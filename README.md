@@ -1,6 +1,6 @@
 # josushi
 
-A Stet package that turns Japanese numbers and their counter words (助数詞, *josūshi*) into spoken kana, for speech, reading aids and search. You describe the counters. It finds each amount in a text, applies the sound changes and exceptions, and reports each number that it leaves.
+A Stet package that turns Japanese numbers and their counter words (助数詞, *josūshi*) into spoken kana, for speech, reading aids and search. You describe the counters. It finds each amount, range and fraction in a text, applies the sound changes and exceptions, and reports each number that it leaves.
 
 Add it with `stet add PATH_TO_THIS_FOLDER local/josushi`.
 
@@ -52,22 +52,25 @@ demo/main.stet has more counters to start from. Build it with `stet build demo/m
 | `:loan_k` | キロ | いちキロ | さんキロ | ろっキロ | はちキロ | じゅっキロ |
 | `:loan_p` | ページ | いっページ | さんページ | ろくページ | はちページ | じゅっページ |
 
-An exception lists every accepted reading of a number with its counter, the usual one first. Neither kind applies to a decimal.
+An exception lists every accepted reading of a number with its counter, the usual one first. None applies to a decimal or a fraction.
 - `:whole(2, ["ふたり"])` is for exactly that number, and wins over an ending.
 - `:ending(4, ["よにん"])` is for each number whose last word is that one, from 1 to 10. So 14人 is じゅうよにん.
+- `:after("月", 1, ["ついたち"])` is for exactly that number directly after that word, and wins over both. The word has to be there as the counter of something that was read, as in 4月1日, or as one of the reader's ordinary words. So 今月1日 needs an exception for 今月, and 今月 as an ordinary word.
 
 `Counter.irregular("つ", exceptions)` makes a counter that reads only what its exceptions cover. To read a number with no text, call `counter.readings(300)`, or `counter.decimal_readings(1, [5])` for 1.5. A counter that makes no sense, or is given twice, fails with `InvalidCounter`.
 
 ## Reading a text
 Numbers below 10^20 can be written as 12500, 12,500, １２５００, 1万2500, 1.25万, 一万二千五百, 一二五〇〇 or 壱萬弐千五百, and decimals as 1.5 or 一点五.
 
-`reader.read(text)` returns a Reading, whose `pieces` are the whole text in order. `text()` joins them with each amount in its usual kana.
+`reader.read(text)` returns a Reading, whose `pieces` are the whole text in order. `text()` joins them with all that was read in its usual kana. `amounts()` lists the single amounts, and `ranges()`, `fractions()` and `unread()` the others.
 
 | Piece | What it holds |
 |-|-|
 | `:plain(text)` | The text between numbers. |
 | `:amount(amount)` | Its `start` in bytes, `written`, `number`, `counter`, `kana` and `alternatives`. |
-| `:unread(unread)` | A number that was left unchanged: its `start`, `written` and `reason`. That's `:unknown_counter(guess)`, `:no_counter`, `:no_reading(counter)`, `:unclear_number` (such as 1/2, 二三 or 数千万) or `:number_too_large`. |
+| `:range(range)` | Its `start`, `written`, `counter` and `kana`, and its ends `first` and `second`. |
+| `:fraction(fraction)` | Its `start`, `written`, `counter` if it has one and `kana`, and its `denominator` and `numerator`. |
+| `:unread(unread)` | A number, or several joined ones, left unchanged: its `start`, `written` and `reason`. That's `:unknown_counter(guess)`, `:no_counter`, `:no_reading(counter)`, `:unclear_number` (such as 1/2, 二三 or 数千万) or `:number_too_large`. |
 
 The package has no dictionary, and takes the longest counter that it knows. So if 本 is a counter, it finds 一本 in 統一本部. Name such words, as in `Reader(counters, ordinary_words: ["統一", "本部"])`, and they're left alone. If such a word ends in a digit, a number that begins directly after it with a zero of the same script is left and reported, as in 第一〇回 with the word 第一, or A400円 with A4.
 
@@ -81,6 +84,17 @@ A circle is often typed for 〇 or as a blank. So ○千円 is left and reported
 
 NOTES.md has the finer rules.
 
+## Ranges and fractions
+Two numbers with just one 〜, ～ or ~ between them share the counter after the second, so 3〜5日 is みっかからいつか. Only the first end can take an exception after a word. 9時〜18時 is two amounts.
+- A first number with no 万 or larger unit borrows the second's largest, if it's then still the smaller. So 400〜600万円 starts at 400万, and 5000〜1万円 at 5000.
+- If the first is only digits, and the second begins with larger digits and then 十, 百 or 千, the range is unclear, as in 二〜三十人 and 2〜3千円.
+
+Two numbers with just 分の between them are a fraction, whatever your counters are, so 3分の1 is さんぶんのいち. It's unclear unless both are whole and the second is the smaller. A counter joins it by its sound class alone, and it needs none. But it's reported before an unknown one, so name words such as 以上 as ordinary words.
+
+Each of the two numbers is a Term, with its own `written` numeral, its `number` after any borrowing, and its `kana` and `alternatives`. Those include the counter, except in a denominator.
+
+A range or a fraction that can't be read is one report, from its first number to its last. Three or more joined numbers are unclear together. An ordinary word gives way to a longer range or fraction that begins at the same place, as 十分 does in 十分の一. Otherwise its numeral is no part of one, so with the word 一部, 5分の一部 has five minutes.
+
 ## Limits
 In these kinds of spelling, the amount that's read may not be the one that was meant, and nothing marks it as unclear. The text can't settle them, and leaving them would cost amounts that are rightly read.
 - Another sign for "some", or another blank: ウン十万円 comes out as ウンじゅうまんえん, and ××千円 as ××せんえん.
@@ -91,25 +105,34 @@ In these kinds of spelling, the amount that's read may not be the one that was m
 - 点 that's taken for a point, but may count items: 一点五本 comes out as いってんごほん, and is listed as 1.5.
 - A number whose start also ends an ordinary word or a counter: with the word 第一, 第一二回 comes out as 第一にかい, and 第一○五回, typed with a circle, as 第一○ごかい. With the counter m2, 1m2,000円 comes out as いちへいべい,ぜろえん.
 - A word that ends in a numeral, and that you haven't named: without the word 人参, 人参三本 comes out as 人さんじゅうさんぼん.
+- A range that may start at a small number: 1〜10万円 comes out as いちまんえんからじゅうまんえん, even if it starts at one yen.
+- A range with an end that's cut short in another way: 十二〜三人 comes out as じゅうににんからさんにん, and 1億2000〜3000万円 as いちおくにせんえんからさんぜんまんえん.
+- 分の that's minutes before a smaller number: with the counter 回, 30分の2回戦 comes out as さんじゅうぶんのにかい戦.
 
 ## What's proved
 - Reading any text ends, and never panics.
-- The pieces, as written, make up exactly the text, and each `start` is right. `text()` changes only the amounts, and `amounts()` and `unread()` leave none out.
-- Every ASCII or full-width digit and every kanji numeral is in an amount, a report or one of your ordinary words. That leaves out 兆, 京 and the formal digits 肆, 陸, 漆, 捌 and 玖, which also end words, and a circle that's typed for 〇. Just when an ordinary word wins over an amount is only tested.
-- An amount is a numeral and then one of the reader's counters. Its `number` is that numeral's value, in any script and with any decimals, as src/meaning.stet defines it apart from the code. Its readings depend only on that number and the counter. The definition skips commas, and it doesn't say which spellings have to be read, so whether one is read or is reported as unclear or too large is only tested.
+- The pieces, as written, make up exactly the text, and each `start` is right. `text()` changes only the amounts, ranges and fractions, and the four lists leave none out.
+- Every ASCII or full-width digit and every kanji numeral is in an amount, a range, a fraction, a report or one of your ordinary words. That leaves out 兆, 京 and the formal digits 肆, 陸, 漆, 捌 and 玖, which also end words, and a circle that's typed for 〇. Just when an ordinary word wins over the others is only tested.
+- An amount is a numeral and then one of the reader's counters. Its `number` is that numeral's value, in any script and with any decimals, as src/meaning.stet defines it apart from the code. Its readings depend only on that number, the counter and the word before it. The definition skips commas, and it doesn't say which spellings have to be read, so whether one is read or is reported as unclear or too large is only tested.
+- A range is two numerals with one of its marks between them, and then one of the reader's counters. Each end has that counter's readings for its number, and the range's kana is the usual ones with から between. The second number is the one that's written. The first is too, or else it's that many 万, 億, 兆 or 京 and its whole part is no larger than the second's. When it borrows, and which unit, is only tested.
+- A fraction is two whole numbers, as they're written, with 分の between them and the second the smaller, and then any counter. Its kana is their usual readings with ぶんの between, and no exception changes them. Which ranges and fractions are read, and which are unclear, is only tested.
+- No number, read or reported, is parted from a numeral that follows it across 〜, ～, ~ or 分の, unless that numeral begins inside one of your ordinary words. That leaves out a second number that begins with a sign such as 数 or a circle, which is only tested.
 - A number, read or reported, never ends just before more of itself: another numeral character, a slash or a colon and then a numeral, a `.` or `・` and then a digit, or a comma between two Arabic digits. Nor does it end at 、, or at one of the spaces and apostrophes that NOTES.md lists, with an Arabic digit before it and exactly three after it, and no amount's number has a space or an apostrophe in it. It may end between an Arabic digit and a kanji digit, with or without a mark, but not directly before a zero. Every other join, as at 点, at 、 in kanji or at the 数 of 数十, is only tested.
-- An amount never begins with a zero directly after an ordinary word's last digit, if the two are in one script and that digit isn't a circle. Nothing else is proved about where a number begins, so one may still be the tail of a longer one.
-- The longest counter that fits is taken, and a number is reported for a missing or unknown counter exactly when none fits. A counter doesn't fit if it's only the start of an ordinary word, or of a word in katakana or Latin letters, or if it ends inside a run of Arabic digits, as m2 would in 1m20cm. Finding where a word in katakana or Latin letters ends is only tested.
+- An amount, a range or a fraction never begins with a zero directly after an ordinary word's last digit, if the two are in one script and that digit isn't a circle. Nothing else is proved about where a number begins, so one may still be the tail of a longer one.
+- The longest counter that fits is taken, and a number or a range is reported for a missing or unknown counter exactly when none fits. Numbers with a 分の are reported so only if none fits, and when a fraction is read bare instead is only tested. A counter doesn't fit if it's only the start of an ordinary word, or of a word in katakana or Latin letters, or if it ends inside a run of Arabic digits, as m2 would in 1m20cm. Finding where a word in katakana or Latin letters ends is only tested.
 - A reader knows just the counters and ordinary words that it was given, and is refused only if a counter is repeated or begins with a numeral. A counter keeps its reading, its class and every exception, and gains no others. Which counters are refused is only tested.
 - Every reading and every alternative is all kana, and isn't empty. A counter with a sound class has a reading for every number. That it's the right kana is only tested, and so is that an irregular counter's numbers are read in a text and not reported.
-- An exception for a whole number gives just the readings of that number, by itself or as an amount. Every other number reads as if the counter had no such exceptions, and a decimal as if it had none of either kind.
+- An exception for a whole number gives just the readings of that number, by itself or as an amount. Every other number reads as if the counter had no such exceptions, and a decimal as if it had none of any kind.
+- An exception after a word is used only for its own number, as an amount or a range's first end, and only directly after that word, which is the counter of something that was read or one of your ordinary words. After such a counter it's always used. Telling whether an ordinary word was taken there is only tested.
 - A number's groups add up to the number, and a group's digits to the group.
 
 ## What's only tested
 - That each usual spelling of a whole number or a decimal is read, including those such as 1.25万, against a separate writer of numerals.
-- That no part of a number is read if it's rough (with 数, 幾 or 何), is a fraction or a time, or has the blank 〇〇, a zero in the other script or 垓, against the same writer.
+- That no part of a number is read if it's rough (with 数, 幾 or 何), has a slash or a colon, or has the blank 〇〇, a zero in the other script or 垓, against the same writer.
 - That a number is read whole or left whole however its commas are typed, with circles for 〇, and in older numerals, and is unclear with a space or an apostrophe for a comma.
 - That 点 before digits that lead to a large unit is unclear, so that a count of items and such a price are never read as one number.
+- That ranges and fractions, in each usual spelling of their whole numbers, are read or left as their rules say, and that up to five joined numerals are one piece, apart from the ordinary words that they end with.
+- That a text with no range, fraction or date reads as it did before those were added, by the older tests.
 - That running text, drawn from amounts, unknown counters, unclear numbers, ordinary words and prose, is read as just those parts.
 - That each regular reading of a whole number or a decimal is heard as that number, against a separate reader of kana, and that a counter meets any number as it meets that number's last word.
 - That an exception for an ending is used in just the numbers that end so.

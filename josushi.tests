@@ -361,6 +361,10 @@ test "the spellings that README.md gives as limits come out as it says" {
     ("第一○五回", "第一○ごかい"),
     ("1m2,000円", "いちへいべい,ぜろえん"),
     ("人参三本", "人さんじゅうさんぼん"),
+    ("1〜10万円", "いちまんえんからじゅうまんえん"),
+    ("十二〜三人", "じゅうににんからさんにん"),
+    ("1億2000〜3000万円", "いちおくにせんえんからさんぜんまんえん"),
+    ("30分の2回戦", "さんじゅうぶんのにかい戦"),
   )
 
   result = Reader(counters() + more, ordinary_words: ["第一"]).read(text)
