@@ -1,12 +1,12 @@
 # Notes
 
 ## Open questions
-- Can a range's "only digits" have commas or a point? They're taken to, at both ends, so 1.5〜2千円, 2〜3.5千円 and 1,000〜2,000千円 are unclear, as 2〜3千円 is. Otherwise the first would be read as starting at 1.5 yen, against rule 1.
-- Should a range whose ends may share more than the rules lend be unclear? The first may be the larger, so 十二〜三人 is read as 12 to 3, and 1億2000〜3000万円 as 100,002,000 to 30,000,000. README.md gives them as limits.
+- When is -, − or － directly before a number a hyphen, and not a sign? The ticket doesn't say, but to speak マイナス in 2-3人 or 9時-18時 would break rule 5. So it stays plain text after a number, and between two amounts with the same counter. After any other counter or a Latin letter it may be either, so by rule 1 the number is unclear. That leaves 6時-3度 and GDP-2% unread, and also the second halves of 9時30分-10時 and A-3本, which used to be read.
+- What does a range with a sign borrow? It may run toward zero or across it, so size can't tell -5〜3万円 from -5000〜1万円. Both are unclear, by rule 1, and so is -5〜-3千円. -3〜5万円 starts at -3万, as 3〜5万円 does at 3万.
 
 ## Rules that must always hold
 1. The same amount reads the same, whether it's written in digits, kanji or a mix. A spelling with two meanings is reported, and not guessed at, apart from the kinds under [Limits in README.md](README.md#limits).
-2. An exception for a whole number never shows up in another number: 12人 has no ふたり in it.
+2. An exception for a whole number never shows up in another number: 12人 has no ふたり in it. A minus sign is a word of its own, so -2人 has.
 3. An amount with an unknown counter is left unchanged and reported.
 4. Nothing in my text is lost, repeated or changed, apart from the amounts, ranges and fractions that were read.
 5. The number that's spoken or listed is the number that was written, with any unit that a range's first end borrows, and never just a part of it, apart from the kinds under those same [Limits](README.md#limits).
@@ -16,6 +16,8 @@
 9. A range or a fraction is read whole or left whole. Neither of its numbers is ever spoken or listed without the other.
 10. An exception after a word is never used for another number, or anywhere but after that word.
 11. The rules for ranges, fractions and exceptions after a word change nothing in a text that has no use for them.
+12. A number that has a minus sign is never spoken or listed without it.
+13. A negative amount reads the same in digits or kanji, and with any of the three signs.
 
 ## Other rules that a user would notice
 - A pair of kanji digits that count up, as in 二三人, may mean "two or three". It's left unchanged and reported, though 23人 and 二十三人 are read.
@@ -40,10 +42,15 @@
 - The circles ○ and ◯ count as 〇 inside a number. Before a place, a unit or decimals in kanji, one begins an unclear number, as in ○千円 or ○．五, even if it was meant as a bullet. Anywhere else it's plain text.
 - 何, 数 (or its old form 數) and 幾 begin an unclear number directly before 十, 百, 千 or a larger unit, and are plain text anywhere else. A number before them is reported separately, so 1万数千円 has two reports.
 - Signs such as ½, ① and Ⅲ are plain text, and aren't reported.
-- A sign isn't part of an amount, so -5度 keeps its minus.
+- A minus sign is -, − or － directly before a number, and is spoken as マイナス. It comes between a word and the number, so 今月-1日 takes no exception after 今月.
+- Such a mark is a hyphen, and plain text, directly after a number. So it is between an amount, a range or a fraction that has no sign at its start and a number with the same counter.
+- The mark makes its number unclear directly after any other number's known counter, read or not, and after a Latin letter or an ordinary word's Arabic digit.
+- A mark inside an ordinary word or a counter isn't a sign, and nor is one before an ordinary word that stands, as in -十分 with the word 十分.
+- Each number of a range or a fraction has its own sign, and their sizes are compared without the signs.
+- A range with a sign is unclear if only its second end has a large unit and the first is too large to borrow it. So it is if the first is only digits, and the second begins with any digits and then 百 or 千.
 - Only one 〜, ～ or ~, with nothing else between the numbers, makes a range. In 2-3人 and 2 〜 3人 the 2 is reported as having no counter.
 - A range's first end borrows only the second's largest written unit, and only if it's then strictly the smaller. So 1〜1万円 and 5000〜1億2000万円 start at 1 and 5,000 yen.
-- 2〜3千万円 is unclear, as 2〜3千円 is. 廿, 卅 and 卌 aren't a digit and then 十, so 一〜廿日 is read.
+- A range's "only digits" take in commas and a point, so 1.5〜2千円 and 2〜3千万円 are unclear, as 2〜3千円 is. 廿, 卅 and 卌 aren't a digit and then 十, so 一〜廿日 is read.
 - A fraction's numbers are whole if they have no decimals left, so 1.5万分の1 is read and 2.0分の1 is unclear. With an irregular counter, a fraction has no reading.
 - A number that's too large counts as larger than any that isn't, and nothing else is known of it. So a fraction whose second number alone is too large is unclear.
 - An exception after a word needs the whole of the counter or the ordinary word that was taken there, so one for 月 isn't used after ヶ月 or 三日月. In a range it goes by the first end's value after any borrowing.
