@@ -211,23 +211,26 @@ pub fn Counter.decimal_readings(self, whole: Whole, decimals: [Digit]) -> List<T
   phrase.say_decimal(whole, decimals).flat_map(way => by_class(way, @regular))
 }
 
-// The same for a number that directly follows a word, which is empty if there's none.
+// The same for a number that directly follows a word, which is empty if there's none. A minus sign
+// is spoken, and comes between the two.
 pub fn Counter.readings_after(self, word: Str, number: Number) -> List<Text> {
   claim result
-    == if number.decimals.is_empty() and @after_words.get((word, number.whole)) is some(listed) {
-      listed
-    } else {
-      @decimal_readings(number.whole, number.decimals)
-    }
+    == if number.is_negative {
+      @decimal_readings(number.whole, number.decimals).map(reading => "マイナス" + reading)
+    } else if number.decimals.is_empty()
+        and @after_words.get((word, number.whole)) is some(listed) {
+          listed
+        } else {
+          @decimal_readings(number.whole, number.decimals)
+        }
 
   claim are_kana(result)
   claim if @has_class() { not result.is_empty() }
 
-  if number.decimals.is_empty() and @after_words.get((word, number.whole)) is some(listed) {
-    return listed
-  }
+  may_follow_word = number.decimals.is_empty() and not number.is_negative
+  if may_follow_word and @after_words.get((word, number.whole)) is some(listed) { return listed }
 
-  @decimal_readings(number.whole, number.decimals)
+  phrase.with_sign(number, @decimal_readings(number.whole, number.decimals))
 }
 
 // The readings that the sound class alone gives, as in a fraction: 3分の2人 has no ふたり in it.
@@ -270,11 +273,14 @@ pub proof fn whole_exceptions_never_leak(counter: Counter, whole: Whole, decimal
 // An exception after a word changes the reading of no other number, and none after another word.
 pub proof fn exceptions_after_words_never_leak(counter: Counter, word: Text, number: Number) {
   require word.is_empty()
+    or number.is_negative
     or not number.decimals.is_empty()
     or not counter.after_words.has((word, number.whole))
 
-  claim counter.readings_after(word, number)
-    == Counter { ..counter, after_words: Map() }.decimal_readings(number.whole, number.decimals)
+  claim counter.readings_after(word, number) == phrase.with_sign(
+    number,
+    Counter { ..counter, after_words: Map() }.decimal_readings(number.whole, number.decimals),
+  )
 }
 
 // No exception for a whole number or an ending changes the reading of a decimal.

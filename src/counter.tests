@@ -223,3 +223,16 @@ test "no exception applies to a decimal" {
   expect people().decimal_readings(2, [0]) == ["にてんぜろにん"]
   expect people().decimal_readings(1, [4]) == ["いってんよんにん"]
 }
+
+test "a minus sign is said before each reading, and keeps a number from the word before it" {
+  days = Counter("日", "にち", :plain, [
+    :whole(1, ["いちにち", "いちじつ"]),
+    :after("月", 1, ["ついたち"]),
+  ])
+
+  expect days.readings_after(each("", "月"), Number { whole: 1, is_negative: true })
+    == ["マイナスいちにち", "マイナスいちじつ"]
+  expect Counter.irregular("つ", [])
+    .readings_after("", Number { whole: 1, is_negative: true })
+    .is_empty()
+}

@@ -7,8 +7,9 @@ pub type Whole = i128 where 0 <= it < first_unnamed
 pub type Digit = Int where 0 <= it <= 9
 pub type GroupValue = Int where 0 <= it <= 9999
 
-// 12.05 has the whole part 12, and the decimals 0 and 5.
-pub data Number { whole: Whole, decimals: List<Digit> = [] }
+// 12.05 has the whole part 12, and the decimals 0 and 5. So has -12.05, since the sign is kept
+// apart. That lets -0 keep its sign too.
+pub data Number { whole: Whole, decimals: List<Digit> = [], is_negative: Bool = false }
 
 // The word that follows a group: 京, 兆, 億, 万, or none after the last.
 pub table Unit | value: Int {

@@ -1,7 +1,7 @@
 // Says a number, group by group.
 
 import ./kana { has_only_kana }
-import ./number { Digit, GroupValue, Place, Unit, Whole }
+import ./number { Digit, GroupValue, Number, Place, Unit, Whole }
 import ./sound { Sound, Word }
 
 // One way to say a number. Its last word is kept apart, since what follows may change it.
@@ -45,6 +45,12 @@ pub fn bare_readings(whole: Whole) -> List<Text> {
   claim every reading in result { reading.size > 0 and has_only_kana(reading) }
 
   say_whole(whole).map(way => way.kana())
+}
+
+// Puts the number's sign, if it has one, before each of its readings. No sound changes between
+// them.
+pub fn with_sign(number: Number, take readings: List<Text>) -> List<Text> {
+  if number.is_negative { readings.map(reading => "マイナス" + reading) } else { readings }
 }
 
 // The accepted ways to say a number with a decimal point. The digits after it are said one by one.
