@@ -156,7 +156,7 @@ fn value_of(found: Numeral) -> Number? fails Flaw {
   }
 }
 
-// None is a number that's too large. 1.5 and 1.50 are the same size.
+// None is a number that's too large. 1.5, 1.50 and -1.5 are the same size.
 fn is_smaller(first: Number?, second: Number?) -> Bool {
   low = first else return false
   high = second else return true

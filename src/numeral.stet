@@ -62,8 +62,9 @@ fn first_symbol(text: Str) -> Symbol? {
 }
 
 pub type Numeral {
-  pub readonly size: Size,
-  standard: Text,
+  pub readonly size: Size,  // With its sign, if it has one.
+  pub readonly is_negative: Bool,
+  standard: Text,  // Without the sign.
   is_unclear: Bool,
   begins_with_digit: Bool,
 }
@@ -84,7 +85,7 @@ pub fn Numeral.value(self) -> Number {
 
   if @is_unclear { fail Flaw.unclear }
   if @standard.contains("垓") { fail Flaw.too_large }
-  value.parse(@standard)
+  Number { ..value.parse(@standard), is_negative: @is_negative }
 }
 
 const digits_and_marks = ascii_set("0123456789,.")
@@ -120,9 +121,23 @@ pub fn Numeral.with_unit(self, unit: Str) -> Numeral {
   Numeral { ..self, standard: @standard + unit }
 }
 
+// Whether the text begins with a numeral, or with a minus sign and then one.
+pub fn begins(text: Str) -> Bool {
+  claim if meaning.has_numeral_at(text, 0) { result }
+
+  begins_unsigned(text) or sign_size(text) > 0
+}
+
+// Returns the size of the minus sign that the text begins with, or 0 unless a numeral follows one.
+pub fn sign_size(text: Str) -> Size {
+  var rest = text
+  is_sign = rest.next_char() is some('-' | '\u{2212}' | '\u{ff0d}') and begins_unsigned(rest)
+  if is_sign { text.size - rest.size } else { 0 }
+}
+
 // 兆 and 京 don't begin a numeral, since they end words such as 東京. A word for "some" does in
 // 何百 or 数千万, where the rest alone would be read as an exact number.
-pub fn begins(text: Str) -> Bool {
+fn begins_unsigned(text: Str) -> Bool {
   claim if meaning.has_numeral_at(text, 0) { result }
 
   var rest = text
@@ -165,14 +180,25 @@ pub spec fn ends_whole(text: [u8], size: Int) -> Bool {
     and not meaning.cuts_numeral(utf8_chars(text[..size]), utf8_chars(text[size..]))
 }
 
-// Returns the numeral that the text begins with, if any.
+// Returns the numeral that the text begins with, if any, and with any sign.
 pub fn at_start(text: Str) -> Numeral? {
   claim if result is some(found) { found.size > 0 and text.is_boundary(found.size) }
   claim (result is not none) == begins(text)
   claim if result is some(found) { found.stands_for(text[..found.size]) }
   claim if result is some(found) { ends_whole(text, found.size) }
 
-  if not begins(text) { return none }
+  sign = sign_size(text)
+  found = try unsigned_at_start(text[sign..])
+  Numeral { ..found, size: sign + found.size, is_negative: sign > 0 }
+}
+
+fn unsigned_at_start(text: Str) -> Numeral? {
+  claim if result is some(found) { found.size > 0 and text.is_boundary(found.size) }
+  claim (result is not none) == begins_unsigned(text)
+  claim if result is some(found) { found.stands_for(text[..found.size]) }
+  claim if result is some(found) { ends_whole(text, found.size) }
+
+  if not begins_unsigned(text) { return none }
 
   var rest = text, size = 0, standard = "", previous: Symbol? = none
   var last_kanji = List<Digit>()  // The last run of digits, if it's in kanji.
@@ -226,7 +252,7 @@ pub fn at_start(text: Str) -> Numeral? {
 
   is_unclear = is_mixed or is_vague(last_kanji, standard) or has_blank(text[..size])
   begins_with_digit = first_symbol(text) is some(:arabic(_) | :kanji(_))
-  Numeral { size, standard, is_unclear, begins_with_digit }
+  Numeral { size, is_negative: false, standard, is_unclear, begins_with_digit }
 }
 
 fn are_two_scripts(first: Symbol?, second: Symbol?) -> Bool {

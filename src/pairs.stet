@@ -15,7 +15,7 @@ fn Reader.chain_at(self, text: Str) -> Chain {
   claim result.size == 0 or @ends_numbers(text, result.size)
   claim result.searched <= text.size
   claim if numeral.at_start(text) is some(first) { result.size == 0 or result.size >= first.size }
-  claim if numeral.begins(text) and @ordinary_word_at(text) is none { result.size > 0 }
+  claim if numeral.begins(text) and @word_past_sign(text) is none { result.size > 0 }
 
   var at = 0, size = 0, word_end = 0
   loop {
@@ -28,13 +28,13 @@ fn Reader.chain_at(self, text: Str) -> Chain {
       word_end == 0
     } else {
       numeral.at_start(text) is some(first)
-        and (size >= first.size or (size == 0 and @ordinary_word_at(text) is not none))
+        and (size >= first.size or (size == 0 and @word_past_sign(text) is not none))
         and at > first.size
     }
 
-    if word_end <= at and @ordinary_word_at(text[at..]) is some(word) {
-      word_end = at + word.size
-      proof word_is_found(self, text, at, word)
+    if word_end <= at and @word_past_sign(text[at..]) is some((word, end)) {
+      word_end = at + end
+      proof word_is_found(self, text, word_end - word.size, word)
       if begins_with_gap(text[word_end..]) { break }
     }
 
@@ -210,7 +210,7 @@ fn read_fraction(text: Str, start: Size, pair: Pair, counter: read Counter?) -> 
   (below, above) = pair.fraction_terms() catch flaw { fail reason_for(flaw) }
   denominator = bare_term(pair.first_in(text), below)
   numerator = if counter is some(known) {
-    term(pair.second_in(text), above, known.regular_readings(above.whole))
+    term(pair.second_in(text), above, phrase.with_sign(above, known.regular_readings(above.whole)))
       else fail Reason.no_reading(known.written)
   } else {
     bare_term(pair.second_in(text), above)
@@ -235,7 +235,8 @@ spec fn is_about_numbers(reason: Reason, counter: read Counter?) -> Bool {
 }
 
 fn bare_term(written: Str, number: Number) -> Term {
-  term(written, number, phrase.bare_readings(number.whole)) else panic("every number can be said")
+  readings = phrase.with_sign(number, phrase.bare_readings(number.whole))
+  term(written, number, readings) else panic("every number can be said")
 }
 
 // Returns none if there are no readings.

@@ -89,11 +89,15 @@ fn begins_with_numeral(word: Str) -> Bool {
   word.char_list().first() is some(first) and numeral.is_numeral(first)
 }
 
-// What comes directly before a number. Each is empty if there's none.
+// What comes directly before a number. Each text is empty if there's none.
 data Before {
   plain: Str,
   word: Str,  // An ordinary word, or the counter of something that was read.
+  dash: Dash?,
 }
+
+// What a -, − or － directly before a numeral is taken for.
+type Dash = sign | hyphen
 
 // Splits a text into amounts, ranges, fractions, numbers that couldn't be read, and the plain text
 // between them.
@@ -132,7 +136,7 @@ pub fn Reader.read(self, text: Str) -> Reading {
     invariant every at in 0..pieces.size { @is_read_rightly(pieces.get(at - 1), pieces[at]) }
 
     plain_before = if pieces.last() is some(:plain(plain)) { plain[..] } else { "" }
-    before = Before { plain: plain_before, word: word_before }
+    before = Before { plain: plain_before, word: word_before, dash: dash_at(rest, pieces) }
     (piece, last_word) = @first_piece(rest, text.size - rest.size, before)
     prove text[text.size - rest.size..] == rest
     prove @is_in_place(piece, text, written_text(pieces).size)
@@ -313,6 +317,14 @@ spec fn Reader.is_in_ordinary_word(self, text: [u8], at: Int) -> Bool {
   }
 }
 
+// Tells the sign of -3人 from the hyphen of 2-3人, by the pieces that come before the text.
+fn dash_at(text: Str, pieces: [Piece]) -> Dash? {
+  if numeral.sign_size(text) == 0 { return none }
+
+  last = pieces.last() else return :sign
+  if last is not :plain(_) and counter_of(last).is_empty() { :hyphen } else { :sign }
+}
+
 // Also returns the ordinary word or the counter that the piece ends with, which may be empty.
 fn Reader.first_piece(self, text: Str, start: Size, before: Before) -> (Piece, Text) {
   require not text.is_empty()
@@ -326,7 +338,7 @@ fn Reader.first_piece(self, text: Str, start: Size, before: Before) -> (Piece, T
     not meaning.cuts_before_zero(before.plain, result.0.written())
   }
 
-  (plain, last_word) = @plain_start(text)
+  (plain, last_word) = @plain_start(text, before.dash)
   if not plain.is_empty() { return (:plain(plain), last_word) }
 
   found = numeral.at_start(text) else panic("plain text only stops at a numeral")
@@ -354,8 +366,8 @@ fn counter_of(piece: Piece) -> Text {
 }
 
 // Returns the text up to its first numeral that isn't in an ordinary word, and the ordinary word
-// that it ends with, which may be empty.
-fn Reader.plain_start(self, text: Str) -> (Str, Str) {
+// that it ends with, which may be empty. It stops before the numeral's sign, but not at a hyphen.
+fn Reader.plain_start(self, text: Str, dash: Dash?) -> (Str, Str) {
   claim @hides_no_numeral(result.0, result.0.size)
   claim result.1.is_empty() or (@ordinary_words.has(result.1) and result.0.ends_with(result.1))
   claim if result.0.is_empty() and not text.is_empty() {
@@ -363,20 +375,24 @@ fn Reader.plain_start(self, text: Str) -> (Str, Str) {
   }
 
   var rest = text, last_word = text[..0]
+  if dash is some(:hyphen) and @ordinary_word_at(text) is none {
+    rest = text[numeral.sign_size(text)..]
+  }
+
   var settled = 0  // The words before this stand. Asking again for each would take quadratic time.
   loop {
     invariant @hides_no_numeral(text, text.size - rest.size)
 
     at = text.size - rest.size
-    if @ordinary_word_at(rest) is some(word) {
-      if at >= settled and numeral.begins(rest) and link.is_near(rest, word.size) {
+    if @word_past_sign(rest) is some((word, end)) {
+      if at >= settled and numeral.begins(rest) and link.is_near(rest, end) {
         chain = @chain_at(rest)
         if chain.size > 0 { return (text[..at], last_word) }
         settled = at + chain.searched
       }
 
-      proof word_hides_no_numeral(self, text, at, word)
-      rest = rest[word.size..]
+      proof word_hides_no_numeral(self, text, at + end - word.size, word)
+      rest = rest[end..]
       last_word = word
     } else if numeral.begins(rest) or rest.next_char() is none {
       return (text[..at], last_word)
@@ -385,6 +401,17 @@ fn Reader.plain_start(self, text: Str) -> (Str, Str) {
       last_word = ""
     }
   }
+}
+
+// Returns the ordinary word that the text begins with, and its end. It may follow what looks like a
+// sign, since the numeral in -一緒に is still part of a word.
+fn Reader.word_past_sign(self, text: Str) -> (Str, Size)? {
+  if @ordinary_word_at(text) is some(word) { return (word, word.size) }
+
+  sign = numeral.sign_size(text)
+  if sign == 0 { return none }
+  word = try @ordinary_word_at(text[sign..])
+  (word, sign + word.size)
 }
 
 // Returns the longest ordinary word that the text begins with, unless the amount there is longer

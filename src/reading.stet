@@ -35,7 +35,7 @@ pub data Fraction {
 // One of the two numbers of a range or a fraction. It's held by a pointer, or else every piece of
 // every text would take twice the memory.
 pub data Term {
-  written: Text,   // Just the numeral.
+  written: Text,   // Just the numeral, with any sign.
   number: Number,  // With any unit that it borrows, as the 4 of 4〜5万円 does.
   kana: Text,
   alternatives: List<Text>,

@@ -1,0 +1,161 @@
+// The minus sign, and the marks that only look like one.
+
+import josushi { Counter, Number, Reader, Reason, Term, Unread }
+
+fn counters() -> List<Counter> {
+  [
+    Counter("度", "ど", :plain),
+    Counter("円", "えん", :plain),
+    Counter("本", "ほん", :h_to_b),
+    Counter("人", "にん", :plain, [:whole(2, ["ふたり"])]),
+    Counter("時", "じ", :plain),
+    Counter("月", "がつ", :plain),
+    Counter("日", "にち", :plain, [:after("月", 1, ["ついたち"]), :after("今月", 1, ["ついたち"])]),
+    Counter.irregular("つ", [:whole(1, ["ひとつ"])]),
+  ]
+}
+
+fn reader(words: [Str] = []) -> Reader { Reader(counters(), ordinary_words: words) }
+
+// Returns the kana of a text that has nothing to report.
+fn spoken(text: Str, words: [Str] = []) -> Text {
+  reading = reader(words).read(text)
+  expect reading.unread().is_empty()
+  reading.text()
+}
+
+// Returns the reports on a text that has to be left as it is.
+fn reports(text: Str, words: [Str] = []) -> List<Unread> {
+  reading = reader(words).read(text)
+  expect reading.pieces.all(piece => piece is :plain(_) | :unread(_)) and reading.text() == text
+  reading.unread()
+}
+
+fn report(written: Str, start: Size, take reason: Reason) -> Unread {
+  Unread { start, written, reason }
+}
+
+fn numbers_in(text: Str) -> List<Number> {
+  reader().read(text).amounts().map(amount => amount.number)
+}
+
+fn minus(whole: josushi.Whole) -> Number { Number { whole, is_negative: true } }
+
+test "each of the three signs is spoken, and is part of its amount" {
+  text = "-5度と−五度と－５度"
+  expect spoken(text) == "マイナスごどとマイナスごどとマイナスごど"
+  expect reader().read(text).amounts().map(amount => (amount.written, amount.start, amount.number))
+    == [("-5度", 0, minus(5)), ("−五度", 8, minus(5)), ("－５度", 20, minus(5))]
+}
+
+test "a decimal can be negative, and a sign can follow a word" {
+  text = "気温は-0.5度、前年比-1.5万円"
+  expect spoken(text) == "気温はマイナスれいてんごど、前年比マイナスいちまんごせんえん"
+  expect numbers_in(text) == [Number { whole: 0, decimals: [5], is_negative: true }, minus(15_000)]
+}
+
+test "the number after a sign keeps its sound changes and exceptions" {
+  text = "-10本と-2人と-12人"
+  expect spoken(text) == "マイナスじゅっぽんとマイナスふたりとマイナスじゅうににん"
+  expect reader().read(text).amounts()[0].alternatives == ["マイナスじっぽん"]
+}
+
+test "zero keeps its sign" {
+  expect spoken("-0度と0度") == "マイナスぜろどとぜろど"
+  expect numbers_in("-0度と0度") == [minus(0), Number { whole: 0 }]
+}
+
+test "a negative number that can't be read is reported with its sign" {
+  expect reports("-3頭と-二三人と-5。") == [
+    report("-3", 0, :unknown_counter("頭")),
+    report("-二三", 8, :unclear_number),
+    report("-5", 21, :no_counter),
+  ]
+
+  (numeral, reason) = each(
+    ("−数十", Reason.unclear_number),
+    ("-○千", Reason.unclear_number),
+    ("-1/2", Reason.unclear_number),
+    ("-1垓", Reason.number_too_large),
+    ("－2", Reason.no_reading("つ")),
+  )
+
+  expect reports("{numeral}つ") == [report(numeral, 0, reason)]
+}
+
+test "no other mark is a sign, and nor is one that stands apart" {
+  text = "- 5度と+5度とカラー5本と▲5円"
+  expect spoken(text) == "- ごどと+ごどとカラーごほんと▲ごえん"
+  expect numbers_in(text) == List.filled(4, Number { whole: 5 })
+  expect spoken("マイナス5度と--5度と-") == "マイナスごどと-マイナスごどと-"
+}
+
+expect spoken("今月-1日と今月1日", ["今月"]) == "今月マイナスいちにちと今月ついたち"
+
+test "a mark directly after a number is a hyphen" {
+  mark = each("-", "−", "－")
+  reading = reader().read("2{mark}3人")
+  expect reading.text() == "2{mark}さんにん" and reading.unread() == [report("2", 0, :no_counter)]
+  expect reports("2027{mark}01{mark}09").map(unread => unread.written) == ["2027", "01", "09"]
+  expect spoken("3分の1{mark}2分の1") == "さんぶんのいち{mark}にぶんのいち"
+  expect reader().read("-5{mark}{mark}3度").text() == "-5{mark}マイナスさんど"
+}
+
+test "a word that only ends like a number can have a sign after it" {
+  expect spoken("東京-5度、○-3度、統一-1度", ["統一"])
+    == "東京マイナスごど、○マイナスさんど、統一マイナスいちど"
+}
+
+test "an ordinary word keeps its numeral after a mark, and keeps a mark that's in it" {
+  expect spoken("-一緒に-十分、A-3本、-1", ["一緒", "十分", "A-", "-1"])
+    == "-一緒に-十分、A-さんぼん、-1"
+  expect reports(each("5〜-一部", "5-1"), ["一部", "-1"]) == [report("5", 0, :no_counter)]
+}
+
+test "an ordinary word gives way to a longer negative number" {
+  expect spoken("-12度と-1〜3度と-八百二人と-十分の一", ["-", "-1", "八百", "十分"])
+    == "マイナスじゅうにどとマイナスいちどからさんどとマイナスはっぴゃくににんとマイナスじゅうぶんのいち"
+}
+
+test "each end of a range has its own sign" {
+  text = "-5〜3度と3〜-五度と−10〜−2本"
+  expect spoken(text)
+    == "マイナスごどからさんどとさんどからマイナスごどとマイナスじゅっぽんからマイナスにほん"
+
+  ranges = reader().read(text).ranges()
+  expect ranges.map(range => (range.start, range.first.number, range.second.number)) == [
+    (0, minus(5), Number { whole: 3 }),
+    (12, Number { whole: 3 }, minus(5)),
+    (26, minus(10), minus(2)),
+  ]
+
+  expect ranges[2].first == Frozen.of(Term {
+    written: "−10",
+    number: minus(10),
+    kana: "マイナスじゅっぽん",
+    alternatives: ["マイナスじっぽん"],
+  })
+}
+
+test "a fraction's sign stays with the number that it's written before" {
+  text = "-3分の1と3分の-2人と3分の-1"
+  expect spoken(text) == "マイナスさんぶんのいちとさんぶんのマイナスににんとさんぶんのマイナスいち"
+  expect reader().read(text).fractions().map(it => (it.denominator.number, it.numerator.number))
+    == [
+      (minus(3), Number { whole: 1 }),
+      (Number { whole: 3 }, minus(2)),
+      (Number { whole: 3 }, minus(1)),
+    ]
+}
+
+test "joined numbers that can't be read are one report, with their signs" {
+  (numbers, after, reason) = each(
+    ("-5〜-3", "頭", Reason.unknown_counter("頭")),
+    ("5〜-3", "。", Reason.no_counter),
+    ("-1〜-2〜-3", "度", Reason.unclear_number),
+    ("-二〜三十", "度", Reason.unclear_number),
+    ("2分の-3", "本", Reason.unclear_number),
+  )
+
+  expect reports(numbers + after) == [report(numbers, 0, reason)]
+}
