@@ -156,7 +156,7 @@ fn only_pair(text: Str, size: Size, before: Before) -> Pair {
   claim if succeeds { not meaning.cuts_before_zero(before.plain, text) }
   claim if fails reason { reason is :unclear_number }
 
-  if numeral.is_zero_after_digit(before.plain, text) { fail Reason.unclear_number }
+  if before.blurs_start(text) { fail Reason.unclear_number }
   pair = link.pair_at_start(text) else fail Reason.unclear_number
   if pair.size() != size { fail Reason.unclear_number }
   pair

@@ -97,7 +97,12 @@ data Before {
 }
 
 // What a -, − or － directly before a numeral is taken for.
-type Dash = sign | hyphen
+type Dash = sign | hyphen | doubtful
+
+// Whether it's unclear where the number at the start of the text begins.
+fn Before.blurs_start(self, text: Str) -> Bool {
+  numeral.is_zero_after_digit(@plain, text) or @dash is some(:hyphen | :doubtful)
+}
 
 // Splits a text into amounts, ranges, fractions, numbers that couldn't be read, and the plain text
 // between them.
@@ -136,7 +141,7 @@ pub fn Reader.read(self, text: Str) -> Reading {
     invariant every at in 0..pieces.size { @is_read_rightly(pieces.get(at - 1), pieces[at]) }
 
     plain_before = if pieces.last() is some(:plain(plain)) { plain[..] } else { "" }
-    before = Before { plain: plain_before, word: word_before, dash: dash_at(rest, pieces) }
+    before = Before { plain: plain_before, word: word_before, dash: @dash_at(rest, pieces) }
     (piece, last_word) = @first_piece(rest, text.size - rest.size, before)
     prove text[text.size - rest.size..] == rest
     prove @is_in_place(piece, text, written_text(pieces).size)
@@ -317,12 +322,25 @@ spec fn Reader.is_in_ordinary_word(self, text: [u8], at: Int) -> Bool {
   }
 }
 
-// Tells the sign of -3人 from the hyphen of 2-3人, by the pieces that come before the text.
-fn dash_at(text: Str, pieces: [Piece]) -> Dash? {
+// Tells the sign of -3度 from the hyphens of 2-3人 and 9時-18時, by the pieces that come before the
+// text. 6時-3度 and A-3本 may have either.
+fn Reader.dash_at(self, text: Str, pieces: [Piece]) -> Dash? {
   if numeral.sign_size(text) == 0 { return none }
 
   last = pieces.last() else return :sign
-  if last is not :plain(_) and counter_of(last).is_empty() { :hyphen } else { :sign }
+  if last is :plain(plain) {
+    // The counter of a number that was left is plain text.
+    is_counter = pieces.size > 1 and @counters.has(plain)
+    return if is_counter or script.ends_in_latin_or_digit(plain) { :doubtful } else { :sign }
+  }
+
+  counter = counter_of(last)
+  if counter.is_empty() { return :hyphen }
+
+  // -5度-3度 may be two frosts.
+  if numeral.sign_size(last.written()) > 0 { return :doubtful }
+  found = try numeral.at_start(text)
+  if @counter_at(text[found.size..])?.written == counter { :hyphen } else { :doubtful }
 }
 
 // Also returns the ordinary word or the counter that the piece ends with, which may be empty.
@@ -464,7 +482,7 @@ fn Reader.amount(self, text: Str, start: Size, found: Numeral, before: Before) -
 
   after = text[found.size..]
   counter = @counter_at(after) else fail why_no_counter(after)
-  if numeral.is_zero_after_digit(before.plain, text) { fail Reason.unclear_number }
+  if before.blurs_start(text) { fail Reason.unclear_number }
   number = found.value() catch flaw { fail reason_for(flaw) }
 
   readings = counter.readings_after(before.word, number)

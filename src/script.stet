@@ -41,6 +41,12 @@ pub fn splits_word(before: Str, after: Str) -> Bool {
   last == next and last is :katakana | :latin | :digit
 }
 
+// Whether the text ends as the first part of a code does, such as the A of A-3.
+pub fn ends_in_latin_or_digit(text: Str) -> Bool {
+  var start = text
+  start.next_back() is some(last) and script_of(last) is :latin | :digit
+}
+
 // Guesses at the counter that a text begins with: its first run of one script, up to any numeral.
 // There's none at a space, a punctuation mark or a particle.
 pub fn likely_counter(text: Str) -> Str? {

@@ -101,6 +101,31 @@ test "a mark directly after a number is a hyphen" {
   expect reader().read("-5{mark}{mark}3度").text() == "-5{mark}マイナスさんど"
 }
 
+test "a mark between two amounts with the same counter is a hyphen" {
+  mark = each("-", "−", "－")
+  expect spoken("9時{mark}18時と1本{mark}2本{mark}三本")
+    == "きゅうじ{mark}じゅうはちじといっぽん{mark}にほん{mark}さんぼん"
+  expect spoken("5度{mark}{mark}3度と5度〜{mark}3度")
+    == "ごど{mark}マイナスさんどとごど〜マイナスさんど"
+}
+
+test "a mark after any other counter or a Latin letter may be either, so its number is unclear" {
+  before = each("6時", "-5度", "二三度", "1〜2月", "3kg", "GDP", "Ａ", "A4")
+  numbers = each("-", "−", "－") + each("3", "三", "3〜5", "3分の1")
+  expect reader(["A4"]).read("{before}{numbers}度").pieces.last_items(2)
+    == [:unread(report(numbers, before.size, :unclear_number)), :plain("度")]
+}
+
+test "a number after such a mark is still reported for a missing or unknown counter" {
+  expect reports("A-3。B-3頭")
+    == [report("-3", 1, :no_counter), report("-3", 7, :unknown_counter("頭"))]
+}
+
+test "a space makes a sign clear, and a counter with no number is just a word" {
+  expect spoken("月-3円、6時 -3度、GDP -3円")
+    == "月マイナスさんえん、ろくじ マイナスさんど、GDP マイナスさんえん"
+}
+
 test "a word that only ends like a number can have a sign after it" {
   expect spoken("東京-5度、○-3度、統一-1度", ["統一"])
     == "東京マイナスごど、○マイナスさんど、統一マイナスいちど"
