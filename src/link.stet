@@ -93,9 +93,13 @@ pub fn Pair.range_ends(self) -> (Number, Number) fails Flaw {
 
   (first, second) = (value_of(@first), value_of(@second))
 
-  // 二〜三十人 may start at two people or at twenty.
-  if @first.has_only_digits() and @second.digits_before_place() is some(digits) {
-    if is_smaller(first, value_of(digits)) { fail Flaw.unclear }
+  // With a sign, the first end may well be the further from zero, so its size rules nothing out.
+  has_sign = @first.is_negative or @second.is_negative
+
+  // 二〜三十人 may start at two people or at twenty, and -5〜-3千円 at -5 or -5000. But 十 is only
+  // shared by digits that count up, so -五〜二十度 is clear.
+  if @first.has_only_digits() and @second.digits_before_place() is some((digits, place)) {
+    if is_smaller(first, value_of(digits)) or (has_sign and place != "十") { fail Flaw.unclear }
   }
 
   (some(from), some(to)) = (first, second) else fail Flaw.too_large
@@ -105,6 +109,8 @@ pub fn Pair.range_ends(self) -> (Number, Number) fails Flaw {
     if value_of(@first.with_unit(unit)) is some(borrowed) and is_smaller(borrowed, to) {
       return (borrowed, to)
     }
+
+    if has_sign { fail Flaw.unclear }  // -5〜3万円 looks just like -5000〜1万円.
   }
 
   (from, to)

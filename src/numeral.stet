@@ -95,11 +95,13 @@ pub fn Numeral.has_only_digits(self) -> Bool {
   @standard.trim_start_chars(digits_and_marks).is_empty()
 }
 
-// The numeral as if it stopped after the 3 of 3千 or 三十五. There's none for 千, 3万5千 or 卅.
-pub fn Numeral.digits_before_place(self) -> Numeral? {
+// The numeral as if it stopped after the 3 of 3千 or 三十五, and the place that comes next. There's
+// none for 千, 3万5千 or 卅.
+pub fn Numeral.digits_before_place(self) -> (Numeral, Str)? {
   rest = @standard.trim_start_chars(digits_and_marks)
-  if not @begins_with_digit or rest.first_chars(1) is not "十" | "百" | "千" { return none }
-  Numeral { ..self, standard: @standard[..@standard.size - rest.size] }
+  place = rest.first_chars(1)
+  if not @begins_with_digit or place is not "十" | "百" | "千" { return none }
+  (Numeral { ..self, standard: @standard[..@standard.size - rest.size] }, place)
 }
 
 pub fn Numeral.largest_unit(self) -> Str? {

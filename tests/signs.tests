@@ -162,6 +162,18 @@ test "each end of a range has its own sign" {
   })
 }
 
+test "a first end that borrows a unit keeps its own sign" {
+  expect spoken("-3〜5万円と-3〜-5万円と3〜-5万円")
+    == "マイナスさんまんえんからごまんえんとマイナスさんまんえんからマイナスごまんえんとさんまんえんからマイナスごまんえん"
+  expect spoken("-5万〜-3万円と-五〜二十度")
+    == "マイナスごまんえんからマイナスさんまんえんとマイナスごどからにじゅうど"
+}
+
+test "a range with a sign is unclear if its first end may share a unit or a place" {
+  numbers = each("-5〜-3万", "-5〜3万", "5〜-3万", "-1〜1万", "-5000〜1万", "-5〜-3千", "-5〜3千万")
+  expect reports("{numbers}円") == [report(numbers, 0, :unclear_number)]
+}
+
 test "a fraction's sign stays with the number that it's written before" {
   text = "-3分の1と3分の-2人と3分の-1"
   expect spoken(text) == "マイナスさんぶんのいちとさんぶんのマイナスににんとさんぶんのマイナスいち"
