@@ -615,8 +615,7 @@ fn expect_nothing_lost(text: Str) {
 
 // Random text has few amounts, so this makes text from the characters that matter.
 fn tricky_text(picks: [u8]) -> Text {
-  chars =
-    "0129３〇○一二三十廿百千万億兆京何数幾点,.、・/ '〜~分の本人時間つ頭mgトンはヶ月😀".char_list()
+  chars = "0129３〇○一二三十廿百千万億兆京何数幾点,.、・/ '〜~-−分の本人時間つ頭mgトンはヶ月😀".char_list()
   picks.map(pick => "{chars[Int(pick) % chars.size]}").join("")
 }
 

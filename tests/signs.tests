@@ -1,6 +1,7 @@
 // The minus sign, and the marks that only look like one.
 
-import josushi { Counter, Number, Reader, Reason, Term, Unread }
+import josushi { Amount, Counter, Digit, Number, Piece, Reader, Reason, Term, Unread, Whole }
+import /src/scribe { decimal_spellings, rough_spellings, scaled_spellings, spellings }
 
 fn counters() -> List<Counter> {
   [
@@ -39,7 +40,7 @@ fn numbers_in(text: Str) -> List<Number> {
   reader().read(text).amounts().map(amount => amount.number)
 }
 
-fn minus(whole: josushi.Whole) -> Number { Number { whole, is_negative: true } }
+fn minus(whole: Whole) -> Number { Number { whole, is_negative: true } }
 
 test "each of the three signs is spoken, and is part of its amount" {
   text = "-5度と−五度と－５度"
@@ -195,4 +196,108 @@ test "joined numbers that can't be read are one report, with their signs" {
   )
 
   expect reports(numbers + after) == [report(numbers, 0, reason)]
+}
+
+fn with_minus(readings: [Text]) -> List<Text> { readings.map(reading => "マイナス" + reading) }
+
+// The first piece of an unsigned text, as it should be once a sign is put before it.
+fn signed(sign: Str, piece: Piece) -> Piece {
+  match piece {
+    :amount(amount) => :amount(Amount {
+      ..amount,
+      written: sign + amount.written,
+      number: Number { ..amount.number, is_negative: true },
+      kana: "マイナス" + amount.kana,
+      alternatives: with_minus(amount.alternatives),
+    })
+    :unread(unread) => :unread(Unread { ..unread, written: sign + unread.written })
+    else => panic("{piece.written()} isn't one number")
+  }
+}
+
+test "any number is read or reported as it is without its sign, however both are written" (
+  whole: Whole,
+  decimals: List<Digit>,
+) {
+  known = reader()
+  digits = decimals.map(digit => "{digit}").join("")
+  usual = if digits.is_empty() { spellings(whole) } else { decimal_spellings(whole, digits) }
+  after = each("本", "つ", "頭")
+  for numeral in usual + scaled_spellings(whole, digits) + rough_spellings(whole).first_items(4) {
+    unsigned = known.read(numeral + after).pieces[0]
+    for sign in ["-", "−", "－"] {
+      expect known.read(sign + numeral + after).pieces[0] == signed(sign, unsigned)
+    }
+  }
+}
+
+fn numbers_of(piece: Piece) -> List<Number> {
+  match piece {
+    :amount(amount) => [amount.number]
+    :range(range) => [range.first.number, range.second.number]
+    :fraction(fraction) => [fraction.denominator.number, fraction.numerator.number]
+    :plain(_) | :unread(_) => []
+  }
+}
+
+test "any pair with a sign is one piece, whose numbers differ only by their signs" (
+  first: Whole,
+  second: Whole,
+  spelling: u8,
+) {
+  known = reader()
+  (from, to) = (spellings(first)[Int(spelling) % 8], spellings(second)[Int(spelling) / 32])
+  (before, between) = each(("-", ""), ("", "−"), ("－", "-"))
+  mark = each("〜", "分の")
+  numerals = before + from + mark + between + to
+  piece = known.read("{numerals}円").pieces[0]
+  if piece is :unread(unread) {
+    expect unread == report(numerals, 0, :unclear_number)
+    return
+  }
+
+  unsigned = numbers_of(known.read("{from}{mark}{to}円").pieces[0])
+  expect numbers_of(piece) == [
+    Number { ..unsigned[0], is_negative: not before.is_empty() },
+    Number { ..unsigned[1], is_negative: not between.is_empty() },
+  ]
+}
+
+// Each mark before a numeral is spoken, reported or a hyphen after a number, and none is made up.
+fn expect_signs_kept(known: Reader, text: Str) {
+  reading = known.read(text)
+  var count = 0
+  for at, piece in reading.pieces {
+    count += numbers_of(piece).count(number => number.is_negative)
+    if piece is not :plain(_) | :unread(_) {
+      expect numbers_of(piece).count(number => number.is_negative) == piece.written().count("-")
+    }
+
+    if piece is :plain(plain) and plain.ends_with("-") {
+      next = reading.pieces.get(at + 1) else continue
+      expect next is not :plain(_)
+      expect next.written().starts_with("-") or (plain == "-" and at > 0)
+    }
+  }
+
+  expect reading.text().count("マイナス") == count
+}
+
+fn expect_longer_texts(known: Reader, text: Str, more: Int) {
+  expect_signs_kept(known, text)
+  if more == 0 { return }
+  for part in ["-", "3", "十分", "の", "一", "〜", "度"] {
+    expect_longer_texts(known, text + part, more - 1)
+  }
+}
+
+test "no short text loses a sign or gains one" {
+  expect_longer_texts(reader(["十分", "一"]), "", 6)
+}
+
+// Work that grew with the square of the size would take minutes here.
+test "a long text of signs is read in time" {
+  part = each("-", "-1", "-1度", "1度-", "-1〜", "-十分の", "-一〜", "A-1")
+  text = part.repeat(20_000) + each("一", "5度")
+  expect reader(["十分", "一"]).read(text).pieces.sum(piece => piece.written().size) == text.size
 }
