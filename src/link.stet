@@ -19,7 +19,7 @@ pub fn at_start(text: Str) -> Str? {
   }
 
   claim every size: Int {
-    if meaning.begins_with_joiner(text, size) and meaning.has_numeral_at(text, size) {
+    if meaning.begins_with_joiner(text, size) and meaning.has_number_at(text, size) {
       result is some(mark) and mark.size == size
     }
   }

@@ -49,6 +49,22 @@ pub spec fn has_numeral_at(text: [u8], at: Int) -> Bool {
     and utf8_point(text, at) is not '兆' | '京' | '○' | '◯'
 }
 
+pub spec fn is_minus(c: Int) -> Bool { c is '-' | '−' | '－' }
+
+// The size of the minus sign or the hyphen at this byte, or 0 if there's none.
+pub spec fn minus_size(text: [u8], at: Int) -> Int {
+  if 0 <= at < text.size and utf8_whole(text, at) and is_minus(utf8_point(text, at)) {
+    utf8_width(text[at])
+  } else {
+    0
+  }
+}
+
+// Whether there's a numeral at this byte, or a minus sign and then one.
+pub spec fn has_number_at(text: [u8], at: Int) -> Bool {
+  has_numeral_at(text, at + minus_size(text, at))
+}
+
 // Whether a numeral that ended between these code points would be cut short. Digits of the two
 // scripts are separate numbers unless the second is a zero. This leaves out 点, and 、 in kanji.
 pub spec fn cuts_numeral(before: [Int], after: [Int]) -> Bool {
@@ -126,7 +142,7 @@ pub spec fn is_arabic(c: Int) -> Bool { c is '0'..='9' | '０'..='９' }
 pub spec fn is_kanji_digit(c: Int) -> Bool { digit_of(c) is not none and not is_arabic(c) }
 
 // A `scale` is a place or a unit, with its value. No number has an `other` in it.
-pub spec type Mark = digit(Int) | scale(Int) | point | other
+pub spec type Mark = digit(Int) | scale(Int) | point | minus | other
 
 // What a text's characters stand for inside a numeral, whichever script they're in.
 pub spec fn marks(text: [u8]) -> [Mark] {
@@ -142,14 +158,25 @@ pub spec fn marks_of(c: Int) -> [Mark] {
     '卅' | '丗' => [:digit(3), :scale(10)]
     '卌' => [:digit(4), :scale(10)]
     '.' | '．' | '点' => [:point]
+    '-' | '−' | '－' => [:minus]
     ',' | '，' | '、' | '､' => []
     else => if scale_of(c) is some(scale) { [:scale(scale)] } else { [:other] }
   }
 }
 
-// The numeral is a spelling of this very number, with nothing left over. Its point counts in the
-// scales that follow the decimals, so 1兆2.5億 is 1兆2億 and five tenths of 1億.
+// The numeral is a spelling of this very number, with nothing left over. It has a minus sign just
+// if the number is negative.
 pub spec fn spells(numeral: [Mark], number: Number) -> Bool {
+  opaque
+
+  if not number.is_negative { return spells_unsigned(numeral, number) }
+  numeral.first() is some(:minus)
+    and spells_unsigned(numeral[1..], Number { ..number, is_negative: false })
+}
+
+// A point counts in the scales that follow the decimals, so 1兆2.5億 is 1兆2億 and five tenths of
+// 1億.
+pub spec fn spells_unsigned(numeral: [Mark], number: Number) -> Bool {
   opaque
 
   point = numeral.find(:point)

@@ -70,7 +70,10 @@ pub type Numeral {
 }
 
 // The standard spelling means the same as what was written, or else it means no number at all.
-pub spec fn Numeral.stands_for(self, written: [u8]) -> Bool { respells(@standard, written) }
+pub spec fn Numeral.stands_for(self, written: [u8]) -> Bool {
+  marks(written) == (if @is_negative { [:minus] + marks(@standard) } else { marks(@standard) })
+    or marks(@standard).has(:other)
+}
 
 spec fn respells(standard: [u8], written: [u8]) -> Bool {
   marks(standard) == marks(written) or marks(standard).has(:other)
@@ -125,13 +128,17 @@ pub fn Numeral.with_unit(self, unit: Str) -> Numeral {
 
 // Whether the text begins with a numeral, or with a minus sign and then one.
 pub fn begins(text: Str) -> Bool {
-  claim if meaning.has_numeral_at(text, 0) { result }
+  claim if meaning.has_number_at(text, 0) { result }
 
   begins_unsigned(text) or sign_size(text) > 0
 }
 
 // Returns the size of the minus sign that the text begins with, or 0 unless a numeral follows one.
 pub fn sign_size(text: Str) -> Size {
+  claim text.is_boundary(result)
+  claim result == 0 or (result == meaning.minus_size(text, 0) and begins_unsigned(text[result..]))
+  claim if meaning.has_number_at(text, 0) { result == meaning.minus_size(text, 0) }
+
   var rest = text
   is_sign = rest.next_char() is some('-' | '\u{2212}' | '\u{ff0d}') and begins_unsigned(rest)
   if is_sign { text.size - rest.size } else { 0 }
@@ -191,13 +198,15 @@ pub fn at_start(text: Str) -> Numeral? {
 
   sign = sign_size(text)
   found = try unsigned_at_start(text[sign..])
+  proof ends_whole_in_longer(text, sign, found.size)
+  proof marks_of_signed(text, sign, found.size)
   Numeral { ..found, size: sign + found.size, is_negative: sign > 0 }
 }
 
 fn unsigned_at_start(text: Str) -> Numeral? {
   claim if result is some(found) { found.size > 0 and text.is_boundary(found.size) }
   claim (result is not none) == begins_unsigned(text)
-  claim if result is some(found) { found.stands_for(text[..found.size]) }
+  claim if result is some(found) { respells(found.standard, text[..found.size]) }
   claim if result is some(found) { ends_whole(text, found.size) }
 
   if not begins_unsigned(text) { return none }

@@ -97,6 +97,7 @@ fn Reader.joined(self, text: Str, start: Size, size: Size, before: Before) -> Pi
   claim if succeeds { @stands_by(result, before.word) and is_all_kana(result) }
   claim if succeeds { @fits_start(result, text, start) }
   claim if succeeds { not meaning.cuts_before_zero(before.plain, result.written()) }
+  claim if succeeds { before.dash is none | some(:sign) }
   claim if fails reason { @explains(reason, text[..size], text[size..]) }
 
   after = text[size..]
@@ -126,8 +127,7 @@ spec fn is_range_of(range: Range, counter: Counter, word_before: Str) -> Bool {
     and link.starts_range(first.written, first.number, second.number)
     and meaning.spells(meaning.marks(second.written), second.number)
     and [first.kana] + first.alternatives == counter.readings_after(word_before, first.number)
-    and [second.kana] + second.alternatives
-      == counter.decimal_readings(second.number.whole, second.number.decimals)
+    and says(second, counter.decimal_readings(second.number.whole, second.number.decimals))
     and range.kana == first.kana + "から" + second.kana
 }
 
@@ -142,12 +142,22 @@ spec fn is_fraction_of(fraction: Fraction, counter: read Counter?) -> Bool {
     and below.number.decimals.is_empty()
     and above.number.decimals.is_empty()
     and above.number.whole < below.number.whole
-    and [below.kana] + below.alternatives == phrase.bare_readings(below.number.whole)
-    and [above.kana] + above.alternatives == match counter {
+    and says(below, phrase.bare_readings(below.number.whole))
+    and says(above, match counter {
       some(known) => known.regular_readings(above.number.whole)
       none => phrase.bare_readings(above.number.whole)
-    }
+    })
     and fraction.kana == below.kana + "ぶんの" + above.kana
+}
+
+// The term has these readings, each after マイナス if it's negative.
+spec fn says(said: Term, unsigned: [Text]) -> Bool {
+  [said.kana] + said.alternatives
+    == if said.number.is_negative {
+      unsigned.map(reading => "マイナス" + reading)
+    } else {
+      unsigned
+    }
 }
 
 // Fails unless there are just two numerals, and it's clear where the first begins.

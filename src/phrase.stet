@@ -50,6 +50,11 @@ pub fn bare_readings(whole: Whole) -> List<Text> {
 // Puts the number's sign, if it has one, before each of its readings. No sound changes between
 // them.
 pub fn with_sign(number: Number, take readings: List<Text>) -> List<Text> {
+  claim result.size == readings.size
+  claim if every reading in readings { reading.size > 0 and has_only_kana(reading) } {
+    every reading in result { reading.size > 0 and has_only_kana(reading) }
+  }
+
   if number.is_negative { readings.map(reading => "マイナス" + reading) } else { readings }
 }
 

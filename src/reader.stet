@@ -130,6 +130,10 @@ pub fn Reader.read(self, text: Str) -> Reading {
     }
   }
 
+  claim every at, piece in result.pieces {
+    @keeps_sign(result.pieces.get(at - 1), piece, text, written_text(result.pieces[..at]).size)
+  }
+
   claim terminates
   claim never panics
 
@@ -139,12 +143,16 @@ pub fn Reader.read(self, text: Str) -> Reading {
     invariant written_text(pieces).size == text.size - rest.size
     invariant @ends_with_word(pieces.last(), word_before)
     invariant every at in 0..pieces.size { @is_read_rightly(pieces.get(at - 1), pieces[at]) }
+    invariant every at in 0..pieces.size {
+      @keeps_sign(pieces.get(at - 1), pieces[at], text, written_text(pieces[..at]).size)
+    }
 
     plain_before = if pieces.last() is some(:plain(plain)) { plain[..] } else { "" }
     before = Before { plain: plain_before, word: word_before, dash: @dash_at(rest, pieces) }
     (piece, last_word) = @first_piece(rest, text.size - rest.size, before)
     prove text[text.size - rest.size..] == rest
     prove @is_in_place(piece, text, written_text(pieces).size)
+    prove @keeps_sign(pieces.last(), piece, text, written_text(pieces).size)
     proof reads_rightly(self, pieces.last(), piece, word_before)
     rest = rest[piece.written().size..]
     word_before = last_word
@@ -221,6 +229,30 @@ spec fn Reader.stands_by_amount(self, amount: Amount, word_before: Str) -> Bool 
     and [amount.kana] + amount.alternatives == counter.readings_after(word_before, amount.number)
 }
 
+// A number's sign isn't left behind in the plain text before it. But a mark directly after another
+// number, or after its counter, may be a hyphen, and is never spoken as a sign.
+spec fn Reader.keeps_sign(self, previous: Piece?, piece: Piece, text: Str, start: Int) -> Bool {
+  opaque
+
+  follows_number = previous is some(last) and last is not :plain(_)
+  text.is_boundary(start) and match piece {
+    :plain(plain) => @leaves_no_sign(text[start..], plain.size)
+      or (follows_number and plain.size == meaning.minus_size(text[start..], 0))
+    :unread(_) => true
+    :amount(_) | :range(_) | :fraction(_) =>
+      not follows_number or meaning.minus_size(text[start..], 0) == 0
+  }
+}
+
+// If a sign seems to end at this byte, directly before a numeral, it ends an ordinary word.
+spec fn Reader.leaves_no_sign(self, text: [u8], end: Int) -> Bool {
+  0 <= end <= text.size and every at in 0..end {
+    if at + meaning.minus_size(text, at) == end and meaning.has_numeral_at(text, end) {
+      @is_in_ordinary_word(text, end - 1)
+    }
+  }
+}
+
 // The piece has the right start, and agrees with the text that follows its numeral.
 spec fn Reader.is_in_place(self, piece: Piece, text: Str, start: Int) -> Bool {
   opaque
@@ -271,10 +303,15 @@ spec fn Reader.leaves_no_partner(self, text: [u8], end: Int) -> Bool {
   require 0 <= end <= text.size
 
   every size: Int {
-    if meaning.begins_with_joiner(text[end..], size) and meaning.has_numeral_at(text[end..], size) {
-      @is_in_ordinary_word(text, end + size)
+    if meaning.begins_with_joiner(text[end..], size) and meaning.has_number_at(text[end..], size) {
+      @begins_in_word(text, end + size)
     }
   }
+}
+
+// The number at this byte has its sign or its first numeral in an ordinary word.
+spec fn Reader.begins_in_word(self, text: [u8], at: Int) -> Bool {
+  @is_in_ordinary_word(text, at) or @is_in_ordinary_word(text, at + meaning.minus_size(text, at))
 }
 
 // A counter is called missing or unknown exactly when none of the user's follows the numerals,
@@ -325,6 +362,13 @@ spec fn Reader.is_in_ordinary_word(self, text: [u8], at: Int) -> Bool {
 // Tells the sign of -3度 from the hyphens of 2-3人 and 9時-18時, by the pieces that come before the
 // text. 6時-3度 and A-3本 may have either.
 fn Reader.dash_at(self, text: Str, pieces: [Piece]) -> Dash? {
+  claim (result is none) == (numeral.sign_size(text) == 0)
+  claim if pieces.last() is some(last) and last is not :plain(_) {
+    result is not some(:sign)
+  } else {
+    result is not some(:hyphen)
+  }
+
   if numeral.sign_size(text) == 0 { return none }
 
   last = pieces.last() else return :sign
@@ -354,6 +398,15 @@ fn Reader.first_piece(self, text: Str, start: Size, before: Before) -> (Piece, T
   claim is_all_kana(result.0)
   claim if result.0 is not :plain(_) | :unread(_) {
     not meaning.cuts_before_zero(before.plain, result.0.written())
+  }
+
+  claim if result.0 is :plain(plain) {
+    @leaves_no_sign(text, plain.size)
+      or (before.dash is some(:hyphen) and plain.size == meaning.minus_size(text, 0))
+  }
+
+  claim if result.0 is not :plain(_) | :unread(_) {
+    before.dash is none | some(:sign) and numeral.sign_size(text) == meaning.minus_size(text, 0)
   }
 
   (plain, last_word) = @plain_start(text, before.dash)
@@ -388,6 +441,8 @@ fn counter_of(piece: Piece) -> Text {
 fn Reader.plain_start(self, text: Str, dash: Dash?) -> (Str, Str) {
   claim @hides_no_numeral(result.0, result.0.size)
   claim result.1.is_empty() or (@ordinary_words.has(result.1) and result.0.ends_with(result.1))
+  claim @leaves_no_sign(text, result.0.size)
+    or (dash is some(:hyphen) and result.0.size == meaning.minus_size(text, 0))
   claim if result.0.is_empty() and not text.is_empty() {
     numeral.begins(text) and if @chain_at(text) returns chain { chain.size > 0 }
   }
@@ -400,6 +455,8 @@ fn Reader.plain_start(self, text: Str, dash: Dash?) -> (Str, Str) {
   var settled = 0  // The words before this stand. Asking again for each would take quadratic time.
   loop {
     invariant @hides_no_numeral(text, text.size - rest.size)
+    invariant @leaves_no_sign(text, text.size - rest.size)
+      or (dash is some(:hyphen) and text.size - rest.size == meaning.minus_size(text, 0))
 
     at = text.size - rest.size
     if @word_past_sign(rest) is some((word, end)) {
@@ -424,6 +481,15 @@ fn Reader.plain_start(self, text: Str, dash: Dash?) -> (Str, Str) {
 // Returns the ordinary word that the text begins with, and its end. It may follow what looks like a
 // sign, since the numeral in -一緒に is still part of a word.
 fn Reader.word_past_sign(self, text: Str) -> (Str, Size)? {
+  claim if result is some((word, end)) {
+    start = end - word.size
+    (start == 0 or start == meaning.minus_size(text, 0))
+      and text.is_boundary(end)
+      and appears_at(text, word, start)
+      and not word.is_empty()
+      and @ordinary_words.has(word)
+  }
+
   if @ordinary_word_at(text) is some(word) { return (word, word.size) }
 
   sign = numeral.sign_size(text)
@@ -478,6 +544,7 @@ fn Reader.amount(self, text: Str, start: Size, found: Numeral, before: Before) -
   }
 
   claim if succeeds { not meaning.cuts_before_zero(before.plain, result.written) }
+  claim if succeeds { before.dash is none | some(:sign) }
   claim if fails reason { @explains(reason, text[..found.size], text[found.size..]) }
 
   after = text[found.size..]

@@ -3,7 +3,9 @@
 
 part lemmas/value
 
-import ./meaning { digits_worth, is_below, is_sum, is_whole, marks, product, spells, worth }
+import ./meaning {
+  digits_worth, is_below, is_sum, is_whole, marks, product, spells_unsigned, worth,
+}
 import ./number { Digit, Number, Place, Unit, Whole, first_unnamed }
 
 pub type Flaw = unclear | too_large
@@ -31,7 +33,9 @@ const places = [
 
 // A scale after the decimals moves the point, so 1.25万 is the same number as 12500.
 pub fn parse(text: Str) -> Number {
-  claim if succeeds { spells(marks(text), result) }
+  claim if succeeds {
+    spells_unsigned(marks(text), result) and not result.is_negative
+  }
 
   (before, after) = text.cut('.')
   fraction = after else return Number { whole: parse_whole(text) }

@@ -27,7 +27,7 @@ pub proof fn spells_decimal(before: [Mark], fraction: [Mark], scales: [Mark], nu
     every mark in fraction { mark is :digit(_) }
   require is_sum(number, worth(before + scales), fraction, product(scales))
 
-  claim spells(before + [:point] + fraction + scales, number)
+  claim spells_unsigned(before + [:point] + fraction + scales, number)
 }
 
 pub spec fn ascii_digit_marks(digits: [u8]) -> [Mark] {

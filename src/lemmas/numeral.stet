@@ -53,3 +53,14 @@ pub proof fn ends_whole_in_longer(text: Str, start: Int, size: Int) {
   prove utf8_chars(text.bytes[..start + size]).last()
     == utf8_chars(text.bytes[start..][..size]).last()
 }
+
+proof fn marks_of_signed(text: Str, sign: Int, size: Int) {
+  require sign == 0 or sign == meaning.minus_size(text, 0)
+  require text.is_boundary(sign), text[sign..].is_boundary(size)
+
+  spec unsigned = marks(text[sign..][..size])
+  claim marks(text.bytes[..sign + size]) == if sign > 0 { [:minus] + unsigned } else { unsigned }
+
+  prove text.bytes[..sign + size] == text.bytes[..sign] + text.bytes[sign..][..size]
+  meaning.marks_join(text.bytes[..sign], text.bytes[sign..][..size])
+}

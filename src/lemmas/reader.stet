@@ -15,7 +15,7 @@ proof fn word_is_found(reader: Reader, text: [u8], start: Int, word: Text) {
 
 // No mark is the start of another, so only one numeral can follow.
 proof fn partner_is_in_word(reader: Reader, text: Str, end: Int, at: Int) {
-  require has_partner_at(text, end, at), reader.is_in_ordinary_word(text, at)
+  require has_partner_at(text, end, at), reader.begins_in_word(text, at)
 
   claim reader.leaves_no_partner(text, end)
 }
