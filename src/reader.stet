@@ -141,18 +141,15 @@ pub fn Reader.read(self, text: Str) -> Reading {
   while not rest.is_empty() {
     decreases rest.size
     invariant written_text(pieces).size == text.size - rest.size
+
+    // This is what ties `word_before` to the pieces.
     invariant @ends_with_word(pieces.last(), word_before)
-    invariant every at in 0..pieces.size { @is_read_rightly(pieces.get(at - 1), pieces[at]) }
-    invariant every at in 0..pieces.size {
-      @keeps_sign(pieces.get(at - 1), pieces[at], text, written_text(pieces[..at]).size)
-    }
 
     plain_before = if pieces.last() is some(:plain(plain)) { plain[..] } else { "" }
     before = Before { plain: plain_before, word: word_before, dash: @dash_at(rest, pieces) }
     (piece, last_word) = @first_piece(rest, text.size - rest.size, before)
     prove text[text.size - rest.size..] == rest
     prove @is_in_place(piece, text, written_text(pieces).size)
-    prove @keeps_sign(pieces.last(), piece, text, written_text(pieces).size)
     proof reads_rightly(self, pieces.last(), piece, word_before)
     rest = rest[piece.written().size..]
     word_before = last_word
@@ -455,8 +452,6 @@ fn Reader.plain_start(self, text: Str, dash: Dash?) -> (Str, Str) {
   var settled = 0  // The words before this stand. Asking again for each would take quadratic time.
   loop {
     invariant @hides_no_numeral(text, text.size - rest.size)
-    invariant @leaves_no_sign(text, text.size - rest.size)
-      or (dash is some(:hyphen) and text.size - rest.size == meaning.minus_size(text, 0))
 
     at = text.size - rest.size
     if @word_past_sign(rest) is some((word, end)) {

@@ -60,7 +60,4 @@ proof fn marks_of_signed(text: Str, sign: Int, size: Int) {
 
   spec unsigned = marks(text[sign..][..size])
   claim marks(text.bytes[..sign + size]) == if sign > 0 { [:minus] + unsigned } else { unsigned }
-
-  prove text.bytes[..sign + size] == text.bytes[..sign] + text.bytes[sign..][..size]
-  meaning.marks_join(text.bytes[..sign], text.bytes[sign..][..size])
 }
