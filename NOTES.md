@@ -42,12 +42,8 @@
 - The circles ○ and ◯ count as 〇 inside a number. Before a place, a unit or decimals in kanji, one begins an unclear number, as in ○千円 or ○．五, even if it was meant as a bullet. Anywhere else it's plain text.
 - 何, 数 (or its old form 數) and 幾 begin an unclear number directly before 十, 百, 千 or a larger unit, and are plain text anywhere else. A number before them is reported separately, so 1万数千円 has two reports.
 - Signs such as ½, ① and Ⅲ are plain text, and aren't reported.
-- A minus sign is -, − or － directly before a number, and is spoken as マイナス. It comes between a word and the number, so 今月-1日 takes no exception after 今月.
-- Such a mark is a hyphen, and plain text, directly after a number. So it is between an amount, a range or a fraction that has no sign at its start and a number with the same counter.
-- The mark makes its number unclear directly after any other number's known counter, read or not, and after a Latin letter or an ordinary word's Arabic digit.
-- A mark inside an ordinary word or a counter isn't a sign, and nor is one before an ordinary word that stands, as in -十分 with the word 十分.
-- Each number of a range or a fraction has its own sign, and their sizes are compared without the signs.
-- A range with a sign is unclear if only its second end has a large unit and the first is too large to borrow it. So it is if the first is only digits, and the second begins with any digits and then 百 or 千.
+- A mark that ends a counter isn't a sign. A word such as -1 gives way to a longer negative number, as any ordinary word does.
+- A range with a sign is unclear if its first end is only digits, and its second begins with any digits and then 百 or 千. Before 十 it takes larger digits, as without a sign, so -五〜二十度 is read.
 - Only one 〜, ～ or ~, with nothing else between the numbers, makes a range. In 2-3人 and 2 〜 3人 the 2 is reported as having no counter.
 - A range's first end borrows only the second's largest written unit, and only if it's then strictly the smaller. So 1〜1万円 and 5000〜1億2000万円 start at 1 and 5,000 yen.
 - A range's "only digits" take in commas and a point, so 1.5〜2千円 and 2〜3千万円 are unclear, as 2〜3千円 is. 廿, 卅 and 卌 aren't a digit and then 十, so 一〜廿日 is read.

@@ -95,6 +95,24 @@ Each of the two numbers is a Term, with its own `written` numeral, its `number` 
 
 A range or a fraction that can't be read is one report, from its first number to its last. Three or more joined numbers are unclear together. An ordinary word gives way to a longer range or fraction that begins at the same place, as 十分 does in 十分の一. Otherwise its numeral is no part of one, so with the word 一部, 5分の一部 has five minutes.
 
+## The minus sign
+A -, − (U+2212) or － directly before a number is spoken as マイナス, at the front of the usual reading and of each alternative. The number keeps its sound changes and exceptions, so -10本 is マイナスじゅっぽん and -2人 is マイナスふたり. But the sign comes between it and any word before, so `:after` doesn't apply. +, ▲, ー and the word マイナス are plain text.
+
+The sign is part of `written`, in a report too, and `start` is the sign's. A `number` has `is_negative` beside its `whole` and `decimals`, which are those of the number without its sign. So check it wherever you use a value. -0 is negative too.
+
+Each number of a range or a fraction has its own sign. So -5〜3度 is マイナスごどからさんど, and -3分の1 is マイナスさんぶんのいち, with the sign on its denominator. Their rules compare the numbers without their signs. But a range with a sign may start further from zero than it ends. So it's unclear if its first end has no large unit and is too large to borrow the second's, as in -5〜-3万円, or may share a 百 or 千, as in -5〜-3千円. -5万〜-3万円 is read.
+
+The same marks are also hyphens, so what comes directly before one matters.
+
+| Directly after | The mark is | As in |
+|-|-|-|
+| A number | a hyphen, and plain text | 2-3人, 2027-01-09 |
+| A counter that was read, if the next number has the same one, and what was read begins with no sign | a hyphen, and plain text | 9時-18時 |
+| Any other known counter of a number, a Latin letter, or an ordinary word's Arabic digit | in doubt, so its number is left and reported | 6時-3度, -5度-3度, 9時30分-10時, A-3本, GDP-2% |
+| Anything else, such as a space | a sign | 前年比-2%, 6時 -3度 |
+
+An ordinary word keeps a mark that's in it, so with the word A-, A-3本 is A-さんぼん. It also stands after one, as 一緒 does in -一緒に.
+
 ## Limits
 In these kinds of spelling, the amount that's read may not be the one that was meant, and nothing marks it as unclear. The text can't settle them, and leaving them would cost amounts that are rightly read.
 - Another sign for "some", or another blank: ウン十万円 comes out as ウンじゅうまんえん, and ××千円 as ××せんえん.
@@ -108,21 +126,27 @@ In these kinds of spelling, the amount that's read may not be the one that was m
 - A range that may start at a small number: 1〜10万円 comes out as いちまんえんからじゅうまんえん, even if it starts at one yen.
 - A range with an end that's cut short in another way: 十二〜三人 comes out as じゅうににんからさんにん, and 1億2000〜3000万円 as いちおくにせんえんからさんぜんまんえん.
 - 分の that's minutes before a smaller number: with the counter 回, 30分の2回戦 comes out as さんじゅうぶんのにかい戦.
+- A hyphen or a bullet that's taken for a sign: 9時半-18時 comes out as くじ半マイナスじゅうはちじ, 3頭-5本 with 頭 unknown as 3頭マイナスごほん, and the list item -3本 as マイナスさんぼん.
+- A sign that's taken for a hyphen: 500円-300円 comes out as ごひゃくえん-さんびゃくえん, and without the word 均一, 均一-5円 as 均一-ごえん.
+- A sign that isn't directly before a numeral: -約5円 comes out as -約ごえん, and -.5円 as -.ごえん. In -1時間30分 only the hour is negative, and in -3〜5円 only the first end.
+- A sign after a slash or a colon: 1/-2個 comes out as 1/マイナスにこ.
 
 ## What's proved
 - Reading any text ends, and never panics.
 - The pieces, as written, make up exactly the text, and each `start` is right. `text()` changes only the amounts, ranges and fractions, and the four lists leave none out.
 - Every ASCII or full-width digit and every kanji numeral is in an amount, a range, a fraction, a report or one of your ordinary words. That leaves out 兆, 京 and the formal digits 肆, 陸, 漆, 捌 and 玖, which also end words, and a circle that's typed for 〇. Just when an ordinary word wins over the others is only tested.
-- An amount is a numeral and then one of the reader's counters. Its `number` is that numeral's value, in any script and with any decimals, as src/meaning.stet defines it apart from the code. Its readings depend only on that number, the counter and the word before it. The definition skips commas, and it doesn't say which spellings have to be read, so whether one is read or is reported as unclear or too large is only tested.
-- A range is two numerals with one of its marks between them, and then one of the reader's counters. Each end has that counter's readings for its number, and the range's kana is the usual ones with から between. The second number is the one that's written. The first is too, or else it's that many 万, 億, 兆 or 京 and its whole part is no larger than the second's. When it borrows, and which unit, is only tested.
-- A fraction is two whole numbers, as they're written, with 分の between them and the second the smaller, and then any counter. Its kana is their usual readings with ぶんの between, and no exception changes them. Which ranges and fractions are read, and which are unclear, is only tested.
-- No number, read or reported, is parted from a numeral that follows it across 〜, ～, ~ or 分の, unless that numeral begins inside one of your ordinary words. That leaves out a second number that begins with a sign such as 数 or a circle, which is only tested.
+- An amount is a numeral and then one of the reader's counters. Its `number` is that numeral's value, in any script and with any sign or decimals, as src/meaning.stet defines it apart from the code. Its readings depend only on that number, the counter and the word before it. The definition skips commas, and it doesn't say which spellings have to be read, so whether one is read or is reported as unclear or too large is only tested.
+- A range is two numerals with one of its marks between them, and then one of the reader's counters. Each end has that counter's readings for its number, and the range's kana is the usual ones with から between. The second number is the one that's written. The first is too, or else it's that many 万, 億, 兆 or 京 and, signs aside, its whole part is no larger than the second's. When it borrows, and which unit, is only tested.
+- A fraction is two whole numbers, as they're written, with 分の between them and, signs aside, the second the smaller, and then any counter. Its kana is their usual readings with ぶんの between, and no exception changes them. Which ranges and fractions are read, and which are unclear, is only tested.
+- A number that's read is negative just if a minus sign is part of it as it's written. Its readings are then those of the number without the sign, each after マイナス, and with no exception after a word.
+- Plain text never ends with -, − or － directly before a numeral, unless the mark ends one of your ordinary words, or is directly after a report or something that was read. Directly after those two, a mark is never spoken as a sign. Whether it's a hyphen there or is reported is only tested. So are the other doubtful marks, and a sign before 数 or a circle.
+- No number, read or reported, is parted from a numeral that follows it across 〜, ～, ~ or 分の and any sign, unless that numeral or its sign begins inside one of your ordinary words. That leaves out a second number that begins with a sign such as 数 or a circle, which is only tested.
 - A number, read or reported, never ends just before more of itself: another numeral character, a slash or a colon and then a numeral, a `.` or `・` and then a digit, or a comma between two Arabic digits. Nor does it end at 、, or at one of the spaces and apostrophes that NOTES.md lists, with an Arabic digit before it and exactly three after it, and no amount's number has a space or an apostrophe in it. It may end between an Arabic digit and a kanji digit, with or without a mark, but not directly before a zero. Every other join, as at 点, at 、 in kanji or at the 数 of 数十, is only tested.
 - An amount, a range or a fraction never begins with a zero directly after an ordinary word's last digit, if the two are in one script and that digit isn't a circle. Nothing else is proved about where a number begins, so one may still be the tail of a longer one.
 - The longest counter that fits is taken, and a number or a range is reported for a missing or unknown counter exactly when none fits. Numbers with a 分の are reported so only if none fits, and when a fraction is read bare instead is only tested. A counter doesn't fit if it's only the start of an ordinary word, or of a word in katakana or Latin letters, or if it ends inside a run of Arabic digits, as m2 would in 1m20cm. Finding where a word in katakana or Latin letters ends is only tested.
 - A reader knows just the counters and ordinary words that it was given, and is refused only if a counter is repeated or begins with a numeral. A counter keeps its reading, its class and every exception, and gains no others. Which counters are refused is only tested.
 - Every reading and every alternative is all kana, and isn't empty. A counter with a sound class has a reading for every number. That it's the right kana is only tested, and so is that an irregular counter's numbers are read in a text and not reported.
-- An exception for a whole number gives just the readings of that number, by itself or as an amount. Every other number reads as if the counter had no such exceptions, and a decimal as if it had none of any kind.
+- An exception for a whole number gives just the readings of that number, by itself or as an amount, and after any マイナス. Every other number reads as if the counter had no such exceptions, and a decimal as if it had none of any kind.
 - An exception after a word is used only for its own number, as an amount or a range's first end, and only directly after that word, which is the counter of something that was read or one of your ordinary words. After such a counter it's always used. Telling whether an ordinary word was taken there is only tested.
 - A number's groups add up to the number, and a group's digits to the group.
 
@@ -132,6 +156,7 @@ In these kinds of spelling, the amount that's read may not be the one that was m
 - That a number is read whole or left whole however its commas are typed, with circles for 〇, and in older numerals, and is unclear with a space or an apostrophe for a comma.
 - That 点 before digits that lead to a large unit is unclear, so that a count of items and such a price are never read as one number.
 - That ranges and fractions, in each usual spelling of their whole numbers, are read or left as their rules say, and that up to five joined numerals are one piece, apart from the ordinary words that they end with.
+- That a negative number is read or reported as it is without its sign, in each usual spelling and with each sign, and that a range or a fraction with a sign is either unclear or has the same numbers apart from their signs.
 - That a text with no range, fraction or date reads as it did before those were added, by the older tests.
 - That running text, drawn from amounts, unknown counters, unclear numbers, ordinary words and prose, is read as just those parts.
 - That each regular reading of a whole number or a decimal is heard as that number, against a separate reader of kana, and that a counter meets any number as it meets that number's last word.

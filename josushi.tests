@@ -365,6 +365,16 @@ test "the spellings that README.md gives as limits come out as it says" {
     ("十二〜三人", "じゅうににんからさんにん"),
     ("1億2000〜3000万円", "いちおくにせんえんからさんぜんまんえん"),
     ("30分の2回戦", "さんじゅうぶんのにかい戦"),
+    ("9時半-18時", "くじ半マイナスじゅうはちじ"),
+    ("3頭-5本", "3頭マイナスごほん"),
+    ("-3本", "マイナスさんぼん"),
+    ("500円-300円", "ごひゃくえん-さんびゃくえん"),
+    ("均一-5円", "均一-ごえん"),
+    ("-約5円", "-約ごえん"),
+    ("-.5円", "-.ごえん"),
+    ("-1時間30分", "マイナスいちじかんさんじゅっぷん"),
+    ("-3〜5円", "マイナスさんえんからごえん"),
+    ("1/-2個", "1/マイナスにこ"),
   )
 
   result = Reader(counters() + more, ordinary_words: ["第一"]).read(text)
