@@ -98,7 +98,13 @@ fn Draft.add_counted(edit self, numeral: Numeral, counter: Counter) {
   if ordinary_words.has(written) {
     @add_plain(written)
   } else if ["統一", "持参"].any(word => @text.ends_with(word)) and written.starts_with("〇") {
-    @add_unread(numeral.written(), :unclear_number, counter.written)
+    if counter.written == "m2" {
+      // A counter is only taken with an amount, so its 2 is a number here. A full stop ends that.
+      @add_unread(numeral.written(), :unclear_number, "m")
+      @add_unread("2", :no_counter, "。")
+    } else {
+      @add_unread(numeral.written(), :unclear_number, counter.written)
+    }
   } else if readings.is_empty() {
     @add_unread(numeral.written(), :no_reading(counter.written), counter.written)
   } else {
@@ -200,6 +206,10 @@ fn expect_found(parts: [Part]) {
 }
 
 test "running text is read as the parts that it was made of" (parts: Parts) { expect_found(parts) }
+
+test "the digit of a counter is a number of its own after a zero that's left" {
+  expect_found([:ordinary_word(0), :counted(Numeral { whole: 0, decimals: [], spelling: 22 }, 8)])
+}
 
 // Each choice of each kind, with the numbers that exceptions and ordinary words are about.
 fn small_parts() -> List<Part> {
