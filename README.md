@@ -132,23 +132,41 @@ In these kinds of spelling, the amount that's read may not be the one that was m
 - A sign after a slash or a colon: 1/-2個 comes out as 1/マイナスにこ.
 
 ## What's proved
+These rules say what holds of whatever is read. None says that a given spelling is read and not reported, or that its kana is the right kana. Both are only tested. So is just when an ordinary word wins, so where a rule makes an exception for your ordinary words, that's anywhere one of them appears.
+
+**Your text**
 - Reading any text ends, and never panics.
 - The pieces, as written, make up exactly the text, and each `start` is right. `text()` changes only the amounts, ranges and fractions, and the four lists leave none out.
-- Every ASCII or full-width digit and every kanji numeral is in an amount, a range, a fraction, a report or one of your ordinary words. That leaves out 兆, 京 and the formal digits 肆, 陸, 漆, 捌 and 玖, which also end words, and a circle that's typed for 〇. Just when an ordinary word wins over the others is only tested.
-- An amount is a numeral and then one of the reader's counters. Its `number` is that numeral's value, in any script and with any sign or decimals, as src/meaning.stet defines it apart from the code. Its readings depend only on that number, the counter and the word before it. The definition skips commas, and it doesn't say which spellings have to be read, so whether one is read or is reported as unclear or too large is only tested.
-- A range is two numerals with one of its marks between them, and then one of the reader's counters. Each end has that counter's readings for its number, and the range's kana is the usual ones with から between. The second number is the one that's written. The first is too, or else it's that many 万, 億, 兆 or 京 and, signs aside, its whole part is no larger than the second's. When it borrows, and which unit, is only tested.
-- A fraction is two whole numbers, as they're written, with 分の between them and, signs aside, the second the smaller, and then any counter. Its kana is their usual readings with ぶんの between, and no exception changes them. Which ranges and fractions are read, and which are unclear, is only tested.
-- A number that's read is negative just if a minus sign is part of it as it's written. Its readings are then those of the number without the sign, each after マイナス, and with no exception after a word.
-- Plain text never ends with -, − or － directly before a numeral, unless the mark ends one of your ordinary words, or is directly after a report or something that was read. Directly after those two, a mark is never spoken as a sign. Whether it's a hyphen there or is reported is only tested. So are the other doubtful marks, and a sign before 数 or a circle.
-- No number, read or reported, is parted from a numeral that follows it across 〜, ～, ~ or 分の and any sign, unless that numeral or its sign begins inside one of your ordinary words. That leaves out a second number that begins with a sign such as 数 or a circle, which is only tested.
-- A number, read or reported, never ends just before more of itself: another numeral character, a slash or a colon and then a numeral, a `.` or `・` and then a digit, or a comma between two Arabic digits. Nor does it end at 、, or at one of the spaces and apostrophes that NOTES.md lists, with an Arabic digit before it and exactly three after it, and no amount's number has a space or an apostrophe in it. It may end between an Arabic digit and a kanji digit, with or without a mark, but not directly before a zero. Every other join, as at 点, at 、 in kanji or at the 数 of 数十, is only tested.
-- An amount, a range or a fraction never begins with a zero directly after an ordinary word's last digit, if the two are in one script and that digit isn't a circle. Nothing else is proved about where a number begins, so one may still be the tail of a longer one.
-- The longest counter that fits is taken, and a number or a range is reported for a missing or unknown counter exactly when none fits. Numbers with a 分の are reported so only if none fits, and when a fraction is read bare instead is only tested. A counter doesn't fit if it's only the start of an ordinary word, or of a word in katakana or Latin letters, or if it ends inside a run of Arabic digits, as m2 would in 1m20cm. Finding where a word in katakana or Latin letters ends is only tested.
-- A reader knows just the counters and ordinary words that it was given, and is refused only if a counter is repeated or begins with a numeral. A counter keeps its reading, its class and every exception, and gains no others. Which counters are refused is only tested.
-- Every reading and every alternative is all kana, and isn't empty. A counter with a sound class has a reading for every number. That it's the right kana is only tested, and so is that an irregular counter's numbers are read in a text and not reported.
-- An exception for a whole number gives just the readings of that number, by itself or as an amount, and after any マイナス. Every other number reads as if the counter had no such exceptions, and a decimal as if it had none of any kind.
-- An exception after a word is used only for its own number, as an amount or a range's first end, and only directly after that word, which is the counter of something that was read or one of your ordinary words. After such a counter it's always used. Telling whether an ordinary word was taken there is only tested.
-- A number's groups add up to the number, and a group's digits to the group.
+- Every ASCII or full-width digit and every kanji numeral is in an amount, a range, a fraction, a report or one of your ordinary words. Here and in the rules on plain text and parted numbers, that leaves out characters that only sometimes begin a number: 兆, 京, 肆, 陸, 漆, 捌, 玖, 数, 幾, 何 and a circle that's typed for 〇.
+
+**Values**
+- An amount is a numeral and then one of the reader's counters. Its `number` is that numeral's value, in any script and with any sign or decimals. src/meaning.stet defines that value apart from the code, and skips commas wherever they are.
+- A range is two numerals with a range mark between them, and then one of the reader's counters. The second number is the one that's written. The first is too, or else it borrows 万, 億, 兆 or 京, and then its whole part is no larger than the second's, signs aside. When it borrows, and which unit, is only tested.
+- A fraction is two whole numbers, as they're written, with 分の between them, and then any counter. The second is the smaller, signs aside.
+- A number that's read is negative just if its `written` numeral has a minus sign.
+
+**Where a number begins and ends**
+
+A number that's read may still be the tail of a longer one, as the 百万 of 120 百万円 is. Only these cuts are ruled out, and the other joins, as at 点, at 、 in kanji or at the 数 of 数十, are only tested.
+- Plain text never ends with -, − or － directly before a numeral, unless the mark is part of one of your ordinary words or may be a hyphen. That's a mark directly after a reported number or something that was read, and it's never spoken as a sign. Whether it stays plain text or is reported is only tested, and so is the rest of the table of hyphens.
+- No number is parted from a numeral that follows it across 〜, ～, ~ or 分の and any minus sign, unless that numeral or its sign begins inside one of your ordinary words.
+- No number ends directly before another numeral character, a slash or a colon and then a numeral, or a `.` or `・` and then a digit. But it may end between an Arabic digit and a kanji digit, with or without such a mark, unless a zero follows directly.
+- No number ends at a comma between two Arabic digits. Nor does it end at 、, or at one of the spaces and apostrophes that NOTES.md lists, with an Arabic digit before it and exactly three after it. No amount's number has a space or an apostrophe in it.
+- Nothing that's read begins with a zero directly after an ordinary word's last digit, if the two are in one script and that digit isn't a circle.
+
+**Counters**
+- A reader knows just the counters and ordinary words that it was given, and is refused only if a counter is repeated or begins with a numeral. A counter keeps its reading, its class and every exception, and gains no others. Which counters `Counter` itself refuses is only tested.
+- The longest counter that fits is taken. A number or a range is reported for a missing or unknown counter exactly when none fits, and numbers with a 分の are never reported so when one fits.
+- A counter never fits if it's only the start of an ordinary word, or if it ends inside a run of Arabic digits, as m2 would in 1m20cm. The rest of what fits is only tested: that a counter doesn't fit at the start of a longer word in katakana or Latin letters, and that it does fit everywhere else.
+
+**Readings**
+- Every reading and every alternative is all kana, and isn't empty. A counter with a sound class has a reading for every number.
+- An amount's readings depend only on its number, its counter and the word before it, and not on how the number is spelled.
+- Each end of a range has the counter's readings for its number, and the range's kana is the usual two with から between. A fraction's kana is its numbers' usual readings with ぶんの between, and no exception changes them.
+- A negative number has the readings of the number without its sign, each after マイナス, and takes no exception after a word.
+- An exception for a whole number gives that number's readings, unless an exception after a word wins. Every other number reads as if the counter had no such exceptions, and a decimal as if it had none of any kind.
+- An exception after a word is used only for its own number, as an amount or a range's first end, and only directly after that word. The word has to be the counter of something that was read, or one of your ordinary words. After such a counter the exception is always used.
+- A number's groups of four digits add up to the number, and a group's digits to the group.
 
 ## What's only tested
 - That each usual spelling of a whole number or a decimal is read, including those such as 1.25万, against a separate writer of numerals.
