@@ -1,6 +1,6 @@
 import ./src/scribe {
   Comma, decimal_spellings, fully_formal, rare_spellings, rough_spellings, scaled_spellings,
-  spellings, with_blanks, with_mark_for_commas, with_stray_zeros, with_typed_commas,
+  spellings, with_blanks, with_gaps, with_mark_for_commas, with_stray_zeros, with_typed_commas,
 }
 
 fn counters() -> List<Counter> {
@@ -559,11 +559,24 @@ test "a number is read whole or left whole, however its commas are typed" (
   }
 }
 
-test "any number is left whole if a space or an apostrophe marks off its thousands" (whole: Whole) {
-  mark = each(" ", "\u{a0}", "\u{2009}", "\u{202f}", "'", "’")
+test "any number is left whole if a gap or an apostrophe marks off its thousands" (whole: Whole) {
+  mark = each(" ", "\u{a0}", "\u{2009}", "\u{202f}", "'", "’", "_", ", ", "，\u{a0}", ",\u{202f}")
   for spelling in spellings(whole) + scaled_spellings(whole, "5") {
     for numeral in with_mark_for_commas(spelling, mark) {
       expect reports("約{numeral}円です") == [unclear(numeral, 3)]
+    }
+  }
+}
+
+test "any number is left whole with a space beside 百, 千 or a unit" (whole: Whole) {
+  known = Reader(counters())
+  space = each(" ", "\u{a0}", "\u{2009}", "\u{202f}", "\u{3000}")
+  for spelling in spellings(whole) + rare_spellings(whole) + scaled_spellings(whole, "5") {
+    for numeral in with_gaps(spelling, space) {
+      for numbers in [numeral, "-{numeral}", "{numeral}〜3", "3分の{numeral}"] {
+        expect known.read("約{numbers}円").pieces
+          == [:plain("約"), :unread(unclear(numbers, 3)), :plain("円")]
+      }
     }
   }
 }

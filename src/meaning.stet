@@ -80,12 +80,32 @@ pub spec fn cuts_numeral(before: [Int], after: [Int]) -> Bool {
   is_link(last, next, beyond) or may_mark_thousands(last, next, after[1..])
 }
 
-// Whether the mark is one that's typed for a comma, in a place where a comma could stand.
+// Whether the mark, or a comma and its space, is typed for a comma in a place where one could stand.
 pub spec fn may_mark_thousands(last: Int, mark: Int, after: [Int]) -> Bool {
-  is_arabic(last)
-    and mark is '、' | '､' | ' ' | '\u{a0}' | '\u{2009}' | '\u{202f}' | '\'' | '’'
-    and begins_with_three_arabic(after)
+  is_arabic(last) and if mark is ',' | '，' {
+    after.first() is some(next) and is_narrow_space(next) and begins_with_three_arabic(after[1..])
+  } else {
+    (is_narrow_space(mark) or mark is '、' | '､' | '_' | '\'' | '’')
+      and begins_with_three_arabic(after)
+  }
 }
+
+pub spec fn is_narrow_space(c: Int) -> Bool { c is ' ' | '\u{a0}' | '\u{2009}' | '\u{202f}' }
+
+// Whether a number that ends at this byte may go on after one space of this size.
+pub spec fn goes_on_after_space(text: [u8], end: Int, size: Int) -> Bool {
+  0 <= end < end + size < text.size
+    and utf8_whole(text, end)
+    and size == utf8_width(text[end])
+    and (is_narrow_space(utf8_point(text, end)) or utf8_point(text, end) == '\u{3000}')
+    and utf8_whole(text, end + size)
+    and (is_hundred_or_more(utf8_point(text, end + size))
+      or (utf8_chars(text[..end]).last() is some(last)
+        and is_hundred_or_more(last)
+        and has_numeral_at(text, end + size)))
+}
+
+pub spec fn is_hundred_or_more(c: Int) -> Bool { scale_of(c) is some(scale) and scale >= 100 }
 
 pub spec fn begins_with_three_arabic(text: [Int]) -> Bool {
   (every at in 0..3 { has_arabic_at(text, at) }) and not has_arabic_at(text, 3)

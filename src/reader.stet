@@ -295,12 +295,14 @@ spec fn Reader.ends_numbers(self, text: Str, size: Int) -> Bool {
     and @leaves_no_partner(text, size)
 }
 
-// If the second number of a range or a fraction seems to follow, it's in an ordinary word.
+// If the second number of a range or a fraction seems to follow, or the rest of this number after a
+// space, it's in an ordinary word.
 spec fn Reader.leaves_no_partner(self, text: [u8], end: Int) -> Bool {
   require 0 <= end <= text.size
 
   every size: Int {
-    if meaning.begins_with_joiner(text[end..], size) and meaning.has_number_at(text[end..], size) {
+    if (meaning.begins_with_joiner(text[end..], size) and meaning.has_number_at(text[end..], size))
+        or meaning.goes_on_after_space(text, end, size) {
       @begins_in_word(text, end + size)
     }
   }

@@ -252,3 +252,24 @@ pub fn with_mark_for_commas(spelling: Str, mark: Str) -> List<Text> {
 
   all
 }
+
+fn is_hundred_or_more(c: Char) -> Bool { "百千佰阡陌仟万萬億兆京垓".char_list().has(c) }
+
+// Types the gap on each side of 百, 千 and each unit in turn, and then in all of those places.
+pub fn with_gaps(spelling: Str, gap: Str) -> List<Text> {
+  var all = List<Text>(), before = "", everywhere = "", follows_scale = false
+  for c in spelling.chars {
+    is_place = is_hundred_or_more(c) or (follows_scale and c is not '点' | '．' | '.')
+    if is_place and not before.is_empty() {
+      all.push(before + gap + spelling[before.size..])
+      everywhere.add(gap)
+    }
+
+    follows_scale = is_hundred_or_more(c)
+    before.push_char(c)
+    everywhere.push_char(c)
+  }
+
+  if all.size > 1 { all.push(everywhere) }
+  all
+}
