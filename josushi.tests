@@ -258,11 +258,13 @@ test "any other gap comes between two numbers" {
   expect apart.unread() == [bare("3", 0)]
 }
 
-test "a space only joins Arabic digits" {
-  before = each("1万", "一", "2〇", "2〇万")
+test "a space doesn't join three digits to a kanji digit or to 十" {
+  before = each("二十", "一", "2〇")
   expect spoken("{before} 500円") == "{before} ごひゃくえん"
   expect spoken("1 五〇〇円と一 五〇〇円") == "1 ごひゃくえんと一 ごひゃくえん"
 }
+
+expect reports("1万 500円と2〇万 500円") == [unclear("1万 500", 0), unclear("2〇万 500", 14)]
 
 test "a digit that ends a counter or an ordinary word isn't joined to the number after a space" {
   known = Reader(counters() + [Counter("m2", "へいべい", :plain)], ordinary_words: ["A4", "109"])

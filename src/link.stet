@@ -31,7 +31,15 @@ pub fn at_start(text: Str) -> Str? {
   none
 }
 
-// Whether such a mark begins in this much of the text, or directly after it.
+// Returns the size of the mark or the space that joins the numeral that ends at this byte to
+// another, or 0 if there's none.
+pub fn size_at(text: Str, end: Size) -> Size {
+  require text.is_boundary(end)
+
+  at_start(text[end..])?.size else numeral.inner_space_size(text, end)
+}
+
+// Whether a mark that joins two numbers begins in this much of the text, or directly after it.
 pub fn is_near(text: Str, size: Size) -> Bool {
   for at in 1..=size {
     if text.slice(at, text.size) is some(rest) and at_start(rest) is not none { return true }

@@ -80,14 +80,16 @@ pub spec fn cuts_numeral(before: [Int], after: [Int]) -> Bool {
   is_link(last, next, beyond) or may_mark_thousands(last, next, after[1..])
 }
 
-// Whether the mark, or a comma and its space, is typed for a comma in a place where one could stand.
+// Whether the mark, or a comma and its space, is typed for a comma in a place where one could
+// stand.
 pub spec fn may_mark_thousands(last: Int, mark: Int, after: [Int]) -> Bool {
-  is_arabic(last) and if mark is ',' | '，' {
-    after.first() is some(next) and is_narrow_space(next) and begins_with_three_arabic(after[1..])
-  } else {
-    (is_narrow_space(mark) or mark is '、' | '､' | '_' | '\'' | '’')
-      and begins_with_three_arabic(after)
-  }
+  is_arabic(last)
+    and if mark is ',' | '，' {
+      after.first() is some(next) and is_narrow_space(next) and begins_with_three_arabic(after[1..])
+    } else {
+      (is_narrow_space(mark) or mark is '、' | '､' | '_' | '\'' | '’')
+        and begins_with_three_arabic(after)
+    }
 }
 
 pub spec fn is_narrow_space(c: Int) -> Bool { c is ' ' | '\u{a0}' | '\u{2009}' | '\u{202f}' }

@@ -45,8 +45,16 @@ table symbol_of(c: Char) -> Symbol? {
 // A circle is often typed for 〇, as in 二○二七年, but it's also a bullet.
 fn is_circle(c: Char) -> Bool { c is '○' | '◯' }
 
-// A space or an apostrophe that may mark off thousands, as in 1 000 and 1'000.
-pub fn is_gap(c: Char) -> Bool { c is ' ' | '\u{a0}' | '\u{2009}' | '\u{202f}' | '\'' | '’' }
+fn is_narrow_space(c: Char) -> Bool { c is ' ' | '\u{a0}' | '\u{2009}' | '\u{202f}' }
+
+fn is_space(c: Char) -> Bool { is_narrow_space(c) or c == '\u{3000}' }
+
+// A space or an apostrophe that may be inside a number, as in 1億 2000万 and 1'000.
+pub fn is_gap(c: Char) -> Bool { is_space(c) or c is '\'' | '’' }
+
+fn is_hundred_or_more(symbol: Symbol?) -> Bool {
+  symbol is some(:scale("百" | "千" | "万" | "億" | "兆" | "京" | "垓"))
+}
 
 pub fn is_numeral(c: Char) -> Bool {
   claim result == meaning.is_numeral(Int(c))
@@ -184,6 +192,21 @@ pub fn is_zero_after_digit(plain: Str, numeral: Str) -> Bool {
       | (some(:kanji(_)), some(:kanji(0)))
 }
 
+// Returns the size of the space after the numeral that ends at this byte, if its number may go on
+// after that, as in 120 百万 and 1億 2000万. Otherwise it's 0. The numeral doesn't take in what
+// follows, since that may be an ordinary word, as in 2027 千歳.
+pub fn inner_space_size(text: Str, end: Size) -> Size {
+  require text.is_boundary(end)
+
+  var before = text[..end], rest = text[end..]
+  if not (rest.next_char() is some(c) and is_space(c)) { return 0 }
+
+  next = first_symbol(rest)
+  ends_in_scale = before.next_back() is some(last) and is_hundred_or_more(symbol_of(last))
+  goes_on = is_hundred_or_more(next) or (ends_in_scale and next is not none and begins(rest))
+  if goes_on { text.size - end - rest.size } else { 0 }
+}
+
 pub spec fn ends_whole(text: [u8], size: Int) -> Bool {
   0 <= size <= text.size
     and not meaning.cuts_numeral(utf8_chars(text[..size]), utf8_chars(text[size..]))
@@ -196,20 +219,26 @@ pub fn at_start(text: Str) -> Numeral? {
   claim if result is some(found) { found.stands_for(text[..found.size]) }
   claim if result is some(found) { ends_whole(text, found.size) }
 
+  if not begins(text) { return none }
+
   sign = sign_size(text)
-  found = try unsigned_at_start(text[sign..])
+  found = unsigned_at_start(text[sign..])
   proof ends_whole_in_longer(text, sign, found.size)
   proof marks_of_signed(text, sign, found.size)
   Numeral { ..found, size: sign + found.size, is_negative: sign > 0 }
 }
 
-fn unsigned_at_start(text: Str) -> Numeral? {
-  claim if result is some(found) { found.size > 0 and text.is_boundary(found.size) }
-  claim (result is not none) == begins_unsigned(text)
-  claim if result is some(found) { respells(found.standard, text[..found.size]) }
-  claim if result is some(found) { ends_whole(text, found.size) }
+// The same for a numeral that's joined to the one before it, and so may begin with 兆 or 京.
+pub fn joined_at_start(text: Str) -> Numeral? {
+  if text.first_chars(1) is "兆" | "京" { unsigned_at_start(text) } else { at_start(text) }
+}
 
-  if not begins_unsigned(text) { return none }
+fn unsigned_at_start(text: Str) -> Numeral {
+  proved require not text.is_empty()
+
+  claim result.size > 0 and text.is_boundary(result.size)
+  claim respells(result.standard, text[..result.size])
+  claim ends_whole(text, result.size)
 
   var rest = text, size = 0, standard = "", previous: Symbol? = none
   var last_kanji = List<Digit>()  // The last run of digits, if it's in kanji.
@@ -244,6 +273,7 @@ fn unsigned_at_start(text: Str) -> Numeral? {
       some(:scale(spelling)) => standard.add(spelling)
       none if size == 0 => standard.add("?")
       none if is_thousands_gap(previous, c, rest) => standard.add(";")
+      none if previous is none and is_narrow_space(c) => standard.add(";")  // After such a comma.
       none => {
         // Once the scripts are mixed, a mark joins whichever of them comes next.
         script = if is_mixed { first_symbol(rest) } else { previous }
@@ -285,7 +315,7 @@ fn separator(previous: Symbol?, mark: Char, rest: Str) -> Str? {
 
   claim if result is none {
     every last: Int {
-      if is_kind_of(previous, last) and not is_gap(mark) {
+      if is_kind_of(previous, last) and mark is '、' | '､' {
         not meaning.may_mark_thousands(last, Int(mark), utf8_chars(rest))
       }
     }
@@ -309,9 +339,19 @@ fn separator(previous: Symbol?, mark: Char, rest: Str) -> Str? {
   }
 }
 
-// A gap here is in the same doubt as the 、 of 12、000円.
+// The marks of 12 000円, 12'000円, 12_000円 and 12, 000円 are in the same doubt as that of
+// 12、000円.
 fn is_thousands_gap(previous: Symbol?, mark: Char, rest: Str) -> Bool {
-  previous is some(:arabic(_)) and is_gap(mark) and begins_with_three_arabic_digits(rest)
+  if previous is not some(:arabic(_)) { return false }
+
+  var digits = rest
+  is_mark = if mark is ',' | '，' {
+    digits.next_char() is some(c) and is_narrow_space(c)
+  } else {
+    is_narrow_space(mark) or mark is '\'' | '’' | '_'
+  }
+
+  is_mark and begins_with_three_arabic_digits(digits)
 }
 
 // Tells 12、000円 and 12 000円 from 2、3人 and 2 30円.

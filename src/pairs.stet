@@ -3,7 +3,8 @@
 
 part of reader
 
-// The numerals that are joined to each other at the start of a text.
+// The numerals that are joined to each other at the start of a text, by a range mark, by 分の or by
+// a space that may be inside a number.
 data Chain {
   size: Size,      // Up to the end of the last one that isn't in an ordinary word, if there's any.
   searched: Size,  // Up to the start of the last one that was looked at.
@@ -42,7 +43,7 @@ fn Reader.chain_at(self, text: Str) -> Chain {
       partner_is_in_word(self, text, size, at)
     }
 
-    found = numeral.at_start(text[at..]) else break
+    found = numeral.joined_at_start(text[at..]) else break
     end = at + found.size
     proof numeral.ends_whole_in_longer(text, at, found.size)
     if word_end < end or word_end < end + @counter_size(text[end..]) { size = end }
@@ -62,8 +63,8 @@ fn Reader.partner_at(self, text: Str, end: Size, word_end: Size) -> Size? {
     none => @leaves_no_partner(text, end)
   }
 
-  mark = try link.at_start(text[end..])
-  partner = end + mark.size
+  partner = end + link.size_at(text, end)
+  if partner == end { return none }
   for at in max(end, word_end)..partner {
     rest = text.slice(at, text.size) else continue
     if @ordinary_word_at(rest) is some(word) and at + word.size > partner {

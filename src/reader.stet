@@ -383,7 +383,9 @@ fn Reader.dash_at(self, text: Str, pieces: [Piece]) -> Dash? {
   // -5度-3度 may be two frosts.
   if numeral.sign_size(last.written()) > 0 { return :doubtful }
   found = try numeral.at_start(text)
-  if @counter_at(text[found.size..])?.written == counter { :hyphen } else { :doubtful }
+  has_space = numeral.inner_space_size(text, found.size) > 0
+  size = if has_space { @chain_at(text).size } else { found.size }
+  if @counter_at(text[size..])?.written == counter { :hyphen } else { :doubtful }
 }
 
 // Also returns the ordinary word or the counter that the piece ends with, which may be empty.
@@ -412,8 +414,7 @@ fn Reader.first_piece(self, text: Str, start: Size, before: Before) -> (Piece, T
   if not plain.is_empty() { return (:plain(plain), last_word) }
 
   found = numeral.at_start(text) else panic("plain text only stops at a numeral")
-  is_linked = link.at_start(text[found.size..]) is not none
-  size = if is_linked { @chain_at(text).size } else { found.size }
+  size = if link.size_at(text, found.size) > 0 { @chain_at(text).size } else { found.size }
   piece: Piece = (if size > found.size {
     @joined(text, start, size, before)
   } else {

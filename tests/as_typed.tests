@@ -49,3 +49,59 @@ test "a space doesn't join a counter or a word to a number" {
   expect reading.text() == "いちまんえん ごひゃくえんと東京 さんこと2027 千歳"
   expect reading.unread() == [bare("2027", 31)]
 }
+
+test "a space beside any large scale joins, in any of its forms" {
+  numbers =
+    each("5 万", "1.5 兆", "1 京2兆", "壱 萬", "弐阡 伍", "1億 十", "二十 万", "1万 ○千", "1垓 2")
+  expect reports("{numbers}円") == [unclear(numbers, 0)]
+}
+
+test "a number with a gap is still reported for a missing or unknown counter" {
+  numbers = each("1億 2000", "3 千", "1_000", "12, 000")
+  expect reports("{numbers}。") == [bare(numbers, 0)]
+  expect reports("{numbers}頭")
+    == [Unread { start: 0, written: numbers, reason: :unknown_counter("頭") }]
+}
+
+test "any other gap keeps two numbers apart" {
+  gap = each("\t", "\n", "  ", "\u{3000}\u{3000}", " \u{3000}", "_", ", ", "'")
+  expect read_text("3{gap}千円と1万{gap}500円").text() == "3{gap}せんえんと1万{gap}ごひゃくえん"
+}
+
+test "an underscore, or a comma and a space, only joins before exactly three digits" {
+  expect read_text("1_20円と1, 2000円").text() == "1_にじゅうえんと1, にせんえん"
+  gap = each(",  ", ",\u{3000}", "、 ", "_ ", "__", " ,")
+  expect read_text("1{gap}500円").text() == "1{gap}ごひゃくえん"
+}
+
+test "a sign, a bullet or a rough number after a space begins anew" {
+  expect read_text("1万 -5度と1万 ○3個").text() == "1万 マイナスごどと1万 ○さんこ"
+  expect reports("1万 数千円") == [bare("1万", 0), unclear("数千", 5)]
+}
+
+const look_alikes = ["千歳", "京都", "八百", "十分", "一部", "109"]
+
+test "an ordinary word on either side of a space stands" {
+  space = each(" ", "\u{3000}")
+  expect reports("2027{space}京都", look_alikes) == [bare("2027", 0)]
+  expect reports("1億{space}2万{space}十分の一部", look_alikes) == [bare("1億{space}2万", 0)]
+  expect read_text("109{space}千円と1万{space}八百{space}5円", look_alikes).text()
+    == "109{space}せんえんと1万{space}八百{space}ごえん"
+}
+
+test "a word that gives way to a longer number is joined to the number before the space" {
+  numbers = "1万 " + each("八百二", "八百", "十分の一", "八百〜九百")
+  expect reports("{numbers}円", look_alikes) == [unclear(numbers, 0)]
+}
+
+test "a hyphen goes by the counter after the whole of a number with a gap" {
+  numbers = each("1億 2000万", "3 千", "1_000")
+  expect read_text("5円-{numbers}円").unread() == [unclear(numbers, 5)]
+  expect read_text("5度-{numbers}円").unread() == [unclear("-{numbers}", 4)]
+}
+
+// Work that grew with the square of the size would take minutes here.
+test "a long text of gaps is read in time" {
+  text = each("千 ", "1万 八百 ", "1 京", "1, 000", "1万 十分の", "1円-1万 ").repeat(20_000) + "5円"
+  expect read_text(text, look_alikes).pieces.sum(piece => piece.written().size) == text.size
+}

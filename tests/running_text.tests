@@ -167,10 +167,27 @@ fn begins_with_three_digits(text: Str) -> Bool {
   (chars.find_where(c => c is not '0'..='9' | '０'..='９') else chars.size) == 3
 }
 
+// Whether the number would take in what's next, across one space.
+fn goes_on(number: Str, next: Draft) -> Bool {
+  large = "百佰千阡万億兆京".char_list()
+  is_number = next.pieces[0] is not :plain(_)
+  if is_number and large.any(scale => number.ends_with("{scale}")) {
+    return not next.text.starts_with("数")
+  }
+
+  large.any(scale => next.text.starts_with("{scale}")) and not ordinary_words.has(next.text)
+}
+
 // Whether a space has to come before this part.
-fn would_join(before: Str, part: Part) -> Bool {
+fn would_join(draft: Draft, part: Part) -> Bool {
+  before = draft.text
   var next = Draft {}
   next.add(part)
+
+  // One space may be inside a number, and it takes a second to keep the two apart.
+  if draft.pieces[..] is [.., :unread(number), :plain(" ")] and goes_on(number.written, next) {
+    return true
+  }
 
   // A 2 by itself makes m into m2, and another digit makes m2 into m.
   if before.ends_with("m") {
@@ -197,7 +214,7 @@ fn would_join(before: Str, part: Part) -> Bool {
 fn expect_found(parts: [Part]) {
   var draft = Draft {}
   for part in parts {
-    if would_join(draft.text, part) { draft.add_plain(" ") }
+    if would_join(draft, part) { draft.add_plain(" ") }
     draft.add(part)
   }
 
