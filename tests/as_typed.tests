@@ -105,3 +105,19 @@ test "a long text of gaps is read in time" {
   text = each("千 ", "1万 八百 ", "1 京", "1, 000", "1万 十分の", "1円-1万 ").repeat(20_000) + "5円"
   expect read_text(text, look_alikes).pieces.sum(piece => piece.written().size) == text.size
 }
+
+fn negatives(reading: Reading) -> Int { reading.amounts().count(it => it.number.is_negative) }
+
+test "the dash of a span stays plain text after a tail" {
+  reading = read_text("4月1日(月)-5日(金)、9時半-18時、3歳児－5歳児")
+  expect reading.text()
+    == "しがつついたち(月)-いつか(金)、くじ半-じゅうはちじ、さんさい児－ごさい児"
+  expect reading.unread().is_empty() and negatives(reading) == 0
+}
+
+test "a mark after a tail is in doubt before another counter, and after anything else is a sign" {
+  reading = read_text("5日（水・祝）-3度、最高5度最低-3度、5度(日中)-3度")
+  expect reading.text()
+    == "いつか（水・祝）-3度、最高ごど最低マイナスさんど、ごど(日中)マイナスさんど"
+  expect reading.unread() == [unclear("-3", 19)]
+}
