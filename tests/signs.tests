@@ -1,6 +1,8 @@
 // The minus sign, and the marks that only look like one.
 
-import josushi { Amount, Counter, Digit, Number, Piece, Reader, Reason, Term, Unread, Whole }
+import josushi {
+  Amount, Counter, Digit, Fraction, Number, Piece, Range, Reader, Reason, Term, Unread, Whole,
+}
 import /src/scribe { decimal_spellings, rough_spellings, scaled_spellings, spellings }
 
 fn counters() -> List<Counter> {
@@ -196,6 +198,99 @@ test "joined numbers that can't be read are one report, with their signs" {
   )
 
   expect reports(numbers + after) == [report(numbers, 0, reason)]
+}
+
+table Day   | written: Str {
+  monday    | "月"
+  tuesday   | "火"
+  wednesday | "水"
+  thursday  | "木"
+  friday    | "金"
+  saturday  | "土"
+  sunday    | "日"
+  weekday   | "曜"
+  holiday   | "祝"
+  dot       | "・"
+}
+
+// The pieces that begin at a mark or after it, with the plain text that leads up to them.
+fn from_mark(known: Reader, before: Str, after: Str) -> List<Piece> {
+  var pieces = List<Piece>(), start = 0
+  for piece in known.read(before + after).pieces {
+    kept = piece.written()[(before.size - start).clamp(0, piece.written().size)..]
+    start += piece.written().size
+    if kept.is_empty() { continue }
+    pieces.push(match piece {
+      :plain(_) => :plain(kept)
+      :amount(amount) => :amount(Amount { ..amount, start: amount.start - before.size })
+      :range(range) => :range(Range { ..range, start: range.start - before.size })
+      :fraction(fraction) => :fraction(Fraction { ..fraction, start: fraction.start - before.size })
+      :unread(unread) => :unread(Unread { ..unread, start: unread.start - before.size })
+    })
+  }
+
+  pieces
+}
+
+// Each has a number and its known counter, whether or not it's read.
+const counted = [
+  "9時", "約-5度", "4月1日", "1〜2本", "2分の1本", "二三本", "1万 5円", "2つ", "A-3度",
+]
+
+fn marked() -> List<Text> {
+  numbers = [
+    "18時", "3度", "五日", "1日", "3本", "2〜3本", "2分の1", "1万 5円", "3頭", "3", "一緒", "約3本",
+  ]
+  ["-", "−", "－"].flat_map(mark => numbers.map(number => mark + number))
+}
+
+fn expect_same_after(tail: Str) {
+  known = reader(["一緒", "月"])
+  for before in counted {
+    for after in marked() {
+      expect from_mark(known, before + tail, after) == from_mark(known, before, after)
+
+      // The tail is in the one piece of plain text that comes between the numbers.
+      pieces = known.read(before + tail + after).pieces
+      expect pieces.any(piece => piece is :plain(plain) and plain.contains(tail))
+      expect pieces
+        .chunks_by(piece => piece is :plain(_))
+        .all(run => run[0] is not :plain(_) or run.size == 1)
+    }
+  }
+}
+
+test "a mark after a one-word tail does what it would directly after the counter" {
+  expect_same_after(each("半", "目", "生", "児", "頃"))
+}
+
+test "so does a mark after any days in brackets" (first: Day, more: List<Day>) {
+  days = ([first] + more).map(day => day.written).join("")
+  expect_same_after(each("(", "（") + days + each(")", "）"))
+}
+
+test "a mark after anything else does what it would at the start of a text" {
+  known = reader(["一緒"])
+  other = each(
+    "前",
+    "半頃",
+    "半 ",
+    " 半",
+    "半(月)",
+    "(月)(火)",
+    "(月",
+    "月)",
+    "(日中)",
+    "(月 )",
+    "[月]",
+    "()",
+  )
+  for before in counted.map(text => text + other)
+      + ["半", "時半", "3半", "3(月)", "3頭目", "2分の1(月)"] {
+    for after in marked() {
+      expect from_mark(known, before, after) == from_mark(known, "", after)
+    }
+  }
 }
 
 fn with_minus(readings: [Text]) -> List<Text> { readings.map(reading => "マイナス" + reading) }
