@@ -367,7 +367,7 @@ test "the spellings that README.md gives as limits come out as it says" {
     ("十二〜三人", "じゅうににんからさんにん"),
     ("1億2000〜3000万円", "いちおくにせんえんからさんぜんまんえん"),
     ("30分の2回戦", "さんじゅうぶんのにかい戦"),
-    ("9時半-18時", "くじ半マイナスじゅうはちじ"),
+    ("9時過ぎ-18時", "くじ過ぎマイナスじゅうはちじ"),
     ("3頭-5本", "3頭マイナスごほん"),
     ("-3本", "マイナスさんぼん"),
     ("500円-300円", "ごひゃくえん-さんびゃくえん"),

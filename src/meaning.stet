@@ -60,6 +60,20 @@ pub spec fn minus_size(text: [u8], at: Int) -> Int {
   }
 }
 
+// Whether the text is one that a hyphen may follow, as it may follow the counter before it.
+pub spec fn is_tail(text: [u8]) -> Bool {
+  chars = utf8_chars(text)
+  (chars.size == 1 and chars[0] is '半' | '目' | '生' | '児' | '頃')
+    or (chars.size > 2
+      and chars[0] is '(' | '（'
+      and chars[chars.size - 1] is ')' | '）'
+      and every at in 1..chars.size - 1 { is_in_weekday(chars[at]) })
+}
+
+pub spec fn is_in_weekday(c: Int) -> Bool {
+  c is '月' | '火' | '水' | '木' | '金' | '土' | '日' | '曜' | '祝' | '・'
+}
+
 // Whether there's a numeral at this byte, or a minus sign and then one.
 pub spec fn has_number_at(text: [u8], at: Int) -> Bool {
   has_numeral_at(text, at + minus_size(text, at))

@@ -98,7 +98,7 @@ fn Reader.joined(self, text: Str, start: Size, size: Size, before: Before) -> Pi
   claim if succeeds { @stands_by(result, before.word) and is_all_kana(result) }
   claim if succeeds { @fits_start(result, text, start) }
   claim if succeeds { not meaning.cuts_before_zero(before.plain, result.written()) }
-  claim if succeeds { before.dash is none | some(:sign) }
+  claim if succeeds { not before.doubts_sign }
   claim if fails reason { @explains(reason, text[..size], text[size..]) }
 
   after = text[size..]

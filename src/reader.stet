@@ -10,6 +10,7 @@ import ./numeral { Numeral }
 import ./phrase
 import ./reading { Amount, Fraction, Piece, Range, Reading, Reason, Term, Unread }
 import ./script
+import ./tail
 import ./value { Flaw }
 
 pub type Reader {
@@ -92,16 +93,13 @@ fn begins_with_numeral(word: Str) -> Bool {
 // What comes directly before a number. Each text is empty if there's none.
 data Before {
   plain: Str,
-  word: Str,  // An ordinary word, or the counter of something that was read.
-  dash: Dash?,
+  word: Str,          // An ordinary word, or the counter of something that was read.
+  doubts_sign: Bool,  // The number begins with a mark that may be a hyphen.
 }
-
-// What a -, − or － directly before a numeral is taken for.
-type Dash = sign | hyphen | doubtful
 
 // Whether it's unclear where the number at the start of the text begins.
 fn Before.blurs_start(self, text: Str) -> Bool {
-  numeral.is_zero_after_digit(@plain, text) or @dash is some(:hyphen | :doubtful)
+  numeral.is_zero_after_digit(@plain, text) or @doubts_sign
 }
 
 // Splits a text into amounts, ranges, fractions, numbers that couldn't be read, and the plain text
@@ -146,8 +144,10 @@ pub fn Reader.read(self, text: Str) -> Reading {
     invariant @ends_with_word(pieces.last(), word_before)
 
     plain_before = if pieces.last() is some(:plain(plain)) { plain[..] } else { "" }
-    before = Before { plain: plain_before, word: word_before, dash: @dash_at(rest, pieces) }
-    (piece, last_word) = @first_piece(rest, text.size - rest.size, before)
+    doubts_sign = numeral.sign_size(rest) > 0 and @may_precede_hyphen(pieces)
+    before = Before { plain: plain_before, word: word_before, doubts_sign }
+    hyphen = if pieces.last() is some(last) { @hyphen_after(last, rest) } else { none }
+    (piece, last_word) = @first_piece(rest, text.size - rest.size, before, hyphen)
     prove text[text.size - rest.size..] == rest
     prove @is_in_place(piece, text, written_text(pieces).size)
     proof reads_rightly(self, pieces.last(), piece, word_before)
@@ -227,18 +227,31 @@ spec fn Reader.stands_by_amount(self, amount: Amount, word_before: Str) -> Bool 
 }
 
 // A number's sign isn't left behind in the plain text before it. But a mark directly after another
-// number, or after its counter, may be a hyphen, and is never spoken as a sign.
+// number, or after its counter, may be a hyphen, and is never spoken as a sign. One after a
+// counter's tail may be a hyphen too.
 spec fn Reader.keeps_sign(self, previous: Piece?, piece: Piece, text: Str, start: Int) -> Bool {
   opaque
 
   follows_number = previous is some(last) and last is not :plain(_)
   text.is_boundary(start) and match piece {
     :plain(plain) => @leaves_no_sign(text[start..], plain.size)
-      or (follows_number and plain.size == meaning.minus_size(text[start..], 0))
+      or (previous is some(last) and is_hyphen_after(last, text[start..], plain.size))
     :unread(_) => true
     :amount(_) | :range(_) | :fraction(_) =>
       not follows_number or meaning.minus_size(text[start..], 0) == 0
   }
+}
+
+// This much of the text is just a mark, or a tail and a mark if the piece has a counter.
+spec fn is_hyphen_after(piece: Piece, text: [u8], size: Int) -> Bool {
+  any at in 0..size {
+    size == at + meaning.minus_size(text, at) and leads_to_hyphen(piece, text[..at])
+  }
+}
+
+spec fn leads_to_hyphen(piece: Piece, between: [u8]) -> Bool {
+  piece is not :plain(_)
+    and (between.size == 0 or (not counter_of(piece).is_empty() and meaning.is_tail(between)))
 }
 
 // If a sign seems to end at this byte, directly before a numeral, it ends an ordinary word.
@@ -358,38 +371,56 @@ spec fn Reader.is_in_ordinary_word(self, text: [u8], at: Int) -> Bool {
   }
 }
 
-// Tells the sign of -3度 from the hyphens of 2-3人 and 9時-18時, by the pieces that come before the
-// text. 6時-3度 and A-3本 may have either.
-fn Reader.dash_at(self, text: Str, pieces: [Piece]) -> Dash? {
-  claim (result is none) == (numeral.sign_size(text) == 0)
-  claim if pieces.last() is some(last) and last is not :plain(_) {
-    result is not some(:sign)
-  } else {
-    result is not some(:hyphen)
+// Returns the byte of the hyphen in the text after this piece, as in 2-3人, 9時-18時 and
+// 9時半-18時. There's none if the mark may be a sign.
+fn Reader.hyphen_after(self, piece: Piece, text: Str) -> Size? {
+  if piece is :plain(_) { return none }
+
+  at = tail.size_at_start(text)
+  rest = text[at..]
+  if numeral.sign_size(rest) == 0 { return none }
+
+  counter = counter_of(piece)
+  if counter.is_empty() {
+    return if at == 0 { 0 } else { none }
   }
-
-  if numeral.sign_size(text) == 0 { return none }
-
-  last = pieces.last() else return :sign
-  if last is :plain(plain) {
-    // The counter of a number that was left is plain text.
-    is_counter = pieces.size > 1 and @counters.has(plain)
-    return if is_counter or script.ends_in_latin_or_digit(plain) { :doubtful } else { :sign }
-  }
-
-  counter = counter_of(last)
-  if counter.is_empty() { return :hyphen }
 
   // -5度-3度 may be two frosts.
-  if numeral.sign_size(last.written()) > 0 { return :doubtful }
-  found = try numeral.at_start(text)
-  has_space = numeral.inner_space_size(text, found.size) > 0
-  size = if has_space { @chain_at(text).size } else { found.size }
-  if @counter_at(text[size..])?.written == counter { :hyphen } else { :doubtful }
+  if numeral.sign_size(piece.written()) > 0 { return none }
+  found = try numeral.at_start(rest)
+  has_space = numeral.inner_space_size(rest, found.size) > 0
+  size = if has_space { @chain_at(rest).size } else { found.size }
+  if @counter_at(rest[size..])?.written == counter { at } else { none }
+}
+
+// Whether a mark after these pieces may be a hyphen as well as a sign, as in 6時-3度, 6時半-3度 and
+// A-3本.
+fn Reader.may_precede_hyphen(self, pieces: [Piece]) -> Bool {
+  claim if pieces.last() is some(last) and last is not :plain(_) { result }
+
+  last = pieces.last() else return false
+  :plain(plain) = last else return true
+  if script.ends_in_latin_or_digit(plain) { return true }
+
+  number = pieces.get(pieces.size - 2) else return false
+  if @counters.has(plain) { return true }
+
+  // The counter of a number that was left is plain text.
+  if number is :unread(_) {
+    return @counter_at(plain) is some(counter) and tail.is_tail(plain[counter.written.size..])
+  }
+
+  tail.is_tail(plain) and not counter_of(number).is_empty()
 }
 
 // Also returns the ordinary word or the counter that the piece ends with, which may be empty.
-fn Reader.first_piece(self, text: Str, start: Size, before: Before) -> (Piece, Text) {
+fn Reader.first_piece(
+  self,
+  text: Str,
+  start: Size,
+  before: Before,
+  hyphen: Size?,
+) -> (Piece, Text) {
   require not text.is_empty()
 
   claim text.starts_with(result.0.written()) and not result.0.written().is_empty()
@@ -403,14 +434,14 @@ fn Reader.first_piece(self, text: Str, start: Size, before: Before) -> (Piece, T
 
   claim if result.0 is :plain(plain) {
     @leaves_no_sign(text, plain.size)
-      or (before.dash is some(:hyphen) and plain.size == meaning.minus_size(text, 0))
+      or (hyphen is some(at) and plain.size == at + meaning.minus_size(text, at))
   }
 
   claim if result.0 is not :plain(_) | :unread(_) {
-    before.dash is none | some(:sign) and numeral.sign_size(text) == meaning.minus_size(text, 0)
+    not before.doubts_sign and numeral.sign_size(text) == meaning.minus_size(text, 0)
   }
 
-  (plain, last_word) = @plain_start(text, before.dash)
+  (plain, last_word) = @plain_start(text, hyphen)
   if not plain.is_empty() { return (:plain(plain), last_word) }
 
   found = numeral.at_start(text) else panic("plain text only stops at a numeral")
@@ -438,26 +469,25 @@ fn counter_of(piece: Piece) -> Text {
 
 // Returns the text up to its first numeral that isn't in an ordinary word, and the ordinary word
 // that it ends with, which may be empty. It stops before the numeral's sign, but not at a hyphen.
-fn Reader.plain_start(self, text: Str, dash: Dash?) -> (Str, Str) {
+fn Reader.plain_start(self, text: Str, hyphen: Size?) -> (Str, Str) {
   claim @hides_no_numeral(result.0, result.0.size)
   claim result.1.is_empty() or (@ordinary_words.has(result.1) and result.0.ends_with(result.1))
   claim @leaves_no_sign(text, result.0.size)
-    or (dash is some(:hyphen) and result.0.size == meaning.minus_size(text, 0))
+    or (hyphen is some(at) and result.0.size == at + meaning.minus_size(text, at))
   claim if result.0.is_empty() and not text.is_empty() {
     numeral.begins(text) and if @chain_at(text) returns chain { chain.size > 0 }
   }
 
   var rest = text, last_word = text[..0]
-  if dash is some(:hyphen) and @ordinary_word_at(text) is none {
-    rest = text[numeral.sign_size(text)..]
-  }
-
   var settled = 0  // The words before this stand. Asking again for each would take quadratic time.
   loop {
     invariant @hides_no_numeral(text, text.size - rest.size)
 
     at = text.size - rest.size
-    if @word_past_sign(rest) is some((word, end)) {
+    if at == hyphen and @ordinary_word_at(rest) is none {
+      _ = rest.next_char()
+      last_word = ""
+    } else if @word_past_sign(rest) is some((word, end)) {
       if at >= settled and numeral.begins(rest) and link.is_near(rest, end) {
         chain = @chain_at(rest)
         if chain.size > 0 { return (text[..at], last_word) }
@@ -542,7 +572,7 @@ fn Reader.amount(self, text: Str, start: Size, found: Numeral, before: Before) -
   }
 
   claim if succeeds { not meaning.cuts_before_zero(before.plain, result.written) }
-  claim if succeeds { before.dash is none | some(:sign) }
+  claim if succeeds { not before.doubts_sign }
   claim if fails reason { @explains(reason, text[..found.size], text[found.size..]) }
 
   after = text[found.size..]

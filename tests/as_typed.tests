@@ -121,3 +121,14 @@ test "a mark after a tail is in doubt before another counter, and after anything
     == "いつか（水・祝）-3度、最高ごど最低マイナスさんど、ごど(日中)マイナスさんど"
   expect reading.unread() == [unclear("-3", 19)]
 }
+
+test "an ordinary word keeps a mark after a tail, and its numeral after the mark" {
+  reading = read_text("9時半-1と5分頃-十分と1日(月)-5日", ["半-1", "十分", "月"])
+  expect reading.text() == "くじ半-1とごふん頃-十分といちにち(月)-いつか"
+  expect reading.unread().is_empty()
+}
+
+test "a long text of tails is read in time" {
+  text = "1日(" + each("月", "1日(月)-", "1日(月", "(").repeat(20_000) + ")-5日"
+  expect read_text(text).pieces.sum(piece => piece.written().size) == text.size
+}
