@@ -570,9 +570,9 @@ test "any number is left whole if a gap or an apostrophe marks off its thousands
   }
 }
 
-test "any number is left whole with a space beside 百, 千 or a unit" (whole: Whole) {
+test "any number is left whole with a space beside 百, 千 or a unit" (whole: Whole, pick: u8) {
   known = Reader(counters())
-  space = each(" ", "\u{a0}", "\u{2009}", "\u{202f}", "\u{3000}")
+  space = [" ", "\u{a0}", "\u{2009}", "\u{202f}", "\u{3000}"][Int(pick) % 5]
   for spelling in spellings(whole) + rare_spellings(whole) + scaled_spellings(whole, "5") {
     for numeral in with_gaps(spelling, space) {
       for numbers in [numeral, "-{numeral}", "{numeral}〜3", "3分の{numeral}"] {
