@@ -132,3 +132,17 @@ test "a long text of tails is read in time" {
   text = "1日(" + each("月", "1日(月)-", "1日(月", "(").repeat(20_000) + ")-5日"
   expect read_text(text).pieces.sum(piece => piece.written().size) == text.size
 }
+
+test "a range doesn't take in the end of a date or a time" {
+  reading = read_text("4月29〜5月5日と9時30〜10時と2026年12月28〜2027年")
+  expect reading.text()
+    == "しがつ29〜5月いつかとくじ30〜10時とにせんにじゅうろくねんじゅうにがつ28〜2027年"
+  expect reading.unread() == [unclear("29〜5", 4), unclear("30〜10", 24), unclear("28〜2027", 49)]
+}
+
+test "a range after an amount with another counter is read" {
+  reading = read_text("4月1〜5日と9時30〜45分と1日2〜3回")
+  expect reading.text()
+    == "しがつついたちからいつかとくじさんじゅっぷんからよんじゅうごふんといちにちにかいからさんかい"
+  expect reading.unread().is_empty()
+}
