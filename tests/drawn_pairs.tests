@@ -93,6 +93,43 @@ test "so is a range between any two numbers" (from: Whole, to: Whole) {
   expect_range(from, to, "〜")
 }
 
+// The parts of a date or a time, largest first.
+const calendar = ["年", "月", "日", "時", "分"]
+
+// Writes these parts of a date or a time, and leaves off the last one's counter.
+fn moment(counts: [Small], from: Int, to: Int) -> Text {
+  var text = ""
+  for at in from..to { text.add("{counts[at]}{calendar[at]}") }
+  text + "{counts[to]}"
+}
+
+test "a span of dates or times has a range only if its two numbers count the same thing" (
+  start: [Small; 5],
+  end: [Small; 5],
+) {
+  reader = Reader(calendar.map(unit => Counter(unit, "つ", :plain)))
+  for first in 0..5 {
+    for last in first..5 {
+      // The end leaves out the larger parts that it shares with the start.
+      for resumed in first..=last {
+        before = moment(start, first, last)
+        reading = reader.read("{before}〜{moment(end, resumed, last)}{calendar[last]}")
+        numbers = "{start[last]}〜{end[resumed]}"
+        expect reading.amounts().size == (last - first) + (last - resumed)
+        if resumed == last {
+          expect reading.ranges().map(range => range.written) == [numbers + calendar[last]]
+          expect reading.unread().is_empty()
+        } else {
+          at = before.size - "{start[last]}".size
+          expect reading.ranges().is_empty()
+          expect reading.unread()
+            == [Unread { start: at, written: numbers, reason: :unclear_number }]
+        }
+      }
+    }
+  }
+}
+
 fn expect_fraction(below: Whole, above: Whole) {
   reader = Reader([people()])
   for first in spellings(below) {
