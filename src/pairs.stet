@@ -114,6 +114,9 @@ fn Reader.joined(self, text: Str, start: Size, size: Size, before: Before) -> Pi
   if pair.mark == link.fraction_mark { return :fraction(read_fraction(text, start, pair, counter)) }
 
   known = counter else fail why_no_counter(after)
+
+  // The 29 of 4月29〜5月5日 is a day, and not a month.
+  if before.has_counted(known.written) { fail Reason.unclear_number }
   :range(read_range(text, start, pair, known, before.word))
 }
 

@@ -92,6 +92,7 @@ fn begins_with_numeral(word: Str) -> Bool {
 
 // What comes directly before a number. Each text is empty if there's none.
 data Before {
+  pieces: [Piece],
   plain: Str,
   word: Str,          // An ordinary word, or the counter of something that was read.
   doubts_sign: Bool,  // The number begins with a mark that may be a hyphen.
@@ -100,6 +101,16 @@ data Before {
 // Whether it's unclear where the number at the start of the text begins.
 fn Before.blurs_start(self, text: Str) -> Bool {
   numeral.is_zero_after_digit(@plain, text) or @doubts_sign
+}
+
+// Whether one of the amounts that lead up to the number, with nothing between, has this counter.
+fn Before.has_counted(self, counter: Str) -> Bool {
+  for piece in reverse @pieces {
+    :amount(amount) = piece else return false
+    if amount.counter == counter { return true }
+  }
+
+  false
 }
 
 // Splits a text into amounts, ranges, fractions, numbers that couldn't be read, and the plain text
@@ -145,7 +156,7 @@ pub fn Reader.read(self, text: Str) -> Reading {
 
     plain_before = if pieces.last() is some(:plain(plain)) { plain[..] } else { "" }
     doubts_sign = numeral.sign_size(rest) > 0 and @may_precede_hyphen(pieces)
-    before = Before { plain: plain_before, word: word_before, doubts_sign }
+    before = Before { pieces, plain: plain_before, word: word_before, doubts_sign }
     hyphen = if pieces.last() is some(last) { @hyphen_after(last, rest) } else { none }
     (piece, last_word) = @first_piece(rest, text.size - rest.size, before, hyphen)
     prove text[text.size - rest.size..] == rest

@@ -146,3 +146,24 @@ test "a range after an amount with another counter is read" {
     == "しがつついたちからいつかとくじさんじゅっぷんからよんじゅうごふんといちにちにかいからさんかい"
   expect reading.unread().is_empty()
 }
+
+test "what follows such a range is read as after any other report" {
+  expect read_text("4月29〜5月1日と9時30〜10時-11時").text()
+    == "しがつ29〜5月いちにちとくじ30〜10時-11時"
+}
+
+test "such a range is unclear even if it's too large" {
+  numbers = "1〜{"9".repeat(21)}"
+  expect read_text("4月{numbers}月").unread() == [unclear(numbers, 4)]
+}
+
+test "only amounts with nothing between them make a range unclear" {
+  before = each("4月 ", "4月と1日", "4月(", "3〜4月", "4月1〜2日", "2分の1月", "二三月", "4月3頭")
+  expect read_text("{before}5〜6月").ranges().last()?.written == "5〜6月"
+  expect read_text("4月2分の1月と4月5月").unread().is_empty()
+}
+
+test "a long run of amounts and ranges is read in time" {
+  text = each("1日", "1日2〜3回", "1日2〜3日").repeat(20_000) + "2〜3回"
+  expect read_text(text).pieces.sum(piece => piece.written().size) == text.size
+}
