@@ -264,9 +264,11 @@ test "a mark after a one-word tail does what it would directly after the counter
   expect_same_after(each("半", "目", "生", "児", "頃"))
 }
 
-test "so does a mark after any days in brackets" (first: Day, more: List<Day>) {
-  days = ([first] + more).map(day => day.written).join("")
-  expect_same_after(each("(", "（") + days + each(")", "）"))
+type Days = List<Day> where 1 <= it.size <= 8
+
+test "so does a mark after any days in brackets" (days: Days, opens_wide: Bool, closes_wide: Bool) {
+  (open, close) = (if opens_wide { "（" } else { "(" }, if closes_wide { "）" } else { ")" })
+  expect_same_after(open + days.map(day => day.written).join("") + close)
 }
 
 test "a mark after anything else does what it would at the start of a text" {
