@@ -32,6 +32,10 @@ fn unclear(written: Str, start: Size) -> Unread {
   Unread { start, written, reason: :unclear_number }
 }
 
+fn unknown(written: Str, start: Size, counter: Str) -> Unread {
+  Unread { start, written, reason: :unknown_counter(counter) }
+}
+
 fn bare(written: Str, start: Size) -> Unread { Unread { start, written, reason: :no_counter } }
 
 test "a number that's typed with a gap is left whole" {
@@ -59,8 +63,7 @@ test "a space beside any large scale joins, in any of its forms" {
 test "a number with a gap is still reported for a missing or unknown counter" {
   numbers = each("1億 2000", "3 千", "1_000", "12, 000")
   expect reports("{numbers}。") == [bare(numbers, 0)]
-  expect reports("{numbers}頭")
-    == [Unread { start: 0, written: numbers, reason: :unknown_counter("頭") }]
+  expect reports("{numbers}頭") == [unknown(numbers, 0, "頭")]
 }
 
 test "any other gap keeps two numbers apart" {
@@ -166,4 +169,15 @@ test "only amounts with nothing between them make a range unclear" {
 test "a long run of amounts and ranges is read in time" {
   text = each("1日", "1日2〜3回", "1日2〜3日").repeat(20_000) + "2〜3回"
   expect read_text(text).pieces.sum(piece => piece.written().size) == text.size
+}
+
+test "millilitres and milliohms aren't metres" {
+  reading = read_text("水500mℓと5mΩと5m走")
+  expect reading.text() == "水500mℓと5mΩとごメートル走"
+  expect reading.unread() == [unknown("500", 3, "mℓ"), unknown("5", 13, "mΩ")]
+}
+
+test "millilitres are read if they're a counter" {
+  known = Reader(counters() + [Counter("mℓ", "ミリリットル", :plain)])
+  expect known.read("水500mℓ").text() == "水ごひゃくミリリットル"
 }
