@@ -1,3 +1,4 @@
+import unicode
 import ./src/scribe {
   Comma, decimal_spellings, fully_formal, rare_spellings, rough_spellings, scaled_spellings,
   spellings, with_blanks, with_gaps, with_mark_for_commas, with_stray_zeros, with_typed_commas,
@@ -67,6 +68,34 @@ test "the longest counter wins" { expect spoken("4時と4時間") == "よじと�
 test "a counter isn't cut out of a longer word in katakana or Latin letters" {
   expect spoken("3mと1トンを6ヶ月") == "さんメートルといっトンをろっかげつ"
   expect spoken("3mgと1トンネル") == "3mgと1トンネル"
+}
+
+// Every letter in Unicode's two blocks of Greek, and the signs that stand for a letter in a unit.
+fn unit_letters() -> List<Char> {
+  var letters: List<Char> = ['ℓ', '\u{b5}', '\u{2126}', '\u{212b}', '\u{c5}']
+  for (from, to) in [(0x370, 0x3e1), (0x3f0, 0x3ff), (0x1f00, 0x1fff)] {
+    for code in from..=to {
+      if Char.of(u32(code)) is some(c) and unicode.is_letter(c) { letters.push(c) }
+    }
+  }
+
+  letters
+}
+
+test "a unit in any letters is reported whole, unless all of it is a counter" {
+  (start, end) = (each("m", "km", "Ｗ", "m²"), each("", "cm"))
+  numbers = each("5", "2〜3", "2分の1")
+  short = Counter(start, "メートル", :plain)
+  for letter in unit_letters() + ['l', 'G', 'ｇ'] {
+    unit = "{start}{letter}{end}"
+    expect Reader([short]).read("{numbers}{unit}の").pieces == [
+      :unread(Unread { start: 0, written: numbers, reason: :unknown_counter(unit) }),
+      :plain("{unit}の"),
+    ]
+
+    known = Reader([short, Counter(unit, "リットル", :plain)])
+    expect known.read("{numbers}{unit}の").text().ends_with("リットルの")
+  }
 }
 
 test "a unit with a power is a counter of its own" {
