@@ -28,7 +28,26 @@ fn script_of(c: Char) -> Script {
   }
 }
 
-// Whether a word would be cut in two between these texts, as with the m of 3mg, the トン of
+// Whether a run of this script goes on with c. One of Latin letters also goes on with the other
+// letters that units are written in, as in mℓ and kΩ.
+fn Script.goes_on_with(self, c: Char) -> Bool {
+  script_of(c) == self or (self is :latin and (is_greek_letter(c) or is_unit_letter(c)))
+}
+
+// The signs for litre, micro, ohm and ångström, which has two.
+fn is_unit_letter(c: Char) -> Bool { c is 'ℓ' | '\u{b5}' | '\u{2126}' | '\u{212b}' | '\u{c5}' }
+
+fn is_greek_letter(c: Char) -> Bool {
+  match c {
+    // Unicode's two blocks of Greek also hold these accents, marks and Coptic letters.
+    '\u{375}' | '\u{37e}' | '\u{384}' | '\u{385}' | '\u{387}' | '\u{3e2}'..='\u{3ef}' => false
+    '\u{3f6}' | '\u{1fbd}' | '\u{1fbf}'..='\u{1fc1}' | '\u{1fcd}'..='\u{1fcf}' => false
+    '\u{1fdd}'..='\u{1fdf}' | '\u{1fed}'..='\u{1fef}' => false
+    else => c is '\u{370}'..='\u{3ff}' | '\u{1f00}'..='\u{1ffc}'
+  }
+}
+
+// Whether a word would be cut in two between these texts, as with the m of 3mg or 3mℓ, the トン of
 // 3トンネル or the m2 of 1m20cm. Kanji and hiragana don't show that, since 3本買う is written with
 // no break.
 pub fn splits_word(before: Str, after: Str) -> Bool {
@@ -36,9 +55,9 @@ pub fn splits_word(before: Str, after: Str) -> Bool {
 
   var start = before, rest = after
   last = script_of(start.next_back() else return false)
-  next = script_of(rest.next_char() else return false)
+  next = rest.next_char() else return false
   proof meaning.last_char(before, start.size)
-  last == next and last is :katakana | :latin | :digit
+  last is :katakana | :latin | :digit and last.goes_on_with(next)
 }
 
 // Whether the text ends as the first part of a code does, such as the A of A-3.
@@ -58,7 +77,7 @@ pub fn likely_counter(text: Str) -> Str? {
   }
 
   var size = text.size - rest.size
-  while not numeral.begins(rest) and rest.next_char() is some(c) and script_of(c) == script {
+  while not numeral.begins(rest) and rest.next_char() is some(c) and script.goes_on_with(c) {
     size = text.size - rest.size
   }
 

@@ -21,6 +21,11 @@ test "any other two characters may be in different words" {
     ("%", "%"),
     ("カ", "ヶ"),
     ("m", "2"),
+    ("m", "℃"),
+    ("m", "\u{387}"),
+    ("Ω", "m"),
+    ("ℓ", "Ω"),
+    ("キロ", "Ω"),
     ("m", ""),
     ("", "m"),
   )
@@ -35,6 +40,7 @@ test likely_counter {
   "𠀋余り" => "𠀋余"
   "ﾄﾝ積み" => "ﾄﾝ"
   "kgの"   => "kg"
+  "kΩcmの" => "kΩcm"
   "℃で"    => "℃"
   "こ買う" => "こ"
   "は"     => none
