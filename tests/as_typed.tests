@@ -181,3 +181,9 @@ test "millilitres are read if they're a counter" {
   known = Reader(counters() + [Counter("mℓ", "ミリリットル", :plain)])
   expect known.read("水500mℓ").text() == "水ごひゃくミリリットル"
 }
+
+test "a rough fraction is left whole" {
+  reading = read_text("数分の1秒と何分の一と人数分の4個と数分の休憩", ["人数"])
+  expect reading.text() == "数分の1秒と何分の一と人数分のよんこと数分の休憩"
+  expect reading.unread() == [unclear("数分の1", 0), unclear("何分の一", 16)]
+}
