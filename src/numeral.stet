@@ -148,18 +148,45 @@ pub fn sign_size(text: Str) -> Size {
   claim if meaning.has_number_at(text, 0) { result == meaning.minus_size(text, 0) }
 
   var rest = text
-  is_sign = rest.next_char() is some('-' | '\u{2212}' | '\u{ff0d}') and begins_unsigned(rest)
+  is_sign = rest.next_char() is some(c) and is_minus(c) and begins_unsigned(rest)
   if is_sign { text.size - rest.size } else { 0 }
+}
+
+fn is_minus(c: Char) -> Bool { c is '-' | '\u{2212}' | '\u{ff0d}' }
+
+fn without_minus(text: Str) -> Str {
+  var rest = text
+  if rest.next_char() is some(c) and is_minus(c) { rest } else { text }
+}
+
+fn begins_unsigned(text: Str) -> Bool {
+  claim if meaning.has_numeral_at(text, 0) { result }
+
+  begins_by_itself(text) or is_some_over_number(text)
+}
+
+fn means_some(c: Char) -> Bool { c is '何' | '数' | '數' | '幾' }
+
+// Whether the text begins as 数分の1 does, after any sign. Its 数 is then a numeral, but only for
+// the sake of the number after the 分の.
+pub fn begins_rough_fraction(text: Str) -> Bool { is_some_over_number(without_minus(text)) }
+
+fn is_some_over_number(text: Str) -> Bool {
+  var rest = text
+  rest.next_char() is some(first)
+    and means_some(first)
+    and rest.strip_prefix("分の") is some(numerator)
+    and begins_by_itself(without_minus(numerator))
 }
 
 // 兆 and 京 don't begin a numeral, since they end words such as 東京. A word for "some" does in
 // 何百 or 数千万, where the rest alone would be read as an exact number.
-fn begins_unsigned(text: Str) -> Bool {
+fn begins_by_itself(text: Str) -> Bool {
   claim if meaning.has_numeral_at(text, 0) { result }
 
   var rest = text
   first = rest.next_char() else return false
-  if first is '何' | '数' | '數' | '幾' { return first_symbol(rest) is some(:scale(_)) }
+  if means_some(first) { return first_symbol(rest) is some(:scale(_)) }
 
   // These formal digits also end words, as in 北陸十人, so they only count before a formal scale.
   if first is '肆' | '陸' | '漆' | '捌' | '玖' {

@@ -11,7 +11,8 @@ data Chain {
 }
 
 // An ordinary word gives way if it's joined to a later numeral that isn't in one, however far off.
-// So the word 十分 stands in 3分の十分の一部, but not in 3分の十分の一.
+// So the word 十分 stands in 3分の十分の一部, but not in 3分の十分の一. The 数 of
+// 数分の一 needs such a numeral too, so it's plain text in 数分の一部.
 fn Reader.chain_at(self, text: Str) -> Chain {
   claim result.size == 0 or @ends_numbers(text, result.size)
   claim result.searched <= text.size
@@ -46,7 +47,8 @@ fn Reader.chain_at(self, text: Str) -> Chain {
     found = numeral.joined_at_start(text[at..]) else break
     end = at + found.size
     proof numeral.ends_whole_in_longer(text, at, found.size)
-    if word_end < end or word_end < end + @counter_size(text[end..]) { size = end }
+    is_in_word = end <= word_end and end + @counter_size(text[end..]) <= word_end
+    if not is_in_word and not numeral.begins_rough_fraction(text[at..]) { size = end }
     at = @partner_at(text, end, word_end) else break
   }
 

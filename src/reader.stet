@@ -495,20 +495,26 @@ fn Reader.plain_start(self, text: Str, hyphen: Size?) -> (Str, Str) {
     invariant @hides_no_numeral(text, text.size - rest.size)
 
     at = text.size - rest.size
-    if at == hyphen and @ordinary_word_at(rest) is none {
-      _ = rest.next_char()
-      last_word = ""
-    } else if @word_past_sign(rest) is some((word, end)) {
-      if at >= settled and numeral.begins(rest) and link.is_near(rest, end) {
+    is_hyphen = at == hyphen and @ordinary_word_at(rest) is none
+    found = if is_hyphen { none } else { @word_past_sign(rest) }
+    if not is_hyphen and numeral.begins(rest) {
+      if found is none and not numeral.begins_rough_fraction(rest) {
+        return (text[..at], last_word)
+      }
+
+      // A word, or the 数 of 数分の, is only part of a number if a later numeral is joined to it.
+      if at >= settled and (found is not some((_, end)) or link.is_near(rest, end)) {
         chain = @chain_at(rest)
         if chain.size > 0 { return (text[..at], last_word) }
         settled = at + chain.searched
       }
+    }
 
+    if found is some((word, end)) {
       proof word_hides_no_numeral(self, text, at + end - word.size, word)
       rest = rest[end..]
       last_word = word
-    } else if numeral.begins(rest) or rest.next_char() is none {
+    } else if rest.next_char() is none {
       return (text[..at], last_word)
     } else {
       proof char_hides_no_numeral(self, text, at, text.size - rest.size)

@@ -187,3 +187,32 @@ test "a rough fraction is left whole" {
   expect reading.text() == "数分の1秒と何分の一と人数分のよんこと数分の休憩"
   expect reading.unread() == [unclear("数分の1", 0), unclear("何分の一", 16)]
 }
+
+test "a number before a rough fraction is reported separately" {
+  expect reports("十数分の1秒") == [bare("十", 0), unclear("数分の1", 3)]
+}
+
+test "a word that ends in 数 begins a rough fraction, unless it's an ordinary word" {
+  expect reports("人数分の4個") == [unclear("数分の4", 3)]
+}
+
+test "a rough fraction is still reported for an unknown counter" {
+  expect reports("幾分の1頭") == [unknown("幾分の1", 0, "頭")]
+}
+
+test "数分の is plain text before an ordinary word that stands" {
+  expect reports(each("数分の一部", "-何分の十分な休憩", "数分の-一部"), look_alikes).is_empty()
+  expect reports("5〜数分の一部", look_alikes) == [bare("5", 0)]
+  expect read_text("3分の数分の一部", look_alikes).text() == "さんぷんの数分の一部"
+}
+
+test "an ordinary word gives way to a rough fraction" {
+  numbers = each("数分の1", "数分の十分の一", "数分の八百二")
+  expect reports("{numbers}秒", ["数分"] + look_alikes) == [unclear(numbers, 0)]
+}
+
+test "a long text of rough fractions is read in time" {
+  text =
+    each("数分の", "数分の1", "数分の十分の", "-数分の-十分の").repeat(20_000) + each("", "1秒")
+  expect read_text(text, look_alikes).pieces.sum(piece => piece.written().size) == text.size
+}
