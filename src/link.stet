@@ -36,6 +36,13 @@ pub fn at_start(text: Str) -> Str? {
 pub fn size_at(text: Str, end: Size) -> Size {
   require text.is_boundary(end)
 
+  claim text.is_boundary(end + result)
+  claim every size: Int {
+    if meaning.is_joined(text, end, size) {
+      result == size and size > 0 and meaning.may_be_joined(text[end + size..])
+    }
+  }
+
   at_start(text[end..])?.size else numeral.inner_space_size(text, end)
 }
 

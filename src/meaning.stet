@@ -165,6 +165,19 @@ pub spec fn begins_with_joiner(text: [u8], size: Int) -> Bool {
   0 <= size <= text.size and (is_range_mark(text[..size]) or text[..size] == "分の")
 }
 
+// Whether a mark or a space of this size joins the number that ends at this byte to what follows.
+pub spec fn is_joined(text: [u8], end: Int, size: Int) -> Bool {
+  0 <= end <= text.size
+    and ((begins_with_joiner(text[end..], size) and has_number_at(text[end..], size))
+      or goes_on_after_space(text, end, size))
+}
+
+// Whether the text begins as the part after such a mark or space does.
+pub spec fn may_be_joined(text: [u8]) -> Bool {
+  has_number_at(text, 0)
+    or (text.size > 0 and utf8_whole(text, 0) and is_hundred_or_more(utf8_point(text, 0)))
+}
+
 pub spec fn is_unit(text: [u8]) -> Bool {
   text == "万" or text == "億" or text == "兆" or text == "京"
 }

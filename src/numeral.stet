@@ -52,8 +52,10 @@ fn is_space(c: Char) -> Bool { is_narrow_space(c) or c == '\u{3000}' }
 // A space or an apostrophe that may be inside a number, as in 1億 2000万 and 1'000.
 pub fn is_gap(c: Char) -> Bool { is_space(c) or c is '\'' | '’' }
 
-fn is_hundred_or_more(symbol: Symbol?) -> Bool {
-  symbol is some(:scale("百" | "千" | "万" | "億" | "兆" | "京" | "垓"))
+fn is_hundred_or_more(c: Char) -> Bool {
+  claim result == meaning.is_hundred_or_more(Int(c))
+
+  symbol_of(c) is some(:scale("百" | "千" | "万" | "億" | "兆" | "京" | "垓"))
 }
 
 pub fn is_numeral(c: Char) -> Bool {
@@ -169,7 +171,11 @@ fn means_some(c: Char) -> Bool { c is '何' | '数' | '數' | '幾' }
 
 // Whether the text begins as 数分の1 does, after any sign. Its 数 is then a numeral, but only for
 // the sake of the number after the 分の.
-pub fn begins_rough_fraction(text: Str) -> Bool { is_some_over_number(without_minus(text)) }
+pub fn begins_rough_fraction(text: Str) -> Bool {
+  claim if result { not meaning.may_be_joined(text) }
+
+  is_some_over_number(without_minus(text))
+}
 
 fn is_some_over_number(text: Str) -> Bool {
   var rest = text
@@ -225,12 +231,20 @@ pub fn is_zero_after_digit(plain: Str, numeral: Str) -> Bool {
 pub fn inner_space_size(text: Str, end: Size) -> Size {
   require text.is_boundary(end)
 
+  claim text.is_boundary(end + result)
+  claim every size: Int {
+    if meaning.goes_on_after_space(text, end, size) { result == size }
+  }
+
   var before = text[..end], rest = text[end..]
   if not (rest.next_char() is some(c) and is_space(c)) { return 0 }
 
-  next = first_symbol(rest)
-  ends_in_scale = before.next_back() is some(last) and is_hundred_or_more(symbol_of(last))
-  goes_on = is_hundred_or_more(next) or (ends_in_scale and next is not none and begins(rest))
+  var beyond = rest
+  next = beyond.next_char() else return 0
+  last = before.next_back()
+  proof if last is not none { meaning.last_char(text[..end], before.size) }
+  goes_on = is_hundred_or_more(next)
+    or (last is some(scale) and is_hundred_or_more(scale) and is_numeral(next) and begins(rest))
   if goes_on { text.size - end - rest.size } else { 0 }
 }
 
@@ -257,7 +271,15 @@ pub fn at_start(text: Str) -> Numeral? {
 
 // The same for a numeral that's joined to the one before it, and so may begin with 兆 or 京.
 pub fn joined_at_start(text: Str) -> Numeral? {
-  if text.first_chars(1) is "兆" | "京" { unsigned_at_start(text) } else { at_start(text) }
+  claim if result is some(found) {
+    found.size > 0 and text.is_boundary(found.size) and ends_whole(text, found.size)
+  }
+
+  claim if meaning.may_be_joined(text) { result is not none }
+  claim if at_start(text) is some(found) { result is some(same) and same.size == found.size }
+
+  var rest = text
+  if rest.next_char() is some('兆' | '京') { unsigned_at_start(text) } else { at_start(text) }
 }
 
 fn unsigned_at_start(text: Str) -> Numeral {
@@ -271,11 +293,12 @@ fn unsigned_at_start(text: Str) -> Numeral {
   var last_kanji = List<Digit>()  // The last run of digits, if it's in kanji.
   var is_mixed = false  // A zero was in the other script, so any digit may be part of the number.
   while rest.next_char() is some(c) {
+    invariant text.is_boundary(size) and rest == text[size..]
     invariant size == text.size - rest.size and respells(standard, text[..size])
     invariant if utf8_chars(text[..size]).last() is some(last) { is_kind_of(previous, last) }
 
     spec before = standard
-    proof takes_one_char(text, size, Int(c), rest)
+    proof meaning.takes_one_char(text, size, Int(c), rest)
     proof symbol_is_right(c)
 
     symbol = symbol_of(c)
@@ -300,7 +323,6 @@ fn unsigned_at_start(text: Str) -> Numeral {
       some(:scale(spelling)) => standard.add(spelling)
       none if size == 0 => standard.add("?")
       none if is_thousands_gap(previous, c, rest) => standard.add(";")
-      none if previous is none and is_narrow_space(c) => standard.add(";")  // After such a comma.
       none => {
         // Once the scripts are mixed, a mark joins whichever of them comes next.
         script = if is_mixed { first_symbol(rest) } else { previous }
@@ -369,6 +391,15 @@ fn separator(previous: Symbol?, mark: Char, rest: Str) -> Str? {
 // The marks of 12 000円, 12'000円, 12_000円 and 12, 000円 are in the same doubt as that of
 // 12、000円.
 fn is_thousands_gap(previous: Symbol?, mark: Char, rest: Str) -> Bool {
+  claim every last: Int {
+    if is_kind_of(previous, last)
+        and meaning.may_mark_thousands(last, Int(mark), utf8_chars(rest)) {
+      result or mark is '、' | '､'
+    }
+  }
+
+  // Inside a numeral, a space only follows a mark if that's such a comma.
+  if previous is none { return is_narrow_space(mark) }
   if previous is not some(:arabic(_)) { return false }
 
   var digits = rest

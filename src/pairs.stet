@@ -14,10 +14,12 @@ data Chain {
 // So the word 十分 stands in 3分の十分の一部, but not in 3分の十分の一. The 数 of
 // 数分の一 needs such a numeral too, so it's plain text in 数分の一部.
 fn Reader.chain_at(self, text: Str) -> Chain {
+  proved require numeral.begins(text)
+
   claim result.size == 0 or @ends_numbers(text, result.size)
   claim result.searched <= text.size
   claim if numeral.at_start(text) is some(first) { result.size == 0 or result.size >= first.size }
-  claim if numeral.begins(text) and @word_past_sign(text) is none { result.size > 0 }
+  claim if numeral.begins(text) and not @may_be_plain(text) { result.size > 0 }
 
   var at = 0, size = 0, word_end = 0
   loop {
@@ -30,7 +32,7 @@ fn Reader.chain_at(self, text: Str) -> Chain {
       word_end == 0
     } else {
       numeral.at_start(text) is some(first)
-        and (size >= first.size or (size == 0 and @word_past_sign(text) is not none))
+        and (size >= first.size or (size == 0 and @may_be_plain(text)))
         and at > first.size
     }
 
@@ -53,6 +55,11 @@ fn Reader.chain_at(self, text: Str) -> Chain {
   }
 
   Chain { size, searched: at }
+}
+
+// The numeral that the text begins with isn't a number unless a later one is joined to it.
+spec fn Reader.may_be_plain(self, text: Str) -> Bool {
+  @word_past_sign(text) is not none or numeral.begins_rough_fraction(text)
 }
 
 // Returns the start of the numeral that's joined to the one that ends here. There's none if an
@@ -78,11 +85,11 @@ fn Reader.partner_at(self, text: Str, end: Size, word_end: Size) -> Size? {
   partner
 }
 
+// If anything is joined to the numeral that ends at `end`, it begins at `at`.
 spec fn has_partner_at(text: Str, end: Int, at: Int) -> Bool {
-  0 <= end < at
-    and text.is_boundary(at)
-    and meaning.begins_with_joiner(text.bytes[end..], at - end)
-    and numeral.begins(text[at..])
+  0 <= end < at and text.is_boundary(at) and every size: Int {
+    if meaning.is_joined(text, end, size) { end + size == at and meaning.may_be_joined(text[at..]) }
+  }
 }
 
 // Reads the joined numerals that take up this much of the text, or fails with the reason that it
@@ -101,6 +108,10 @@ fn Reader.joined(self, text: Str, start: Size, size: Size, before: Before) -> Pi
   claim if succeeds { @fits_start(result, text, start) }
   claim if succeeds { not meaning.cuts_before_zero(before.plain, result.written()) }
   claim if succeeds { not before.doubts_sign }
+  claim if succeeds and result is :range(range) {
+    not ends_with_run_of(before.pieces, range.counter)
+  }
+
   claim if fails reason { @explains(reason, text[..size], text[size..]) }
 
   after = text[size..]

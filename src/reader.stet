@@ -105,6 +105,8 @@ fn Before.blurs_start(self, text: Str) -> Bool {
 
 // Whether one of the amounts that lead up to the number, with nothing between, has this counter.
 fn Before.has_counted(self, counter: Str) -> Bool {
+  claim result == ends_with_run_of(@pieces, counter)
+
   for piece in reverse @pieces {
     :amount(amount) = piece else return false
     if amount.counter == counter { return true }
@@ -143,6 +145,11 @@ pub fn Reader.read(self, text: Str) -> Reading {
     @keeps_sign(result.pieces.get(at - 1), piece, text, written_text(result.pieces[..at]).size)
   }
 
+  // A range never takes in the end of a date or a time, as it would in 4月29〜5月.
+  claim every at, piece in result.pieces {
+    if piece is :range(range) { not ends_with_run_of(result.pieces[..at], range.counter) }
+  }
+
   claim terminates
   claim never panics
 
@@ -168,6 +175,17 @@ pub fn Reader.read(self, text: Str) -> Reading {
   }
 
   Reading { pieces }
+}
+
+// The pieces end with an amount that has this counter, and then nothing but amounts.
+spec fn ends_with_run_of(pieces: [Piece], counter: Str) -> Bool {
+  opaque
+
+  any at in 0..pieces.size {
+    pieces[at] is :amount(amount)
+      and amount.counter == counter
+      and every later in at..pieces.size { pieces[later] is :amount(_) }
+  }
 }
 
 spec fn written_text(pieces: [Piece]) -> [u8] {
@@ -325,10 +343,7 @@ spec fn Reader.leaves_no_partner(self, text: [u8], end: Int) -> Bool {
   require 0 <= end <= text.size
 
   every size: Int {
-    if (meaning.begins_with_joiner(text[end..], size) and meaning.has_number_at(text[end..], size))
-        or meaning.goes_on_after_space(text, end, size) {
-      @begins_in_word(text, end + size)
-    }
+    if meaning.is_joined(text, end, size) { @begins_in_word(text, end + size) }
   }
 }
 
@@ -385,6 +400,10 @@ spec fn Reader.is_in_ordinary_word(self, text: [u8], at: Int) -> Bool {
 // Returns the byte of the hyphen in the text after this piece, as in 2-3人, 9時-18時 and
 // 9時半-18時. There's none if the mark may be a sign.
 fn Reader.hyphen_after(self, piece: Piece, text: Str) -> Size? {
+  claim if result is some(at) {
+    meaning.minus_size(text, at) > 0 and leads_to_hyphen(piece, text.bytes[..at])
+  }
+
   if piece is :plain(_) { return none }
 
   at = tail.size_at_start(text)
@@ -433,12 +452,14 @@ fn Reader.first_piece(
   hyphen: Size?,
 ) -> (Piece, Text) {
   require not text.is_empty()
+  proved require if hyphen is some(at) { meaning.minus_size(text, at) > 0 }
 
   claim text.starts_with(result.0.written()) and not result.0.written().is_empty()
   claim @stands_by(result.0, before.word) and @ends_with_word(result.0, result.1)
   claim if result.0 is :plain(plain) { @hides_no_numeral(plain, plain.size) }
   claim @fits_start(result.0, text, start)
   claim is_all_kana(result.0)
+  claim if result.0 is :range(range) { not ends_with_run_of(before.pieces, range.counter) }
   claim if result.0 is not :plain(_) | :unread(_) {
     not meaning.cuts_before_zero(before.plain, result.0.written())
   }
@@ -481,6 +502,8 @@ fn counter_of(piece: Piece) -> Text {
 // Returns the text up to its first numeral that isn't in an ordinary word, and the ordinary word
 // that it ends with, which may be empty. It stops before the numeral's sign, but not at a hyphen.
 fn Reader.plain_start(self, text: Str, hyphen: Size?) -> (Str, Str) {
+  proved require if hyphen is some(at) { meaning.minus_size(text, at) > 0 }
+
   claim @hides_no_numeral(result.0, result.0.size)
   claim result.1.is_empty() or (@ordinary_words.has(result.1) and result.0.ends_with(result.1))
   claim @leaves_no_sign(text, result.0.size)

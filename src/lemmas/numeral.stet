@@ -1,17 +1,5 @@
 part of numeral
 
-// `next_char` gave c and left `rest`, starting from this byte.
-proof fn takes_one_char(text: Str, at: Int, c: Int, rest: Str) {
-  require at < text.size, text.is_boundary(at), utf8_whole(text[at..], 0)
-  require c == utf8_point(text[at..], 0), rest == text.bytes[at..][utf8_width(text[at])..]
-
-  claim utf8_chars(text[at..]) == [c] + utf8_chars(rest)
-  claim utf8_chars(text.bytes[..text.size - rest.size]) == utf8_chars(text[..at]) + [c]
-
-  char = text.bytes[at..at + utf8_width(text[at])]
-  prove text.bytes[..at + char.size] == text.bytes[..at] + char
-}
-
 proof fn respells_more(standard: Str, added: [u8], written: [u8], longer: [u8], c: Int) {
   require respells(standard, written), utf8_chars(longer) == utf8_chars(written) + [c]
   require marks(added) == marks_of(c) or marks(added) == [:other]

@@ -13,7 +13,6 @@ proof fn word_is_found(reader: Reader, text: [u8], start: Int, word: Text) {
   claim every at in start..start + word.size { reader.is_in_ordinary_word(text, at) }
 }
 
-// No mark is the start of another, so only one numeral can follow.
 proof fn partner_is_in_word(reader: Reader, text: Str, end: Int, at: Int) {
   require has_partner_at(text, end, at), reader.begins_in_word(text, at)
 
