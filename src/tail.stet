@@ -12,7 +12,6 @@ pub fn size_at_start(text: Str) -> Size {
   if first is '半' | '目' | '生' | '児' | '頃' { return text.size - rest.size }
   if first is not '(' | '（' { return 0 }
 
-  proof meaning.takes_one_char(text, 0, Int(first), rest)
   var size = text.size - rest.size, has_day = false
   while rest.next_char() is some(c) {
     spec seen = utf8_chars(text[..size])
