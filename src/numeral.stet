@@ -140,7 +140,7 @@ pub fn Numeral.with_unit(self, unit: Str) -> Numeral {
 pub fn begins(text: Str) -> Bool {
   claim if meaning.has_number_at(text, 0) { result }
 
-  begins_unsigned(text) or sign_size(text) > 0
+  begins_unsigned(without_minus(text))
 }
 
 // Returns the size of the minus sign that the text begins with, or 0 unless a numeral follows one.
@@ -164,7 +164,9 @@ fn without_minus(text: Str) -> Str {
 fn begins_unsigned(text: Str) -> Bool {
   claim if meaning.has_numeral_at(text, 0) { result }
 
-  begins_by_itself(text) or is_some_over_number(text)
+  var rest = text
+  first = rest.next_char() else return false
+  begins_by_itself(first, rest) or (means_some(first) and begins_with_numerator(rest))
 }
 
 fn means_some(c: Char) -> Bool { c is '何' | '数' | '數' | '幾' }
@@ -174,29 +176,23 @@ fn means_some(c: Char) -> Bool { c is '何' | '数' | '數' | '幾' }
 pub fn begins_rough_fraction(text: Str) -> Bool {
   claim if result { not meaning.may_be_joined(text) }
 
-  is_some_over_number(without_minus(text))
+  var rest = without_minus(text)
+  rest.next_char() is some(first) and means_some(first) and begins_with_numerator(rest)
 }
 
-fn is_some_over_number(text: Str) -> Bool {
-  var rest = text
-  rest.next_char() is some(first)
-    and means_some(first)
-    and rest.strip_prefix("分の") is some(numerator)
-    and begins_by_itself(without_minus(numerator))
+fn begins_with_numerator(text: Str) -> Bool {
+  var rest = without_minus(text.strip_prefix("分の") else return false)
+  rest.next_char() is some(first) and begins_by_itself(first, rest)
 }
 
 // 兆 and 京 don't begin a numeral, since they end words such as 東京. A word for "some" does in
 // 何百 or 数千万, where the rest alone would be read as an exact number.
-fn begins_by_itself(text: Str) -> Bool {
-  claim if meaning.has_numeral_at(text, 0) { result }
-
-  var rest = text
-  first = rest.next_char() else return false
+fn begins_by_itself(first: Char, rest: Str) -> Bool {
   if means_some(first) { return first_symbol(rest) is some(:scale(_)) }
 
   // These formal digits also end words, as in 北陸十人, so they only count before a formal scale.
   if first is '肆' | '陸' | '漆' | '捌' | '玖' {
-    return rest.next_char() is some('拾' | '佰' | '陌' | '阡' | '仟' | '萬' | '億' | '兆' | '京')
+    return rest.first_chars(1) is "拾" | "佰" | "陌" | "阡" | "仟" | "萬" | "億" | "兆" | "京"
   }
 
   // A circle is taken for a bullet, except in the likes of ○千 and ○．五.

@@ -518,9 +518,16 @@ fn Reader.plain_start(self, text: Str, hyphen: Size?) -> (Str, Str) {
     invariant @hides_no_numeral(text, text.size - rest.size)
 
     at = text.size - rest.size
-    is_hyphen = at == hyphen and @ordinary_word_at(rest) is none
-    found = if is_hyphen { none } else { @word_past_sign(rest) }
-    if not is_hyphen and numeral.begins(rest) {
+
+    // A hyphen begins no number, unless it's in an ordinary word that may give way to one.
+    is_number = numeral.begins(rest) and (at != hyphen or @ordinary_word_at(rest) is not none)
+    found = if is_number {
+      @word_past_sign(rest)
+    } else {
+      @ordinary_word_at(rest).map(word => (word, word.size))
+    }
+
+    if is_number {
       if found is none and not numeral.begins_rough_fraction(rest) {
         return (text[..at], last_word)
       }
