@@ -74,13 +74,17 @@ Numbers below 10^20 can be written as 12500, 12,500, １２５００, 1万2500, 
 
 The package has no dictionary, and takes the longest counter that it knows. So if 本 is a counter, it finds 一本 in 統一本部. Name such words, as in `Reader(counters, ordinary_words: ["統一", "本部"])`, and they're left alone. If such a word ends in a digit, a number that begins directly after it with a zero of the same script is left and reported, as in 第一〇回 with the word 第一, or A400円 with A4.
 
-A rough number, with 数, 幾 or 何 directly before 十, 百, 千 or a larger unit, is left and reported. 数 also ends words, and the text can't show whether 人数十人 is 人数 and 十人. So that's reported too, unless you name 人数 as an ordinary word.
+A rough number, with 数, 幾 or 何 directly before 十, 百, 千 or a larger unit, is left and reported. 数 also ends words, and the text can't show whether 人数十人 is 人数 and 十人. So that's reported too, unless you name 人数 as an ordinary word. One of those directly before 分の and a number begins an unclear fraction, as in 数分の1秒. So 人数分の4個 is left too, unless you name 人数. A number before it is reported separately, as the 十 of 十数分の1秒 is.
 
-、 is sometimes typed for a comma, as in 12、000円, but 100、200円 may be two prices. So where 、 has an Arabic digit before it and exactly three after it, both sides are left and reported as one unclear number, even if they were meant as two. One space or apostrophe there does the same, as in 1 000円 and 1'000円, so a table's 3 500円 is left too. A tab, a line break, a full-width space or two spaces keep two numbers apart.
+、 is sometimes typed for a comma, as in 12、000円, but 100、200円 may be two prices. So where 、 has an Arabic digit before it and exactly three after it, both sides are left and reported as one unclear number, even if they were meant as two. One space, apostrophe or underscore there does the same, and so does a comma with one space after it, as in 1 000円, 1'000円, 1_000円 and 12, 000円. So a table's 3 500円 and a list's 100, 200円 are left too. A full-width space doesn't count there.
+
+One space, even a full-width one, also makes one unclear number if it's between a number and 百, 千 or a larger unit, or between a number that ends in one of those and a numeral. So 1,234 百万円, 1億 2,000万円 and 壱 萬円 are left and reported, and so are the two numbers of 定価1万 500円引き. An ordinary word on either side still stands, so name words such as 千歳 and 京都, or 2027 千歳 is reported as 2027 千. A tab, a line break or two spaces always keep two numbers apart.
 
 点 also counts items, so 三点五万円 may be three items for 50,000 yen. Where the kanji digits after 点 lead directly to 万 or a larger unit, the whole is left and reported, whether or not 点 is one of your counters, and even if a decimal was meant, as in 一点五億円. 3.5万円 and 三．五万円 are read.
 
 A circle is often typed for 〇 or as a blank. So ○千円 is left and reported, even if the ○ was meant as a bullet.
+
+A counter that ends in a Latin letter doesn't match before another, or before ℓ, a Greek letter, or the signs for micro (U+00B5), ohm (U+2126) and ångström (U+212B, U+00C5). So with just the counter m, 500ml, 500mℓ and 5mΩ are left, and reported with their whole unit. So is 5mφ, where the m does mean metres. Give mℓ as a counter to have it read.
 
 NOTES.md has the finer rules.
 
@@ -88,6 +92,7 @@ NOTES.md has the finer rules.
 Two numbers with just one 〜, ～ or ~ between them share the counter after the second, so 3〜5日 is みっかからいつか. Only the first end can take an exception after a word. 9時〜18時 is two amounts.
 - A first number with no 万 or larger unit borrows the second's largest, if it's then still the smaller. So 400〜600万円 starts at 400万, and 5000〜1万円 at 5000.
 - If the first is only digits, and the second begins with larger digits and then 十, 百 or 千, the range is unclear, as in 二〜三十人 and 2〜3千円.
+- It's also unclear directly after an amount with the same counter, or after a run of amounts with nothing between them, of which one has that counter. So 4月29〜5月5日, 9時30〜10時 and 2026年12月28〜2027年 have their ranges left and reported, and so has a true range such as that of 1回2〜3回. What follows is read as after any other report, so a 1日 there isn't ついたち. 4月1〜5日 is read.
 
 Two numbers with just 分の between them are a fraction, whatever your counters are, so 3分の1 is さんぶんのいち. It's unclear unless both are whole and the second is the smaller. A counter joins it by its sound class alone, and it needs none. But it's reported before an unknown one, so name words such as 以上 as ordinary words.
 
@@ -111,23 +116,37 @@ The same marks are also hyphens, so what comes directly before one matters.
 | Any other known counter of a number, a Latin letter, or an ordinary word's Arabic digit | in doubt, so its number is left and reported | 6時-3度, -5度-3度, 9時30分-10時, A-3本, GDP-2% |
 | Anything else, such as a space | a sign | 前年比-2%, 6時 -3度 |
 
+Where just one tail stands between a number's known counter and the mark, the mark does what it would directly after that counter. A tail is 半, 目, 生, 児 or 頃, or round brackets of either width that hold only characters from 月火水木金土日曜祝・. It stays plain text. So 9時半-18時 and 1日(月)-5日(金) have hyphens, but the -3度 of 5日(水)-3度 is left and reported, even as a day's forecast.
+
 An ordinary word keeps a mark that's in it, so with the word A-, A-3本 is A-さんぼん. It also stands after one, as 一緒 does in -一緒に.
 
 ## Limits
 In these kinds of spelling, the amount that's read may not be the one that was meant, and nothing marks it as unclear. The text can't settle them, and leaving them would cost amounts that are rightly read.
 - Another sign for "some", or another blank: ウン十万円 comes out as ウンじゅうまんえん, and ××千円 as ××せんえん.
+- A character that only looks like a numeral: ニ千円, with the katakana ニ, comes out as ニせんえん. So it goes with the katakana ハ, and with Unicode's compatibility forms, such as U+F9D1 for 六.
+- Any other gap in a number: 二十 五円 comes out as 二十 ごえん, 数 千円 as 数 せんえん, and 1万 ○五円, where the circle is taken for a bullet, as 1万 ○ごえん. So it goes with a tab, a line break or two spaces, with a full-width space for a comma, and with an ordinary word on either side of the space.
+- A number that's given with its neighbor: 二十四、五歳 comes out as 二十四、ごさい.
+- A list in kanji that looks like thousands: 一〇〇、二〇〇円 comes out as じゅうまんにひゃくえん.
+- A full stop between digits that isn't a decimal point: 12.000円 comes out as じゅうにてんぜろぜろぜろえん, and R5.4月 is listed as the month 5.4.
+- A half or a whole part beside the number: 1時間半 comes out as いちじかん半, and is listed as 1. 1と2分の1個 comes out as 1とにぶんのいっこ.
 - A mark with no digit before it: 1万,500円 comes out as 1万,ごひゃくえん, and .5円 as .ごえん.
 - Digits of two scripts: 二〇27年 comes out as 二〇にじゅうななねん.
-- A power: 10^3個 comes out as 10^さんこ.
+- A power: 10^3個 comes out as 10^さんこ, and with the counter m, 10m3 as じゅうメートル3.
+- A unit that goes on with another sign: 5m/s comes out as ごメートル/s.
 - 点 that isn't taken for a point: 1点5本 comes out as 1点ごほん, and 二点五千万円 as 二点ごせんまんえん. If 点 is a counter, 1点 and 二点 are read too.
 - 点 that's taken for a point, but may count items: 一点五本 comes out as いってんごほん, and is listed as 1.5.
 - A number whose start also ends an ordinary word or a counter: with the word 第一, 第一二回 comes out as 第一にかい, and 第一○五回, typed with a circle, as 第一○ごかい. With the counter m2, 1m2,000円 comes out as いちへいべい,ぜろえん.
 - A word that ends in a numeral, and that you haven't named: without the word 人参, 人参三本 comes out as 人さんじゅうさんぼん.
+- A word that begins with a numeral, directly after a number: even with the word 千歳, 2027千歳 comes out as にひゃくにまんななせんさい.
 - A range that may start at a small number: 1〜10万円 comes out as いちまんえんからじゅうまんえん, even if it starts at one yen.
+- A range whose first end leaves out its zeros or its unit: 4〜500円 comes out as よえんからごひゃくえん, 8000〜1億円 as はっせんえんからいちおくえん, and 1000〜800万円 as せんえんからはっぴゃくまんえん.
+- A range that takes in the end of a date or a time, with no amount of its counter in the run before it: 9時 30〜10時 comes out as くじ さんじゅうじからじゅうじ, and 12月28〜2027年 as じゅうにがつにじゅうはちねんからにせんにじゅうななねん. A report, a range or a fraction ends a run, as the space does.
 - A range with an end that's cut short in another way: 十二〜三人 comes out as じゅうににんからさんにん, and 1億2000〜3000万円 as いちおくにせんえんからさんぜんまんえん.
-- 分の that's minutes before a smaller number: with the counter 回, 30分の2回戦 comes out as さんじゅうぶんのにかい戦.
-- A hyphen or a bullet that's taken for a sign: 9時半-18時 comes out as くじ半マイナスじゅうはちじ, 3頭-5本 with 頭 unknown as 3頭マイナスごほん, and the list item -3本 as マイナスさんぼん.
-- A sign that's taken for a hyphen: 500円-300円 comes out as ごひゃくえん-さんびゃくえん, and without the word 均一, 均一-5円 as 均一-ごえん.
+- 分の that's minutes before a smaller number: with the counter 回, 30分の2回戦 comes out as さんじゅうぶんのにかい戦, and 1時30分の5分前 as いちじさんじゅうぶんのごふん前.
+- A fraction with a gap in it: 3分の 1本 comes out as さんぷんの いっぽん, and 数分の 1本 as 数分の いっぽん.
+- A hyphen or a bullet that's taken for a sign: 9時過ぎ-18時 comes out as くじ過ぎマイナスじゅうはちじ, 3頭-5本 with 頭 unknown as 3頭マイナスごほん, and the list item -3本 as マイナスさんぼん.
+- A sign that's taken for a hyphen: 500円-300円 comes out as ごひゃくえん-さんびゃくえん, 5度(月)-3度 as ごど(月)-さんど, 1/9-3度 as 1/9-さんど, and without the word 均一, 均一-5円 as 均一-ごえん.
+- A mark between an amount and a fraction or a range, which goes by what directly follows the first numeral: 10分-3分の1 comes out as じゅっぷん-さんぶんのいち, even if the fraction is negative. The other way round, 1本-2〜3本 comes out as いっぽん-2〜3本, with -2〜3 reported.
 - A sign that isn't directly before a numeral: -約5円 comes out as -約ごえん, and -.5円 as -.ごえん. In -1時間30分 only the hour is negative, and in -3〜5円 only the first end.
 - A sign after a slash or a colon: 1/-2個 comes out as 1/マイナスにこ.
 
@@ -147,17 +166,19 @@ These rules say what holds of whatever is read. None says that a given spelling 
 
 **Where a number begins and ends**
 
-A number that's read may still be the tail of a longer one, as the 百万 of 120 百万円 is. Only these cuts are ruled out, and the other joins, as at 点, at 、 in kanji or at the 数 of 数十, are only tested.
-- Plain text never ends with -, − or － directly before a numeral, unless the mark is part of one of your ordinary words or may be a hyphen. That's a mark directly after a reported number or something that was read, and it's never spoken as a sign. Whether it stays plain text or is reported is only tested, and so is the rest of the table of hyphens.
+A number that's read may still be the tail of a longer one, as the 五 of 二十 五円 is. Only these cuts are ruled out, and the other joins, as at 点, at 、 in kanji or at the 数 of 数十, are only tested.
+- Plain text never ends with -, − or － directly before a numeral, unless the mark is part of one of your ordinary words or may be a hyphen. That's a mark directly after a reported number or something that was read, which is never spoken as a sign, or a mark after one tail that follows a counter that was read. Whether such a mark stays plain text or is reported is only tested. So is the rest of the table of hyphens, and that a mark after a tail isn't spoken as a sign.
 - No number is parted from a numeral that follows it across 〜, ～, ~ or 分の and any minus sign, unless that numeral or its sign begins inside one of your ordinary words.
+- No number ends at one space, full-width or of a kind that NOTES.md lists, before 百, 千 or a larger unit. Nor does a number that ends in one of those end at such a space before a numeral. But either may, if what follows the space begins inside one of your ordinary words.
+- No range comes directly after a run of amounts of which one has its counter.
 - No number ends directly before another numeral character, a slash or a colon and then a numeral, or a `.` or `・` and then a digit. But it may end between an Arabic digit and a kanji digit, with or without such a mark, unless a zero follows directly.
-- No number ends at a comma between two Arabic digits. Nor does it end at 、, or at one of the spaces and apostrophes that NOTES.md lists, with an Arabic digit before it and exactly three after it. No amount's number has a space or an apostrophe in it.
+- No number ends at a comma between two Arabic digits. Nor does it end between an Arabic digit and a 、, an underscore, one of the spaces and apostrophes that NOTES.md lists, or a comma and such a space, if exactly three Arabic digits come next. No amount's number has a space or an apostrophe in it.
 - Nothing that's read begins with a zero directly after an ordinary word's last digit, if the two are in one script and that digit isn't a circle.
 
 **Counters**
 - A reader knows just the counters and ordinary words that it was given, and is refused only if a counter is repeated or begins with a numeral. A counter keeps its reading, its class and every exception, and gains no others. Which counters `Counter` itself refuses is only tested.
 - The longest counter that fits is taken. A number or a range is reported for a missing or unknown counter exactly when none fits, and numbers with a 分の are never reported so when one fits.
-- A counter never fits if it's only the start of an ordinary word, or if it ends inside a run of Arabic digits, as m2 would in 1m20cm. The rest of what fits is only tested: that a counter doesn't fit at the start of a longer word in katakana or Latin letters, and that it does fit everywhere else.
+- A counter never fits if it's only the start of an ordinary word, or if it ends inside a run of Arabic digits, as m2 would in 1m20cm. The rest of what fits is only tested: that a counter doesn't fit at the start of a longer word in katakana or Latin letters, or of a unit such as mℓ, and that it does fit everywhere else.
 
 **Readings**
 - Every reading and every alternative is all kana, and isn't empty. A counter with a sound class has a reading for every number.
@@ -171,7 +192,10 @@ A number that's read may still be the tail of a longer one, as the 百万 of 120
 ## What's only tested
 - That each usual spelling of a whole number or a decimal is read, including those such as 1.25万, against a separate writer of numerals.
 - That no part of a number is read if it's rough (with 数, 幾 or 何), has a slash or a colon, or has the blank 〇〇, a zero in the other script or 垓, against the same writer.
-- That a number is read whole or left whole however its commas are typed, with circles for 〇, and in older numerals, and is unclear with a space or an apostrophe for a comma.
+- That a number is read whole or left whole however its commas are typed, with circles for 〇, and in older numerals, and is unclear with a space, an apostrophe or an underscore for a comma, or with a space after a comma or beside 百, 千 or a unit.
+- That no part of a fraction is read if its denominator is rough, as in 数分の1.
+- That a span of dates or times, whose end begins with a part that its start has, is read with a range just where the two numbers count the same thing.
+- That a mark after a tail does just what it would after the counter, and that a unit with any Greek letter in it after a Latin one is reported whole.
 - That 点 before digits that lead to a large unit is unclear, so that a count of items and such a price are never read as one number.
 - That ranges and fractions, in each usual spelling of their whole numbers, are read or left as their rules say, and that up to five joined numerals are one piece, apart from the ordinary words that they end with.
 - That a negative number is read or reported as it is without its sign, in each usual spelling and with each sign, and that a range or a fraction with a sign is either unclear or has the same numbers apart from their signs.

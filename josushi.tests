@@ -377,7 +377,15 @@ test "any other number after an ordinary word is read, and so is a zero after an
 }
 
 test "the spellings that README.md gives as limits come out as it says" {
-  more = [Counter("個", "こ", :k), Counter("回", "かい", :k), Counter("m2", "へいべい", :plain)]
+  more = [
+    Counter("個", "こ", :k),
+    Counter("回", "かい", :k),
+    Counter("m2", "へいべい", :plain),
+    Counter("歳", "さい", :s),
+    Counter("月", "がつ", :plain),
+    Counter("度", "ど", :plain),
+  ]
+
   (text, said) = each(
     ("ウン十万円", "ウンじゅうまんえん"),
     ("××千円", "××せんえん"),
@@ -406,12 +414,45 @@ test "the spellings that README.md gives as limits come out as it says" {
     ("-1時間30分", "マイナスいちじかんさんじゅっぷん"),
     ("-3〜5円", "マイナスさんえんからごえん"),
     ("1/-2個", "1/マイナスにこ"),
+    ("ニ千円", "ニせんえん"),
+    ("ハ百円", "ハひゃくえん"),
+    ("\u{f9d1}十人", "\u{f9d1}じゅうにん"),
+    ("二十 五円", "二十 ごえん"),
+    ("数 千円", "数 せんえん"),
+    ("1万 ○五円", "1万 ○ごえん"),
+    ("二十四、五歳", "二十四、ごさい"),
+    ("一〇〇、二〇〇円", "じゅうまんにひゃくえん"),
+    ("12.000円", "じゅうにてんぜろぜろぜろえん"),
+    ("R5.4月", "Rごてんよんがつ"),
+    ("1時間半", "いちじかん半"),
+    ("1と2分の1個", "1とにぶんのいっこ"),
+    ("10m3", "じゅうメートル3"),
+    ("5m/s", "ごメートル/s"),
+    ("2027千歳", "にひゃくにまんななせんさい"),
+    ("4〜500円", "よえんからごひゃくえん"),
+    ("8000〜1億円", "はっせんえんからいちおくえん"),
+    ("1000〜800万円", "せんえんからはっぴゃくまんえん"),
+    ("9時 30〜10時", "くじ さんじゅうじからじゅうじ"),
+    ("12月28〜2027年", "じゅうにがつにじゅうはちねんからにせんにじゅうななねん"),
+    ("1時30分の5分前", "いちじさんじゅうぶんのごふん前"),
+    ("3分の 1本", "さんぷんの いっぽん"),
+    ("数分の 1本", "数分の いっぽん"),
+    ("5度(月)-3度", "ごど(月)-さんど"),
+    ("1/9-3度", "1/9-さんど"),
+    ("10分-3分の1", "じゅっぷん-さんぶんのいち"),
   )
 
-  result = Reader(counters() + more, ordinary_words: ["第一"]).read(text)
+  result = Reader(counters() + more, ordinary_words: ["第一", "千歳"]).read(text)
   expect result.text() == said
   expect result.unread().all(unread => unread.reason != :unclear_number)
 }
+
+test "a mark before a range is in doubt, even after the same counter" {
+  result = read_text("1本-2〜3本")
+  expect result.text() == "いっぽん-2〜3本" and result.unread() == [unclear("-2〜3", 4)]
+}
+
+expect spoken("α-3本") == "αマイナスさんぼん"
 
 test "a counter doesn't take the first digit of the next number" {
   lengths = [Counter("m2", "へいべい", :plain), Counter("cm", "センチ", :s)]
