@@ -1,6 +1,7 @@
 // Accounts, notices and labels, as people type them.
 
 import josushi { Counter, Reader, Reading, Unread }
+import ./helpers { regular_reader }
 
 fn counters() -> List<Counter> {
   [
@@ -64,6 +65,19 @@ test "a number with a gap is still reported for a missing or unknown counter" {
   numbers = each("1億 2000", "3 千", "1_000", "12, 000")
   expect reports("{numbers}。") == [bare(numbers, 0)]
   expect reports("{numbers}頭") == [unknown(numbers, 0, "頭")]
+}
+
+test "a space joins a unit that begins an unnamed word, and one after a range" {
+  text = "2027 京都と3〜5 万円"
+  reading = regular_reader().read(text)
+  expect reading.text() == text
+  expect reading.unread() == [unknown("2027 京", 0, "都"), unclear("3〜5 万", 14)]
+}
+
+test "the digit of a counter is a number of its own after a number that's left" {
+  reading = regular_reader().read("1 000m2と1000m2")
+  expect reading.text() == "1 000m2とせんへいべい"
+  expect reading.unread() == [unclear("1 000", 0), bare("2", 6)]
 }
 
 test "any other gap keeps two numbers apart" {
@@ -150,6 +164,12 @@ test "a range after an amount with another counter is read" {
   expect reading.unread().is_empty()
 }
 
+test "a true range is left too, unless a space parts it from an amount with its counter" {
+  reading = regular_reader().read("1回2〜3回と1回 2〜3回")
+  expect reading.text() == "いっかい2〜3回といっかい にかいからさんかい"
+  expect reading.unread() == [unclear("2〜3", 4)]
+}
+
 test "what follows such a range is read as after any other report" {
   expect read_text("4月29〜5月1日と9時30〜10時-11時").text()
     == "しがつ29〜5月いちにちとくじ30〜10時-11時"
@@ -180,6 +200,17 @@ test "millilitres and milliohms aren't metres" {
 test "millilitres are read if they're a counter" {
   known = Reader(counters() + [Counter("mℓ", "ミリリットル", :plain)])
   expect known.read("水500mℓ").text() == "水ごひゃくミリリットル"
+}
+
+test "a counter in Greek letters fits before anything, and a number is read by its value" {
+  reading = regular_reader().read("5Ωmと120百万円と一千円")
+  expect reading.text() == "ごオームmといちおくにせんまんえんとせんえん"
+  expect reading.unread().is_empty()
+}
+
+test "a sign that stands for a number is plain text" {
+  text = "½本と①本とⅢ度"
+  expect regular_reader().read(text).pieces == [:plain(text)]
 }
 
 test "a rough fraction is left whole" {

@@ -4,6 +4,7 @@ import josushi {
   Amount, Counter, Digit, Fraction, Number, Piece, Range, Reader, Reason, Term, Unread, Whole,
 }
 import /src/scribe { decimal_spellings, rough_spellings, scaled_spellings, spellings }
+import ./helpers { regular_reader }
 
 fn counters() -> List<Counter> {
   [
@@ -122,6 +123,19 @@ test "a mark after any other counter or a Latin letter may be either, so its num
 test "a number after such a mark is still reported for a missing or unknown counter" {
   expect reports("A-3。B-3頭")
     == [report("-3", 1, :no_counter), report("-3", 7, :unknown_counter("頭"))]
+}
+
+test "a mark is in doubt after a second counter, but a sign after any other word" {
+  reading = regular_reader().read("3人分-200円と3人前-200円")
+  expect reading.text() == "さんにん分-200円とさんにん前マイナスにひゃくえん"
+  expect reading.unread() == [report("-200", 7, :unclear_number)]
+}
+
+test "a mark that ends a counter isn't a sign" {
+  reading = regular_reader([Counter("円-", "えん", :plain)]).read("500円-3本")
+  expect reading.text() == "ごひゃくえんさんぼん" and reading.unread().is_empty()
+  expect reading.amounts().map(amount => amount.number)
+    == [Number { whole: 500 }, Number { whole: 3 }]
 }
 
 test "a space makes a sign clear, and a counter with no number is just a word" {
