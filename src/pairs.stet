@@ -133,50 +133,6 @@ fn Reader.joined(self, text: Str, start: Size, size: Size, before: Before) -> Pi
   :range(read_range(text, start, pair, known, before.word))
 }
 
-// The range is two numerals with a mark between them, and then the counter that each is read with.
-spec fn is_range_of(range: Range, counter: Counter, word_before: Str) -> Bool {
-  (first, second) = (range.first, range.second)
-  range.counter == counter.written
-    and (any mark: Text {
-      meaning.is_range_mark(mark)
-        and range.written == first.written + mark + second.written + range.counter
-    })
-    and link.starts_range(first.written, first.number, second.number)
-    and meaning.spells(meaning.marks(second.written), second.number)
-    and [first.kana] + first.alternatives == counter.readings_after(word_before, first.number)
-    and says(second, counter.decimal_readings(second.number.whole, second.number.decimals))
-    and range.kana == first.kana + "から" + second.kana
-}
-
-// The fraction is two whole numbers with 分の between them, of which the second is the smaller, and
-// then any counter.
-spec fn is_fraction_of(fraction: Fraction, counter: read Counter?) -> Bool {
-  (below, above) = (fraction.denominator, fraction.numerator)
-  fraction.counter == counter?.written
-    and fraction.written == below.written + "分の" + above.written + (fraction.counter else "")
-    and meaning.spells(meaning.marks(below.written), below.number)
-    and meaning.spells(meaning.marks(above.written), above.number)
-    and below.number.decimals.is_empty()
-    and above.number.decimals.is_empty()
-    and above.number.whole < below.number.whole
-    and says(below, phrase.bare_readings(below.number.whole))
-    and says(above, match counter {
-      some(known) => known.regular_readings(above.number.whole)
-      none => phrase.bare_readings(above.number.whole)
-    })
-    and fraction.kana == below.kana + "ぶんの" + above.kana
-}
-
-// The term has these readings, each after マイナス if it's negative.
-spec fn says(said: Term, unsigned: [Text]) -> Bool {
-  [said.kana] + said.alternatives
-    == if said.number.is_negative {
-      unsigned.map(reading => "マイナス" + reading)
-    } else {
-      unsigned
-    }
-}
-
 // Fails unless there are just two numerals, and it's clear where the first begins.
 fn only_pair(text: Str, size: Size, before: Before) -> Pair {
   claim if succeeds { result.is_start_of(text) and result.size() == size }
