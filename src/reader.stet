@@ -1,13 +1,14 @@
 // Finds the amounts in a text, and reads them.
 
-part reader/vocabulary, reader/plain, reader/dashes, pairs
+part reader/vocabulary, reader/plain, reader/dashes, reader/chains, reader/joined
 part reader/spec, lemmas/reader
 
 import ./counter { Counter, InvalidCounter, are_kana }
-import ./link { Pair }
+import ./joiner
 import ./meaning
 import ./number { Number }
 import ./numeral { Numeral }
+import ./pair { Pair, pair_at_start, starts_range }
 import ./phrase
 import ./reading { Amount, Fraction, Piece, Range, Reading, Reason, Term, Unread }
 import ./script
@@ -146,7 +147,7 @@ fn Reader.first_piece(
   if not plain.is_empty() { return (:plain(plain), last_word) }
 
   found = numeral.at_start(text) else panic("plain text only stops at a numeral")
-  size = if link.size_at(text, found.size) > 0 { @chain_at(text).size } else { found.size }
+  size = if joiner.size_at(text, found.size) > 0 { @chain_at(text).size } else { found.size }
   piece: Piece = (if size > found.size {
     @joined(text, start, size, before)
   } else {

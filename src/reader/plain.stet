@@ -36,7 +36,7 @@ fn Reader.plain_start(self, text: Str, hyphen: Size?) -> (Str, Str) {
       }
 
       // A word, or the 数 of 数分の, is only part of a number if a later numeral is joined to it.
-      if at >= settled and (found is not some((_, end)) or link.is_near(rest, end)) {
+      if at >= settled and (found is not some((_, end)) or joiner.is_near(rest, end)) {
         chain = @chain_at(rest)
         if chain.size > 0 { return (text[..at], last_word) }
         settled = at + chain.searched

@@ -88,7 +88,7 @@ spec fn is_range_of(range: Range, counter: Counter, word_before: Str) -> Bool {
       meaning.is_range_mark(mark)
         and range.written == first.written + mark + second.written + range.counter
     })
-    and link.starts_range(first.written, first.number, second.number)
+    and starts_range(first.written, first.number, second.number)
     and meaning.spells(meaning.marks(second.written), second.number)
     and [first.kana] + first.alternatives == counter.readings_after(word_before, first.number)
     and says(second, counter.decimal_readings(second.number.whole, second.number.decimals))

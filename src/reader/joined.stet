@@ -1,96 +1,6 @@
-// Finds the numbers that are joined to each other, and reads a pair of them as a range or a
-// fraction.
+// Reads joined numerals as a range or a fraction.
 
 part of reader
-
-// The numerals that are joined to each other at the start of a text, by a range mark, by 分の or by
-// a space that may be inside a number.
-data Chain {
-  size: Size,      // Up to the end of the last one that isn't in an ordinary word, if there's any.
-  searched: Size,  // Up to the start of the last one that was looked at.
-}
-
-// An ordinary word gives way if it's joined to a later numeral that isn't in one, however far off.
-// So the word 十分 stands in 3分の十分の一部, but not in 3分の十分の一. The 数 of
-// 数分の一 needs such a numeral too, so it's plain text in 数分の一部.
-fn Reader.chain_at(self, text: Str) -> Chain {
-  proved require numeral.begins(text)
-
-  claim result.size == 0 or @ends_numbers(text, result.size)
-  claim result.searched <= text.size
-  claim if numeral.at_start(text) is some(first) { result.size == 0 or result.size >= first.size }
-  claim if numeral.begins(text) and not @may_be_plain(text) { result.size > 0 }
-
-  var at = 0, size = 0, word_end = 0
-  loop {
-    decreases text.size - at
-    invariant text.is_boundary(at) and size <= at
-    invariant every inside in at..word_end { @is_in_ordinary_word(text, inside) }
-    invariant size == 0 or (text.is_boundary(size) and numeral.ends_whole(text, size))
-    invariant size == 0 or @leaves_no_partner(text, size) or has_partner_at(text, size, at)
-    invariant if at == 0 {
-      word_end == 0
-    } else {
-      numeral.at_start(text) is some(first)
-        and (size >= first.size or (size == 0 and @may_be_plain(text)))
-        and at > first.size
-    }
-
-    if word_end <= at and @word_past_sign(text[at..]) is some((word, end)) {
-      word_end = at + end
-      proof word_is_found(self, text, word_end - word.size, word)
-      if begins_with_gap(text[word_end..]) { break }
-    }
-
-    proof if at < word_end and has_partner_at(text, size, at) {
-      partner_is_in_word(self, text, size, at)
-    }
-
-    found = numeral.joined_at_start(text[at..]) else break
-    end = at + found.size
-    proof numeral.ends_whole_in_longer(text, at, found.size)
-    is_in_word = end <= word_end and end + @counter_size(text[end..]) <= word_end
-    if not is_in_word and not numeral.begins_rough_fraction(text[at..]) { size = end }
-    at = @partner_at(text, end, word_end) else break
-  }
-
-  Chain { size, searched: at }
-}
-
-// The numeral that the text begins with isn't a number unless a later one is joined to it.
-spec fn Reader.may_be_plain(self, text: Str) -> Bool {
-  @word_past_sign(text) is not none or numeral.begins_rough_fraction(text)
-}
-
-// Returns the start of the numeral that's joined to the one that ends here. There's none if an
-// ordinary word such as の一部 begins in the mark, after any earlier word, and runs on past it.
-fn Reader.partner_at(self, text: Str, end: Size, word_end: Size) -> Size? {
-  require text.is_boundary(end)
-
-  claim match result {
-    some(at) => has_partner_at(text, end, at)
-    none => @leaves_no_partner(text, end)
-  }
-
-  partner = end + link.size_at(text, end)
-  if partner == end { return none }
-  for at in max(end, word_end)..partner {
-    rest = text.slice(at, text.size) else continue
-    if @ordinary_word_at(rest) is some(word) and at + word.size > partner {
-      proof word_is_found(self, text, at, word)
-      return none
-    }
-  }
-
-  partner
-}
-
-// If anything is joined to the numeral that ends at `end`, it begins at `at`.
-spec fn has_partner_at(text: Str, end: Int, at: Int) -> Bool {
-  0 <= end < at and text.is_boundary(at) and every size: Int {
-    if meaning.is_joined(text, end, size) { end + size == at and meaning.may_be_joined(text[at..]) }
-  }
-}
 
 // Reads the joined numerals that take up this much of the text, or fails with the reason that it
 // can't.
@@ -120,11 +30,13 @@ fn Reader.joined(self, text: Str, start: Size, size: Size, before: Before) -> Pi
     // A fraction needs no counter, but it isn't read before one that's unknown.
     reason = why_no_counter(after)
     may_be_bare = reason is :no_counter or @ordinary_word_at(after) is not none
-    if not (may_be_bare and text[..size].contains(link.fraction_mark)) { fail reason }
+    if not (may_be_bare and text[..size].contains(joiner.fraction_mark)) { fail reason }
   }
 
   pair = only_pair(text, size, before)
-  if pair.mark == link.fraction_mark { return :fraction(read_fraction(text, start, pair, counter)) }
+  if pair.mark == joiner.fraction_mark {
+    return :fraction(read_fraction(text, start, pair, counter))
+  }
 
   known = counter else fail why_no_counter(after)
 
@@ -140,7 +52,7 @@ fn only_pair(text: Str, size: Size, before: Before) -> Pair {
   claim if fails reason { reason is :unclear_number }
 
   if before.blurs_start(text) { fail Reason.unclear_number }
-  pair = link.pair_at_start(text) else fail Reason.unclear_number
+  pair = pair_at_start(text) else fail Reason.unclear_number
   if pair.size() != size { fail Reason.unclear_number }
   pair
 }

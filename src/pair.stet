@@ -1,68 +1,19 @@
-// The marks that join two numbers, and what the numbers are worth together.
+// What two joined numerals are worth together, as a range or a fraction.
 
+import ./joiner
 import ./meaning { marks, spells }
 import ./number { Number }
 import ./numeral { Numeral }
 import ./value { Flaw }
 
-pub const fraction_mark = "分の"
-
-const links = ["〜", "～", "~", fraction_mark]
-
-// Returns the mark that the text begins with, if a numeral follows it.
-pub fn at_start(text: Str) -> Str? {
-  claim if result is some(mark) {
-    text.starts_with(mark)
-      and text.is_boundary(mark.size)
-      and meaning.begins_with_joiner(text, mark.size)
-      and numeral.begins(text[mark.size..])
-  }
-
-  claim every size: Int {
-    if meaning.begins_with_joiner(text, size) and meaning.has_number_at(text, size) {
-      result is some(mark) and mark.size == size
-    }
-  }
-
-  for mark in links {
-    if text.strip_prefix(mark) is some(rest) and numeral.begins(rest) { return text[..mark.size] }
-  }
-
-  none
-}
-
-// Returns the size of the mark or the space that joins the numeral that ends at this byte to
-// another, or 0 if there's none.
-pub fn size_at(text: Str, end: Size) -> Size {
-  require text.is_boundary(end)
-
-  claim text.is_boundary(end + result)
-  claim every size: Int {
-    if meaning.is_joined(text, end, size) {
-      result == size and size > 0 and meaning.may_be_joined(text[end + size..])
-    }
-  }
-
-  at_start(text[end..])?.size else numeral.inner_space_size(text, end)
-}
-
-// Whether a mark that joins two numbers begins in this much of the text, or directly after it.
-pub fn is_near(text: Str, size: Size) -> Bool {
-  for at in 1..=size {
-    if text.slice(at, text.size) is some(rest) and at_start(rest) is not none { return true }
-  }
-
-  false
-}
-
-// Two numerals with a mark between them.
+// Two numerals with a joiner between them.
 pub data Pair { first: Numeral, mark: Str, second: Numeral }
 
 pub fn pair_at_start(text: Str) -> Pair? {
   claim if result is some(pair) { pair.is_start_of(text) }
 
   first = try numeral.at_start(text)
-  mark = try at_start(text[first.size..])
+  mark = try joiner.at_start(text[first.size..])
   second = try numeral.at_start(text[first.size + mark.size..])
   Pair { first, mark, second }
 }
