@@ -1,7 +1,7 @@
 import unicode
 import ./src/scribe {
   Comma, decimal_spellings, fully_formal, rare_spellings, rough_spellings, scaled_spellings,
-  spellings, with_blanks, with_gaps, with_mark_for_commas, with_stray_zeros, with_typed_commas,
+  spellings, with_blanks, with_spaces, with_mark_for_commas, with_stray_zeros, with_typed_commas,
 }
 
 fn counters() -> List<Counter> {
@@ -644,7 +644,7 @@ test "any number is left whole with a space beside 百, 千 or a unit" (whole: W
   known = Reader(counters())
   space = [" ", "\u{a0}", "\u{2009}", "\u{202f}", "\u{3000}"][Int(pick) % 5]
   for spelling in spellings(whole) + rare_spellings(whole) + scaled_spellings(whole, "5") {
-    for numeral in with_gaps(spelling, space) {
+    for numeral in with_spaces(spelling, space) {
       for numbers in [numeral, "-{numeral}", "{numeral}〜3", "3分の{numeral}"] {
         expect known.read("約{numbers}円").pieces
           == [:plain("約"), :unread(unclear(numbers, 3)), :plain("円")]

@@ -91,7 +91,7 @@ pub spec fn cuts_numeral(before: [Int], after: [Int]) -> Bool {
   }
 
   beyond = after.get(1) else return false
-  is_link(last, next, beyond) or may_mark_thousands(last, next, after[1..])
+  is_inner_mark(last, next, beyond) or may_mark_thousands(last, next, after[1..])
 }
 
 // Whether the mark, or a comma and its space, is typed for a comma in a place where one could
@@ -149,7 +149,7 @@ pub spec fn cuts_before_zero(before: [u8], after: [u8]) -> Bool {
 }
 
 // Whether a mark holds the code points on each side of it together.
-pub spec fn is_link(last: Int, mark: Int, next: Int) -> Bool {
+pub spec fn is_inner_mark(last: Int, mark: Int, next: Int) -> Bool {
   is_numeral(last) and not are_two_scripts(last, next) and match mark {
     '/' | '\u{ff0f}' | '\u{2044}' | '\u{2215}' | ':' | '：' => is_numeral(next)
     '.' | '．' | '・' | '･' => digit_of(next) is not none

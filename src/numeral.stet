@@ -49,8 +49,8 @@ fn is_narrow_space(c: Char) -> Bool { c is ' ' | '\u{a0}' | '\u{2009}' | '\u{202
 
 fn is_space(c: Char) -> Bool { is_narrow_space(c) or c == '\u{3000}' }
 
-// A space or an apostrophe that may be inside a number, as in 1億 2000万 and 1'000.
-pub fn is_gap(c: Char) -> Bool { is_space(c) or c is '\'' | '’' }
+// These may be inside a number, as in 1億 2000万 and 1'000.
+pub fn is_space_or_apostrophe(c: Char) -> Bool { is_space(c) or c is '\'' | '’' }
 
 fn is_hundred_or_more(c: Char) -> Bool {
   claim result == meaning.is_hundred_or_more(Int(c))
@@ -354,7 +354,7 @@ fn separator(previous: Symbol?, mark: Char, rest: Str) -> Str? {
 
   claim if result is none and utf8_chars(rest).first() is some(beyond) {
     every last: Int {
-      if is_kind_of(previous, last) { not meaning.is_link(last, Int(mark), beyond) }
+      if is_kind_of(previous, last) { not meaning.is_inner_mark(last, Int(mark), beyond) }
     }
   }
 

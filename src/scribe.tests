@@ -255,14 +255,14 @@ pub fn with_mark_for_commas(spelling: Str, mark: Str) -> List<Text> {
 
 fn is_hundred_or_more(c: Char) -> Bool { "百千佰阡陌仟万萬億兆京垓".char_list().has(c) }
 
-// Types the gap on each side of 百, 千 and each unit in turn, and then in all of those places.
-pub fn with_gaps(spelling: Str, gap: Str) -> List<Text> {
+// Types the space on each side of 百, 千 and each unit in turn, and then in all of those places.
+pub fn with_spaces(spelling: Str, space: Str) -> List<Text> {
   var all = List<Text>(), before = "", everywhere = "", follows_scale = false
   for c in spelling.chars {
     is_place = is_hundred_or_more(c) or (follows_scale and c is not '点' | '．' | '.')
     if is_place and not before.is_empty() {
-      all.push(before + gap + spelling[before.size..])
-      everywhere.add(gap)
+      all.push(before + space + spelling[before.size..])
+      everywhere.add(space)
     }
 
     follows_scale = is_hundred_or_more(c)

@@ -4,7 +4,7 @@ import ./kana
 import ./meaning
 import ./numeral
 
-type Script = kanji | hiragana | katakana | latin | digit | sign | gap
+type Script = kanji | hiragana | katakana | latin | digit | sign | other
 
 fn script_of(c: Char) -> Script {
   match c {
@@ -23,7 +23,7 @@ fn script_of(c: Char) -> Script {
     } else if kana.is_katakana(c) {
       :katakana
     } else {
-      :gap
+      :other
     }
   }
 }
@@ -72,7 +72,7 @@ pub fn likely_counter(text: Str) -> Str? {
   var rest = text
   first = try rest.next_char()
   script = script_of(first)
-  if script is :gap or numeral.begins(text) or "はがをにのとでもへや".char_list().has(first) {
+  if script is :other or numeral.begins(text) or "はがをにのとでもへや".char_list().has(first) {
     return none
   }
 

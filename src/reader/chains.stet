@@ -38,7 +38,7 @@ fn Reader.chain_at(self, text: Str) -> Chain {
     if word_end <= at and @word_past_sign(text[at..]) is some((word, end)) {
       word_end = at + end
       proof word_is_found(self, text, word_end - word.size, word)
-      if begins_with_gap(text[word_end..]) { break }
+      if is_set_apart(text, word_end) { break }
     }
 
     proof if at < word_end and has_partner_at(text, size, at) {

@@ -118,9 +118,7 @@ fn Reader.ordinary_word_at(self, text: Str) -> Str? {
     word = text.slice(0, size) else continue
     if not @ordinary_words.has(word) { continue }
 
-    // A gap doesn't join a word to the next number, so the word 109 stands in 109 500円.
-    ends_at_gap = begins_with_gap(text[size..])
-    found = numeral.at_start(if ends_at_gap { word } else { text }) else return word
+    found = numeral.at_start(if is_set_apart(text, size) { word } else { text }) else return word
     return if size >= found.size + @counter_size(text[found.size..]) { word } else { none }
   }
 
@@ -147,4 +145,11 @@ fn Reader.word_past_sign(self, text: Str) -> (Str, Size)? {
   (word, sign + word.size)
 }
 
-fn begins_with_gap(text: Str) -> Bool { text.first_chars(1).char_list().any(numeral.is_gap) }
+// Whether a space or an apostrophe follows the ordinary word that ends at this byte. Neither joins
+// a word to the next number, so the word 109 stands in 109 500円.
+fn is_set_apart(text: Str, word_end: Size) -> Bool {
+  require text.is_boundary(word_end)
+
+  var rest = text[word_end..]
+  rest.next_char() is some(c) and numeral.is_space_or_apostrophe(c)
+}
