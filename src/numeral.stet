@@ -3,7 +3,7 @@
 // A numeral takes in all that may belong to it, even if it then can't be read. Stopping early would
 // leave its tail to be read as a number of its own, as with the 2個 of 1/2個.
 
-part lemmas/numeral
+part numeral/separators, lemmas/numeral
 
 import ./meaning { marks, marks_of, spells }
 import ./number { Digit, Number }
@@ -75,7 +75,8 @@ pub type Numeral {
   pub readonly size: Size,  // With its sign, if it has one.
   pub readonly is_negative: Bool,
   standard: Text,  // Without the sign.
-  is_unclear: Bool,
+  // It may be meant in more than one way, so it can't even be called too large.
+  is_in_doubt: Bool,
   begins_with_digit: Bool,
 }
 
@@ -96,7 +97,7 @@ pub fn Numeral.value(self) -> Number {
     }
   }
 
-  if @is_unclear { fail Flaw.unclear }
+  if @is_in_doubt { fail Flaw.unclear }
   if @standard.contains("垓") { fail Flaw.too_large }
   Number { ..value.parse(@standard), is_negative: @is_negative }
 }
@@ -288,6 +289,7 @@ fn unsigned_at_start(text: Str) -> Numeral {
   var rest = text, size = 0, standard = "", previous: Symbol? = none
   var last_kanji = List<Digit>()  // The last run of digits, if it's in kanji.
   var is_mixed = false  // A zero was in the other script, so any digit may be part of the number.
+  var is_in_doubt = false
   while rest.next_char() is some(c) {
     invariant text.is_boundary(size) and rest == text[size..]
     invariant size == text.size - rest.size and respells(standard, text[..size])
@@ -317,12 +319,16 @@ fn unsigned_at_start(text: Str) -> Numeral {
         last_kanji.push(digit)
       }
       some(:scale(spelling)) => standard.add(spelling)
-      none if size == 0 => standard.add("?")
-      none if is_thousands_gap(previous, c, rest) => standard.add(";")
+      none if size == 0 => standard.add(Role.stray.spelling)  // The 数 of 数十, or the 陸 of 陸拾.
       none => {
-        // Once the scripts are mixed, a mark joins whichever of them comes next.
-        script = if is_mixed { first_symbol(rest) } else { previous }
-        standard.add(separator(script, c, rest) else break)
+        spec beyond = rest
+        role = take_role(previous, is_mixed, c, edit rest) else break
+        proof if rest != beyond {
+          meaning.takes_one_char(text, text.size - beyond.size, utf8_point(beyond, 0), rest)
+        }
+
+        standard.add(role.spelling)
+        if role is :doubtful { is_in_doubt = true }
       }
     }
 
@@ -336,124 +342,17 @@ fn unsigned_at_start(text: Str) -> Numeral {
     size = text.size - rest.size
   }
 
-  is_unclear = is_mixed or is_vague(last_kanji, standard) or has_blank(text[..size])
+  if is_mixed or counts_up(last_kanji, standard) or has_blank(text[..size]) { is_in_doubt = true }
   begins_with_digit = first_symbol(text) is some(:arabic(_) | :kanji(_))
-  Numeral { size, is_negative: false, standard, is_unclear, begins_with_digit }
+  Numeral { size, is_negative: false, standard, is_in_doubt, begins_with_digit }
 }
 
 fn are_two_scripts(first: Symbol?, second: Symbol?) -> Bool {
   (first, second) is (some(:arabic(_)), some(:kanji(_))) | (some(:kanji(_)), some(:arabic(_)))
 }
 
-// Returns the standard spelling of a mark that has a numeral on both sides, or none if it only
-// comes between two numbers.
-fn separator(previous: Symbol?, mark: Char, rest: Str) -> Str? {
-  claim if result is some(spelling) {
-    marks(spelling) == marks_of(Int(mark)) or marks(spelling) == [:other]
-  }
-
-  claim if result is none and utf8_chars(rest).first() is some(beyond) {
-    every last: Int {
-      if is_kind_of(previous, last) { not meaning.is_inner_mark(last, Int(mark), beyond) }
-    }
-  }
-
-  claim if result is none {
-    every last: Int {
-      if is_kind_of(previous, last) and mark is '、' | '､' {
-        not meaning.may_mark_thousands(last, Int(mark), utf8_chars(rest))
-      }
-    }
-  }
-
-  match (try previous, mark, try first_symbol(rest)) {
-    (:arabic(_), ',' | '，', :arabic(_)) => ","
-    // A comma, or a break between two numbers. ";" stands for that doubt.
-    (:arabic(_), '、' | '､', :arabic(_)) if begins_with_three_arabic_digits(rest) => ";"
-    (:kanji(_), ',' | '，' | '、' | '､', :kanji(_)) if begins_with_three_kanji_digits(rest) => ","
-    (:arabic(_), '.' | '．', :arabic(_)) | (:kanji(_), '.' | '．', :kanji(_)) => "."
-    // A decimal point, or a count of items before their price.
-    (:kanji(_) | :scale(_), '点', :kanji(_)) if has_unit_after_digits(rest) => ";"
-    (:kanji(_) | :scale(_), '点' | '.' | '．', :kanji(_)) if not has_place_after_digits(rest) => "."
-    // These may be decimal points, or end a sentence or an item of a list.
-    (:scale(_), '.' | '．', :arabic(_) | :kanji(_)) | (_, '・' | '･', :arabic(_) | :kanji(_)) => "?"
-    // A fraction, a ratio or a time. Unicode has two slashes of its own for fractions.
-    (last, '/' | '\u{ff0f}' | '\u{2044}' | '\u{2215}' | ':' | '：', next)
-      if not are_two_scripts(last, next) => "?"
-    else => none
-  }
-}
-
-// The marks of 12 000円, 12'000円, 12_000円 and 12, 000円 are in the same doubt as that of
-// 12、000円.
-fn is_thousands_gap(previous: Symbol?, mark: Char, rest: Str) -> Bool {
-  claim every last: Int {
-    if is_kind_of(previous, last)
-        and meaning.may_mark_thousands(last, Int(mark), utf8_chars(rest)) {
-      result or mark is '、' | '､'
-    }
-  }
-
-  // Inside a numeral, a space only follows a mark if that's such a comma.
-  if previous is none { return is_narrow_space(mark) }
-  if previous is not some(:arabic(_)) { return false }
-
-  var digits = rest
-  is_mark = if mark is ',' | '，' {
-    digits.next_char() is some(c) and is_narrow_space(c)
-  } else {
-    is_narrow_space(mark) or mark is '\'' | '’' | '_'
-  }
-
-  is_mark and begins_with_three_arabic_digits(digits)
-}
-
-// Tells 12、000円 and 12 000円 from 2、3人 and 2 30円.
-fn begins_with_three_arabic_digits(text: Str) -> Bool {
-  claim result == meaning.begins_with_three_arabic(utf8_chars(text))
-
-  var rest = text, count = 0
-  while count <= 3 and rest.next_char() is some(c) and symbol_of(c) is some(:arabic(_)) {
-    invariant 0 <= count <= utf8_chars(text).size and utf8_chars(rest) == utf8_chars(text)[count..]
-    invariant every at in 0..count { meaning.has_arabic_at(utf8_chars(text), at) }
-
-    count += 1
-  }
-
-  count == 3
-}
-
-// Tells the 、 of 一、五〇〇円 from that of 二、三人.
-fn begins_with_three_kanji_digits(text: Str) -> Bool { kanji_digits(text).char_count() == 3 }
-
-// Tells 三点五百円, where 点 counts items, from the decimal 三点五キロ.
-fn has_place_after_digits(text: Str) -> Bool {
-  symbol_after_digits(text) is some(:scale("十" | "2十" | "3十" | "4十" | "百" | "千"))
-}
-
-// Tells 三点五万円, which may be three items or 3.5万, from the decimal 三点五キロ.
-fn has_unit_after_digits(text: Str) -> Bool {
-  symbol_after_digits(text) is some(:scale("万" | "億" | "兆" | "京" | "垓"))
-}
-
-fn symbol_after_digits(text: Str) -> Symbol? { first_symbol(text.trim_prefix(kanji_digits(text))) }
-
-// Returns the run of kanji digits that the text begins with.
-fn kanji_digits(text: Str) -> Str {
-  var rest = text, size = 0
-  while rest.next_char() is some(c) and symbol_of(c) is some(:kanji(_)) {
-    size = text.size - rest.size
-  }
-
-  text[..size]
-}
-
 // 二三人 and 五六百円 may mean "two or three" and "five or six hundred".
-// 100、200円, 100 200円 and 三点五万円 may be one number or two, so they can't even be called too
-// large.
-fn is_vague(last_kanji: [Digit], standard: Str) -> Bool {
-  if standard.has(';') { return true }
-
+fn counts_up(last_kanji: [Digit], standard: Str) -> Bool {
   last_kanji is [low, high] and low > 0 and high == low + 1 and not standard.has('.')
 }
 

@@ -1,10 +1,19 @@
 part of numeral
 
 proof fn respells_more(standard: Str, added: [u8], written: [u8], longer: [u8], c: Int) {
-  require respells(standard, written), utf8_chars(longer) == utf8_chars(written) + [c]
-  require marks(added) == marks_of(c) or marks(added) == [:other]
+  require respells(standard, written)
+  require marks(added) == [:other]
+    or (marks(added) == marks_of(c) and utf8_chars(longer) == utf8_chars(written) + [c])
 
   claim respells(standard + added, longer)
+}
+
+// The text is one narrow space and then `rest`.
+spec fn is_after_space(text: Str, rest: Str) -> Bool {
+  text.size > 0
+    and utf8_whole(text, 0)
+    and meaning.is_narrow_space(utf8_point(text, 0))
+    and rest == text.bytes[utf8_width(text[0])..]
 }
 
 spec fn Symbol.marks(self) -> [meaning.Mark] {
