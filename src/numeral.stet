@@ -137,21 +137,33 @@ pub fn Numeral.with_unit(self, unit: Str) -> Numeral {
   Numeral { ..self, standard: @standard + unit }
 }
 
-// Whether the text begins with a numeral, or with a minus sign and then one.
+pub type Start =
+  | number
+  | rough_denominator  // The 数 of 数分の1, which is only a numeral for the sake of the 1.
+
+// Returns the kind of numeral that the text begins with, after any minus sign.
+pub fn start_of(text: Str) -> Start? {
+  claim if meaning.has_number_at(text, 0) { result is not none }
+  claim if result is some(:rough_denominator) { not meaning.may_be_joined(text) }
+
+  unsigned_start_of(without_minus(text))
+}
+
 pub fn begins(text: Str) -> Bool {
   claim if meaning.has_number_at(text, 0) { result }
 
-  begins_unsigned(without_minus(text))
+  start_of(text) is not none
 }
 
 // Returns the size of the minus sign that the text begins with, or 0 unless a numeral follows one.
 pub fn sign_size(text: Str) -> Size {
   claim text.is_boundary(result)
-  claim result == 0 or (result == meaning.minus_size(text, 0) and begins_unsigned(text[result..]))
+  claim result == 0
+    or (result == meaning.minus_size(text, 0) and unsigned_start_of(text[result..]) is not none)
   claim if meaning.has_number_at(text, 0) { result == meaning.minus_size(text, 0) }
 
   var rest = text
-  is_sign = rest.next_char() is some(c) and is_minus(c) and begins_unsigned(rest)
+  is_sign = rest.next_char() is some(c) and is_minus(c) and unsigned_start_of(rest) is not none
   if is_sign { text.size - rest.size } else { 0 }
 }
 
@@ -162,24 +174,16 @@ fn without_minus(text: Str) -> Str {
   if rest.next_char() is some(c) and is_minus(c) { rest } else { text }
 }
 
-fn begins_unsigned(text: Str) -> Bool {
-  claim if meaning.has_numeral_at(text, 0) { result }
+fn unsigned_start_of(text: Str) -> Start? {
+  claim if meaning.has_numeral_at(text, 0) { result is some(:number) }
 
   var rest = text
-  first = rest.next_char() else return false
-  begins_by_itself(first, rest) or (means_some(first) and begins_with_numerator(rest))
+  first = try rest.next_char()
+  if begins_by_itself(first, rest) { return :number }
+  if means_some(first) and begins_with_numerator(rest) { :rough_denominator } else { none }
 }
 
 fn means_some(c: Char) -> Bool { c is '何' | '数' | '數' | '幾' }
-
-// Whether the text begins as 数分の1 does, after any sign. Its 数 is then a numeral, but only for
-// the sake of the number after the 分の.
-pub fn begins_rough_fraction(text: Str) -> Bool {
-  claim if result { not meaning.may_be_joined(text) }
-
-  var rest = without_minus(text)
-  rest.next_char() is some(first) and means_some(first) and begins_with_numerator(rest)
-}
 
 fn begins_with_numerator(text: Str) -> Bool {
   var rest = without_minus(text.strip_prefix("分の") else return false)

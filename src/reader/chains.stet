@@ -9,6 +9,24 @@ data Chain {
   searched: Size,  // Up to the start of the last one that was looked at.
 }
 
+// Whether the numeral that the text begins with also begins a number, given any ordinary word
+// that's there. The text is at byte `at` of a longer one, in which no chain before `settled` has a
+// number. Searching again from each word of such a chain would take quadratic time.
+fn Reader.begins_number(self, text: Str, at: Size, word: Word?, edit settled: Int) -> Bool {
+  proved require numeral.begins(text) and (word is none) == (@word_past_sign(text) is none)
+
+  claim if meaning.has_number_at(text, 0) and word is none { result }
+  claim if result and @chain_at(text) returns chain { chain.size > 0 }
+
+  if word is none and numeral.start_of(text) is some(:number) { return true }
+
+  // Any other numeral is only part of a number if a later one is joined to it.
+  if at < settled or (word is some(found) and not joiner.is_near(text, found.end)) { return false }
+  chain = @chain_at(text)
+  settled = at + chain.searched
+  chain.size > 0
+}
+
 // An ordinary word gives way if it's joined to a later numeral that isn't in one, however far off.
 // So the word 十分 stands in 3分の十分の一部, but not in 3分の十分の一. The 数 of
 // 数分の一 needs such a numeral too, so it's plain text in 数分の一部.
@@ -35,9 +53,9 @@ fn Reader.chain_at(self, text: Str) -> Chain {
         and at > first.size
     }
 
-    if word_end <= at and @word_past_sign(text[at..]) is some((word, end)) {
-      word_end = at + end
-      proof word_is_found(self, text, word_end - word.size, word)
+    if word_end <= at and @word_past_sign(text[at..]) is some(word) {
+      word_end = at + word.end
+      proof word_is_found(self, text, word_end - word.written.size, word.written)
       if is_set_apart(text, word_end) { break }
     }
 
@@ -49,7 +67,10 @@ fn Reader.chain_at(self, text: Str) -> Chain {
     end = at + found.size
     proof numeral.ends_whole_in_longer(text, at, found.size)
     is_in_word = end <= word_end and end + @counter_size(text[end..]) <= word_end
-    if not is_in_word and not numeral.begins_rough_fraction(text[at..]) { size = end }
+    if not is_in_word and numeral.start_of(text[at..]) is not some(:rough_denominator) {
+      size = end
+    }
+
     at = @partner_at(text, end, word_end) else break
   }
 
@@ -58,7 +79,7 @@ fn Reader.chain_at(self, text: Str) -> Chain {
 
 // The numeral that the text begins with isn't a number unless a later one is joined to it.
 spec fn Reader.may_be_plain(self, text: Str) -> Bool {
-  @word_past_sign(text) is not none or numeral.begins_rough_fraction(text)
+  @word_past_sign(text) is not none or numeral.start_of(text) is some(:rough_denominator)
 }
 
 // Returns the start of the numeral that's joined to the one that ends here. There's none if an

@@ -15,38 +15,25 @@ fn Reader.plain_start(self, text: Str, hyphen: Size?) -> (Str, Str) {
     numeral.begins(text) and if @chain_at(text) returns chain { chain.size > 0 }
   }
 
-  var rest = text, last_word = text[..0]
-  var settled = 0  // The words before this stand. Asking again for each would take quadratic time.
+  var rest = text, last_word = text[..0], settled = 0
   loop {
     invariant @hides_no_numeral(text, text.size - rest.size)
 
     at = text.size - rest.size
 
     // A hyphen begins no number, unless it's in an ordinary word that may give way to one.
-    is_number = numeral.begins(rest) and (at != hyphen or @ordinary_word_at(rest) is not none)
-    found = if is_number {
-      @word_past_sign(rest)
+    word = if numeral.begins(rest) and (at != hyphen or @ordinary_word_at(rest) is not none) {
+      look_alike = @word_past_sign(rest)
+      if @begins_number(rest, at, look_alike, edit settled) { return (text[..at], last_word) }
+      look_alike
     } else {
-      @ordinary_word_at(rest).map(word => (word, word.size))
+      @ordinary_word_at(rest).map(written => Word { written, end: written.size })
     }
 
-    if is_number {
-      if found is none and not numeral.begins_rough_fraction(rest) {
-        return (text[..at], last_word)
-      }
-
-      // A word, or the 数 of 数分の, is only part of a number if a later numeral is joined to it.
-      if at >= settled and (found is not some((_, end)) or joiner.is_near(rest, end)) {
-        chain = @chain_at(rest)
-        if chain.size > 0 { return (text[..at], last_word) }
-        settled = at + chain.searched
-      }
-    }
-
-    if found is some((word, end)) {
-      proof word_hides_no_numeral(self, text, at + end - word.size, word)
-      rest = rest[end..]
-      last_word = word
+    if word is some(found) {
+      proof word_hides_no_numeral(self, text, at + found.end - found.written.size, found.written)
+      rest = rest[found.end..]
+      last_word = found.written
     } else if rest.next_char() is none {
       return (text[..at], last_word)
     } else {

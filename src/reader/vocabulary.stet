@@ -125,24 +125,27 @@ fn Reader.ordinary_word_at(self, text: Str) -> Str? {
   none
 }
 
-// Returns the ordinary word that the text begins with, and its end. It may follow what looks like a
-// sign, since the numeral in -一緒に is still part of a word.
-fn Reader.word_past_sign(self, text: Str) -> (Str, Size)? {
-  claim if result is some((word, end)) {
-    start = end - word.size
+// An ordinary word in a text, and the byte that it ends at.
+data Word { written: Str, end: Size }
+
+// Returns the ordinary word that the text begins with. It may follow what looks like a sign, since
+// the numeral in -一緒に is still part of a word.
+fn Reader.word_past_sign(self, text: Str) -> Word? {
+  claim if result is some(word) {
+    start = word.end - word.written.size
     (start == 0 or start == meaning.minus_size(text, 0))
-      and text.is_boundary(end)
-      and appears_at(text, word, start)
-      and not word.is_empty()
-      and @ordinary_words.has(word)
+      and text.is_boundary(word.end)
+      and appears_at(text, word.written, start)
+      and not word.written.is_empty()
+      and @ordinary_words.has(word.written)
   }
 
-  if @ordinary_word_at(text) is some(word) { return (word, word.size) }
+  if @ordinary_word_at(text) is some(written) { return Word { written, end: written.size } }
 
   sign = numeral.sign_size(text)
   if sign == 0 { return none }
-  word = try @ordinary_word_at(text[sign..])
-  (word, sign + word.size)
+  written = try @ordinary_word_at(text[sign..])
+  Word { written, end: sign + written.size }
 }
 
 // Whether a space or an apostrophe follows the ordinary word that ends at this byte. Neither joins
