@@ -174,7 +174,8 @@ fn without_minus(text: Str) -> Str {
   if rest.next_char() is some(c) and is_minus(c) { rest } else { text }
 }
 
-fn unsigned_start_of(text: Str) -> Start? {
+// This and `begins_by_itself` are inline because they run for every character of plain text.
+inline fn unsigned_start_of(text: Str) -> Start? {
   claim if meaning.has_numeral_at(text, 0) { result is some(:number) }
 
   var rest = text
@@ -192,7 +193,7 @@ fn begins_with_numerator(text: Str) -> Bool {
 
 // 兆 and 京 don't begin a numeral, since they end words such as 東京. A word for "some" does in
 // 何百 or 数千万, where the rest alone would be read as an exact number.
-fn begins_by_itself(first: Char, rest: Str) -> Bool {
+inline fn begins_by_itself(first: Char, rest: Str) -> Bool {
   if means_some(first) { return first_symbol(rest) is some(:scale(_)) }
 
   // These formal digits also end words, as in 北陸十人, so they only count before a formal scale.

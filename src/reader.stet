@@ -1,6 +1,10 @@
-// Finds the amounts in a text, and reads them.
+// Reads a text from start to end: some plain text, then a number, and so on.
+//
+// reader/plain finds the text before the next number. It asks reader/chains where a number begins,
+// and reader/dashes whether a dash there is a hyphen. A number is then read here if it's alone, and
+// in reader/joined if it isn't. reader/vocabulary makes a Reader and looks up its words.
 
-part reader/vocabulary, reader/plain, reader/dashes, reader/chains, reader/joined
+part reader/plain, reader/chains, reader/dashes, reader/joined, reader/vocabulary
 part reader/spec, lemmas/reader
 
 import ./counter { Counter, InvalidCounter, are_kana }
@@ -25,31 +29,6 @@ pub type Reader {
     counter.written == word and word.size <= @longest_counter
   }
   claim every word in @ordinary_words { word.size <= @longest_word }
-
-// What comes directly before a number. Each text is empty if there's none.
-data Before {
-  pieces: [Piece],
-  plain: Str,
-  word: Str,          // An ordinary word, or the counter of something that was read.
-  doubts_sign: Bool,  // The number begins with a mark that may be a hyphen.
-}
-
-// Whether it's unclear where the number at the start of the text begins.
-fn Before.blurs_start(self, text: Str) -> Bool {
-  numeral.is_zero_after_digit(@plain, text) or @doubts_sign
-}
-
-// Whether one of the amounts that lead up to the number, with nothing between, has this counter.
-fn Before.has_counted(self, counter: Str) -> Bool {
-  claim result == ends_with_run_of(@pieces, counter)
-
-  for piece in reverse @pieces {
-    :amount(amount) = piece else return false
-    if amount.counter == counter { return true }
-  }
-
-  false
-}
 
 // Splits a text into amounts, ranges, fractions, numbers that couldn't be read, and the plain text
 // between them.
@@ -89,83 +68,53 @@ pub fn Reader.read(self, text: Str) -> Reading {
   claim terminates
   claim never panics
 
-  var pieces = List<Piece>(), rest = text, word_before = ""
+  var pieces = List<Piece>(), rest = text
   while not rest.is_empty() {
     decreases rest.size
-    invariant written_text(pieces).size == text.size - rest.size
+    invariant @has_read(text, pieces, rest) and pieces.last() is not some(:plain(_))
 
-    // This is what ties `word_before` to the pieces.
-    invariant @ends_with_word(pieces.last(), word_before)
+    before = @before_number(rest, pieces.last())
+    if not before.plain.is_empty() {
+      proof reads_plain(self, text, pieces, rest, before.plain)
+      pieces.push(:plain(before.plain))
+      rest = rest[before.plain.size..]
+    }
 
-    plain_before = if pieces.last() is some(:plain(plain)) { plain[..] } else { "" }
-    doubts_sign = numeral.sign_size(rest) > 0 and @may_precede_hyphen(pieces)
-    before = Before { pieces, plain: plain_before, word: word_before, doubts_sign }
-    hyphen = if pieces.last() is some(last) { @hyphen_after(last, rest) } else { none }
-    (piece, last_word) = @first_piece(rest, text.size - rest.size, before, hyphen)
-    prove text[text.size - rest.size..] == rest
-    prove @is_in_place(piece, text, written_text(pieces).size)
-    proof reads_rightly(self, pieces.last(), piece, word_before)
+    if rest.is_empty() { break }
+
+    piece = @number_piece(rest, text.size - rest.size, before, pieces)
+    proof reads_number(self, text, pieces, rest, piece, before.word)
     rest = rest[piece.written().size..]
-    word_before = last_word
     pieces.push(piece)
   }
 
   Reading { pieces }
 }
 
-// Also returns the ordinary word or the counter that the piece ends with, which may be empty.
-fn Reader.first_piece(
-  self,
-  text: Str,
-  start: Size,
-  before: Before,
-  hyphen: Size?,
-) -> (Piece, Text) {
-  require not text.is_empty()
-  proved require if hyphen is some(at) { meaning.minus_size(text, at) > 0 }
+// Reads or reports the number that the text begins with, and any that are joined to it. `start` is
+// its byte in the whole text, and `earlier` is all the pieces before it.
+fn Reader.number_piece(self, text: Str, start: Size, before: Before, earlier: [Piece]) -> Piece {
+  proved require @has_number(text)
 
-  claim text.starts_with(result.0.written()) and not result.0.written().is_empty()
-  claim @stands_by(result.0, before.word) and @ends_with_word(result.0, result.1)
-  claim if result.0 is :plain(plain) { @hides_no_numeral(plain, plain.size) }
-  claim @fits_start(result.0, text, start)
-  claim is_all_kana(result.0)
-  claim if result.0 is :range(range) { not ends_with_run_of(before.pieces, range.counter) }
-  claim if result.0 is not :plain(_) | :unread(_) {
-    not meaning.cuts_before_zero(before.plain, result.0.written())
+  claim result is not :plain(_)
+  claim text.starts_with(result.written()) and not result.written().is_empty()
+  claim @stands_by(result, before.word)
+  claim @fits_start(result, text, start)
+  claim is_all_kana(result)
+  claim if result is :range(range) { not ends_with_run_of(earlier, range.counter) }
+  claim if result is not :unread(_) { not meaning.cuts_before_zero(before.plain, result.written()) }
+  claim if result is not :unread(_) {
+    before.dash is not some(:in_doubt) and numeral.sign_size(text) == meaning.minus_size(text, 0)
   }
-
-  claim if result.0 is :plain(plain) {
-    @leaves_no_sign(text, plain.size)
-      or (hyphen is some(at) and plain.size == at + meaning.minus_size(text, at))
-  }
-
-  claim if result.0 is not :plain(_) | :unread(_) {
-    not before.doubts_sign and numeral.sign_size(text) == meaning.minus_size(text, 0)
-  }
-
-  (plain, last_word) = @plain_start(text, hyphen)
-  if not plain.is_empty() { return (:plain(plain), last_word) }
 
   found = numeral.at_start(text) else panic("plain text only stops at a numeral")
   size = if joiner.size_at(text, found.size) > 0 { @chain_at(text).size } else { found.size }
-  piece: Piece = (if size > found.size {
-    @joined(text, start, size, before)
+  (if size > found.size {
+    @joined(text, start, size, before, earlier)
   } else {
     Piece.amount(@amount(text, start, found, before))
   }) catch reason {
     :unread(Unread { start, written: text[..size], reason })
-  }
-
-  counter = counter_of(piece)
-  (piece, counter)
-}
-
-fn counter_of(piece: Piece) -> Text {
-  match piece {
-    :amount(amount) => amount.counter
-    :range(range) => range.counter
-    :fraction(fraction) => fraction.counter else ""
-    :plain(_) | :unread(_) => ""
   }
 }
 
@@ -188,7 +137,7 @@ fn Reader.amount(self, text: Str, start: Size, found: Numeral, before: Before) -
   }
 
   claim if succeeds { not meaning.cuts_before_zero(before.plain, result.written) }
-  claim if succeeds { not before.doubts_sign }
+  claim if succeeds { before.dash is not some(:in_doubt) }
   claim if fails reason { @explains(reason, text[..found.size], text[found.size..]) }
 
   after = text[found.size..]
@@ -214,4 +163,14 @@ fn why_no_counter(after: Str) -> Reason {
 table reason_for(flaw: Flaw) -> Reason {
   :unclear   => :unclear_number
   :too_large => :number_too_large
+}
+
+// It's empty if the piece has none.
+fn counter_of(piece: read Piece) -> Str {
+  match piece {
+    :amount(amount) => amount.counter
+    :range(range) => range.counter
+    :fraction(fraction) => fraction.counter else ""
+    :plain(_) | :unread(_) => ""
+  }
 }

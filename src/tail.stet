@@ -3,7 +3,7 @@
 import ./meaning
 
 // Returns the size of the tail that the text begins with, or 0 if there's none.
-pub fn size_at_start(text: Str) -> Size {
+fn size_at_start(text: Str) -> Size {
   claim text.is_boundary(result)
   claim result == 0 or meaning.is_tail(text[..result])
 

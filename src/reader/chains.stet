@@ -1,30 +1,42 @@
-// Finds the numerals that are joined to each other.
+// Decides whether a number begins at some place in a text, and finds the numerals that are joined
+// to it.
 
 part of reader
+
+type Finding = number | word(Word) | character
+
+// Returns what the text begins with. It's at byte `at` of a longer one, in which no chain before
+// `settled` has a number. Searching again from each word of such a chain would take quadratic time.
+fn Reader.find(self, text: Str, at: Size, edit settled: Int) -> Finding {
+  claim match result {
+    :number => @has_number(text)
+    :word(word) => @begins_with_word(text, word)
+    :character => not meaning.has_number_at(text, 0)
+  }
+
+  start = numeral.start_of(text) else {
+    written = @ordinary_word_at(text) else return :character
+    return :word(Word { written, end: written.size })
+  }
+
+  word = @word_past_sign(text)
+  if word is none and start is :number { return :number }
+
+  // Any other numeral is only part of a number if a later one is joined to it.
+  if at >= settled and (word is not some(found) or joiner.is_near(text, found.end)) {
+    chain = @chain_at(text)
+    if chain.size > 0 { return :number }
+    settled = at + chain.searched
+  }
+
+  :word(word else return :character)
+}
 
 // The numerals that are joined to each other at the start of a text, by a joiner or by a space that
 // may be inside a number.
 data Chain {
   size: Size,      // Up to the end of the last one that isn't in an ordinary word, if there's any.
   searched: Size,  // Up to the start of the last one that was looked at.
-}
-
-// Whether the numeral that the text begins with also begins a number, given any ordinary word
-// that's there. The text is at byte `at` of a longer one, in which no chain before `settled` has a
-// number. Searching again from each word of such a chain would take quadratic time.
-fn Reader.begins_number(self, text: Str, at: Size, word: Word?, edit settled: Int) -> Bool {
-  proved require numeral.begins(text) and (word is none) == (@word_past_sign(text) is none)
-
-  claim if meaning.has_number_at(text, 0) and word is none { result }
-  claim if result and @chain_at(text) returns chain { chain.size > 0 }
-
-  if word is none and numeral.start_of(text) is some(:number) { return true }
-
-  // Any other numeral is only part of a number if a later one is joined to it.
-  if at < settled or (word is some(found) and not joiner.is_near(text, found.end)) { return false }
-  chain = @chain_at(text)
-  settled = at + chain.searched
-  chain.size > 0
 }
 
 // An ordinary word gives way if it's joined to a later numeral that isn't in one, however far off.
@@ -75,6 +87,11 @@ fn Reader.chain_at(self, text: Str) -> Chain {
   }
 
   Chain { size, searched: at }
+}
+
+// The text begins with a numeral, and it's a number or is joined to one.
+spec fn Reader.has_number(self, text: Str) -> Bool {
+  numeral.begins(text) and if @chain_at(text) returns chain { chain.size > 0 }
 }
 
 // The numeral that the text begins with isn't a number unless a later one is joined to it.

@@ -1,49 +1,67 @@
-// Tells a minus sign from a hyphen.
+// Tells a minus sign from a hyphen. A dash is a -, − or － directly before a numeral.
 
 part of reader
 
-// Returns the byte of the hyphen in the text after this piece, as in 2-3人, 9時-18時 and
-// 9時半-18時. There's none if the mark may be a sign.
-fn Reader.hyphen_after(self, piece: Piece, text: Str) -> Size? {
-  claim if result is some(at) {
-    meaning.minus_size(text, at) > 0 and leads_to_hyphen(piece, text.bytes[..at])
-  }
+type Dash =
+  | sign
+  | hyphen    // It's plain text.
+  | in_doubt  // Its number is left and reported.
 
-  if piece is :plain(_) { return none }
-
-  at = tail.size_at_start(text)
-  rest = text[at..]
-  if numeral.sign_size(rest) == 0 { return none }
-
-  counter = counter_of(piece)
-  if counter.is_empty() {
-    return if at == 0 { 0 } else { none }
-  }
-
-  // -5度-3度 may be two frosts.
-  if numeral.sign_size(piece.written()) > 0 { return none }
-  found = try numeral.at_start(rest)
-  has_space = numeral.inner_space_size(rest, found.size) > 0
-  size = if has_space { @chain_at(rest).size } else { found.size }
-  if @counter_at(rest[size..])?.written == counter { at } else { none }
+// What a dash directly follows, and what that makes it. README.md has the same table.
+table Neighbor   | dash: Dash {
+  number         | :hyphen    // 2-3人
+  same_counter   | :hyphen    // 9時-18時
+  other_counter  | :in_doubt  // 6時-3度
+  second_counter | :in_doubt  // 3人分-200円
+  latin_or_digit | :in_doubt  // A-3本
+  anything_else  | :sign      // 前年比-2%
 }
 
-// Whether a mark after these pieces may be a hyphen as well as a sign, as in 6時-3度, 6時半-3度 and
-// A-3本.
-fn Reader.may_precede_hyphen(self, pieces: [Piece]) -> Bool {
-  claim if pieces.last() is some(last) and last is not :plain(_) { result }
+// Returns what the dash that the text begins with means. `previous` is the last number before it,
+// and `between` is the plain text since then.
+fn Reader.dash_at(self, text: Str, previous: read Piece?, between: Str) -> Dash {
+  proved require previous is not some(:plain(_))
 
-  last = pieces.last() else return false
-  :plain(plain) = last else return true
-  if script.ends_in_latin_or_digit(plain) { return true }
+  claim if result is :hyphen { previous is some(last) and leads_to_hyphen(last, between) }
+  claim if previous is not none and between.is_empty() { result is not :sign }
 
-  number = pieces.get(pieces.size - 2) else return false
-  if @counters.has(plain) { return true }
+  dash = @neighbor_of_dash(text, previous, between).dash
 
-  // The counter of a number that was left is plain text.
-  if number is :unread(_) {
-    return @counter_at(plain) is some(counter) and tail.is_tail(plain[counter.written.size..])
+  // A word such as -1 keeps its dash even when it gives way to a number, as it does in -1〜3.
+  if dash is :hyphen and @ordinary_word_at(text) is not none { :in_doubt } else { dash }
+}
+
+fn Reader.neighbor_of_dash(self, text: Str, previous: read Piece?, between: Str) -> Neighbor {
+  if previous is some(last) {
+    if between.is_empty() and counter_of(last).is_empty() { return :number }
+    if @closing_counter(last, between) is some(counter) {
+      return if @makes_span(last, counter, text) { :same_counter } else { :other_counter }
+    }
+
+    // The two may be one counter that the reader doesn't know, as 人 and 分 are in 3人分.
+    if @counters.has(between) { return :second_counter }
   }
 
-  tail.is_tail(plain) and not counter_of(number).is_empty()
+  if script.ends_in_latin_or_digit(between) { :latin_or_digit } else { :anything_else }
+}
+
+// Returns a number's known counter, if the plain text after that is empty or is just a tail. The
+// counter of a number that was left is still in the plain text.
+fn Reader.closing_counter(self, last: read Piece, plain: Str) -> Str? {
+  size = if last is :unread(_) { @counter_size(plain) } else { 0 }
+  counter = if last is :unread(_) { plain[..size] } else { counter_of(last) }
+  if counter.is_empty() { return none }
+  if size == plain.size or tail.is_tail(plain[size..]) { counter } else { none }
+}
+
+// Whether a piece and the number that the text begins with are the ends of a span, as in 9時-18時.
+// They aren't in -5度-3度, which may be two frosts.
+fn Reader.makes_span(self, last: Piece, counter: Str, text: Str) -> Bool {
+  if last is :unread(_) or numeral.sign_size(last.written()) > 0 { return false }
+
+  // The counter comes after all of 1億 2000万, but isn't sought past a joiner.
+  found = numeral.at_start(text) else return false
+  has_space = numeral.inner_space_size(text, found.size) > 0
+  size = if has_space { @chain_at(text).size } else { found.size }
+  @counter_at(text[size..])?.written == counter
 }

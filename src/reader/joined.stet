@@ -4,7 +4,14 @@ part of reader
 
 // Reads the joined numerals that take up this much of the text, or fails with the reason that it
 // can't.
-fn Reader.joined(self, text: Str, start: Size, size: Size, before: Before) -> Piece {
+fn Reader.joined(
+  self,
+  text: Str,
+  start: Size,
+  size: Size,
+  before: Before,
+  earlier: [Piece],
+) -> Piece {
   require text.is_boundary(size)
   proved require @ends_numbers(text, size)
 
@@ -17,10 +24,8 @@ fn Reader.joined(self, text: Str, start: Size, size: Size, before: Before) -> Pi
   claim if succeeds { @stands_by(result, before.word) and is_all_kana(result) }
   claim if succeeds { @fits_start(result, text, start) }
   claim if succeeds { not meaning.cuts_before_zero(before.plain, result.written()) }
-  claim if succeeds { not before.doubts_sign }
-  claim if succeeds and result is :range(range) {
-    not ends_with_run_of(before.pieces, range.counter)
-  }
+  claim if succeeds { before.dash is not some(:in_doubt) }
+  claim if succeeds and result is :range(range) { not ends_with_run_of(earlier, range.counter) }
 
   claim if fails reason { @explains(reason, text[..size], text[size..]) }
 
@@ -41,8 +46,20 @@ fn Reader.joined(self, text: Str, start: Size, size: Size, before: Before) -> Pi
   known = counter else fail why_no_counter(after)
 
   // The 29 of 4月29〜5月5日 is a day, and not a month.
-  if before.has_counted(known.written) { fail Reason.unclear_number }
+  if has_just_counted(earlier, known.written) { fail Reason.unclear_number }
   :range(read_range(text, start, pair, known, before.word))
+}
+
+// Whether one of the amounts that the pieces end with, with nothing between, has this counter.
+fn has_just_counted(pieces: [Piece], counter: Str) -> Bool {
+  claim result == ends_with_run_of(pieces, counter)
+
+  for piece in reverse pieces {
+    :amount(amount) = piece else return false
+    if amount.counter == counter { return true }
+  }
+
+  false
 }
 
 // Fails unless there are just two numerals, and it's clear where the first begins.

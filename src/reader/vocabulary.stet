@@ -131,14 +131,7 @@ data Word { written: Str, end: Size }
 // Returns the ordinary word that the text begins with. It may follow what looks like a sign, since
 // the numeral in -一緒に is still part of a word.
 fn Reader.word_past_sign(self, text: Str) -> Word? {
-  claim if result is some(word) {
-    start = word.end - word.written.size
-    (start == 0 or start == meaning.minus_size(text, 0))
-      and text.is_boundary(word.end)
-      and appears_at(text, word.written, start)
-      and not word.written.is_empty()
-      and @ordinary_words.has(word.written)
-  }
+  claim if result is some(word) { @begins_with_word(text, word) }
 
   if @ordinary_word_at(text) is some(written) { return Word { written, end: written.size } }
 
@@ -146,6 +139,15 @@ fn Reader.word_past_sign(self, text: Str) -> Word? {
   if sign == 0 { return none }
   written = try @ordinary_word_at(text[sign..])
   Word { written, end: sign + written.size }
+}
+
+spec fn Reader.begins_with_word(self, text: Str, word: Word) -> Bool {
+  start = word.end - word.written.size
+  (start == 0 or start == meaning.minus_size(text, 0))
+    and text.is_boundary(word.end)
+    and appears_at(text, word.written, start)
+    and not word.written.is_empty()
+    and @ordinary_words.has(word.written)
 }
 
 // Whether a space or an apostrophe follows the ordinary word that ends at this byte. Neither joins
