@@ -3,43 +3,14 @@ import ./src/scribe {
   Comma, decimal_spellings, fully_formal, rare_spellings, rough_spellings, scaled_spellings,
   spellings, with_blanks, with_spaces, with_mark_for_commas, with_stray_zeros, with_typed_commas,
 }
-
-fn counters() -> List<Counter> {
-  [
-    Counter("本", "ほん", :h_to_b),
-    Counter("匹", "ひき", :h_to_b),
-    Counter("分", "ふん", :h_to_p),
-    Counter("ヶ月", "かげつ", :k),
-    Counter("トン", "トン", :t),
-    Counter("m", "メートル", :plain),
-    Counter("円", "えん", :plain, [:ending(4, ["よえん"])]),
-    Counter("年", "ねん", :plain),
-    Counter("時", "じ", :plain, [
-      :whole(0, ["れいじ"]),
-      :ending(4, ["よじ"]),
-      :ending(9, ["くじ"]),
-    ]),
-    Counter("時間", "じかん", :plain, [:ending(4, ["よじかん"])]),
-    Counter("人", "にん", :plain, [
-      :whole(1, ["ひとり"]),
-      :whole(2, ["ふたり"]),
-      :ending(4, ["よにん"]),
-    ]),
-    Counter("日", "にち", :plain, [:whole(20, ["はつか"]), :ending(4, ["よっか"])]),
-    Counter.irregular("つ", [:whole(3, ["みっつ"])]),
-  ]
-}
-
-fn read_text(text: Str) -> Reading { Reader(counters()).read(text) }
-
-fn spoken(text: Str) -> Text { read_text(text).text() }
+import ./tests/helpers { counters, numbers_in, read_text, reader, reasons, report, reports, spoken }
 
 expect read_text("").pieces.is_empty()
 expect spoken("猫が3匹と学生が二人、東京六日目。") == "猫がさんびきと学生がふたり、東京ろくにち目。"
 expect spoken("12人と十二人と1万2人") == "じゅうににんとじゅうににんといちまんににん"
 expect spoken("20日、24日、120日") == "はつか、にじゅうよっか、ひゃくにじゅうにち"
 expect spoken("0時05分から19時30分") == "れいじごふんからじゅうくじさんじゅっぷん"
-expect spoken("一人一人に3つ") == "ひとりひとりにみっつ"
+expect spoken("一人一人に2つ") == "ひとりひとりにふたつ"
 
 test "an amount has its place, its parts and its alternatives" {
   expect read_text("瓶が十本。").pieces == [
@@ -67,7 +38,7 @@ test "the longest counter wins" { expect spoken("4時と4時間") == "よじと�
 
 test "a counter isn't cut out of a longer word in katakana or Latin letters" {
   expect spoken("3mと1トンを6ヶ月") == "さんメートルといっトンをろっかげつ"
-  expect spoken("3mgと1トンネル") == "3mgと1トンネル"
+  expect read_text("3mgと1トンネル").text() == "3mgと1トンネル"
 }
 
 // Every letter in Unicode's two blocks of Greek, and the signs that stand for a letter in a unit.
@@ -88,10 +59,8 @@ test "a unit in any letters is reported whole, unless all of it is a counter" {
   short = Counter(start, "メートル", :plain)
   for letter in unit_letters() + ['l', 'G', 'ｇ'] {
     unit = "{start}{letter}{end}"
-    expect Reader([short]).read("{numbers}{unit}の").pieces == [
-      :unread(Unread { start: 0, written: numbers, reason: :unknown_counter(unit) }),
-      :plain("{unit}の"),
-    ]
+    expect Reader([short]).read("{numbers}{unit}の").pieces
+      == [:unread(report(numbers, 0, :unknown_counter(unit))), :plain("{unit}の")]
 
     known = Reader([short, Counter(unit, "リットル", :plain)])
     expect known.read("{numbers}{unit}の").text().ends_with("リットルの")
@@ -99,7 +68,7 @@ test "a unit in any letters is reported whole, unless all of it is a counter" {
 }
 
 test "a unit with a power is a counter of its own" {
-  expect why_unread("50m²と3m³") == [:unknown_counter("m²"), :unknown_counter("m³")]
+  expect reasons("50m²と3m³") == [:unknown_counter("m²"), :unknown_counter("m³")]
   known = Reader(counters() + [Counter("m²", "へいべい", :plain)])
   expect known.read("50m²と3m").text() == "ごじゅうへいべいとさんメートル"
 }
@@ -107,23 +76,18 @@ test "a unit with a power is a counter of its own" {
 test "an unknown counter is left unchanged and reported, and the rest is still read" {
   result = read_text("馬3頭と犬1匹")
   expect result.text() == "馬3頭と犬いっぴき"
-  expect result.unread() == [Unread { start: 3, written: "3", reason: :unknown_counter("頭") }]
+  expect result.unread() == [report("3", 3, :unknown_counter("頭"))]
   expect "{result.unread()[0]}" == "3 at byte 3 has the unknown counter 頭"
 }
 
-fn why_unread(text: Str) -> List<Reason> {
-  expect spoken(text) == text
-  read_text(text).unread().map(unread => unread.reason)
-}
-
 test "each number that's left says why" {
-  expect why_unread("三頭二羽") == [:unknown_counter("頭"), :unknown_counter("羽")]
-  expect why_unread("5キロ走る、3mgと20%")
+  expect reasons("三頭二羽") == [:unknown_counter("頭"), :unknown_counter("羽")]
+  expect reasons("5キロ走る、3mgと20%")
     == [:unknown_counter("キロ"), :unknown_counter("mg"), :unknown_counter("%")]
-  expect why_unread(each("42", "42。", "42は", "42 本")) == [:no_counter]
-  expect why_unread("12つ") == [:no_reading("つ")]
-  expect why_unread(each("1/2本", "二三人", "何百本", "数万人")) == [:unclear_number]
-  expect why_unread("1{"0".repeat(20)}円") == [:number_too_large]
+  expect reasons(each("42", "42。", "42は", "42 本")) == [:no_counter]
+  expect reasons("12つ") == [:no_reading("つ")]
+  expect reasons(each("1/2本", "二三人", "何百本", "数万人")) == [:unclear_number]
+  expect reasons("1{"0".repeat(20)}円") == [:number_too_large]
 }
 
 test "each report can be shown" {
@@ -135,30 +99,21 @@ test "each report can be shown" {
   ]
 }
 
-// Returns the reports on a text that has to be left as it is.
-fn reports(text: Str) -> List<Unread> {
-  reading = read_text(text)
-  expect reading.text() == text
-  expect reading.amounts().is_empty()
-  reading.unread()
-}
-
-fn unclear(written: Str, start: Size) -> Unread {
-  Unread { start, written, reason: :unclear_number }
-}
-
-fn bare(written: Str, start: Size) -> Unread { Unread { start, written, reason: :no_counter } }
-
 test "a rough number is left and reported, with its 数 or 幾" {
-  expect reports("被害は数千万円。") == [unclear("数千万", 9)]
-  expect reports("数十人と幾千年と数万人")
-    == [unclear("数十", 0), unclear("幾千", 12), unclear("数万", 24)]
+  expect reports("被害は数千万円。") == [report("数千万", 9, :unclear_number)]
+  expect reports("数十人と幾千年と数万人") == [
+    report("数十", 0, :unclear_number),
+    report("幾千", 12, :unclear_number),
+    report("数万", 24, :unclear_number),
+  ]
 }
 
 test "数 and 幾 inside a number are reported as 何 is" {
   rough = each("何", "数", "幾")
-  expect reports("百{rough}十人") == [bare("百", 0), unclear("{rough}十", 3)]
-  expect reports("1万{rough}千円") == [bare("1万", 0), unclear("{rough}千", 4)]
+  expect reports("百{rough}十人")
+    == [report("百", 0, :no_counter), report("{rough}十", 3, :unclear_number)]
+  expect reports("1万{rough}千円")
+    == [report("1万", 0, :no_counter), report("{rough}千", 4, :unclear_number)]
 }
 
 test "数 and 幾 are plain text unless a place or a unit follows" {
@@ -169,15 +124,15 @@ test "数 and 幾 are plain text unless a place or a unit follows" {
 }
 
 test "a word that ends in 数 is taken for a rough number, unless it's an ordinary word" {
-  expect reports("人数十人") == [unclear("数十", 3)]
-  result = Reader(counters(), ordinary_words: ["人数"]).read("人数十人")
+  expect reports("人数十人") == [report("数十", 3, :unclear_number)]
+  result = reader(["人数"]).read("人数十人")
   expect result.text() == "人数じゅうにん"
   expect result.unread().is_empty()
 }
 
 test "a blank in the middle or at the end of a number makes it unclear" {
   numeral = each("一億〇〇万", "一万〇千", "一万〇〇〇〇", "二十〇", "百〇〇．五")
-  expect reports("{numeral}円") == [unclear(numeral, 0)]
+  expect reports("{numeral}円") == [report(numeral, 0, :unclear_number)]
 }
 
 test "a circle inside a number is 〇" {
@@ -188,26 +143,26 @@ test "a circle inside a number is 〇" {
 
 test "a circle before a place or a point may be a blank, a zero or a bullet" {
   numeral = each("○百万", "○兆5000億", "○．五", "◯・五", "○点五")
-  expect reports("{numeral}円") == [unclear(numeral, 0)]
-  expect reports("○○千円") == [unclear("○千", 3)]
+  expect reports("{numeral}円") == [report(numeral, 0, :unclear_number)]
+  expect reports("○○千円") == [report("○千", 3, :unclear_number)]
   expect spoken("○三本と○3本") == "○さんぼんと○さんぼん"
 }
 
 test "a zero of the other script doesn't begin a new number" {
   numeral = each("2〇27", "二０二七", "1〇", "20○7", "1〇,500", "2〇二七", "一0．五")
-  expect reports("{numeral}年") == [unclear(numeral, 0)]
-  expect spoken("〇3本と唯一3人") == "〇さんぼんと唯一さんにん"
+  expect reports("{numeral}年") == [report(numeral, 0, :unclear_number)]
+  expect read_text("〇3本と唯一3人").text() == "〇さんぼんと唯一さんにん"
 }
 
 test "a fraction or a time is one number, even with a place or a unit next to its mark" {
   numeral =
     each("一\u{ff0f}十", "十：三十", "二十\u{ff0f}三", "1/百", "1万/3", "1\u{2044}2", "1\u{2215}2")
-  expect reports("{numeral}分") == [unclear(numeral, 0)]
+  expect reports("{numeral}分") == [report(numeral, 0, :unclear_number)]
 }
 
 test "the digits after a full stop are part of the number before it" {
   numeral = each("1万.5", "2千．5", "二十．五百万")
-  expect reports("{numeral}円") == [unclear(numeral, 0)]
+  expect reports("{numeral}円") == [report(numeral, 0, :unclear_number)]
 }
 
 test "the older forms of numerals are read with the rest of their number" {
@@ -222,35 +177,34 @@ test "a radical that looks like a numeral is read as one" {
 }
 
 test "a formal digit that's also a word is only part of a number before a formal place" {
-  expect reports("金陸拾円") == [unclear("陸拾", 3)]
-  expect spoken("北陸十人と上陸三日") == "北陸じゅうにんと上陸さんにち"
+  expect reports("金陸拾円") == [report("陸拾", 3, :unclear_number)]
+  expect spoken("北陸十人と上陸三日") == "北陸じゅうにんと上陸みっか"
 }
 
 test "no part of a number that has 垓 is read" {
   numeral = each("1垓2京", "一垓五千", "1.5垓")
-  expect reports("{numeral}円")
-    == [Unread { start: 0, written: numeral, reason: :number_too_large }]
+  expect reports("{numeral}円") == [report(numeral, 0, :number_too_large)]
 }
 
 test "a 、 before three digits may be a comma, so both sides are one unclear number" {
-  expect reports("会費は12、000円") == [unclear("12、000", 9)]
+  expect reports("会費は12、000円") == [report("12、000", 9, :unclear_number)]
   numeral = each("１、５００", "1万2、500", "100、200", "1、234、567", "1、000万", "1、000.5")
-  expect reports("{numeral}円") == [unclear(numeral, 0)]
+  expect reports("{numeral}円") == [report(numeral, 0, :unclear_number)]
 }
 
 test "a 、 that may be a comma makes a number unclear, however large one side is" {
   numeral = "{"9".repeat(21)}、000"
-  expect reports("{numeral}円") == [unclear(numeral, 0)]
+  expect reports("{numeral}円") == [report(numeral, 0, :unclear_number)]
 }
 
 test "any other 、 comes between two numbers, or marks off thousands in kanji" {
   result = read_text("2、3人と1、2000円と3本、500円と一、五〇〇円")
   expect result.text() == "2、さんにんと1、にせんえんとさんぼん、ごひゃくえんとせんごひゃくえん"
-  expect result.unread() == [bare("2", 0), bare("1", 11)]
+  expect result.unread() == [report("2", 0, :no_counter), report("1", 11, :no_counter)]
 
   before = each("1万", "一", "1 ")
-  expect spoken("{before}、500円") == "{before}、ごひゃくえん"
-  expect spoken("1、五〇〇円と1、20円と1、 500円")
+  expect read_text("{before}、500円").text() == "{before}、ごひゃくえん"
+  expect read_text("1、五〇〇円と1、20円と1、 500円").text()
     == "1、ごひゃくえんと1、にじゅうえんと1、 ごひゃくえん"
 }
 
@@ -261,39 +215,43 @@ test "a digit that ends a counter or an ordinary word isn't joined to the number
 }
 
 test "a space or an apostrophe before three digits makes both sides one unclear number" {
-  expect reports("会費は1 000円") == [unclear("1 000", 9)]
-  expect reports("1 000 500円と1'000円と１２’５００円")
-    == [unclear("1 000 500", 0), unclear("1'000", 15), unclear("１２’５００", 26)]
+  expect reports("会費は1 000円") == [report("1 000", 9, :unclear_number)]
+  expect reports("1 000 500円と1'000円と１２’５００円") == [
+    report("1 000 500", 0, :unclear_number),
+    report("1'000", 15, :unclear_number),
+    report("１２’５００", 26, :unclear_number),
+  ]
 
   before = each("12", "１２", "1万2", "二0", "9".repeat(21))
   mark = each(" ", "\u{a0}", "\u{2009}", "\u{202f}", "'", "’")
   numeral = before + mark + each("500", "５0０", "500万", "500.5")
-  expect reports("{numeral}円") == [unclear(numeral, 0)]
+  expect reports("{numeral}円") == [report(numeral, 0, :unclear_number)]
 }
 
 test "a number with a space in it is still reported for a missing or unknown counter" {
-  expect reports("1 000。") == [bare("1 000", 0)]
-  expect why_unread("1 000頭") == [:unknown_counter("頭")]
+  expect reports("1 000。") == [report("1 000", 0, :no_counter)]
+  expect reasons("1 000頭") == [:unknown_counter("頭")]
 }
 
 test "any other gap comes between two numbers" {
   result = read_text("2 30円と1 2000円")
   expect result.text() == "2 さんじゅうえんと1 にせんえん"
-  expect result.unread() == [bare("2", 0), bare("1", 10)]
+  expect result.unread() == [report("2", 0, :no_counter), report("1", 10, :no_counter)]
 
   gap = each("\t", "\n", "\r\n", "\u{3000}", "  ", " \u{a0}", "' ", "‘")
   apart = read_text("3{gap}500円")
   expect apart.text() == "3{gap}ごひゃくえん"
-  expect apart.unread() == [bare("3", 0)]
+  expect apart.unread() == [report("3", 0, :no_counter)]
 }
 
 test "a space doesn't join three digits to a kanji digit or to 十" {
   before = each("二十", "一", "2〇")
-  expect spoken("{before} 500円") == "{before} ごひゃくえん"
-  expect spoken("1 五〇〇円と一 五〇〇円") == "1 ごひゃくえんと一 ごひゃくえん"
+  expect read_text("{before} 500円").text() == "{before} ごひゃくえん"
+  expect read_text("1 五〇〇円と一 五〇〇円").text() == "1 ごひゃくえんと一 ごひゃくえん"
 }
 
-expect reports("1万 500円と2〇万 500円") == [unclear("1万 500", 0), unclear("2〇万 500", 14)]
+expect reports("1万 500円と2〇万 500円")
+  == [report("1万 500", 0, :unclear_number), report("2〇万 500", 14, :unclear_number)]
 
 test "a digit that ends a counter or an ordinary word isn't joined to the number after a space" {
   known = Reader(counters() + [Counter("m2", "へいべい", :plain)], ordinary_words: ["A4", "109"])
@@ -305,22 +263,23 @@ test "a digit that ends a counter or an ordinary word isn't joined to the number
 }
 
 fn shop_reader(ordinary_words: [Str] = []) -> Reader {
-  Reader(counters() + [Counter("回", "かい", :k), Counter("点", "てん", :t)], ordinary_words)
+  Reader(counters() + [Counter("点", "てん", :t)], ordinary_words)
 }
 
 test "点 before digits that lead to a large unit may count items, so the whole is unclear" {
-  known = each(shop_reader(), Reader(counters()))
+  known = each(shop_reader(), reader())
   expect known.read("指輪など三点五万円相当").pieces
-    == [:plain("指輪など"), :unread(unclear("三点五万", 12)), :plain("円相当")]
+    == [:plain("指輪など"), :unread(report("三点五万", 12, :unclear_number)), :plain("円相当")]
 
   numeral =
     each("一点二五億", "十点五萬", "〇点五兆", "一億二点五万", "一二三四五点六京", "一点五垓")
-  expect known.read("{numeral}円").pieces == [:unread(unclear(numeral, 0)), :plain("円")]
+  expect known.read("{numeral}円").pieces
+    == [:unread(report(numeral, 0, :unclear_number)), :plain("円")]
 }
 
 test "a number with 点 before a large unit is still reported for a missing or unknown counter" {
-  expect reports("三点五万。") == [bare("三点五万", 0)]
-  expect why_unread("三点五万頭") == [:unknown_counter("頭")]
+  expect reports("三点五万。") == [report("三点五万", 0, :no_counter)]
+  expect reasons("三点五万頭") == [:unknown_counter("頭")]
 }
 
 test "any other 点, and a full stop before a large unit, is read" {
@@ -335,11 +294,11 @@ test "any other 点, and a full stop before a large unit, is read" {
 
 test "a zero after an ordinary word's last digit makes its number unclear" {
   expect shop_reader(["第一"]).read("第一〇回").pieces
-    == [:plain("第一"), :unread(unclear("〇", 6)), :plain("回")]
+    == [:plain("第一"), :unread(report("〇", 6, :unclear_number)), :plain("回")]
 
   result = shop_reader(["A4"]).read("A400円とA4 300円")
   expect result.text() == "A400円とA4 さんびゃくえん"
-  expect result.unread() == [unclear("00", 2)]
+  expect result.unread() == [report("00", 2, :unclear_number)]
 
   (word, numeral) = each(
     ("持参", "零"),
@@ -349,12 +308,12 @@ test "a zero after an ordinary word's last digit makes its number unclear" {
     ("A4", "0" + "9".repeat(21)),
   )
   expect shop_reader([word]).read("約{word}{numeral}円").pieces
-    == [:plain("約{word}"), :unread(unclear(numeral, 3 + word.size)), :plain("円")]
+    == [:plain("約{word}"), :unread(report(numeral, 3 + word.size, :unclear_number)), :plain("円")]
 }
 
 test "a zero after an ordinary word is still reported for a missing or unknown counter" {
   expect shop_reader(["第一"]).read("第一〇。第一〇頭").unread()
-    == [bare("〇", 6), Unread { start: 18, written: "〇", reason: :unknown_counter("頭") }]
+    == [report("〇", 6, :no_counter), report("〇", 18, :unknown_counter("頭"))]
 }
 
 test "any other number after an ordinary word is read, and so is a zero after anything else" {
@@ -377,15 +336,6 @@ test "any other number after an ordinary word is read, and so is a zero after an
 }
 
 test "the spellings that README.md gives as limits come out as it says" {
-  more = [
-    Counter("個", "こ", :k),
-    Counter("回", "かい", :k),
-    Counter("m2", "へいべい", :plain),
-    Counter("歳", "さい", :s),
-    Counter("月", "がつ", :plain),
-    Counter("度", "ど", :plain),
-  ]
-
   (text, said) = each(
     ("ウン十万円", "ウンじゅうまんえん"),
     ("××千円", "××せんえん"),
@@ -442,14 +392,17 @@ test "the spellings that README.md gives as limits come out as it says" {
     ("10分-3分の1", "じゅっぷん-さんぶんのいち"),
   )
 
-  result = Reader(counters() + more, ordinary_words: ["第一", "千歳"]).read(text)
+  result = Reader(counters() + [Counter("m2", "へいべい", :plain)], ordinary_words: [
+    "第一", "千歳",
+  ]).read(text)
   expect result.text() == said
   expect result.unread().all(unread => unread.reason != :unclear_number)
 }
 
 test "a mark before a range is in doubt, even after the same counter" {
   result = read_text("1本-2〜3本")
-  expect result.text() == "いっぽん-2〜3本" and result.unread() == [unclear("-2〜3", 4)]
+  expect result.text() == "いっぽん-2〜3本"
+    and result.unread() == [report("-2〜3", 4, :unclear_number)]
 }
 
 expect spoken("α-3本") == "αマイナスさんぼん"
@@ -461,7 +414,7 @@ test "a counter doesn't take the first digit of the next number" {
 }
 
 test "an ordinary word isn't taken for an amount" {
-  known = Reader(counters(), ordinary_words: ["統一", "三日月", "十分", "持参", "一緒"])
+  known = reader(["統一", "三日月", "十分", "持参", "一緒"])
   text = "統一本部で一緒に三日月を十分に見た"
   expect known.read(text).pieces == [:plain(text)]
   expect known.read("持参三本、十三日、二十分").text()
@@ -469,7 +422,7 @@ test "an ordinary word isn't taken for an amount" {
 }
 
 test "a counter isn't cut out of an ordinary word" {
-  result = Reader(counters(), ordinary_words: ["本部"]).read("3本部に3本")
+  result = reader(["本部"]).read("3本部に3本")
   expect result.text() == "3本部にさんぼん"
   expect result.unread().map(unread => unread.reason) == [:unknown_counter("本部")]
 }
@@ -508,7 +461,7 @@ test "a small amount reads the same however it's written" {
 }
 
 test "any amount reads the same however it's written" (whole: Whole) {
-  expect_spellings_agree(Reader(counters()), counters(), whole)
+  expect_spellings_agree(reader(), counters(), whole)
 }
 
 fn expect_decimal_spellings_agree(whole: Whole, decimals: [Digit]) {
@@ -545,10 +498,6 @@ test "any whole number reads the same with its point moved, as 12500 and 1.25万
   expect_decimal_spellings_agree(whole, [])
 }
 
-fn numbers_in(numeral: Str) -> List<Number> {
-  read_text("約{numeral}円です").amounts().map(amount => amount.number)
-}
-
 // No part of the numeral is spoken or listed, and every part of it is reported.
 fn expect_all_left(numeral: Str) {
   expect reports("約{numeral}円です").map(unread => unread.written).join("") == numeral
@@ -570,20 +519,20 @@ test "a circle for 〇 never makes one number into another" (whole: Whole, decim
   circle = each("○", "◯")
   for spelling in usual + scaled_spellings(whole, digits) {
     numeral = spelling.replace("〇", circle)
-    expect numbers_in(numeral)
+    expect numbers_in("約{numeral}円です")
       == if numeral.starts_with(circle) { [] } else { [Number { whole, decimals }] }
   }
 }
 
 test "no number is read with circles for a blank" (whole: Whole) {
   for spelling in spellings(whole) {
-    for numeral in with_blanks(spelling, "○○") { expect numbers_in(numeral).is_empty() }
+    for numeral in with_blanks(spelling, "○○") { expect numbers_in("約{numeral}円です").is_empty() }
   }
 }
 
 test "no part of a number is read if a zero is in the other script" (whole: Whole) {
   for spelling in spellings(whole) + decimal_spellings(whole, "105") {
-    for numeral in with_stray_zeros(spelling) { expect numbers_in(numeral).is_empty() }
+    for numeral in with_stray_zeros(spelling) { expect numbers_in("約{numeral}円です").is_empty() }
   }
 }
 
@@ -601,13 +550,15 @@ test "no part of any fraction or time is read" (first: Whole, second: Whole) {
 fn has_arabic_digits(text: Str) -> Bool { text.char_list().any(c => c is '0'..='9' | '０'..='９') }
 
 test "any number is read in the rarer forms of its numerals" (whole: Whole) {
-  for numeral in rare_spellings(whole) { expect numbers_in(numeral) == [Number { whole }] }
+  for numeral in rare_spellings(whole) {
+    expect numbers_in("約{numeral}円です") == [Number { whole }]
+  }
 }
 
 test "a number in formal numerals is never read as another" (whole: Whole) {
   numeral = fully_formal(whole)
   has_word = numeral.char_list().any(c => c is '肆' | '陸' | '漆' | '捌' | '玖')
-  expect numbers_in(numeral) == if has_word { [] } else { [Number { whole }] }
+  expect numbers_in("約{numeral}円です") == if has_word { [] } else { [Number { whole }] }
 }
 
 test "no part of any number past 京 is read" (whole: Whole) {
@@ -635,19 +586,19 @@ test "any number is left whole if a gap or an apostrophe marks off its thousands
   mark = each(" ", "\u{a0}", "\u{2009}", "\u{202f}", "'", "’", "_", ", ", "，\u{a0}", ",\u{202f}")
   for spelling in spellings(whole) + scaled_spellings(whole, "5") {
     for numeral in with_mark_for_commas(spelling, mark) {
-      expect reports("約{numeral}円です") == [unclear(numeral, 3)]
+      expect reports("約{numeral}円です") == [report(numeral, 3, :unclear_number)]
     }
   }
 }
 
 test "any number is left whole with a space beside 百, 千 or a unit" (whole: Whole, pick: u8) {
-  known = Reader(counters())
+  known = reader()
   space = [" ", "\u{a0}", "\u{2009}", "\u{202f}", "\u{3000}"][Int(pick) % 5]
   for spelling in spellings(whole) + rare_spellings(whole) + scaled_spellings(whole, "5") {
     for numeral in with_spaces(spelling, space) {
       for numbers in [numeral, "-{numeral}", "{numeral}〜3", "3分の{numeral}"] {
         expect known.read("約{numbers}円").pieces
-          == [:plain("約"), :unread(unclear(numbers, 3)), :plain("円")]
+          == [:plain("約"), :unread(report(numbers, 3, :unclear_number)), :plain("円")]
       }
     }
   }
@@ -661,7 +612,7 @@ test "a count of items and a large price are both read or both left" (items: Who
     for cost in spellings(max(price, 10_000)).filter(spelling => has_unit(spelling)) {
       reading = known.read("{count}点{cost}円")
       if reading.amounts().is_empty() {
-        expect reading.unread() == [unclear("{count}点{cost}", 0)]
+        expect reading.unread() == [report("{count}点{cost}", 0, :unclear_number)]
       } else {
         expect reading.amounts().map(amount => amount.number)
           == [Number { whole: items }, Number { whole: max(price, 10_000) }]
@@ -674,7 +625,7 @@ test "any decimal with 点 is left whole before a large unit" (whole: Whole, dec
   digits = decimals.map(digit => "{digit}").join("").pad_end(1, '5')
   unit = each("万", "萬", "億", "兆", "京", "垓")
   for spelling in decimal_spellings(whole, digits).filter(spelling => spelling.contains("点")) {
-    expect reports("約{spelling}{unit}円です") == [unclear(spelling + unit, 3)]
+    expect reports("約{spelling}{unit}円です") == [report(spelling + unit, 3, :unclear_number)]
   }
 }
 
@@ -683,7 +634,7 @@ const numerals = "0123456789０１２３４５６７８９〇零一壱二弐三�
 
 fn expect_nothing_lost(text: Str) {
   var seen = ""
-  for piece in Reader(counters(), ordinary_words: ["万一", "は三"]).read(text).pieces {
+  for piece in reader(["万一", "は三"]).read(text).pieces {
     match piece {
       :plain(plain) => expect not plain.is_empty() and not plain.bytes.any(byte => byte.is_digit())
       :amount(amount) =>

@@ -1,83 +1,48 @@
 // Accounts, notices and labels, as people type them.
 
 import josushi { Counter, Reader, Reading, Unread }
-import ./helpers { regular_reader }
-
-fn counters() -> List<Counter> {
-  [
-    Counter("円", "えん", :plain),
-    Counter("度", "ど", :plain),
-    Counter("秒", "びょう", :plain),
-    Counter("年", "ねん", :plain),
-    Counter("月", "がつ", :plain, [:whole(4, ["しがつ"])]),
-    Counter("日", "にち", :plain, [:whole(5, ["いつか"]), :after("月", 1, ["ついたち"])]),
-    Counter("時", "じ", :plain, [:whole(9, ["くじ"])]),
-    Counter("m", "メートル", :plain),
-    Counter("歳", "さい", :s),
-    Counter("個", "こ", :k),
-    Counter("回", "かい", :k),
-    Counter("分", "ふん", :h_to_p),
-  ]
-}
-
-fn read_text(text: Str, words: [Str] = []) -> Reading { Reader(counters(), words).read(text) }
-
-// Returns the reports on a text that has to be left as it is.
-fn reports(text: Str, words: [Str] = []) -> List<Unread> {
-  reading = read_text(text, words)
-  expect reading.pieces.all(piece => piece is :plain(_) | :unread(_)) and reading.text() == text
-  reading.unread()
-}
-
-fn unclear(written: Str, start: Size) -> Unread {
-  Unread { start, written, reason: :unclear_number }
-}
-
-fn unknown(written: Str, start: Size, counter: Str) -> Unread {
-  Unread { start, written, reason: :unknown_counter(counter) }
-}
-
-fn bare(written: Str, start: Size) -> Unread { Unread { start, written, reason: :no_counter } }
+import ./helpers { counters, read_text, regular_reader, report, reports }
 
 test "a number that's typed with a gap is left whole" {
   expect reports("1,234 百万円と-120\u{3000}百万円と1億 2,000万円と1_000円と12, 000円") == [
-    unclear("1,234 百万", 0),
-    unclear("-120\u{3000}百万", 18),
-    unclear("1億 2,000万", 37),
-    unclear("1_000", 56),
-    unclear("12, 000", 67),
+    report("1,234 百万", 0, :unclear_number),
+    report("-120\u{3000}百万", 18, :unclear_number),
+    report("1億 2,000万", 37, :unclear_number),
+    report("1_000", 56, :unclear_number),
+    report("12, 000", 67, :unclear_number),
   ]
 }
 
 test "a space doesn't join a counter or a word to a number" {
   reading = read_text("1万円 500円と東京 3個と2027 千歳", ["千歳"])
   expect reading.text() == "いちまんえん ごひゃくえんと東京 さんこと2027 千歳"
-  expect reading.unread() == [bare("2027", 31)]
+  expect reading.unread() == [report("2027", 31, :no_counter)]
 }
 
 test "a space beside any large scale joins, in any of its forms" {
   numbers =
     each("5 万", "1.5 兆", "1 京2兆", "壱 萬", "弐阡 伍", "1億 十", "二十 万", "1万 ○千", "1垓 2")
-  expect reports("{numbers}円") == [unclear(numbers, 0)]
+  expect reports("{numbers}円") == [report(numbers, 0, :unclear_number)]
 }
 
 test "a number with a gap is still reported for a missing or unknown counter" {
   numbers = each("1億 2000", "3 千", "1_000", "12, 000")
-  expect reports("{numbers}。") == [bare(numbers, 0)]
-  expect reports("{numbers}頭") == [unknown(numbers, 0, "頭")]
+  expect reports("{numbers}。") == [report(numbers, 0, :no_counter)]
+  expect reports("{numbers}頭") == [report(numbers, 0, :unknown_counter("頭"))]
 }
 
 test "a space joins a unit that begins an unnamed word, and one after a range" {
   text = "2027 京都と3〜5 万円"
   reading = regular_reader().read(text)
   expect reading.text() == text
-  expect reading.unread() == [unknown("2027 京", 0, "都"), unclear("3〜5 万", 14)]
+  expect reading.unread()
+    == [report("2027 京", 0, :unknown_counter("都")), report("3〜5 万", 14, :unclear_number)]
 }
 
 test "the digit of a counter is a number of its own after a number that's left" {
   reading = regular_reader().read("1 000m2と1000m2")
   expect reading.text() == "1 000m2とせんへいべい"
-  expect reading.unread() == [unclear("1 000", 0), bare("2", 6)]
+  expect reading.unread() == [report("1 000", 0, :unclear_number), report("2", 6, :no_counter)]
 }
 
 test "any other gap keeps two numbers apart" {
@@ -93,28 +58,30 @@ test "an underscore, or a comma and a space, only joins before exactly three dig
 
 test "a sign, a bullet or a rough number after a space begins anew" {
   expect read_text("1万 -5度と1万 ○3個").text() == "1万 マイナスごどと1万 ○さんこ"
-  expect reports("1万 数千円") == [bare("1万", 0), unclear("数千", 5)]
+  expect reports("1万 数千円")
+    == [report("1万", 0, :no_counter), report("数千", 5, :unclear_number)]
 }
 
 const look_alikes = ["千歳", "京都", "八百", "十分", "一部", "109"]
 
 test "an ordinary word on either side of a space stands" {
   space = each(" ", "\u{3000}")
-  expect reports("2027{space}京都", look_alikes) == [bare("2027", 0)]
-  expect reports("1億{space}2万{space}十分の一部", look_alikes) == [bare("1億{space}2万", 0)]
+  expect reports("2027{space}京都", look_alikes) == [report("2027", 0, :no_counter)]
+  expect reports("1億{space}2万{space}十分の一部", look_alikes)
+    == [report("1億{space}2万", 0, :no_counter)]
   expect read_text("109{space}千円と1万{space}八百{space}5円", look_alikes).text()
     == "109{space}せんえんと1万{space}八百{space}ごえん"
 }
 
 test "a word that gives way to a longer number is joined to the number before the space" {
   numbers = "1万 " + each("八百二", "八百", "十分の一", "八百〜九百")
-  expect reports("{numbers}円", look_alikes) == [unclear(numbers, 0)]
+  expect reports("{numbers}円", look_alikes) == [report(numbers, 0, :unclear_number)]
 }
 
 test "a hyphen goes by the counter after the whole of a number with a gap" {
   numbers = each("1億 2000万", "3 千", "1_000")
-  expect read_text("5円-{numbers}円").unread() == [unclear(numbers, 5)]
-  expect read_text("5度-{numbers}円").unread() == [unclear("-{numbers}", 4)]
+  expect read_text("5円-{numbers}円").unread() == [report(numbers, 5, :unclear_number)]
+  expect read_text("5度-{numbers}円").unread() == [report("-{numbers}", 4, :unclear_number)]
 }
 
 // Work that grew with the square of the size would take minutes here.
@@ -136,7 +103,7 @@ test "a mark after a tail is in doubt before another counter, and after anything
   reading = read_text("5日（水・祝）-3度、最高5度最低-3度、5度(日中)-3度")
   expect reading.text()
     == "いつか（水・祝）-3度、最高ごど最低マイナスさんど、ごど(日中)マイナスさんど"
-  expect reading.unread() == [unclear("-3", 19)]
+  expect reading.unread() == [report("-3", 19, :unclear_number)]
 }
 
 test "an ordinary word keeps a mark after a tail, and its numeral after the mark" {
@@ -154,7 +121,11 @@ test "a range doesn't take in the end of a date or a time" {
   reading = read_text("4月29〜5月5日と9時30〜10時と2026年12月28〜2027年")
   expect reading.text()
     == "しがつ29〜5月いつかとくじ30〜10時とにせんにじゅうろくねんじゅうにがつ28〜2027年"
-  expect reading.unread() == [unclear("29〜5", 4), unclear("30〜10", 24), unclear("28〜2027", 49)]
+  expect reading.unread() == [
+    report("29〜5", 4, :unclear_number),
+    report("30〜10", 24, :unclear_number),
+    report("28〜2027", 49, :unclear_number),
+  ]
 }
 
 test "a range after an amount with another counter is read" {
@@ -167,7 +138,7 @@ test "a range after an amount with another counter is read" {
 test "a true range is left too, unless a space parts it from an amount with its counter" {
   reading = regular_reader().read("1回2〜3回と1回 2〜3回")
   expect reading.text() == "いっかい2〜3回といっかい にかいからさんかい"
-  expect reading.unread() == [unclear("2〜3", 4)]
+  expect reading.unread() == [report("2〜3", 4, :unclear_number)]
 }
 
 test "what follows such a range is read as after any other report" {
@@ -177,7 +148,7 @@ test "what follows such a range is read as after any other report" {
 
 test "such a range is unclear even if it's too large" {
   numbers = "1〜{"9".repeat(21)}"
-  expect read_text("4月{numbers}月").unread() == [unclear(numbers, 4)]
+  expect read_text("4月{numbers}月").unread() == [report(numbers, 4, :unclear_number)]
 }
 
 test "only amounts with nothing between them make a range unclear" {
@@ -194,7 +165,8 @@ test "a long run of amounts and ranges is read in time" {
 test "millilitres and milliohms aren't metres" {
   reading = read_text("水500mℓと5mΩと5m走")
   expect reading.text() == "水500mℓと5mΩとごメートル走"
-  expect reading.unread() == [unknown("500", 3, "mℓ"), unknown("5", 13, "mΩ")]
+  expect reading.unread()
+    == [report("500", 3, :unknown_counter("mℓ")), report("5", 13, :unknown_counter("mΩ"))]
 }
 
 test "millilitres are read if they're a counter" {
@@ -216,30 +188,32 @@ test "a sign that stands for a number is plain text" {
 test "a rough fraction is left whole" {
   reading = read_text("数分の1秒と何分の一と人数分の4個と数分の休憩", ["人数"])
   expect reading.text() == "数分の1秒と何分の一と人数分のよんこと数分の休憩"
-  expect reading.unread() == [unclear("数分の1", 0), unclear("何分の一", 16)]
+  expect reading.unread()
+    == [report("数分の1", 0, :unclear_number), report("何分の一", 16, :unclear_number)]
 }
 
 test "a number before a rough fraction is reported separately" {
-  expect reports("十数分の1秒") == [bare("十", 0), unclear("数分の1", 3)]
+  expect reports("十数分の1秒")
+    == [report("十", 0, :no_counter), report("数分の1", 3, :unclear_number)]
 }
 
 test "a word that ends in 数 begins a rough fraction, unless it's an ordinary word" {
-  expect reports("人数分の4個") == [unclear("数分の4", 3)]
+  expect reports("人数分の4個") == [report("数分の4", 3, :unclear_number)]
 }
 
 test "a rough fraction is still reported for an unknown counter" {
-  expect reports("幾分の1頭") == [unknown("幾分の1", 0, "頭")]
+  expect reports("幾分の1頭") == [report("幾分の1", 0, :unknown_counter("頭"))]
 }
 
 test "数分の is plain text before an ordinary word that stands" {
   expect reports(each("数分の一部", "-何分の十分な休憩", "数分の-一部"), look_alikes).is_empty()
-  expect reports("5〜数分の一部", look_alikes) == [bare("5", 0)]
+  expect reports("5〜数分の一部", look_alikes) == [report("5", 0, :no_counter)]
   expect read_text("3分の数分の一部", look_alikes).text() == "さんぷんの数分の一部"
 }
 
 test "an ordinary word gives way to a rough fraction" {
   numbers = each("数分の1", "数分の十分の一", "数分の八百二")
-  expect reports("{numbers}秒", ["数分"] + look_alikes) == [unclear(numbers, 0)]
+  expect reports("{numbers}秒", ["数分"] + look_alikes) == [report(numbers, 0, :unclear_number)]
 }
 
 test "a long text of rough fractions is read in time" {

@@ -4,20 +4,13 @@
 import josushi { Counter, Fraction, Number, Piece, Reader, Unread, Whole }
 import /src/listener { hear }
 import /src/scribe { rough_spellings, spellings }
+import ./helpers { people, report }
 
 type Small = Int where 0 <= it <= 12_000
 type Zeros = Int where 0 <= it <= 15
 
-fn people() -> Counter {
-  Counter("人", "にん", :plain, [
-    :whole(1, ["ひとり"]),
-    :whole(2, ["ふたり"]),
-    :ending(4, ["よにん"]),
-  ])
-}
-
 fn left_unclear(numbers: Str) -> List<Piece> {
-  [:unread(Unread { start: 0, written: numbers, reason: :unclear_number }), :plain("人")]
+  [:unread(report(numbers, 0, :unclear_number)), :plain("人")]
 }
 
 // Returns the value of the digits that a spelling begins with, if any, and the rest of it.
@@ -122,8 +115,7 @@ test "a span of dates or times has a range only if its two numbers count the sam
         } else {
           at = before.size - "{start[last]}".size
           expect reading.ranges().is_empty()
-          expect reading.unread()
-            == [Unread { start: at, written: numbers, reason: :unclear_number }]
+          expect reading.unread() == [report(numbers, at, :unclear_number)]
         }
       }
     }

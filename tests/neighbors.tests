@@ -1,46 +1,14 @@
 // Numbers that depend on a neighbor: dates, ranges and fractions.
 
 import josushi { Counter, Fraction, Number, Range, Reader, Reason, Term, Unread }
-
-fn counters() -> List<Counter> {
-  [
-    Counter("人", "にん", :plain, [
-      :whole(1, ["ひとり"]),
-      :whole(2, ["ふたり"]),
-      :ending(4, ["よにん"]),
-    ]),
-    Counter("日", "にち", :plain, [
-      :whole(2, ["ふつか"]),
-      :whole(3, ["みっか"]),
-      :after("月", 1, ["ついたち"]),
-      :after("今月", 1, ["ついたち"]),
-    ]),
-    Counter("月", "がつ", :plain, [:whole(4, ["しがつ"])]),
-    Counter.irregular("つ", [:whole(1, ["ひとつ"]), :whole(2, ["ふたつ"])]),
-    Counter("ヶ月", "かげつ", :k),
-    Counter("円", "えん", :plain),
-    Counter("分", "ふん", :h_to_p),
-    Counter("本", "ほん", :h_to_b),
-  ]
-}
-
-fn reader(more_words: [Str] = []) -> Reader {
-  Reader(counters(), ordinary_words: ["今月", "以上", "十分", "一部"] + more_words)
-}
-
-// Returns the kana of a text that has nothing to report.
-fn spoken(text: Str, more_words: [Str] = []) -> Text {
-  reading = reader(more_words).read(text)
-  expect reading.unread().is_empty()
-  reading.text()
-}
+import ./helpers { counters, read_text, reader, report, reports, spoken }
 
 test "the first of a month is read as a date" {
   text = "4月1日と今月一日と4月21日と1ヶ月1日と1日3本"
-  expect spoken(text)
+  expect spoken(text, ["今月"])
     == "しがつついたちと今月ついたちとしがつにじゅういちにちといっかげついちにちといちにちさんぼん"
 
-  firsts = reader().read(text).amounts().filter(amount => amount.kana == "ついたち")
+  firsts = read_text(text, ["今月"]).amounts().filter(amount => amount.kana == "ついたち")
   expect firsts.size == 2 and firsts.all(amount => amount.alternatives.is_empty())
 }
 
@@ -50,17 +18,17 @@ test "an exception after a word goes by the number's value" {
 
 test "the word has to come directly before the number" {
   between = each("、", " ", "の", "以上")
-  expect spoken("4月{between}1日と今月{between}1日")
+  expect spoken("4月{between}1日と今月{between}1日", ["今月", "以上"])
     == "しがつ{between}いちにちと今月{between}いちにち"
-  expect spoken("今月1日1日") == "今月ついたちいちにち"
+  expect spoken("今月1日1日", ["今月"]) == "今月ついたちいちにち"
 }
 
 test "the word has to be a counter that was read, or an ordinary word that was taken" {
   expect spoken("来月1日") == "来月いちにち"
   expect spoken("来月1日と1ヶ月1日", ["月"]) == "来月ついたちといっかげついちにち"
   expect spoken("三日月1日", ["月", "三日月"]) == "三日月いちにち"
-  expect spoken("昨今月1日", ["昨今"]) == "昨今月いちにち"
-  expect reader().read("二三月1日").text() == "二三月いちにち"
+  expect spoken("昨今月1日", ["昨今", "今月"]) == "昨今月いちにち"
+  expect read_text("二三月1日").text() == "二三月いちにち"
 }
 
 test "an irregular counter may have a reading only after a word" {
@@ -74,7 +42,7 @@ test "each end of a range is spoken with the counter" {
   text = "2〜4人と二～十二人と10~20分"
   expect spoken(text) == "ふたりからよにんとふたりからじゅうににんとじゅっぷんからにじゅっぷん"
 
-  reading = reader().read(text)
+  reading = read_text(text)
   expect reading.ranges().size == 3 and reading.amounts().is_empty()
   expect reading.ranges()[2] == Range {
     start: 29,
@@ -100,27 +68,17 @@ expect spoken("3〜1本と1.5〜二人と1〜2つ")
   == "さんぼんからいっぽんといってんごにんからふたりとひとつからふたつ"
 
 test "only one mark, with nothing else between the numbers, makes a range" {
-  expect reader().read("9分〜18分").amounts().size == 2
+  expect read_text("9分〜18分").amounts().size == 2
 
   between = each("-", "〜〜", " 〜", "〜 ", "〜約")
-  expect reader().read("2{between}3本").text() == "2{between}さんぼん"
+  expect read_text("2{between}3本").text() == "2{between}さんぼん"
 }
 
 test "only the first end of a range takes an exception after a word" {
   expect spoken("4月1〜3日と4月、1日と1〜3日")
     == "しがつついたちからみっかとしがつ、いちにちといちにちからみっか"
-  expect spoken("今月1〜1日と3〜4月1日") == "今月ついたちからいちにちとさんがつからしがつついたち"
-}
-
-// Returns the reports on a text that has to be left as it is.
-fn reports(text: Str, more_words: [Str] = []) -> List<Unread> {
-  reading = reader(more_words).read(text)
-  expect reading.pieces.all(piece => piece is :plain(_) | :unread(_)) and reading.text() == text
-  reading.unread()
-}
-
-fn report(written: Str, start: Size, take reason: Reason) -> Unread {
-  Unread { start, written, reason }
+  expect spoken("今月1〜1日と3〜4月1日", ["今月"])
+    == "今月ついたちからいちにちとさんがつからしがつついたち"
 }
 
 const too_large = "100000000000000000000"
@@ -138,7 +96,7 @@ test "a range that can't be read is one report, with the first reason that fits"
     ("3〜1", "つ", Reason.no_reading("つ")),
   )
 
-  expect reports(numbers + after) == [report(numbers, 0, reason)]
+  expect reports(numbers + after, ["以上"]) == [report(numbers, 0, reason)]
 }
 
 expect reports("A400〜500円", ["A4"]) == [report("00〜500", 2, :unclear_number)]
@@ -152,15 +110,15 @@ test "an ordinary word gives way to a longer range that begins at the same place
 }
 
 test "a numeral in an ordinary word that stands is no part of a range" {
-  expect reports(each("5〜十分", "5〜一部", "5〜109 ", "5〜二本"), ["109", "〜二"])
+  expect reports(each("5〜十分", "5〜一部", "5〜109 ", "5〜二本"), ["十分", "一部", "109", "〜二"])
     == [report("5", 0, :no_counter)]
-  expect reports("1〜2〜一部") == [report("1〜2", 0, :no_counter)]
-  expect spoken("統一〜3本と十〜一部と109 500〜600円", ["統一", "十", "109"])
+  expect reports("1〜2〜一部", ["一部"]) == [report("1〜2", 0, :no_counter)]
+  expect spoken("統一〜3本と十〜一部と109 500〜600円", ["統一", "十", "一部", "109"])
     == "統一〜さんぼんと十〜一部と109 ごひゃくえんからろっぴゃくえん"
 }
 
 fn first_ends(text: Str) -> List<Number> {
-  reader().read(text).ranges().map(range => range.first.number)
+  read_text(text).ranges().map(range => range.first.number)
 }
 
 test "the first end borrows a large unit, if it's then still the smaller" {
@@ -191,7 +149,7 @@ test "only the largest written unit is borrowed, and only by a number that has n
 }
 
 test "an exception goes by the first end's value after it has borrowed" {
-  expect spoken("2〜3万人と今月1〜3万日")
+  expect spoken("2〜3万人と今月1〜3万日", ["今月"])
     == "にまんにんからさんまんにんと今月いちまんにちからさんまんにち"
 }
 
@@ -236,9 +194,10 @@ test "any other range with a place in its second end is read" {
 
 test "分の between two numbers is a fraction, and minutes anywhere else" {
   text = "3分の1と十分の一と三分の二以上と3分の遅れと5分の一部"
-  expect spoken(text)
+  words = ["以上", "十分", "一部"]
+  expect spoken(text, words)
     == "さんぶんのいちとじゅうぶんのいちとさんぶんのに以上とさんぷんの遅れとごふんの一部"
-  expect reader().read(text).fractions().size == 3 and reader().read(text).amounts().size == 2
+  expect read_text(text, words).fractions().size == 3 and read_text(text, words).amounts().size == 2
 }
 
 test "a counter joins a fraction by its sound class, whatever the reader's other counters are" {
@@ -251,7 +210,7 @@ test "a counter joins a fraction by its sound class, whatever the reader's other
 }
 
 test "a fraction has its place, its numbers and their alternatives" {
-  expect reader().read("約千分の10本").fractions() == [
+  expect read_text("約千分の10本").fractions() == [
     Fraction {
       start: 3,
       written: "千分の10本",
@@ -274,7 +233,7 @@ test "a fraction has its place, its numbers and their alternatives" {
 }
 
 test "no exception applies to a fraction, but its counter is a word before the next number" {
-  expect spoken("5分の4人と今月2分の1日と5分の4月1日")
+  expect spoken("5分の4人と今月2分の1日と5分の4月1日", ["今月"])
     == "ごぶんのよんにんと今月にぶんのいちにちとごぶんのよんがつついたち"
 }
 
@@ -305,17 +264,18 @@ test "a fraction that can't be read has the first reason that fits" {
     ("2分の1", "つ", Reason.no_reading("つ")),
   )
 
-  expect reports(numbers + after) == [report(numbers, 0, reason)]
+  expect reports(numbers + after, ["以上"]) == [report(numbers, 0, reason)]
 }
 
 test "an ordinary word gives way to a fraction, unless the numbers after it are in words too" {
-  expect spoken("十分の一部と3分の十分の一部") == "十分の一部とさんぷんの十分の一部"
-  expect spoken("十分の一と十分の一本", ["十分の一"]) == "十分の一とじゅうぶんのいっぽん"
-  expect spoken("5分の一環と十分の一", ["の一環"]) == "ごふんの一環とじゅうぶんのいち"
-  expect spoken("十分の一と", ["分の一と"]) == "じゅうぶんのいちと"
+  expect spoken("十分の一部と3分の十分の一部", ["十分", "一部"])
+    == "十分の一部とさんぷんの十分の一部"
+  expect spoken("十分の一と十分の一本", ["十分", "十分の一"]) == "十分の一とじゅうぶんのいっぽん"
+  expect spoken("5分の一環と十分の一", ["十分", "の一環"]) == "ごふんの一環とじゅうぶんのいち"
+  expect spoken("十分の一と", ["十分", "分の一と"]) == "じゅうぶんのいちと"
 
   numbers = each("十分の三十", "二十分の一〜十分の一", "十分の十分の十分の一")
-  expect reports(numbers) == [report(numbers, 0, :unclear_number)]
+  expect reports(numbers, ["十分"]) == [report(numbers, 0, :unclear_number)]
 }
 
 test "a rough number or a blank at either end leaves the whole" {

@@ -4,51 +4,14 @@ import josushi {
   Amount, Counter, Digit, Fraction, Number, Piece, Range, Reader, Reason, Term, Unread, Whole,
 }
 import /src/scribe { decimal_spellings, rough_spellings, scaled_spellings, spellings }
-import ./helpers { regular_reader }
-
-fn counters() -> List<Counter> {
-  [
-    Counter("度", "ど", :plain),
-    Counter("円", "えん", :plain),
-    Counter("本", "ほん", :h_to_b),
-    Counter("人", "にん", :plain, [:whole(2, ["ふたり"])]),
-    Counter("時", "じ", :plain),
-    Counter("月", "がつ", :plain),
-    Counter("日", "にち", :plain, [:after("月", 1, ["ついたち"]), :after("今月", 1, ["ついたち"])]),
-    Counter.irregular("つ", [:whole(1, ["ひとつ"])]),
-  ]
-}
-
-fn reader(words: [Str] = []) -> Reader { Reader(counters(), ordinary_words: words) }
-
-// Returns the kana of a text that has nothing to report.
-fn spoken(text: Str, words: [Str] = []) -> Text {
-  reading = reader(words).read(text)
-  expect reading.unread().is_empty()
-  reading.text()
-}
-
-// Returns the reports on a text that has to be left as it is.
-fn reports(text: Str, words: [Str] = []) -> List<Unread> {
-  reading = reader(words).read(text)
-  expect reading.pieces.all(piece => piece is :plain(_) | :unread(_)) and reading.text() == text
-  reading.unread()
-}
-
-fn report(written: Str, start: Size, take reason: Reason) -> Unread {
-  Unread { start, written, reason }
-}
-
-fn numbers_in(text: Str) -> List<Number> {
-  reader().read(text).amounts().map(amount => amount.number)
-}
+import ./helpers { numbers_in, read_text, reader, regular_reader, report, reports, spoken }
 
 fn minus(whole: Whole) -> Number { Number { whole, is_negative: true } }
 
 test "each of the three signs is spoken, and is part of its amount" {
   text = "-5度と−五度と－５度"
   expect spoken(text) == "マイナスごどとマイナスごどとマイナスごど"
-  expect reader().read(text).amounts().map(amount => (amount.written, amount.start, amount.number))
+  expect read_text(text).amounts().map(amount => (amount.written, amount.start, amount.number))
     == [("-5度", 0, minus(5)), ("−五度", 8, minus(5)), ("－５度", 20, minus(5))]
 }
 
@@ -61,7 +24,7 @@ test "a decimal can be negative, and a sign can follow a word" {
 test "the number after a sign keeps its sound changes and exceptions" {
   text = "-10本と-2人と-12人"
   expect spoken(text) == "マイナスじゅっぽんとマイナスふたりとマイナスじゅうににん"
-  expect reader().read(text).amounts()[0].alternatives == ["マイナスじっぽん"]
+  expect read_text(text).amounts()[0].alternatives == ["マイナスじっぽん"]
 }
 
 test "zero keeps its sign" {
@@ -81,7 +44,7 @@ test "a negative number that can't be read is reported with its sign" {
     ("-○千", Reason.unclear_number),
     ("-1/2", Reason.unclear_number),
     ("-1垓", Reason.number_too_large),
-    ("－2", Reason.no_reading("つ")),
+    ("－3", Reason.no_reading("つ")),
   )
 
   expect reports("{numeral}つ") == [report(numeral, 0, reason)]
@@ -98,17 +61,17 @@ expect spoken("今月-1日と今月1日", ["今月"]) == "今月マイナスい�
 
 test "a mark directly after a number is a hyphen" {
   mark = each("-", "−", "－")
-  reading = reader().read("2{mark}3人")
+  reading = read_text("2{mark}3人")
   expect reading.text() == "2{mark}さんにん" and reading.unread() == [report("2", 0, :no_counter)]
   expect reports("2027{mark}01{mark}09").map(unread => unread.written) == ["2027", "01", "09"]
   expect spoken("3分の1{mark}2分の1") == "さんぶんのいち{mark}にぶんのいち"
-  expect reader().read("-5{mark}{mark}3度").text() == "-5{mark}マイナスさんど"
+  expect read_text("-5{mark}{mark}3度").text() == "-5{mark}マイナスさんど"
 }
 
 test "a mark between two amounts with the same counter is a hyphen" {
   mark = each("-", "−", "－")
   expect spoken("9時{mark}18時と1本{mark}2本{mark}三本")
-    == "きゅうじ{mark}じゅうはちじといっぽん{mark}にほん{mark}さんぼん"
+    == "くじ{mark}じゅうはちじといっぽん{mark}にほん{mark}さんぼん"
   expect spoken("5度{mark}{mark}3度と5度〜{mark}3度")
     == "ごど{mark}マイナスさんどとごど〜マイナスさんど"
 }
@@ -164,7 +127,7 @@ test "each end of a range has its own sign" {
   expect spoken(text)
     == "マイナスごどからさんどとさんどからマイナスごどとマイナスじゅっぽんからマイナスにほん"
 
-  ranges = reader().read(text).ranges()
+  ranges = read_text(text).ranges()
   expect ranges.map(range => (range.start, range.first.number, range.second.number)) == [
     (0, minus(5), Number { whole: 3 }),
     (12, Number { whole: 3 }, minus(5)),
@@ -194,12 +157,11 @@ test "a range with a sign is unclear if its first end may share a unit or a plac
 test "a fraction's sign stays with the number that it's written before" {
   text = "-3分の1と3分の-2人と3分の-1"
   expect spoken(text) == "マイナスさんぶんのいちとさんぶんのマイナスににんとさんぶんのマイナスいち"
-  expect reader().read(text).fractions().map(it => (it.denominator.number, it.numerator.number))
-    == [
-      (minus(3), Number { whole: 1 }),
-      (Number { whole: 3 }, minus(2)),
-      (Number { whole: 3 }, minus(1)),
-    ]
+  expect read_text(text).fractions().map(it => (it.denominator.number, it.numerator.number)) == [
+    (minus(3), Number { whole: 1 }),
+    (Number { whole: 3 }, minus(2)),
+    (Number { whole: 3 }, minus(1)),
+  ]
 }
 
 test "joined numbers that can't be read are one report, with their signs" {
@@ -248,7 +210,7 @@ fn from_mark(known: Reader, before: Str, after: Str) -> List<Piece> {
 
 // Each has a number and its known counter, whether or not it's read.
 const counted = [
-  "9時", "約-5度", "4月1日", "1〜2本", "2分の1本", "二三本", "1万 5円", "2つ", "A-3度",
+  "9時", "約-5度", "4月1日", "1〜2本", "2分の1本", "二三本", "1万 5円", "3つ", "A-3度",
 ]
 
 fn marked() -> List<Text> {
@@ -403,7 +365,7 @@ fn expect_longer_texts(known: Reader, text: Str, more: Int) {
 }
 
 test "no short text loses a sign or gains one" {
-  expect_longer_texts(reader(["十分", "一"]), "", 6)
+  expect_longer_texts(Reader([Counter("度", "ど", :plain)], ordinary_words: ["十分", "一"]), "", 6)
 }
 
 // Work that grew with the square of the size would take minutes here.
