@@ -1,7 +1,8 @@
 import unicode
 import ./src/scribe {
-  Comma, decimal_spellings, fully_formal, rare_spellings, rough_spellings, scaled_spellings,
-  spellings, with_blanks, with_spaces, with_mark_for_commas, with_stray_zeros, with_typed_commas,
+  Comma, all_spellings, decimal_spellings, digits_of, fully_formal, rare_spellings, rough_spellings,
+  scaled_spellings, spellings, with_blanks, with_spaces, with_mark_for_commas, with_stray_zeros,
+  with_typed_commas,
 }
 import ./tests/helpers { counters, numbers_in, read_text, reader, reasons, report, reports, spoken }
 
@@ -468,11 +469,7 @@ fn expect_decimal_spellings_agree(whole: Whole, decimals: [Digit]) {
   rods = Counter("本", "ほん", :h_to_b)
   known = Reader([rods])
   readings = rods.decimal_readings(whole, decimals)
-  digits = decimals.map(digit => "{digit}").join("")
-
-  var all = scaled_spellings(whole, digits)
-  if not decimals.is_empty() { all.append(decimal_spellings(whole, digits)) }
-  for spelling in all {
+  for spelling in all_spellings(whole, decimals) {
     expect known.read("{spelling}本").pieces == [
       :amount(Amount {
         start: 0,
@@ -514,10 +511,8 @@ test "no part of a number that has a blank is read" (whole: Whole, is_decimal: B
 }
 
 test "a circle for 〇 never makes one number into another" (whole: Whole, decimals: List<Digit>) {
-  digits = decimals.map(digit => "{digit}").join("")
-  usual = if digits.is_empty() { spellings(whole) } else { decimal_spellings(whole, digits) }
   circle = each("○", "◯")
-  for spelling in usual + scaled_spellings(whole, digits) {
+  for spelling in all_spellings(whole, decimals) {
     numeral = spelling.replace("〇", circle)
     expect numbers_in("約{numeral}円です")
       == if numeral.starts_with(circle) { [] } else { [Number { whole, decimals }] }
@@ -622,7 +617,7 @@ test "a count of items and a large price are both read or both left" (items: Who
 }
 
 test "any decimal with 点 is left whole before a large unit" (whole: Whole, decimals: List<Digit>) {
-  digits = decimals.map(digit => "{digit}").join("").pad_end(1, '5')
+  digits = digits_of(decimals).pad_end(1, '5')
   unit = each("万", "萬", "億", "兆", "京", "垓")
   for spelling in decimal_spellings(whole, digits).filter(spelling => spelling.contains("点")) {
     expect reports("約{spelling}{unit}円です") == [report(spelling + unit, 3, :unclear_number)]

@@ -1,9 +1,9 @@
 import ./number { Whole }
-import ./scribe { spellings }
+import ./scribe { digits_of, spellings }
 
 fn in_digits(number: Number) -> Text {
   if number.decimals.is_empty() { return "{number.whole}" }
-  "{number.whole}." + number.decimals.map(digit => "{digit}").join("")
+  "{number.whole}." + digits_of(number.decimals)
 }
 
 // Shows the numeral at the start of a text, and what it's worth.

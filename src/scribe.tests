@@ -1,5 +1,7 @@
 // Writes a number in each way that people do. It shares nothing with the code that reads them.
 
+import ./number { Digit }
+
 fn in_script(digits: Str, script: Str) -> Text {
   var written = ""
   for byte in digits.bytes {
@@ -129,6 +131,18 @@ pub fn scaled_spellings(whole: i128, decimals: Str) -> List<Text> {
   }
 
   all
+}
+
+pub fn digits_of(decimals: [Digit]) -> Text { decimals.map(digit => "{digit}").join("") }
+
+// Writes a number that may have decimals, with any point in its usual place.
+pub fn usual_spellings(whole: i128, decimals: [Digit]) -> List<Text> {
+  if decimals.is_empty() { spellings(whole) } else { decimal_spellings(whole, digits_of(decimals)) }
+}
+
+// The same, and then with its point moved.
+pub fn all_spellings(whole: i128, decimals: [Digit]) -> List<Text> {
+  usual_spellings(whole, decimals) + scaled_spellings(whole, digits_of(decimals))
 }
 
 // One digit has to stay after the point.

@@ -3,7 +3,7 @@
 // else.
 
 import josushi { Amount, Counter, Digit, Number, Piece, Reader, Reason, Unread, Whole }
-import /src/scribe { decimal_spellings, scaled_spellings, spellings }
+import /src/scribe { all_spellings, usual_spellings }
 
 // Chooses one item of a list.
 type Pick = u8
@@ -57,9 +57,8 @@ const too_large_numerals = ["100000000000000000000", "10000京", "一二三四�
 fn pick<T: Copy>(items: [T], choice: Pick) -> T { items[Int(choice) % items.size] }
 
 fn Numeral.written(self) -> Text {
-  digits = @decimals.map(digit => "{digit}").join("")
-  usual = if digits.is_empty() { spellings(@whole) } else { decimal_spellings(@whole, digits) }
-  pick(usual + usual + scaled_spellings(@whole, digits), @spelling)
+  // The usual spellings are picked twice as often.
+  pick(usual_spellings(@whole, @decimals) + all_spellings(@whole, @decimals), @spelling)
 }
 
 // A text, and the pieces that it's meant as.

@@ -3,7 +3,7 @@
 import josushi {
   Amount, Counter, Digit, Fraction, Number, Piece, Range, Reader, Reason, Term, Unread, Whole,
 }
-import /src/scribe { decimal_spellings, rough_spellings, scaled_spellings, spellings }
+import /src/scribe { all_spellings, rough_spellings, spellings }
 import ./helpers { numbers_in, read_text, reader, regular_reader, report, reports, spoken }
 
 fn minus(whole: Whole) -> Number { Number { whole, is_negative: true } }
@@ -293,10 +293,8 @@ test "any number is read or reported as it is without its sign, however both are
   decimals: List<Digit>,
 ) {
   known = reader()
-  digits = decimals.map(digit => "{digit}").join("")
-  usual = if digits.is_empty() { spellings(whole) } else { decimal_spellings(whole, digits) }
   after = each("本", "つ", "頭")
-  for numeral in usual + scaled_spellings(whole, digits) + rough_spellings(whole).first_items(4) {
+  for numeral in all_spellings(whole, decimals) + rough_spellings(whole).first_items(4) {
     unsigned = known.read(numeral + after).pieces[0]
     for sign in ["-", "−", "－"] {
       expect known.read(sign + numeral + after).pieces[0] == signed(sign, unsigned)
