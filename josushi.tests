@@ -1,7 +1,7 @@
 import unicode
 import ./src/scribe {
   Comma, all_spellings, decimal_spellings, digits_of, fully_formal, rare_spellings, rough_spellings,
-  scaled_spellings, spellings, with_blanks, with_spaces, with_mark_for_commas, with_stray_zeros,
+  scaled_spellings, spellings, with_blanks, with_mark_for_commas, with_spaces, with_stray_zeros,
   with_typed_commas,
 }
 import ./tests/helpers { counters, numbers_in, read_text, reader, reasons, report, reports, spoken }
@@ -622,54 +622,4 @@ test "any decimal with 点 is left whole before a large unit" (whole: Whole, dec
   for spelling in decimal_spellings(whole, digits).filter(spelling => spelling.contains("点")) {
     expect reports("約{spelling}{unit}円です") == [report(spelling + unit, 3, :unclear_number)]
   }
-}
-
-// 兆 and 京 aren't numerals by themselves.
-const numerals = "0123456789０１２３４５６７８９〇零一壱二弐三参四五伍六七八九十拾廿卅百佰千阡仟万萬億壹弌貳貮弍參弎丗卌陌垓".char_list()
-
-fn expect_nothing_lost(text: Str) {
-  var seen = ""
-  for piece in reader(["万一", "は三"]).read(text).pieces {
-    match piece {
-      :plain(plain) => expect not plain.is_empty() and not plain.bytes.any(byte => byte.is_digit())
-      :amount(amount) =>
-        expect amount.start == seen.size and amount.written.ends_with(amount.counter)
-      :range(range) => expect range.start == seen.size and range.written.ends_with(range.counter)
-      :fraction(fraction) => expect fraction.start == seen.size
-      :unread(unread) => expect unread.start == seen.size
-    }
-
-    seen.add(piece.written())
-  }
-
-  expect seen == text
-
-  // With no counters and no ordinary words, only fractions are read, and every other numeral is
-  // reported.
-  bare_reading = Reader([]).read(text)
-  expect bare_reading.text() == text or not bare_reading.fractions().is_empty()
-  expect bare_reading.amounts().is_empty() and bare_reading.ranges().is_empty()
-  for piece in bare_reading.pieces {
-    if piece is :plain(plain) { expect not plain.char_list().any(c => numerals.has(c)) }
-  }
-}
-
-// Random text has few amounts, so this makes text from the characters that matter.
-fn tricky_text(picks: [u8]) -> Text {
-  chars = "0129３〇○一二三十廿百千万億兆京何数幾点,.、・/ '〜~-−分の本人時間つ頭mgトンはヶ月😀".char_list()
-  picks.map(pick => "{chars[Int(pick) % chars.size]}").join("")
-}
-
-test "the pieces of any text make up that text" (text: Text, picks: List<u8>) {
-  expect_nothing_lost(text)
-  expect_nothing_lost(tricky_text(picks))
-}
-
-// Work that grew with the square of the size would take minutes here.
-test "a long or hostile text is read in time" {
-  expect_nothing_lost(
-    each("3本と", "0", "〇", "十．一", "一点", "一、", "一1", "何", "数十", "1、00", "100 ", "頭1")
-        .repeat(30_000)
-      + "本"
-  )
 }

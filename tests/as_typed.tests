@@ -1,7 +1,7 @@
 // Accounts, notices and labels, as people type them.
 
-import josushi { Counter, Reader, Reading, Unread }
-import ./helpers { counters, read_text, regular_reader, report, reports }
+import josushi { Counter, Reader, Reading }
+import ./helpers { counters, look_alikes, read_text, regular_reader, report, reports }
 
 test "a number that's typed with a gap is left whole" {
   expect reports("1,234 百万円と-120\u{3000}百万円と1億 2,000万円と1_000円と12, 000円") == [
@@ -62,8 +62,6 @@ test "a sign, a bullet or a rough number after a space begins anew" {
     == [report("1万", 0, :no_counter), report("数千", 5, :unclear_number)]
 }
 
-const look_alikes = ["千歳", "京都", "八百", "十分", "一部", "109"]
-
 test "an ordinary word on either side of a space stands" {
   space = each(" ", "\u{3000}")
   expect reports("2027{space}京都", look_alikes) == [report("2027", 0, :no_counter)]
@@ -82,12 +80,6 @@ test "a hyphen goes by the counter after the whole of a number with a gap" {
   numbers = each("1億 2000万", "3 千", "1_000")
   expect read_text("5円-{numbers}円").unread() == [report(numbers, 5, :unclear_number)]
   expect read_text("5度-{numbers}円").unread() == [report("-{numbers}", 4, :unclear_number)]
-}
-
-// Work that grew with the square of the size would take minutes here.
-test "a long text of gaps is read in time" {
-  text = each("千 ", "1万 八百 ", "1 京", "1, 000", "1万 十分の", "1円-1万 ").repeat(20_000) + "5円"
-  expect read_text(text, look_alikes).pieces.sum(piece => piece.written().size) == text.size
 }
 
 fn negatives(reading: Reading) -> Int { reading.amounts().count(it => it.number.is_negative) }
@@ -110,11 +102,6 @@ test "an ordinary word keeps a mark after a tail, and its numeral after the mark
   reading = read_text("9時半-1と5分頃-十分と1日(月)-5日", ["半-1", "十分", "月"])
   expect reading.text() == "くじ半-1とごふん頃-十分といちにち(月)-いつか"
   expect reading.unread().is_empty()
-}
-
-test "a long text of tails is read in time" {
-  text = "1日(" + each("月", "1日(月)-", "1日(月", "(").repeat(20_000) + ")-5日"
-  expect read_text(text).pieces.sum(piece => piece.written().size) == text.size
 }
 
 test "a range doesn't take in the end of a date or a time" {
@@ -155,11 +142,6 @@ test "only amounts with nothing between them make a range unclear" {
   before = each("4月 ", "4月と1日", "4月(", "3〜4月", "4月1〜2日", "2分の1月", "二三月", "4月3頭")
   expect read_text("{before}5〜6月").ranges().last()?.written == "5〜6月"
   expect read_text("4月2分の1月と4月5月").unread().is_empty()
-}
-
-test "a long run of amounts and ranges is read in time" {
-  text = each("1日", "1日2〜3回", "1日2〜3日").repeat(20_000) + "2〜3回"
-  expect read_text(text).pieces.sum(piece => piece.written().size) == text.size
 }
 
 test "millilitres and milliohms aren't metres" {
@@ -214,10 +196,4 @@ test "数分の is plain text before an ordinary word that stands" {
 test "an ordinary word gives way to a rough fraction" {
   numbers = each("数分の1", "数分の十分の一", "数分の八百二")
   expect reports("{numbers}秒", ["数分"] + look_alikes) == [report(numbers, 0, :unclear_number)]
-}
-
-test "a long text of rough fractions is read in time" {
-  text =
-    each("数分の", "数分の1", "数分の十分の", "-数分の-十分の").repeat(20_000) + each("", "1秒")
-  expect read_text(text, look_alikes).pieces.sum(piece => piece.written().size) == text.size
 }

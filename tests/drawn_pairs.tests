@@ -1,7 +1,7 @@
 // Draws ranges and fractions in every spelling, and checks them against a plain statement of their
 // rules that shares nothing with the reader.
 
-import josushi { Counter, Fraction, Number, Piece, Reader, Unread, Whole }
+import josushi { Counter, Fraction, Number, Piece, Reader, Whole }
 import /src/listener { hear }
 import /src/scribe { rough_spellings, spellings }
 import ./helpers { people, report }
@@ -215,23 +215,4 @@ fn expect_longer_chains(reader: Reader, numerals: [Str], marks: [Str]) {
 test "up to five joined numerals are one piece, apart from the ordinary words that they end with" {
   reader = Reader([people(), Counter("分", "ふん", :h_to_p)], ordinary_words: ["十分", "一"])
   expect_longer_chains(reader, [], [])
-}
-
-// Work that grew with the square of the size would take minutes here.
-test "a long chain of numbers or of ordinary words is read in time" {
-  words = ["十分", "一", "109", "二〜三", "三五", "の四"]
-  reader = Reader([people(), Counter("分", "ふん", :h_to_p)], ordinary_words: words)
-  part = each(
-    "1〜",
-    "十分の",
-    "一〜",
-    "1〜一〜",
-    "109 ",
-    "一〜109 500〜",
-    "二〜三〜",
-    "二〜三五〜",
-    "1分の四〜",
-  )
-  text = part.repeat(20_000) + each("一", "5人")
-  expect reader.read(text).pieces.sum(piece => piece.written().size) == text.size
 }

@@ -91,3 +91,6 @@ pub fn report(written: Str, start: Size, take reason: Reason) -> Unread {
 pub fn numbers_in(text: Str) -> List<Number> {
   read_text(text).amounts().map(amount => amount.number)
 }
+
+// Ordinary words that begin with a numeral.
+pub const look_alikes = ["千歳", "京都", "八百", "十分", "一部", "109"]

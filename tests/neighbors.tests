@@ -1,6 +1,6 @@
 // Numbers that depend on a neighbor: dates, ranges and fractions.
 
-import josushi { Counter, Fraction, Number, Range, Reader, Reason, Term, Unread }
+import josushi { Counter, Fraction, Number, Range, Reader, Reason, Term }
 import ./helpers { counters, read_text, reader, report, reports, spoken }
 
 test "the first of a month is read as a date" {

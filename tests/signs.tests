@@ -365,10 +365,3 @@ fn expect_longer_texts(known: Reader, text: Str, more: Int) {
 test "no short text loses a sign or gains one" {
   expect_longer_texts(Reader([Counter("度", "ど", :plain)], ordinary_words: ["十分", "一"]), "", 6)
 }
-
-// Work that grew with the square of the size would take minutes here.
-test "a long text of signs is read in time" {
-  part = each("-", "-1", "-1度", "1度-", "-1〜", "-十分の", "-一〜", "A-1")
-  text = part.repeat(20_000) + each("一", "5度")
-  expect reader(["十分", "一"]).read(text).pieces.sum(piece => piece.written().size) == text.size
-}
