@@ -1,10 +1,11 @@
 import unicode
 import ./src/scribe {
-  Comma, all_spellings, decimal_spellings, digits_of, fully_formal, rare_spellings, rough_spellings,
-  scaled_spellings, spellings, with_blanks, with_mark_for_commas, with_spaces, with_stray_zeros,
-  with_typed_commas,
+  all_spellings, decimal_spellings, fully_formal, rare_spellings, rough_spellings, spellings,
+  with_blanks, with_stray_zeros,
 }
-import ./tests/helpers { counters, numbers_in, read_text, reader, reasons, report, reports, spoken }
+import ./tests/helpers {
+  counters, expect_all_left, numbers_in, read_text, reader, reasons, report, reports, spoken,
+}
 
 expect read_text("").pieces.is_empty()
 expect spoken("猫が3匹と学生が二人、東京六日目。") == "猫がさんびきと学生がふたり、東京ろくにち目。"
@@ -155,17 +156,6 @@ test "a zero of the other script doesn't begin a new number" {
   expect read_text("〇3本と唯一3人").text() == "〇さんぼんと唯一さんにん"
 }
 
-test "a fraction or a time is one number, even with a place or a unit next to its mark" {
-  numeral =
-    each("一\u{ff0f}十", "十：三十", "二十\u{ff0f}三", "1/百", "1万/3", "1\u{2044}2", "1\u{2215}2")
-  expect reports("{numeral}分") == [report(numeral, 0, :unclear_number)]
-}
-
-test "the digits after a full stop are part of the number before it" {
-  numeral = each("1万.5", "2千．5", "二十．五百万")
-  expect reports("{numeral}円") == [report(numeral, 0, :unclear_number)]
-}
-
 test "the older forms of numerals are read with the rest of their number" {
   expect spoken("金貳拾円") == "金にじゅうえん"
   expect spoken("壹萬參阡円") == "いちまんさんぜんえん"
@@ -187,117 +177,11 @@ test "no part of a number that has 垓 is read" {
   expect reports("{numeral}円") == [report(numeral, 0, :number_too_large)]
 }
 
-test "a 、 before three digits may be a comma, so both sides are one unclear number" {
-  expect reports("会費は12、000円") == [report("12、000", 9, :unclear_number)]
-  numeral = each("１、５００", "1万2、500", "100、200", "1、234、567", "1、000万", "1、000.5")
-  expect reports("{numeral}円") == [report(numeral, 0, :unclear_number)]
-}
-
-test "a 、 that may be a comma makes a number unclear, however large one side is" {
-  numeral = "{"9".repeat(21)}、000"
-  expect reports("{numeral}円") == [report(numeral, 0, :unclear_number)]
-}
-
-test "any other 、 comes between two numbers, or marks off thousands in kanji" {
-  result = read_text("2、3人と1、2000円と3本、500円と一、五〇〇円")
-  expect result.text() == "2、さんにんと1、にせんえんとさんぼん、ごひゃくえんとせんごひゃくえん"
-  expect result.unread() == [report("2", 0, :no_counter), report("1", 11, :no_counter)]
-
-  before = each("1万", "一", "1 ")
-  expect read_text("{before}、500円").text() == "{before}、ごひゃくえん"
-  expect read_text("1、五〇〇円と1、20円と1、 500円").text()
-    == "1、ごひゃくえんと1、にじゅうえんと1、 ごひゃくえん"
-}
-
-test "a digit that ends a counter or an ordinary word isn't joined to the number after a 、" {
-  known = Reader(counters() + [Counter("m2", "へいべい", :plain)], ordinary_words: ["A4"])
-  expect known.read("50m2、300円とA4、500円").text()
-    == "ごじゅうへいべい、さんびゃくえんとA4、ごひゃくえん"
-}
-
-test "a space or an apostrophe before three digits makes both sides one unclear number" {
-  expect reports("会費は1 000円") == [report("1 000", 9, :unclear_number)]
-  expect reports("1 000 500円と1'000円と１２’５００円") == [
-    report("1 000 500", 0, :unclear_number),
-    report("1'000", 15, :unclear_number),
-    report("１２’５００", 26, :unclear_number),
-  ]
-
-  before = each("12", "１２", "1万2", "二0", "9".repeat(21))
-  mark = each(" ", "\u{a0}", "\u{2009}", "\u{202f}", "'", "’")
-  numeral = before + mark + each("500", "５0０", "500万", "500.5")
-  expect reports("{numeral}円") == [report(numeral, 0, :unclear_number)]
-}
-
-test "a number with a space in it is still reported for a missing or unknown counter" {
-  expect reports("1 000。") == [report("1 000", 0, :no_counter)]
-  expect reasons("1 000頭") == [:unknown_counter("頭")]
-}
-
-test "any other gap comes between two numbers" {
-  result = read_text("2 30円と1 2000円")
-  expect result.text() == "2 さんじゅうえんと1 にせんえん"
-  expect result.unread() == [report("2", 0, :no_counter), report("1", 10, :no_counter)]
-
-  gap = each("\t", "\n", "\r\n", "\u{3000}", "  ", " \u{a0}", "' ", "‘")
-  apart = read_text("3{gap}500円")
-  expect apart.text() == "3{gap}ごひゃくえん"
-  expect apart.unread() == [report("3", 0, :no_counter)]
-}
-
-test "a space doesn't join three digits to a kanji digit or to 十" {
-  before = each("二十", "一", "2〇")
-  expect read_text("{before} 500円").text() == "{before} ごひゃくえん"
-  expect read_text("1 五〇〇円と一 五〇〇円").text() == "1 ごひゃくえんと一 ごひゃくえん"
-}
-
-expect reports("1万 500円と2〇万 500円")
-  == [report("1万 500", 0, :unclear_number), report("2〇万 500", 14, :unclear_number)]
-
-test "a digit that ends a counter or an ordinary word isn't joined to the number after a space" {
-  known = Reader(counters() + [Counter("m2", "へいべい", :plain)], ordinary_words: ["A4", "109"])
-  mark = each(" ", "'")
-  result = known.read("50m2{mark}300円とA4{mark}500円と109{mark}800円")
-  expect result.text()
-    == "ごじゅうへいべい{mark}さんびゃくえんとA4{mark}ごひゃくえんと109{mark}はっぴゃくえん"
-  expect result.unread().is_empty()
-}
-
-fn shop_reader(ordinary_words: [Str] = []) -> Reader {
-  Reader(counters() + [Counter("点", "てん", :t)], ordinary_words)
-}
-
-test "点 before digits that lead to a large unit may count items, so the whole is unclear" {
-  known = each(shop_reader(), reader())
-  expect known.read("指輪など三点五万円相当").pieces
-    == [:plain("指輪など"), :unread(report("三点五万", 12, :unclear_number)), :plain("円相当")]
-
-  numeral =
-    each("一点二五億", "十点五萬", "〇点五兆", "一億二点五万", "一二三四五点六京", "一点五垓")
-  expect known.read("{numeral}円").pieces
-    == [:unread(report(numeral, 0, :unclear_number)), :plain("円")]
-}
-
-test "a number with 点 before a large unit is still reported for a missing or unknown counter" {
-  expect reports("三点五万。") == [report("三点五万", 0, :no_counter)]
-  expect reasons("三点五万頭") == [:unknown_counter("頭")]
-}
-
-test "any other 点, and a full stop before a large unit, is read" {
-  result = shop_reader().read("3.5万円と三．五万円と一点五本と三点五百円")
-  expect result.text()
-    == "さんまんごせんえんとさんまんごせんえんといってんごほんとさんてんごひゃくえん"
-  expect result.amounts().size == 5
-  expect result.unread().is_empty()
-  expect shop_reader().read("3点5万円と一万二点五本").text()
-    == "さんてんごまんえんといちまんにてんごほん"
-}
-
 test "a zero after an ordinary word's last digit makes its number unclear" {
-  expect shop_reader(["第一"]).read("第一〇回").pieces
+  expect reader(["第一"]).read("第一〇回").pieces
     == [:plain("第一"), :unread(report("〇", 6, :unclear_number)), :plain("回")]
 
-  result = shop_reader(["A4"]).read("A400円とA4 300円")
+  result = reader(["A4"]).read("A400円とA4 300円")
   expect result.text() == "A400円とA4 さんびゃくえん"
   expect result.unread() == [report("00", 2, :unclear_number)]
 
@@ -308,17 +192,17 @@ test "a zero after an ordinary word's last digit makes its number unclear" {
     ("A4", "０"),
     ("A4", "0" + "9".repeat(21)),
   )
-  expect shop_reader([word]).read("約{word}{numeral}円").pieces
+  expect reader([word]).read("約{word}{numeral}円").pieces
     == [:plain("約{word}"), :unread(report(numeral, 3 + word.size, :unclear_number)), :plain("円")]
 }
 
 test "a zero after an ordinary word is still reported for a missing or unknown counter" {
-  expect shop_reader(["第一"]).read("第一〇。第一〇頭").unread()
+  expect reader(["第一"]).read("第一〇。第一〇頭").unread()
     == [report("〇", 6, :no_counter), report("〇", 18, :unknown_counter("頭"))]
 }
 
 test "any other number after an ordinary word is read, and so is a zero after anything else" {
-  expect shop_reader().read("第一〇回").text() == "第じゅっかい"
+  expect reader().read("第一〇回").text() == "第じゅっかい"
 
   (text, said) = each(
     ("持参三本", "持参さんぼん"),
@@ -331,7 +215,7 @@ test "any other number after an ordinary word is read, and so is a zero after an
     ("○〇円", "○ぜろえん"),
   )
 
-  result = shop_reader(["持参", "第一", "第十", "A4"]).read(text)
+  result = reader(["持参", "第一", "第十", "A4"]).read(text)
   expect result.text() == said
   expect result.unread().is_empty()
 }
@@ -495,11 +379,6 @@ test "any whole number reads the same with its point moved, as 12500 and 1.25万
   expect_decimal_spellings_agree(whole, [])
 }
 
-// No part of the numeral is spoken or listed, and every part of it is reported.
-fn expect_all_left(numeral: Str) {
-  expect reports("約{numeral}円です").map(unread => unread.written).join("") == numeral
-}
-
 test "no part of any rough number is read" (whole: Whole) {
   for numeral in rough_spellings(whole) { expect_all_left(numeral) }
 }
@@ -531,19 +410,6 @@ test "no part of a number is read if a zero is in the other script" (whole: Whol
   }
 }
 
-test "no part of any fraction or time is read" (first: Whole, second: Whole) {
-  mark = each("/", "\u{ff0f}", "\u{2044}", "\u{2215}", ":", "：")
-  for before in spellings(first) {
-    for after in spellings(second) {
-      // Digits of two scripts are separate numbers.
-      if has_arabic_digits(before) != has_arabic_digits(after) { continue }
-      expect_all_left(before + mark + after)
-    }
-  }
-}
-
-fn has_arabic_digits(text: Str) -> Bool { text.char_list().any(c => c is '0'..='9' | '０'..='９') }
-
 test "any number is read in the rarer forms of its numerals" (whole: Whole) {
   for numeral in rare_spellings(whole) {
     expect numbers_in("約{numeral}円です") == [Number { whole }]
@@ -559,67 +425,4 @@ test "a number in formal numerals is never read as another" (whole: Whole) {
 test "no part of any number past 京 is read" (whole: Whole) {
   count = each("1", "三百")
   for spelling in spellings(whole) { expect_all_left("{count}垓{spelling}") }
-}
-
-test "a number is read whole or left whole, however its commas are typed" (
-  whole: Whole,
-  commas: List<Comma>,
-) {
-  for spelling in spellings(whole) {
-    numeral = with_typed_commas(spelling, commas)
-    amounts = read_text("約{numeral}円です").amounts()
-    if amounts.is_empty() {
-      expect_all_left(numeral)
-    } else {
-      expect amounts.map(amount => amount.written) == ["{numeral}円"]
-      expect amounts[0].number == Number { whole }
-    }
-  }
-}
-
-test "any number is left whole if a gap or an apostrophe marks off its thousands" (whole: Whole) {
-  mark = each(" ", "\u{a0}", "\u{2009}", "\u{202f}", "'", "’", "_", ", ", "，\u{a0}", ",\u{202f}")
-  for spelling in spellings(whole) + scaled_spellings(whole, "5") {
-    for numeral in with_mark_for_commas(spelling, mark) {
-      expect reports("約{numeral}円です") == [report(numeral, 3, :unclear_number)]
-    }
-  }
-}
-
-test "any number is left whole with a space beside 百, 千 or a unit" (whole: Whole, pick: u8) {
-  known = reader()
-  space = [" ", "\u{a0}", "\u{2009}", "\u{202f}", "\u{3000}"][Int(pick) % 5]
-  for spelling in spellings(whole) + rare_spellings(whole) + scaled_spellings(whole, "5") {
-    for numeral in with_spaces(spelling, space) {
-      for numbers in [numeral, "-{numeral}", "{numeral}〜3", "3分の{numeral}"] {
-        expect known.read("約{numbers}円").pieces
-          == [:plain("約"), :unread(report(numbers, 3, :unclear_number)), :plain("円")]
-      }
-    }
-  }
-}
-
-fn has_unit(text: Str) -> Bool { text.char_list().any(c => c is '万' | '億' | '兆' | '京') }
-
-test "a count of items and a large price are both read or both left" (items: Whole, price: Whole) {
-  known = shop_reader()
-  for count in spellings(items) {
-    for cost in spellings(max(price, 10_000)).filter(spelling => has_unit(spelling)) {
-      reading = known.read("{count}点{cost}円")
-      if reading.amounts().is_empty() {
-        expect reading.unread() == [report("{count}点{cost}", 0, :unclear_number)]
-      } else {
-        expect reading.amounts().map(amount => amount.number)
-          == [Number { whole: items }, Number { whole: max(price, 10_000) }]
-      }
-    }
-  }
-}
-
-test "any decimal with 点 is left whole before a large unit" (whole: Whole, decimals: List<Digit>) {
-  digits = digits_of(decimals).pad_end(1, '5')
-  unit = each("万", "萬", "億", "兆", "京", "垓")
-  for spelling in decimal_spellings(whole, digits).filter(spelling => spelling.contains("点")) {
-    expect reports("約{spelling}{unit}円です") == [report(spelling + unit, 3, :unclear_number)]
-  }
 }

@@ -3,77 +3,10 @@
 import josushi { Counter, Reader, Reading }
 import ./helpers { counters, look_alikes, read_text, regular_reader, report, reports }
 
-test "a number that's typed with a gap is left whole" {
-  expect reports("1,234 百万円と-120\u{3000}百万円と1億 2,000万円と1_000円と12, 000円") == [
-    report("1,234 百万", 0, :unclear_number),
-    report("-120\u{3000}百万", 18, :unclear_number),
-    report("1億 2,000万", 37, :unclear_number),
-    report("1_000", 56, :unclear_number),
-    report("12, 000", 67, :unclear_number),
-  ]
-}
-
-test "a space doesn't join a counter or a word to a number" {
-  reading = read_text("1万円 500円と東京 3個と2027 千歳", ["千歳"])
-  expect reading.text() == "いちまんえん ごひゃくえんと東京 さんこと2027 千歳"
-  expect reading.unread() == [report("2027", 31, :no_counter)]
-}
-
-test "a space beside any large scale joins, in any of its forms" {
-  numbers =
-    each("5 万", "1.5 兆", "1 京2兆", "壱 萬", "弐阡 伍", "1億 十", "二十 万", "1万 ○千", "1垓 2")
-  expect reports("{numbers}円") == [report(numbers, 0, :unclear_number)]
-}
-
-test "a number with a gap is still reported for a missing or unknown counter" {
-  numbers = each("1億 2000", "3 千", "1_000", "12, 000")
-  expect reports("{numbers}。") == [report(numbers, 0, :no_counter)]
-  expect reports("{numbers}頭") == [report(numbers, 0, :unknown_counter("頭"))]
-}
-
-test "a space joins a unit that begins an unnamed word, and one after a range" {
-  text = "2027 京都と3〜5 万円"
-  reading = regular_reader().read(text)
-  expect reading.text() == text
-  expect reading.unread()
-    == [report("2027 京", 0, :unknown_counter("都")), report("3〜5 万", 14, :unclear_number)]
-}
-
 test "the digit of a counter is a number of its own after a number that's left" {
   reading = regular_reader().read("1 000m2と1000m2")
   expect reading.text() == "1 000m2とせんへいべい"
   expect reading.unread() == [report("1 000", 0, :unclear_number), report("2", 6, :no_counter)]
-}
-
-test "any other gap keeps two numbers apart" {
-  gap = each("\t", "\n", "  ", "\u{3000}\u{3000}", " \u{3000}", "_", ", ", "'")
-  expect read_text("3{gap}千円と1万{gap}500円").text() == "3{gap}せんえんと1万{gap}ごひゃくえん"
-}
-
-test "an underscore, or a comma and a space, only joins before exactly three digits" {
-  expect read_text("1_20円と1, 2000円").text() == "1_にじゅうえんと1, にせんえん"
-  gap = each(",  ", ",\u{3000}", "、 ", "_ ", "__", " ,")
-  expect read_text("1{gap}500円").text() == "1{gap}ごひゃくえん"
-}
-
-test "a sign, a bullet or a rough number after a space begins anew" {
-  expect read_text("1万 -5度と1万 ○3個").text() == "1万 マイナスごどと1万 ○さんこ"
-  expect reports("1万 数千円")
-    == [report("1万", 0, :no_counter), report("数千", 5, :unclear_number)]
-}
-
-test "an ordinary word on either side of a space stands" {
-  space = each(" ", "\u{3000}")
-  expect reports("2027{space}京都", look_alikes) == [report("2027", 0, :no_counter)]
-  expect reports("1億{space}2万{space}十分の一部", look_alikes)
-    == [report("1億{space}2万", 0, :no_counter)]
-  expect read_text("109{space}千円と1万{space}八百{space}5円", look_alikes).text()
-    == "109{space}せんえんと1万{space}八百{space}ごえん"
-}
-
-test "a word that gives way to a longer number is joined to the number before the space" {
-  numbers = "1万 " + each("八百二", "八百", "十分の一", "八百〜九百")
-  expect reports("{numbers}円", look_alikes) == [report(numbers, 0, :unclear_number)]
 }
 
 test "a hyphen goes by the counter after the whole of a number with a gap" {

@@ -94,3 +94,8 @@ pub fn numbers_in(text: Str) -> List<Number> {
 
 // Ordinary words that begin with a numeral.
 pub const look_alikes = ["千歳", "京都", "八百", "十分", "一部", "109"]
+
+// No part of the numeral is spoken or listed, and every part of it is reported.
+pub fn expect_all_left(numeral: Str) {
+  expect reports("約{numeral}円です").map(unread => unread.written).join("") == numeral
+}
