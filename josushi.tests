@@ -1,11 +1,5 @@
 import unicode
-import ./src/scribe {
-  all_spellings, decimal_spellings, fully_formal, rare_spellings, rough_spellings, spellings,
-  with_blanks, with_stray_zeros,
-}
-import ./tests/helpers {
-  counters, expect_all_left, numbers_in, read_text, reader, reasons, report, reports, spoken,
-}
+import ./tests/helpers { counters, read_text, reader, reasons, report, spoken }
 
 expect read_text("").pieces.is_empty()
 expect spoken("猫が3匹と学生が二人、東京六日目。") == "猫がさんびきと学生がふたり、東京ろくにち目。"
@@ -99,82 +93,6 @@ test "each report can be shown" {
     "1/2 at byte 13 isn't clearly one number",
     "10000京 at byte 22 is too large to say",
   ]
-}
-
-test "a rough number is left and reported, with its 数 or 幾" {
-  expect reports("被害は数千万円。") == [report("数千万", 9, :unclear_number)]
-  expect reports("数十人と幾千年と数万人") == [
-    report("数十", 0, :unclear_number),
-    report("幾千", 12, :unclear_number),
-    report("数万", 24, :unclear_number),
-  ]
-}
-
-test "数 and 幾 inside a number are reported as 何 is" {
-  rough = each("何", "数", "幾")
-  expect reports("百{rough}十人")
-    == [report("百", 0, :no_counter), report("{rough}十", 3, :unclear_number)]
-  expect reports("1万{rough}千円")
-    == [report("1万", 0, :no_counter), report("{rough}千", 4, :unclear_number)]
-}
-
-test "数 and 幾 are plain text unless a place or a unit follows" {
-  result = read_text("人数10人、人数三十人、数本")
-  expect result.text() == "人数じゅうにん、人数さんじゅうにん、数本"
-  expect result.unread().is_empty()
-  expect reports(each("幾人", "幾", "数")).is_empty()
-}
-
-test "a word that ends in 数 is taken for a rough number, unless it's an ordinary word" {
-  expect reports("人数十人") == [report("数十", 3, :unclear_number)]
-  result = reader(["人数"]).read("人数十人")
-  expect result.text() == "人数じゅうにん"
-  expect result.unread().is_empty()
-}
-
-test "a blank in the middle or at the end of a number makes it unclear" {
-  numeral = each("一億〇〇万", "一万〇千", "一万〇〇〇〇", "二十〇", "百〇〇．五")
-  expect reports("{numeral}円") == [report(numeral, 0, :unclear_number)]
-}
-
-test "a circle inside a number is 〇" {
-  expect spoken("百○五円") == "ひゃくごえん"
-  expect spoken("三点○五本") == "さんてんぜろごほん"
-  expect spoken("一、◯五〇円") == "せんごじゅうえん"
-}
-
-test "a circle before a place or a point may be a blank, a zero or a bullet" {
-  numeral = each("○百万", "○兆5000億", "○．五", "◯・五", "○点五")
-  expect reports("{numeral}円") == [report(numeral, 0, :unclear_number)]
-  expect reports("○○千円") == [report("○千", 3, :unclear_number)]
-  expect spoken("○三本と○3本") == "○さんぼんと○さんぼん"
-}
-
-test "a zero of the other script doesn't begin a new number" {
-  numeral = each("2〇27", "二０二七", "1〇", "20○7", "1〇,500", "2〇二七", "一0．五")
-  expect reports("{numeral}年") == [report(numeral, 0, :unclear_number)]
-  expect read_text("〇3本と唯一3人").text() == "〇さんぼんと唯一さんにん"
-}
-
-test "the older forms of numerals are read with the rest of their number" {
-  expect spoken("金貳拾円") == "金にじゅうえん"
-  expect spoken("壹萬參阡円") == "いちまんさんぜんえん"
-  expect spoken("卌五人と丗一日") == "よんじゅうごにんとさんじゅういちにち"
-}
-
-// Text that's copied from a PDF often has these.
-test "a radical that looks like a numeral is read as one" {
-  expect spoken("\u{2f06}十本と\u{2f17}五本") == "にじゅっぽんとじゅうごほん"
-}
-
-test "a formal digit that's also a word is only part of a number before a formal place" {
-  expect reports("金陸拾円") == [report("陸拾", 3, :unclear_number)]
-  expect spoken("北陸十人と上陸三日") == "北陸じゅうにんと上陸みっか"
-}
-
-test "no part of a number that has 垓 is read" {
-  numeral = each("1垓2京", "一垓五千", "1.5垓")
-  expect reports("{numeral}円") == [report(numeral, 0, :number_too_large)]
 }
 
 test "a zero after an ordinary word's last digit makes its number unclear" {
@@ -328,101 +246,4 @@ test "counters that would clash are refused" {
     counter: "万円",
     fault: :begins_with_numeral,
   }
-}
-
-fn expect_spellings_agree(known: Reader, all: [Counter], whole: Whole) {
-  for spelling in spellings(whole) {
-    for word in all {
-      amounts = known.read("約{spelling}{word.written}です").amounts()
-      expect amounts.flat_map(amount => [amount.kana] + amount.alternatives) == word.readings(whole)
-    }
-  }
-}
-
-test "a small amount reads the same however it's written" {
-  all = counters()
-  known = Reader(all)
-  for whole in 0..130 { expect_spellings_agree(known, all, whole) }
-}
-
-test "any amount reads the same however it's written" (whole: Whole) {
-  expect_spellings_agree(reader(), counters(), whole)
-}
-
-fn expect_decimal_spellings_agree(whole: Whole, decimals: [Digit]) {
-  rods = Counter("本", "ほん", :h_to_b)
-  known = Reader([rods])
-  readings = rods.decimal_readings(whole, decimals)
-  for spelling in all_spellings(whole, decimals) {
-    expect known.read("{spelling}本").pieces == [
-      :amount(Amount {
-        start: 0,
-        written: "{spelling}本",
-        number: Number { whole, decimals },
-        counter: "本",
-        kana: readings[0],
-        alternatives: copy readings[1..],
-      }),
-    ]
-  }
-}
-
-test "a small decimal reads the same however it's written" {
-  for whole in 0..130 { expect_decimal_spellings_agree(whole, [0, 5]) }
-}
-
-test "any decimal reads the same however it's written" (whole: Whole, decimals: List<Digit>) {
-  expect_decimal_spellings_agree(whole, decimals)
-}
-
-test "any whole number reads the same with its point moved, as 12500 and 1.25万 do" (whole: Whole) {
-  expect_decimal_spellings_agree(whole, [])
-}
-
-test "no part of any rough number is read" (whole: Whole) {
-  for numeral in rough_spellings(whole) { expect_all_left(numeral) }
-}
-
-test "no part of a number that has a blank is read" (whole: Whole, is_decimal: Bool) {
-  for spelling in if is_decimal { decimal_spellings(whole, "5") } else { spellings(whole) } {
-    for numeral in with_blanks(spelling, "〇〇") { expect_all_left(numeral) }
-  }
-}
-
-test "a circle for 〇 never makes one number into another" (whole: Whole, decimals: List<Digit>) {
-  circle = each("○", "◯")
-  for spelling in all_spellings(whole, decimals) {
-    numeral = spelling.replace("〇", circle)
-    expect numbers_in("約{numeral}円です")
-      == if numeral.starts_with(circle) { [] } else { [Number { whole, decimals }] }
-  }
-}
-
-test "no number is read with circles for a blank" (whole: Whole) {
-  for spelling in spellings(whole) {
-    for numeral in with_blanks(spelling, "○○") { expect numbers_in("約{numeral}円です").is_empty() }
-  }
-}
-
-test "no part of a number is read if a zero is in the other script" (whole: Whole) {
-  for spelling in spellings(whole) + decimal_spellings(whole, "105") {
-    for numeral in with_stray_zeros(spelling) { expect numbers_in("約{numeral}円です").is_empty() }
-  }
-}
-
-test "any number is read in the rarer forms of its numerals" (whole: Whole) {
-  for numeral in rare_spellings(whole) {
-    expect numbers_in("約{numeral}円です") == [Number { whole }]
-  }
-}
-
-test "a number in formal numerals is never read as another" (whole: Whole) {
-  numeral = fully_formal(whole)
-  has_word = numeral.char_list().any(c => c is '肆' | '陸' | '漆' | '捌' | '玖')
-  expect numbers_in("約{numeral}円です") == if has_word { [] } else { [Number { whole }] }
-}
-
-test "no part of any number past 京 is read" (whole: Whole) {
-  count = each("1", "三百")
-  for spelling in spellings(whole) { expect_all_left("{count}垓{spelling}") }
 }

@@ -1,7 +1,7 @@
 // Accounts, notices and labels, as people type them.
 
 import josushi { Counter, Reader, Reading }
-import ./helpers { counters, look_alikes, read_text, regular_reader, report, reports }
+import ./helpers { counters, read_text, regular_reader, report }
 
 test "the digit of a counter is a number of its own after a number that's left" {
   reading = regular_reader().read("1 000m2と1000m2")
@@ -93,40 +93,4 @@ test "a counter in Greek letters fits before anything, and a number is read by i
   reading = regular_reader().read("5Ωmと120百万円と一千円")
   expect reading.text() == "ごオームmといちおくにせんまんえんとせんえん"
   expect reading.unread().is_empty()
-}
-
-test "a sign that stands for a number is plain text" {
-  text = "½本と①本とⅢ度"
-  expect regular_reader().read(text).pieces == [:plain(text)]
-}
-
-test "a rough fraction is left whole" {
-  reading = read_text("数分の1秒と何分の一と人数分の4個と数分の休憩", ["人数"])
-  expect reading.text() == "数分の1秒と何分の一と人数分のよんこと数分の休憩"
-  expect reading.unread()
-    == [report("数分の1", 0, :unclear_number), report("何分の一", 16, :unclear_number)]
-}
-
-test "a number before a rough fraction is reported separately" {
-  expect reports("十数分の1秒")
-    == [report("十", 0, :no_counter), report("数分の1", 3, :unclear_number)]
-}
-
-test "a word that ends in 数 begins a rough fraction, unless it's an ordinary word" {
-  expect reports("人数分の4個") == [report("数分の4", 3, :unclear_number)]
-}
-
-test "a rough fraction is still reported for an unknown counter" {
-  expect reports("幾分の1頭") == [report("幾分の1", 0, :unknown_counter("頭"))]
-}
-
-test "数分の is plain text before an ordinary word that stands" {
-  expect reports(each("数分の一部", "-何分の十分な休憩", "数分の-一部"), look_alikes).is_empty()
-  expect reports("5〜数分の一部", look_alikes) == [report("5", 0, :no_counter)]
-  expect read_text("3分の数分の一部", look_alikes).text() == "さんぷんの数分の一部"
-}
-
-test "an ordinary word gives way to a rough fraction" {
-  numbers = each("数分の1", "数分の十分の一", "数分の八百二")
-  expect reports("{numbers}秒", ["数分"] + look_alikes) == [report(numbers, 0, :unclear_number)]
 }

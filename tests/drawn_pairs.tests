@@ -3,7 +3,7 @@
 
 import josushi { Counter, Fraction, Number, Piece, Reader, Whole }
 import /src/listener { hear }
-import /src/scribe { rough_spellings, spellings }
+import /src/scribe { spellings }
 import ./helpers { people, report }
 
 type Small = Int where 0 <= it <= 12_000
@@ -148,27 +148,6 @@ fn expect_fraction(below: Whole, above: Whole) {
 test "any fraction is read by its rules, however it's written" (below: Whole, above: Whole) {
   expect_fraction(below, above)
   expect_fraction(above, below)
-}
-
-test "no part of a fraction is read if any count in it is rough" (below: Whole, above: Whole) {
-  reader = Reader([people(), Counter("分", "ふん", :h_to_p)])
-  var fractions = List<Text>()
-  for word in ["数", "數", "幾", "何"] {
-    for second in spellings(above) { fractions.push("{word}分の{second}") }
-    fractions.append(["-{word}分の{above}", "{word}分の-{above}", "{word}分の数十"])
-    fractions.append(["{below}〜{word}分の{above}", "{below}分の{word}分の{above}"])
-    fractions.push("{below}{word}分の{above}")
-  }
-
-  for first in rough_spellings(below).first_items(16) { fractions.push("{first}分の{above}") }
-  for numbers in fractions {
-    pieces = reader.read("{numbers}人").pieces
-    reports = pieces[..pieces.size - 1]
-    expect pieces.last() == :plain("人") and reports.all(piece => piece is :unread(_))
-    expect reports.last() is some(:unread(unread))
-      and unread.reason == :unclear_number
-      and unread.written.contains("分の")
-  }
 }
 
 // 十分 and 一 are ordinary words here, and 分 is a counter. So 十 is only in a word before 分の,

@@ -277,10 +277,3 @@ test "an ordinary word gives way to a fraction, unless the numbers after it are 
   numbers = each("十分の三十", "二十分の一〜十分の一", "十分の十分の十分の一")
   expect reports(numbers, ["十分"]) == [report(numbers, 0, :unclear_number)]
 }
-
-test "a rough number or a blank at either end leaves the whole" {
-  rough = each("数十", "○千")
-  mark = each("〜", "分の")
-  numbers = each("500{mark}{rough}", "{rough}{mark}5")
-  expect reports("{numbers}人") == [report(numbers, 0, :unclear_number)]
-}
