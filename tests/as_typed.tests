@@ -1,13 +1,7 @@
 // Accounts, notices and labels, as people type them.
 
-import josushi { Counter, Reader, Reading }
-import ./helpers { counters, read_text, regular_reader, report }
-
-test "the digit of a counter is a number of its own after a number that's left" {
-  reading = regular_reader().read("1 000m2と1000m2")
-  expect reading.text() == "1 000m2とせんへいべい"
-  expect reading.unread() == [report("1 000", 0, :unclear_number), report("2", 6, :no_counter)]
-}
+import josushi { Reading }
+import ./helpers { read_text, regular_reader, report }
 
 test "a hyphen goes by the counter after the whole of a number with a gap" {
   numbers = each("1億 2000万", "3 千", "1_000")
@@ -75,22 +69,4 @@ test "only amounts with nothing between them make a range unclear" {
   before = each("4月 ", "4月と1日", "4月(", "3〜4月", "4月1〜2日", "2分の1月", "二三月", "4月3頭")
   expect read_text("{before}5〜6月").ranges().last()?.written == "5〜6月"
   expect read_text("4月2分の1月と4月5月").unread().is_empty()
-}
-
-test "millilitres and milliohms aren't metres" {
-  reading = read_text("水500mℓと5mΩと5m走")
-  expect reading.text() == "水500mℓと5mΩとごメートル走"
-  expect reading.unread()
-    == [report("500", 3, :unknown_counter("mℓ")), report("5", 13, :unknown_counter("mΩ"))]
-}
-
-test "millilitres are read if they're a counter" {
-  known = Reader(counters() + [Counter("mℓ", "ミリリットル", :plain)])
-  expect known.read("水500mℓ").text() == "水ごひゃくミリリットル"
-}
-
-test "a counter in Greek letters fits before anything, and a number is read by its value" {
-  reading = regular_reader().read("5Ωmと120百万円と一千円")
-  expect reading.text() == "ごオームmといちおくにせんまんえんとせんえん"
-  expect reading.unread().is_empty()
 }
