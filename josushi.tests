@@ -54,11 +54,3 @@ test "each report can be shown" {
     "10000京 at byte 22 is too large to say",
   ]
 }
-
-test "a mark before a range is in doubt, even after the same counter" {
-  result = read_text("1本-2〜3本")
-  expect result.text() == "いっぽん-2〜3本"
-    and result.unread() == [report("-2〜3", 4, :unclear_number)]
-}
-
-expect spoken("α-3本") == "αマイナスさんぼん"

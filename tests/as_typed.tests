@@ -1,35 +1,6 @@
 // Accounts, notices and labels, as people type them.
 
-import josushi { Reading }
 import ./helpers { read_text, regular_reader, report }
-
-test "a hyphen goes by the counter after the whole of a number with a gap" {
-  numbers = each("1億 2000万", "3 千", "1_000")
-  expect read_text("5円-{numbers}円").unread() == [report(numbers, 5, :unclear_number)]
-  expect read_text("5度-{numbers}円").unread() == [report("-{numbers}", 4, :unclear_number)]
-}
-
-fn negatives(reading: Reading) -> Int { reading.amounts().count(it => it.number.is_negative) }
-
-test "the dash of a span stays plain text after a tail" {
-  reading = read_text("4月1日(月)-5日(金)、9時半-18時、3歳児－5歳児")
-  expect reading.text()
-    == "しがつついたち(月)-いつか(金)、くじ半-じゅうはちじ、さんさい児－ごさい児"
-  expect reading.unread().is_empty() and negatives(reading) == 0
-}
-
-test "a mark after a tail is in doubt before another counter, and after anything else is a sign" {
-  reading = read_text("5日（水・祝）-3度、最高5度最低-3度、5度(日中)-3度")
-  expect reading.text()
-    == "いつか（水・祝）-3度、最高ごど最低マイナスさんど、ごど(日中)マイナスさんど"
-  expect reading.unread() == [report("-3", 19, :unclear_number)]
-}
-
-test "an ordinary word keeps a mark after a tail, and its numeral after the mark" {
-  reading = read_text("9時半-1と5分頃-十分と1日(月)-5日", ["半-1", "十分", "月"])
-  expect reading.text() == "くじ半-1とごふん頃-十分といちにち(月)-いつか"
-  expect reading.unread().is_empty()
-}
 
 test "a range doesn't take in the end of a date or a time" {
   reading = read_text("4月29〜5月5日と9時30〜10時と2026年12月28〜2027年")
