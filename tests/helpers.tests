@@ -1,6 +1,6 @@
 // What the tests of whole texts share.
 
-import josushi { Counter, Number, Reader, Reading, Reason, Unread }
+import josushi { Counter, Number, Piece, Reader, Reading, Reason, Unread }
 
 pub fn people() -> Counter {
   Counter("人", "にん", :plain, [
@@ -98,4 +98,10 @@ pub const look_alikes = ["千歳", "京都", "八百", "十分", "一部", "109"
 // No part of the numeral is spoken or listed, and every part of it is reported.
 pub fn expect_all_left(numeral: Str) {
   expect reports("約{numeral}円です").map(unread => unread.written).join("") == numeral
+}
+
+pub const too_large = "100000000000000000000"
+
+pub fn left_unclear(numbers: Str) -> List<Piece> {
+  [:unread(report(numbers, 0, :unclear_number)), :plain("人")]
 }

@@ -1,7 +1,7 @@
-// Numbers that depend on a neighbor: dates, ranges and fractions.
+// Two numbers with 〜 between them.
 
-import josushi { Counter, Fraction, Number, Range, Reader, Reason, Term }
-import ./helpers { counters, read_text, reader, report, reports, spoken }
+import josushi { Number, Range, Reason, Term }
+import ./helpers { read_text, regular_reader, report, reports, spoken, too_large }
 
 test "each end of a range is spoken with the counter" {
   text = "2〜4人と二～十二人と10~20分"
@@ -46,8 +46,6 @@ test "only the first end of a range takes an exception after a word" {
     == "今月ついたちからいちにちとさんがつからしがつついたち"
 }
 
-const too_large = "100000000000000000000"
-
 test "a range that can't be read is one report, with the first reason that fits" {
   (numbers, after, reason) = each(
     ("1/2〜{too_large}", "頭", Reason.unknown_counter("頭")),
@@ -62,6 +60,16 @@ test "a range that can't be read is one report, with the first reason that fits"
   )
 
   expect reports(numbers + after, ["以上"]) == [report(numbers, 0, reason)]
+}
+
+test "what can't be read as a range is left whole" {
+  expect reports("二〜三十人、2〜3頭、1〜3つ、1〜2〜3本、2〜3。") == [
+    report("二〜三十", 0, :unclear_number),
+    report("2〜3", 18, :unknown_counter("頭")),
+    report("1〜3", 29, :no_reading("つ")),
+    report("1〜2〜3", 40, :unclear_number),
+    report("2〜3", 55, :no_counter),
+  ]
 }
 
 expect reports("A400〜500円", ["A4"]) == [report("00〜500", 2, :unclear_number)]
@@ -81,6 +89,8 @@ test "a numeral in an ordinary word that stands is no part of a range" {
   expect spoken("統一〜3本と十〜一部と109 500〜600円", ["統一", "十", "一部", "109"])
     == "統一〜さんぼんと十〜一部と109 ごひゃくえんからろっぴゃくえん"
 }
+
+// The unit or the place that the first end may share with the second.
 
 fn first_ends(text: Str) -> List<Number> {
   read_text(text).ranges().map(range => range.first.number)
@@ -118,16 +128,6 @@ test "an exception goes by the first end's value after it has borrowed" {
     == "にまんにんからさんまんにんと今月いちまんにちからさんまんにち"
 }
 
-test "what can't be read as a range is left whole" {
-  expect reports("二〜三十人、2〜3頭、1〜3つ、1〜2〜3本、2〜3。") == [
-    report("二〜三十", 0, :unclear_number),
-    report("2〜3", 18, :unknown_counter("頭")),
-    report("1〜3", 29, :no_reading("つ")),
-    report("1〜2〜3", 40, :unclear_number),
-    report("2〜3", 55, :no_counter),
-  ]
-}
-
 test "a range is unclear if its first digits may count the place of the second" {
   numbers = each(
     "2〜3千",
@@ -157,88 +157,44 @@ test "any other range with a place in its second end is read" {
   expect first_ends("{numbers}円") == [Number { whole: first }]
 }
 
-test "分の between two numbers is a fraction, and minutes anywhere else" {
-  text = "3分の1と十分の一と三分の二以上と3分の遅れと5分の一部"
-  words = ["以上", "十分", "一部"]
-  expect spoken(text, words)
-    == "さんぶんのいちとじゅうぶんのいちとさんぶんのに以上とさんぷんの遅れとごふんの一部"
-  expect read_text(text, words).fractions().size == 3 and read_text(text, words).amounts().size == 2
+// A range that would take in the end of a date or a time.
+
+test "a range doesn't take in the end of a date or a time" {
+  reading = read_text("4月29〜5月5日と9時30〜10時と2026年12月28〜2027年")
+  expect reading.text()
+    == "しがつ29〜5月いつかとくじ30〜10時とにせんにじゅうろくねんじゅうにがつ28〜2027年"
+  expect reading.unread() == [
+    report("29〜5", 4, :unclear_number),
+    report("30〜10", 24, :unclear_number),
+    report("28〜2027", 49, :unclear_number),
+  ]
 }
 
-test "a counter joins a fraction by its sound class, whatever the reader's other counters are" {
-  others = counters().filter(counter => counter.written != "分")
-  known = each(reader(), Reader(others), Reader(others + [Counter.irregular("分の", [])]))
-  reading = known.read("2分の1本と3分の2人と1万分の1")
-  expect reading.text() == "にぶんのいっぽんとさんぶんのににんといちまんぶんのいち"
-  expect reading.fractions().map(fraction => fraction.counter) == ["本", "人", none]
+test "a range after an amount with another counter is read" {
+  reading = read_text("4月1〜5日と9時30〜45分と1日2〜3回")
+  expect reading.text()
+    == "しがつついたちからいつかとくじさんじゅっぷんからよんじゅうごふんといちにちにかいからさんかい"
   expect reading.unread().is_empty()
 }
 
-test "a fraction has its place, its numbers and their alternatives" {
-  expect read_text("約千分の10本").fractions() == [
-    Fraction {
-      start: 3,
-      written: "千分の10本",
-      counter: "本",
-      kana: "せんぶんのじゅっぽん",
-      denominator: Frozen.of(Term {
-        written: "千",
-        number: Number { whole: 1000 },
-        kana: "せん",
-        alternatives: ["いっせん"],
-      }),
-      numerator: Frozen.of(Term {
-        written: "10",
-        number: Number { whole: 10 },
-        kana: "じゅっぽん",
-        alternatives: ["じっぽん"],
-      }),
-    },
-  ]
+test "a true range is left too, unless a space parts it from an amount with its counter" {
+  reading = regular_reader().read("1回2〜3回と1回 2〜3回")
+  expect reading.text() == "いっかい2〜3回といっかい にかいからさんかい"
+  expect reading.unread() == [report("2〜3", 4, :unclear_number)]
 }
 
-test "no exception applies to a fraction, but its counter is a word before the next number" {
-  expect spoken("5分の4人と今月2分の1日と5分の4月1日", ["今月"])
-    == "ごぶんのよんにんと今月にぶんのいちにちとごぶんのよんがつついたち"
+test "what follows such a range is read as after any other report" {
+  expect read_text("4月29〜5月1日と9時30〜10時-11時").text()
+    == "しがつ29〜5月いちにちとくじ30〜10時-11時"
 }
 
-expect spoken("1.5万分の1、3分の0") == "いちまんごせんぶんのいち、さんぶんのぜろ"
-expect spoken("3分の1本部", ["本部"]) == "さんぶんのいち本部"
-
-test "what can't be read as a fraction is left whole" {
-  expect reports("2分の3本と2分の1カップと3分の1〜2分の1") == [
-    report("2分の3", 0, :unclear_number),
-    report("2分の1", 14, :unknown_counter("カップ")),
-    report("3分の1〜2分の1", 34, :unclear_number),
-  ]
+test "such a range is unclear even if it's too large" {
+  numbers = "1〜{"9".repeat(21)}"
+  expect read_text("4月{numbers}月").unread() == [report(numbers, 4, :unclear_number)]
 }
 
-test "a fraction that can't be read has the first reason that fits" {
-  (numbers, after, reason) = each(
-    ("1〜2分の3", "頭", Reason.unknown_counter("頭")),
-    ("2分の2", "", Reason.unclear_number),
-    ("2分の3", "以上", Reason.unclear_number),
-    ("1〜3分の2", "以上", Reason.unclear_number),
-    ("2.0分の1", "つ", Reason.unclear_number),
-    ("2分の0.5", "つ", Reason.unclear_number),
-    ("数百分の1", "", Reason.unclear_number),
-    ("{too_large}分の二三", "", Reason.unclear_number),
-    ("3分の{too_large}", "", Reason.unclear_number),
-    ("{too_large}分の1", "つ", Reason.number_too_large),
-    ("2垓分の1垓", "", Reason.number_too_large),
-    ("2分の1", "つ", Reason.no_reading("つ")),
-  )
-
-  expect reports(numbers + after, ["以上"]) == [report(numbers, 0, reason)]
-}
-
-test "an ordinary word gives way to a fraction, unless the numbers after it are in words too" {
-  expect spoken("十分の一部と3分の十分の一部", ["十分", "一部"])
-    == "十分の一部とさんぷんの十分の一部"
-  expect spoken("十分の一と十分の一本", ["十分", "十分の一"]) == "十分の一とじゅうぶんのいっぽん"
-  expect spoken("5分の一環と十分の一", ["十分", "の一環"]) == "ごふんの一環とじゅうぶんのいち"
-  expect spoken("十分の一と", ["十分", "分の一と"]) == "じゅうぶんのいちと"
-
-  numbers = each("十分の三十", "二十分の一〜十分の一", "十分の十分の十分の一")
-  expect reports(numbers, ["十分"]) == [report(numbers, 0, :unclear_number)]
+test "only amounts with nothing between them make a range unclear" {
+  before = each("4月 ", "4月と1日", "4月(", "3〜4月", "4月1〜2日", "2分の1月", "二三月", "4月3頭")
+  expect read_text("{before}5〜6月").ranges().last()?.written == "5〜6月"
+  expect read_text("4月2分の1月と4月5月").unread().is_empty()
 }
