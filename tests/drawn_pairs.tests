@@ -1,13 +1,17 @@
 // Draws ranges and fractions in every spelling, and checks them against a plain statement of their
 // rules that shares nothing with the reader.
 
-import josushi { Counter, Fraction, Number, Reader, Whole }
+import josushi { Counter, Fraction, Number, Piece, Reader, Whole }
 import /src/listener { hear }
 import /src/scribe { spellings }
-import ./helpers { left_unclear, people, report }
+import ./helpers { people, report }
 
 type Small = Int where 0 <= it <= 12_000
 type Zeros = Int where 0 <= it <= 15
+
+fn left_unclear(numbers: Str) -> List<Piece> {
+  [:unread(report(numbers, 0, :unclear_number)), :plain("人")]
+}
 
 // Returns the value of the digits that a spelling begins with, if any, and the rest of it.
 fn leading_digits(spelling: Str) -> (i128?, Text) {

@@ -1,6 +1,6 @@
 // What the tests of whole texts share.
 
-import josushi { Counter, Number, Piece, Reader, Reading, Reason, Unread }
+import josushi { Counter, Number, Reader, Reading, Reason, Unread }
 
 pub fn people() -> Counter {
   Counter("人", "にん", :plain, [
@@ -101,7 +101,3 @@ pub fn expect_all_left(numeral: Str) {
 }
 
 pub const too_large = "100000000000000000000"
-
-pub fn left_unclear(numbers: Str) -> List<Piece> {
-  [:unread(report(numbers, 0, :unclear_number)), :plain("人")]
-}
