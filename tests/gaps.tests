@@ -92,6 +92,11 @@ test "a space doesn't join three digits to a kanji digit or to 十" {
   expect read_text("1 五〇〇円と一 五〇〇円").text() == "1 ごひゃくえんと一 ごひゃくえん"
 }
 
+test "after a zero of the other script, a 、 joins three digits, but a space doesn't" {
+  expect reports("2〇、500円") == [report("2〇、500", 0, :unclear_number)]
+  expect read_text("2〇, 500円").text() == "2〇, ごひゃくえん"
+}
+
 test "an underscore, or a comma and a space, only joins before exactly three digits" {
   expect read_text("1_20円と1, 2000円").text() == "1_にじゅうえんと1, にせんえん"
   gap = each(",  ", ",\u{3000}", "、 ", "_ ", "__", " ,")

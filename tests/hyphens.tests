@@ -50,6 +50,12 @@ test "a mark is in doubt after a second counter, but a sign after any other word
   expect reading.unread() == [report("-200", 7, :unclear_number)]
 }
 
+test "a hyphen is in doubt if it begins an ordinary word that gives way to a range" {
+  expect read_text("2-1〜3度").text() == "2-いちどからさんど"
+  expect reports("2-1〜3度", ["-1"])
+    == [report("2", 0, :no_counter), report("-1〜3", 1, :unclear_number)]
+}
+
 test "a mark that ends a counter isn't a sign" {
   reading = regular_reader([Counter("円-", "えん", :plain)]).read("500円-3本")
   expect reading.text() == "ごひゃくえんさんぼん" and reading.unread().is_empty()

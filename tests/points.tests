@@ -2,7 +2,7 @@
 
 import josushi { Counter, Digit, Number, Reader, Whole }
 import /src/scribe { decimal_spellings, digits_of, spellings }
-import ./helpers { counters, expect_all_left, reader, reasons, report, reports }
+import ./helpers { counters, expect_all_left, reader, reasons, report, reports, too_large }
 
 test "the digits after a full stop are part of the number before it" {
   numeral = each("1万.5", "2千．5", "二十．五百万")
@@ -68,6 +68,11 @@ test "a fraction or a time is one number, even with a place or a unit next to it
   numeral =
     each("一\u{ff0f}十", "十：三十", "二十\u{ff0f}三", "1/百", "1万/3", "1\u{2044}2", "1\u{2215}2")
   expect reports("{numeral}分") == [report(numeral, 0, :unclear_number)]
+}
+
+test "a number with a slash is too large if it has 垓, or is so before the slash" {
+  expect reasons(each("1垓/2円", "2/1垓円", "{too_large}0/2円")) == [:number_too_large]
+  expect reasons("2/{too_large}0円") == [:unclear_number]
 }
 
 fn has_arabic_digits(text: Str) -> Bool { text.char_list().any(c => c is '0'..='9' | '０'..='９') }
