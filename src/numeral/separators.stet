@@ -23,6 +23,7 @@ table Role  | spelling: Str {
 // Returns the role of the separator that begins with this character, or none if the numeral ends
 // before it. `is_mixed` says that the numeral already has digits of both scripts.
 fn take_role(previous: Symbol?, is_mixed: Bool, first: Char, edit rest: Str) -> Role? {
+  claim rest.size <= (old rest).size
   claim if result is some(role) {
     marks(role.spelling) == [:other]
       or (marks(role.spelling) == marks_of(Int(first)) and rest == old rest)
@@ -47,6 +48,8 @@ fn take_role(previous: Symbol?, is_mixed: Bool, first: Char, edit rest: Str) -> 
 
 // Returns the separator that begins with this character, and takes any more of it from `rest`.
 fn take_separator(first: Char, edit rest: Str) -> Separator? {
+  claim rest.size <= (old rest).size
+
   match first {
     ',' | '，' => {
       var beyond = rest

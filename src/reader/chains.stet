@@ -8,6 +8,7 @@ type Finding = number | word(Word) | character
 // Returns what the text begins with. It's at byte `at` of a longer one, in which no chain before
 // `settled` has a number. Searching again from each word of such a chain would take quadratic time.
 fn Reader.find(self, text: Str, at: Size, edit settled: Int) -> Finding {
+  claim if result is :word(word) { 0 < word.end <= text.size }
   claim match result {
     :number => @has_number(text)
     :word(word) => @begins_with_word(text, word)
