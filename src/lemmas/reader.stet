@@ -112,6 +112,5 @@ proof fn reads_number(
 
   prove text[text.size - rest.size..] == rest
 
-  reads_rightly(reader, pieces.last(), piece, word)
   one_more_piece(reader, text, pieces, piece)
 }

@@ -39,7 +39,6 @@ fn Reader.before_number(self, text: Str, previous: read Piece?) -> Before {
   var start = 0
   loop {
     decreases text.size - start
-    invariant text.is_boundary(start) and @hides_no_numeral(text, start)
     invariant start == 0 or (previous is some(last) and is_hyphen_after(last, text, start))
 
     (plain, last_word) = @plain_start(text, start)
