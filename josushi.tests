@@ -7,6 +7,13 @@ expect spoken("20日、24日、120日") == "はつか、にじゅうよっか、
 expect spoken("0時05分から19時30分") == "れいじごふんからじゅうくじさんじゅっぷん"
 expect spoken("一人一人に2つ") == "ひとりひとりにふたつ"
 
+test "the example in README.md comes out as it says" {
+  reading = read_text("二人と12人で、10本と3頭。")
+  expect reading.text() == "ふたりとじゅうににんで、じゅっぽんと3頭。"
+  expect reading.amounts().flat_map(amount => amount.alternatives) == ["じっぽん"]
+  expect reading.unread().map(unread => "{unread}") == ["3 at byte 28 has the unknown counter 頭"]
+}
+
 test "an amount has its place, its parts and its alternatives" {
   expect read_text("瓶が十本。").pieces == [
     :plain("瓶が"),
