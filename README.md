@@ -116,30 +116,22 @@ An exception lists every accepted reading of a number with its counter, the usua
 
 `Counter.irregular("つ", exceptions)` makes a counter that reads only what its exceptions cover. To read a number with no text, call `counter.readings(300)`, or `counter.decimal_readings(1, [5])` for 1.5. A counter that makes no sense, or is given twice, fails with `InvalidCounter`.
 
-The longest counter that fits is taken. So if you only give 人, 2人前 comes out as ふたり前 with no report, until you name 人前 as a counter or an ordinary word.
-
-A counter that ends in katakana, a Latin letter or an Arabic digit doesn't fit before more of that script, as in 1トンネル, 500ml or 1m20cm. One that ends in a Latin letter also doesn't fit before ℓ, a Greek letter, or the signs for micro (U+00B5), ohm (U+2126) and ångström (U+212B, U+00C5). So with just the counter m, 500mℓ and 5mΩ are reported with their whole unit, and so is 5mφ, where the m does mean metres. Give mℓ as a counter to have it read.
+The longest counter that fits is taken. So if you only give 人, 2人前 comes out as ふたり前 with no report, until you name 人前 as a counter or an ordinary word. A counter doesn't fit at the start of a longer word in katakana or a longer unit, so the numbers of 1トンネル and 500mℓ are reported unless those are counters too.
 
 ## Ordinary words
 An ordinary word stays plain text, and no counter is cut out of it. Its numerals are no part of a range or a fraction, so with the word 一部, 5分の一部 has five minutes. But it gives way to a longer amount, range or fraction that begins at the same place, even one that's then reported, as 十分 does in 十分の一.
 
-A word keeps a dash that's in it, so with the word A-, A-3本 is A-さんぼん. It also stands after a dash, as 一緒 does in -一緒に, and on either side of a space.
-
-If a word ends in a digit, a number that begins directly after it with a zero of the same script is unclear. That happens in 第一〇回 with the word 第一, and in A400円 with A4.
-
 ## Numbers
-A number can be written as 12500, 12,500, １２５００, 1万2500, 1.25万, 一万二千五百, 一二五〇〇 or 壱萬弐千五百, and a decimal as 1.5 or 一点五. These spellings have two meanings or no exact one, so they're reported as unclear.
-- **A rough number** has 数, 幾 or 何 directly before 十, 百, 千 or a larger unit, or before 分の and a number, as in 数十人 and 数分の1秒. A number before that is reported separately, as the 十 of 十数分の1秒 is. 数 also ends words, so 人数十人 and 人数分の4個 are left too, unless you name 人数.
+A number can be written as 12500, 12,500, １２５００, 1万2500, 1.25万, 一万二千五百, 一二五〇〇 or 壱萬弐千五百, and a decimal as 1.5 or 一点五. A spelling that has two meanings or no exact one is reported as unclear. These are the commonest.
+- **A rough number** has 数, 幾 or 何 directly before 十, 百, 千 or a larger unit, or before 分の and a number, as in 数十人 and 数分の1秒. 数 also ends words, so 人数十人 and 人数分の4個 are left too, unless you name 人数.
 - **A gap that may be a comma** has an Arabic digit before it and exactly three after it. It's a 、, one space, an apostrophe, an underscore, or a comma and one space, as in 12、000円, 1 000円, 1'000円, 1_000円 and 12, 000円. Both sides are one report, even if they were meant as two, as in 100、200円. A full-width space doesn't count here.
 - **One space beside a large scale,** even a full-width one, joins a number to the 百, 千 or larger unit after it, and joins a number that ends in one of those to the next numeral. So 1,234 百万円, 1億 2,000万円 and 壱 萬円 are left, and so are the two numbers of 定価1万 500円引き. Name words such as 千歳 and 京都, or 2027 千歳 is reported as 2027 千. A tab, a line break or two spaces always keep two numbers apart.
-- **点 before kanji digits that lead directly to 万 or a larger unit** may count items, since 三点五万円 may be three items for 50,000 yen. The whole is left whether or not 点 is one of your counters, and even if a decimal was meant. 3.5万円 and 三．五万円 are read.
-- **A circle before a place or a unit** may be typed for 〇 or as a blank. So ○千円 is left, even if the ○ was meant as a bullet.
 
 ## Ranges and fractions
 Two numbers with just one 〜, ～ or ~ between them are a range, and share the counter after the second. So 3〜5日 is みっかからいつか, but 9時〜18時 is two amounts. Only the first end can take an exception after a word.
 - A first number with no 万 or larger unit borrows the second's largest, if it's then still the smaller. So 400〜600万円 starts at 400万, and 5000〜1万円 at 5000.
 - The range is unclear if the first number is only digits, and the second begins with larger digits and then 十, 百 or 千, as in 二〜三十人 and 2〜3千円.
-- It's also unclear directly after a run of amounts, with nothing between them, of which one has the same counter. So 4月1〜5日 is read, but the ranges of 4月29〜5月5日, 9時30〜10時 and 2026年12月28〜2027年 are left, and so is a true range such as that of 1回2〜3回. What follows is read as after any other report, so a 1日 there isn't ついたち.
+- It's also unclear directly after a run of amounts, with nothing between them, of which one has the same counter. So 4月1〜5日 is read, but the ranges of 4月29〜5月5日, 9時30〜10時 and 2026年12月28〜2027年 are left, and so is a true range such as that of 1回2〜3回.
 
 Two numbers with just 分の between them are a fraction, whatever your counters are, so 3分の1 is さんぶんのいち. It's unclear unless both are whole and the second is the smaller. A counter joins it by its sound class alone. It's also read with no counter, or before an ordinary word, but it's reported before an unknown counter, so name words such as 以上.
 
@@ -163,7 +155,7 @@ One tail may stand between a number's known counter and the dash, which then doe
 
 A sign is spoken as マイナス, at the front of the usual reading and of each alternative. The number keeps its sound changes and exceptions, so -10本 is マイナスじゅっぽん and -2人 is マイナスふたり. But the sign comes between it and any word before, so `:after` doesn't apply. The sign is part of `written`, in a report too, and `start` is the sign's. -0 is negative. +, ▲, ー and the word マイナス are plain text.
 
-Each number of a range or a fraction has its own sign. So -5〜3度 is マイナスごどからさんど, and -3分の1 is マイナスさんぶんのいち, with the sign on its denominator. Their rules compare the numbers without their signs. But a range with a sign may start further from zero than it ends. So it's unclear if its first end has no large unit and is too large to borrow the second's, as in -5〜-3万円, or may share a 百 or 千, as in -5〜-3千円. -5万〜-3万円 is read.
+Each number of a range or a fraction has its own sign. So -5〜3度 is マイナスごどからさんど, and -3分の1 is マイナスさんぶんのいち, with the sign on its denominator. Their rules compare the numbers without their signs.
 
 ## Limits
 In these kinds of spelling, the amount that's read may not be the one that was meant, and nothing marks it as unclear. The text can't settle them, and leaving them would cost amounts that are rightly read.
